@@ -1,0 +1,67 @@
+// Made-up conditions, and a slow model that judges them by trying every way that the facts could
+// be.
+import random
+import ./conditions { Answers, Condition }
+
+// There are few names, so that a condition often uses one fact in several branches.
+pub const fact_names: List<Text> = ["a", "b", "c", "d", "e", "f"]
+
+pub fn random_condition(edit rng: random.Rng, depth: Int = 3) -> Condition {
+  if depth == 0 or rng.below(5) == 0 { return :fact(fact_names[rng.below(fact_names.size)]) }
+
+  var parts = List<Condition>()
+  for _ in 0..=rng.below(4) { parts.push(random_condition(edit rng, depth - 1)) }
+  match rng.below(3) {
+    0 => :all_of(parts)
+    1 => :any_of(parts)
+    else => :at_least(1 + rng.below(parts.size), parts)
+  }
+}
+
+pub fn random_answers(edit rng: random.Rng) -> Answers {
+  var answers = Answers()
+  for name in fact_names {
+    if rng.below(3) == 0 { answers[name] = rng.below(2) == 0 }
+  }
+
+  answers
+}
+
+// Reads "a -b" as the answers that a holds and b doesn't.
+pub fn answers_of(text: Str) -> Answers {
+  var answers = Answers()
+  for word in text.words() { answers[word.trim_prefix("-")] = not word.starts_with("-") }
+  answers
+}
+
+pub fn is_satisfied(condition: Condition, truth: Set<Text>) -> Bool {
+  match condition {
+    :fact(name) => truth.has(name)
+    :all_of(parts) => parts.all(part => is_satisfied(part, truth))
+    :any_of(parts) => parts.any(part => is_satisfied(part, truth))
+    :at_least(needed, parts) => parts.filter(part => is_satisfied(part, truth)).size >= needed
+  }
+}
+
+// Returns every set of facts that could be the true ones, given these answers.
+pub fn possible_truths(answers: Answers) -> List<Set<Text>> {
+  var truths: List<Set<Text>> = [Set<Text>()]
+  for name in fact_names {
+    with_fact = truths.map(truth => truth.union(Set.of([name])))
+    match answers.get(name) {
+      some(true) => truths = with_fact
+      some(false) => {}
+      none => truths.append(with_fact)
+    }
+  }
+
+  truths
+}
+
+pub fn is_surely_met(condition: Condition, answers: Answers) -> Bool {
+  possible_truths(answers).all(truth => is_satisfied(condition, truth))
+}
+
+pub fn is_surely_unmet(condition: Condition, answers: Answers) -> Bool {
+  not possible_truths(answers).any(truth => is_satisfied(condition, truth))
+}
