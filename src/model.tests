@@ -65,3 +65,9 @@ pub fn is_surely_met(condition: Condition, answers: Answers) -> Bool {
 pub fn is_surely_unmet(condition: Condition, answers: Answers) -> Bool {
   not possible_truths(answers).any(truth => is_satisfied(condition, truth))
 }
+
+pub fn can_change(condition: Condition, answers: Answers, name: Text) -> Bool {
+  not answers.has(name) and possible_truths(answers).any(truth => {
+    is_satisfied(condition, truth) != is_satisfied(condition, truth.union(Set.of([name])))
+  })
+}
