@@ -65,6 +65,30 @@ pub fn Condition.status(self, answers: Answers) -> Status {
   if @holds_if(answers, false) { :met } else if @holds_if(answers, true) { :open } else { :unmet }
 }
 
+pub spec fn mentions(condition: Condition, name: Text) -> Bool {
+  match condition {
+    :fact(own_name) => own_name == name
+    :all_of(parts) | :any_of(parts) | :at_least(_, parts) =>
+      parts.count(part => mentions(part, name)) > 0
+  }
+}
+
+// Returns the facts that the condition names, from left to right and with any repeats.
+pub fn Condition.fact_names(self) -> List<Text> {
+  claim every name: Text {
+    if mentions(self, name) { result.has(name) }
+  }
+
+  match self {
+    :fact(name) => [name]
+    :all_of(parts) | :any_of(parts) | :at_least(_, parts) => {
+      var names = List<Text>()
+      for part in parts { names.append(part.fact_names()) }
+      names
+    }
+  }
+}
+
 // A condition is only called met or unmet if it's so however the unanswered facts turn out.
 pub proof fn status_is_true(condition: Condition, answers: Answers, truth: Set<Text>) {
   require agrees(answers, truth)

@@ -2,9 +2,26 @@
 // be.
 import random
 import ./conditions { Answers, Condition }
+import ./permits { Fact, Permit }
 
 // There are few names, so that a condition often uses one fact in several branches.
 pub const fact_names: List<Text> = ["a", "b", "c", "d", "e", "f"]
+
+// Facts a and b are in the least sensitive registry, and e and f in the most sensitive.
+pub const registry_names: List<Text> = ["business", "residence", "property"]
+
+pub fn fact_of(name: Text) -> Fact {
+  sensitivity = (fact_names.find(name) else panic("no such fact")) / 2
+  Fact { name, registry: registry_names[sensitivity], sensitivity, document: "paper {name}" }
+}
+
+pub fn permit_of(condition: Condition) -> Permit {
+  Permit.new(condition, Map.of(fact_names, name => (name, fact_of(name)))) catch _ {
+    panic("no such fact")
+  }
+}
+
+pub fn facts(names: Str) -> List<Condition> { names.words().map(name => Condition.fact(name)) }
 
 pub fn random_condition(edit rng: random.Rng, depth: Int = 3) -> Condition {
   if depth == 0 or rng.below(5) == 0 { return :fact(fact_names[rng.below(fact_names.size)]) }
