@@ -1,7 +1,9 @@
 // Made-up conditions, and a slow model that judges them by trying every way that the facts could
 // be.
 import random
+import ./applications { Application }
 import ./conditions { Answers, Condition }
+import ./inquiries { Inquiry }
 import ./permits { Fact, Permit }
 
 // There are few names, so that a condition often uses one fact in several branches.
@@ -19,6 +21,11 @@ pub fn permit_of(condition: Condition) -> Permit {
   Permit.new(condition, Map.of(fact_names, name => (name, fact_of(name)))) catch _ {
     panic("no such fact")
   }
+}
+
+pub fn inquiry_of(condition: Condition, consents: [Text] = registry_names) -> Inquiry {
+  application = Application { id: "A1", applicant: "ann", permit: "p", consents: Set.of(consents) }
+  Inquiry.new(application, Frozen.of(permit_of(condition)))
 }
 
 pub fn facts(names: Str) -> List<Condition> { names.words().map(name => Condition.fact(name)) }
