@@ -1,0 +1,76 @@
+// Schedules a batch's lookups. It doesn't wait or call anything, so each step is indivisible.
+import ./inquiries { Inquiry }
+import ./lanes { Lane, Limits, Ticket }
+import ./permits { Fact }
+
+// Leave to ask a registry one question. Only `Batch.start` makes one.
+pub type Lookup {
+  pub readonly ticket: Ticket,
+  pub readonly applicant: Text,
+  pub readonly fact: Frozen<Fact>,
+}
+
+pub type Reply = answer(Bool) | no_answer
+
+// An open inquiry waits in the lane of each registry that it has a question for, and in no other.
+pub type Batch {
+  open: Map<Ticket, Inquiry> = Map(),
+  lanes: Map<Text, Lane> = Map(),
+  finished: List<Inquiry> = [],
+}
+
+// `registries` has to have every registry that the inquiries' permits use.
+pub fn Batch.new(registries: Map<Text, Limits>, take inquiries: List<Inquiry>) -> Batch {
+  var batch = Batch {}
+  for name, limits in registries { batch.lanes[name] = Lane.new(limits) }
+  for ticket, inquiry in take inquiries {
+    batch.open[ticket] = inquiry
+    batch.route(ticket)
+  }
+
+  batch
+}
+
+// Returns the next lookup for this registry, which the caller has to send at once.
+pub fn Batch.start(edit self, registry: Str) -> Lookup? {
+  claim if result is some(lookup) { lookup.fact.registry == registry and @allows(lookup) }
+
+  edit lane = @lanes.get(registry) else panic("every registry has a lane")
+  ticket = try lane.admit()
+  inquiry = @open.get(ticket) else panic("only open inquiries wait")
+  fact = inquiry.question_for(registry) else panic("only inquiries with a question wait")
+  Lookup { ticket, applicant: inquiry.application.applicant, fact }
+}
+
+pub spec fn Batch.allows(self, lookup: Lookup) -> Bool {
+  @open.get(lookup.ticket) is some(inquiry)
+    and inquiry.application.applicant == lookup.applicant
+    and inquiry.may_ask(lookup.fact)
+}
+
+pub fn Batch.finish(edit self, lookup: Lookup, reply: Reply) {
+  edit lane = @lanes.get(lookup.fact.registry) else panic("every registry has a lane")
+  lane.release(lookup.ticket)
+
+  // Another registry's answer may have finished the inquiry meanwhile.
+  edit inquiry = @open.get(lookup.ticket) else return
+  match reply {
+    :answer(answer) => inquiry.record(lookup.fact.name, answer)
+    :no_answer => inquiry.give_up(lookup.fact.name)
+  }
+
+  @route(lookup.ticket)
+}
+
+// Hands over the inquiries that have nothing left to ask. Each is handed over once.
+pub fn Batch.take_finished(edit self) -> List<Inquiry> { replace(edit @finished, []) }
+
+// Puts an inquiry that has changed in the right lanes, or with the finished ones.
+fn Batch.route(edit self, ticket: Ticket) {
+  inquiry = @open.get(ticket) else panic("only open inquiries change")
+  for registry, edit lane in @lanes {
+    if inquiry.question_for(registry) is none { lane.leave(ticket) } else { lane.join(ticket) }
+  }
+
+  if inquiry.is_finished() and @open.swap_remove(ticket) is some(done) { @finished.push(done) }
+}

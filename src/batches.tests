@@ -1,0 +1,97 @@
+import random
+import ./conditions { Answers, Condition }
+import ./model { facts, inquiry_of }
+import ./permits { Permit }
+
+fn batch_of(take inquiries: List<Inquiry>, limits: Limits = Limits { max_concurrent: 2 }) -> Batch {
+  Batch.new(Map.of(model.registry_names, name => (name, limits)), inquiries)
+}
+
+fn Batch.next(edit self, registry: Str) -> Lookup {
+  @start(registry) else panic("nothing can start")
+}
+
+test "a registry takes the earliest applications, up to its limit" {
+  var batch = batch_of(List.filled(3, inquiry_of(:all_of(facts("a b")))))
+  first = batch.next("business")
+  second = batch.next("business")
+  expect first.ticket == 0 and second.ticket == 1 and batch.start("business") is none
+
+  batch.finish(second, :answer(true))
+  third = batch.next("business")
+  expect third.ticket == 1 and third.fact.name == "b"
+}
+
+// Returns an inquiry into "a or c", whose two registries are equally sensitive.
+fn either_of_equals() -> Inquiry {
+  defined = Map.of(model.fact_names, name => (name, Fact { ..model.fact_of(name), sensitivity: 0 }))
+  permit = Permit.new(:any_of(facts("a c")), defined) catch _ { panic("no such fact") }
+  Inquiry.new(inquiry_of(:fact("a")).application, Frozen.of(permit))
+}
+
+test "a waiting question is dropped when another registry settles it" {
+  var batch = batch_of([either_of_equals()])
+  batch.finish(batch.next("business"), :answer(true))
+  expect batch.start("residence") is none and batch.take_finished().size == 1
+}
+
+test "a pointless lookup keeps its place, but doesn't hold up the decision" {
+  var batch = batch_of(List.filled(2, either_of_equals()), Limits { max_concurrent: 1 })
+  slow = batch.next("residence")
+  batch.finish(batch.next("business"), :answer(true))
+  expect batch.take_finished().size == 1 and batch.start("residence") is none
+
+  batch.finish(slow, :answer(false))
+  expect batch.take_finished().is_empty() and batch.next("residence").ticket == 1
+}
+
+// What the test knows of an application, apart from the batch.
+data Record {
+  condition: Condition,
+  consents: List<Text>,
+  answers: Answers = Answers(),
+  given_up: Set<Text> = Set(),
+}
+
+fn Record.useful_facts(self) -> List<Fact> {
+  model.fact_names.map(name => model.fact_of(name)).filter(fact => {
+    @consents.has(fact.registry)
+      and not @given_up.has(fact.name)
+      and model.can_change(@condition, @answers, fact.name)
+  })
+}
+
+test "in any order of replies, just the useful questions are asked" (seed: u64) {
+  var rng = random.new(seed), records = List<Record>()
+  for _ in 0..4 {
+    consents = model.registry_names.filter(_ => rng.below(5) > 0)
+    records.push(Record { condition: model.random_condition(edit rng), consents })
+  }
+
+  var batch = batch_of(records.map(record => inquiry_of(record.condition, record.consents)))
+  var running = List<Lookup>()
+  loop {
+    for registry in model.registry_names {
+      while batch.start(registry) is some(lookup) {
+        useful = records[lookup.ticket].useful_facts()
+        expect useful.any(fact => fact.name == lookup.fact.name)
+        expect useful.all(fact => fact.sensitivity >= lookup.fact.sensitivity)
+        running.push(lookup)
+      }
+
+      expect running.count(lookup => lookup.fact.registry == registry) <= 2
+    }
+
+    if running.is_empty() { break }
+    lookup = running.swap_remove(rng.below(running.size))
+    reply: Reply = if rng.below(4) == 0 { :no_answer } else { :answer(rng.below(2) == 0) }
+    batch.finish(lookup, reply)
+    match reply {
+      :answer(answer) => records[lookup.ticket].answers[lookup.fact.name] = answer
+      :no_answer => records[lookup.ticket].given_up.add(lookup.fact.name)
+    }
+  }
+
+  expect records.all(record => record.useful_facts().is_empty())
+  expect batch.take_finished().size == records.size
+}
