@@ -1,10 +1,44 @@
-// The applications in a batch.
+// The applications in a batch, which has one line of JSON for each.
+import json { Json }
 
 pub type Name = Text where not it.is_blank(), "can't be blank"
 
-pub data Application {
+pub data Application is Json {
   id: Name,
   applicant: Name,  // The registries know the applicant by this.
   permit: Text,
   consents: Set<Text>,  // These registries may be asked.
+}
+
+pub data BadLine { number: Int, problem: Text }
+
+// Fails at the first line that's malformed, repeats an id, or names something that isn't offered.
+pub fn parse(input: [u8], permits: Set<Text>, registries: Set<Text>) -> List<Application> {
+  var applications = List<Application>(), ids = Set<Text>(), number = 0
+  for line in input.split('\n') {
+    number += 1
+    if line.trim().is_empty() { continue }
+
+    application = json.decode_strict<Application>(line) catch e {
+      fail BadLine { number, problem: "{e}" }
+    }
+
+    if not ids.add(application.id) {
+      fail BadLine { number, problem: "the id {json.quote(application.id)} is used twice" }
+    }
+
+    if not permits.has(application.permit) {
+      fail BadLine { number, problem: "there's no permit {json.quote(application.permit)}" }
+    }
+
+    for registry in application.consents {
+      if not registries.has(registry) {
+        fail BadLine { number, problem: "there's no registry {json.quote(registry)}" }
+      }
+    }
+
+    applications.push(application)
+  }
+
+  applications
 }

@@ -1,0 +1,33 @@
+const ann = `{"id": "A1", "applicant": "ann", "permit": "parking", "consents": ["residence"]}`
+
+fn read(input: Str) -> List<Application> {
+  parse(input, Set.of(["parking"]), Set.of(["residence"]))
+}
+
+fn problem_in(input: Str) -> Text {
+  _ = read(input) catch bad { return "{bad.number}: {bad.problem}" }
+  "none"
+}
+
+test "blank lines and CR LF are allowed" {
+  expected = Application {
+    id: "A1",
+    applicant: "ann",
+    permit: "parking",
+    consents: Set.of(["residence"]),
+  }
+
+  expect read("\n{ann}\r\n\r\n") == [expected]
+  expect read("").is_empty()
+}
+
+test "a mistake is reported with its line" {
+  expect problem_in("{ann}\n\n{ann}") == `3: the id "A1" is used twice`
+  expect problem_in(ann.replace("parking", "fishing")) == `1: there's no permit "fishing"`
+  expect problem_in(ann.replace("residence", "tax")) == `1: there's no registry "tax"`
+  expect problem_in(ann.replace("ann", " ")) == `1: "applicant": can't be blank`
+}
+
+test "consent is never assumed" {
+  expect problem_in(ann.replace(`, "consents": ["residence"]`, "")) == `1: "consents": is needed`
+}
