@@ -1,4 +1,5 @@
 // A permit: its condition, and where each of its facts comes from.
+import json
 import ./conditions { Condition }
 
 pub data Fact {
@@ -11,14 +12,40 @@ pub data Fact {
 // `facts` has each fact once, the least sensitive first, and otherwise in the condition's order.
 pub type Permit { pub readonly condition: Condition, pub readonly facts: List<Frozen<Fact>> }
 
-pub data UnknownFact { name: Text }
+pub type Mistake = unknown_fact(Text) | no_parts | bad_count(needed: Int, parts: Int)
+
+pub Mistake is Shown {
+  fn text(self) -> Text {
+    match self {
+      :unknown_fact(name) => "there's no fact {json.quote(name)}"
+      :no_parts => "all_of and any_of need at least one part"
+      :bad_count(needed, parts) => "at_least can't ask for {needed} of {parts}"
+    }
+  }
+}
 
 pub fn Permit.new(take condition: Condition, defined: Map<Text, Fact>) -> Permit {
+  check_counts(condition)
   var facts = List<Frozen<Fact>>()
   for name in Set.of(condition.fact_names()) {
-    facts.push(Frozen.of(defined.get(name) else fail UnknownFact { name }))
+    facts.push(Frozen.of(defined.get(name) else fail Mistake.unknown_fact(name)))
   }
 
   facts.sort_by(fact => fact.sensitivity)
   Permit { condition, facts }
+}
+
+// Refuses a part that would pass or fail every applicant, whatever the facts.
+fn check_counts(condition: Condition) {
+  match condition {
+    :fact(_) => {}
+    :all_of(parts) | :any_of(parts) => {
+      if parts.is_empty() { fail Mistake.no_parts }
+      for part in parts { check_counts(part) }
+    }
+    :at_least(needed, parts) => {
+      if not 1 <= needed <= parts.size { fail Mistake.bad_count(needed, parts.size) }
+      for part in parts { check_counts(part) }
+    }
+  }
 }
