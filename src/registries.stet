@@ -1,0 +1,26 @@
+// Asks a registry one question over HTTP.
+import json { Json }
+import web
+import ./batches { Lookup, Reply }
+import ./lanes { Limits }
+
+pub data Registry { name: Text, api: web.Client, limits: Limits }
+
+data Question is Json { applicant: Text, fact: Text }
+
+// A null says that the registry can't tell.
+data Answer is Json { holds: Bool? }
+
+// Only a 200 with a true or a false is an answer. In particular, a 404 doesn't mean no.
+//
+// It's a POST so that the applicant stays out of the registry's access log, and so that the client
+// never sends it again by itself, after the question may have become pointless.
+pub fn Registry.ask(self, lookup: Lookup) -> Reply {
+  question = json.encode(Question { applicant: lookup.applicant, fact: lookup.fact.name })
+  :response(response) = @api.send("/lookups", web.Request { method: "POST", body: :json(question) })
+    else return :no_answer
+  if response.status != 200 { return :no_answer }
+
+  answer = response.parse_json<Answer>() catch _ { return :no_answer }
+  if answer.holds is some(holds) { :answer(holds) } else { :no_answer }
+}

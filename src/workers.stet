@@ -1,0 +1,62 @@
+// Runs a batch, with a task for each lookup that may be under way, and one that prints the reports.
+import io
+import json
+import tasks { Notify }
+import ./batches { Batch }
+import ./inquiries { Inquiry }
+import ./registries { Registry }
+import ./reports { Report }
+
+shared port Schedule = Batch { start, finish, take_finished }
+
+// A registry's idle workers wait on its bell. One is woken at a time, and if it finds work it wakes
+// the next, so a reply doesn't wake them all.
+type Bells { registries: List<Notify>, printer: Notify }
+
+// Prints each application's report as soon as it's settled, and returns after the last one.
+pub fn settle(registries: [Registry], take inquiries: List<Inquiry>) {
+  count = inquiries.size
+  bells = Bells { registries: registries.map(_ => Notify.new()), printer: Notify.new() }
+  limits = Map.of(registries, registry => (registry.name, registry.limits))
+
+  with Schedule = Batch.new(limits, inquiries) {
+    tasks.cancel_when(
+      () => print_reports(count, bells.printer),
+      () => tasks.each_index(registries.size, index => {
+        registry = registries[index]
+        tasks.each_index(min(registry.limits.max_concurrent, count), _ => {
+          work(registry, bells.registries[index], bells)
+        })
+      }),
+    )
+  }
+}
+
+// Makes one lookup after another, until it's canceled.
+fn work(registry: Registry, own_bell: Notify, bells: Bells) {
+  while not tasks.is_canceled() {
+    // Nothing may wait between `start` and `ask`, or another answer could settle the question.
+    lookup = Schedule.start(registry.name) else {
+      _ = own_bell.wait()
+      continue
+    }
+
+    own_bell.wake_one()
+    reply = registry.ask(lookup)
+    if tasks.is_canceled() { return }
+
+    Schedule.finish(lookup, reply)
+    for bell in bells.registries { bell.wake_one() }
+    bells.printer.wake_one()
+  }
+}
+
+fn print_reports(count: Int, bell: Notify) {
+  var printed = 0
+  while printed < count {
+    finished = Schedule.take_finished()
+    if finished.is_empty() and bell.wait() is not :woke { fail NoAnswer {} }
+    for inquiry in finished { io.write_stdout("{json.encode(Report(inquiry))}\n") }
+    printed += finished.size
+  }
+}
