@@ -1,6 +1,6 @@
 // Schedules a batch's lookups. It doesn't wait or call anything, so each step is indivisible.
 import ./inquiries { Inquiry }
-import ./lanes { Lane, Limits, Ticket }
+import ./lanes { Lane, Limits, Ticket, Turn }
 import ./permits { Fact }
 
 // Leave to ask a registry one question. Only `Batch.start` makes one.
@@ -10,7 +10,10 @@ pub type Lookup {
   pub readonly fact: Frozen<Fact>,
 }
 
-pub type Reply = answer(Bool) | no_answer
+pub type Reply =
+  | answer(Bool)
+  | no_answer  // The registry is working, but asking again wouldn't help.
+  | failed(retry_after: Duration)
 
 // An open inquiry waits in the lane of each registry that it has a question for, and in no other.
 pub type Batch {
@@ -20,9 +23,13 @@ pub type Batch {
 }
 
 // `registries` has to have every registry that the inquiries' permits use.
-pub fn Batch.new(registries: Map<Text, Limits>, take inquiries: List<Inquiry>) -> Batch {
+pub fn Batch.new(
+  registries: Map<Text, Limits>,
+  take inquiries: List<Inquiry>,
+  now: MonotonicTime,
+) -> Batch {
   var batch = Batch {}
-  for name, limits in registries { batch.lanes[name] = Lane.new(limits) }
+  for name, limits in registries { batch.lanes[name] = Lane.new(limits, now) }
   for ticket, inquiry in take inquiries {
     batch.open[ticket] = inquiry
     batch.route(ticket)
@@ -31,15 +38,20 @@ pub fn Batch.new(registries: Map<Text, Limits>, take inquiries: List<Inquiry>) -
   batch
 }
 
-// Returns the next lookup for this registry, which the caller has to send at once.
-pub fn Batch.start(edit self, registry: Str) -> Lookup? {
-  claim if result is some(lookup) { lookup.fact.registry == registry and @allows(lookup) }
+// Returns the next lookup for this registry, which the caller has to send at once. A retry comes
+// through here too, so it's held to the same rules as a first attempt.
+pub fn Batch.start(edit self, registry: Str, now: MonotonicTime) -> Turn<Lookup> {
+  claim if result is :go(lookup) { lookup.fact.registry == registry and @allows(lookup) }
 
   edit lane = @lanes.get(registry) else panic("every registry has a lane")
-  ticket = try lane.admit()
+  ticket = match lane.admit(now) {
+    :go(admitted) => admitted
+    :wait(time) => return :wait(time)
+  }
+
   inquiry = @open.get(ticket) else panic("only open inquiries wait")
   fact = inquiry.question_for(registry) else panic("only inquiries with a question wait")
-  Lookup { ticket, applicant: inquiry.application.applicant, fact }
+  :go(Lookup { ticket, applicant: inquiry.application.applicant, fact })
 }
 
 pub spec fn Batch.allows(self, lookup: Lookup) -> Bool {
@@ -48,15 +60,17 @@ pub spec fn Batch.allows(self, lookup: Lookup) -> Bool {
     and inquiry.may_ask(lookup.fact)
 }
 
-pub fn Batch.finish(edit self, lookup: Lookup, reply: Reply) {
+pub fn Batch.finish(edit self, lookup: Lookup, reply: Reply, now: MonotonicTime) {
   edit lane = @lanes.get(lookup.fact.registry) else panic("every registry has a lane")
   lane.release(lookup.ticket)
+  if reply is :failed(retry_after) { lane.record_failure(now, retry_after) }
 
   // Another registry's answer may have finished the inquiry meanwhile.
   edit inquiry = @open.get(lookup.ticket) else return
   match reply {
     :answer(answer) => inquiry.record(lookup.fact.name, answer)
     :no_answer => inquiry.give_up(lookup.fact.name)
+    :failed(_) => inquiry.record_failure(lookup.fact.name, lane.limits.attempts)
   }
 
   @route(lookup.ticket)

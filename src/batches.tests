@@ -4,20 +4,28 @@ import ./model { facts, inquiry_of }
 import ./permits { Permit }
 
 fn batch_of(take inquiries: List<Inquiry>, limits: Limits = Limits { max_concurrent: 2 }) -> Batch {
-  Batch.new(Map.of(model.registry_names, name => (name, limits)), inquiries)
+  Batch.new(Map.of(model.registry_names, name => (name, limits)), inquiries, Clock.monotonic())
+}
+
+fn Batch.poll(edit self, registry: Str) -> Lookup? {
+  if @start(registry, Clock.monotonic()) is :go(lookup) { lookup } else { none }
+}
+
+fn Batch.reply(edit self, lookup: Lookup, reply: Reply) {
+  @finish(lookup, reply, Clock.monotonic())
 }
 
 fn Batch.next(edit self, registry: Str) -> Lookup {
-  @start(registry) else panic("nothing can start")
+  @poll(registry) else panic("nothing can start")
 }
 
 test "a registry takes the earliest applications, up to its limit" {
   var batch = batch_of(List.filled(3, inquiry_of(:all_of(facts("a b")))))
   first = batch.next("business")
   second = batch.next("business")
-  expect first.ticket == 0 and second.ticket == 1 and batch.start("business") is none
+  expect first.ticket == 0 and second.ticket == 1 and batch.poll("business") is none
 
-  batch.finish(second, :answer(true))
+  batch.reply(second, :answer(true))
   third = batch.next("business")
   expect third.ticket == 1 and third.fact.name == "b"
 }
@@ -31,18 +39,25 @@ fn either_of_equals() -> Inquiry {
 
 test "a waiting question is dropped when another registry settles it" {
   var batch = batch_of([either_of_equals()])
-  batch.finish(batch.next("business"), :answer(true))
-  expect batch.start("residence") is none and batch.take_finished().size == 1
+  batch.reply(batch.next("business"), :answer(true))
+  expect batch.poll("residence") is none and batch.take_finished().size == 1
 }
 
 test "a pointless lookup keeps its place, but doesn't hold up the decision" {
   var batch = batch_of(List.filled(2, either_of_equals()), Limits { max_concurrent: 1 })
   slow = batch.next("residence")
-  batch.finish(batch.next("business"), :answer(true))
-  expect batch.take_finished().size == 1 and batch.start("residence") is none
+  batch.reply(batch.next("business"), :answer(true))
+  expect batch.take_finished().size == 1 and batch.poll("residence") is none
 
-  batch.finish(slow, :answer(false))
+  batch.reply(slow, :answer(false))
   expect batch.take_finished().is_empty() and batch.next("residence").ticket == 1
+}
+
+test "a failed lookup isn't tried again once it's pointless" {
+  var batch = batch_of([either_of_equals()], Limits { max_concurrent: 1, attempts: 3 })
+  batch.reply(batch.next("residence"), :failed(0s))
+  batch.reply(batch.next("business"), :answer(true))
+  expect batch.poll("residence") is none
 }
 
 // What the test knows of an application, apart from the batch.
@@ -51,6 +66,7 @@ data Record {
   consents: List<Text>,
   answers: Answers = Answers(),
   given_up: Set<Text> = Set(),
+  failed_once: Set<Text> = Set(),
 }
 
 fn Record.useful_facts(self) -> List<Fact> {
@@ -68,11 +84,12 @@ test "in any order of replies, just the useful questions are asked" (seed: u64) 
     records.push(Record { condition: model.random_condition(edit rng), consents })
   }
 
-  var batch = batch_of(records.map(record => inquiry_of(record.condition, record.consents)))
+  inquiries = records.map(record => inquiry_of(record.condition, record.consents))
+  var batch = batch_of(inquiries, Limits { max_concurrent: 2, attempts: 2 })
   var running = List<Lookup>()
   loop {
     for registry in model.registry_names {
-      while batch.start(registry) is some(lookup) {
+      while batch.poll(registry) is some(lookup) {
         useful = records[lookup.ticket].useful_facts()
         expect useful.any(fact => fact.name == lookup.fact.name)
         expect useful.all(fact => fact.sensitivity >= lookup.fact.sensitivity)
@@ -84,11 +101,19 @@ test "in any order of replies, just the useful questions are asked" (seed: u64) 
 
     if running.is_empty() { break }
     lookup = running.swap_remove(rng.below(running.size))
-    reply: Reply = if rng.below(4) == 0 { :no_answer } else { :answer(rng.below(2) == 0) }
-    batch.finish(lookup, reply)
+    reply: Reply = match rng.below(6) {
+      0 => :no_answer
+      1 | 2 => :failed(0s)
+      else => :answer(rng.below(2) == 0)
+    }
+
+    batch.reply(lookup, reply)
+    edit record = records[lookup.ticket]
+    name = lookup.fact.name
     match reply {
-      :answer(answer) => records[lookup.ticket].answers[lookup.fact.name] = answer
-      :no_answer => records[lookup.ticket].given_up.add(lookup.fact.name)
+      :answer(answer) => record.answers[name] = answer
+      :no_answer => record.given_up.add(name)
+      :failed(_) => if not record.failed_once.add(name) { record.given_up.add(name) }
     }
   }
 

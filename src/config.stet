@@ -20,6 +20,8 @@ pub data RegistryEntry {
   sensitivity: Int,
   max_concurrent: Positive,
   timeout_ms: Positive = 10_000,
+  attempts: Positive = 3,
+  retry_delay_ms: Positive = 500,
 }
 
 pub data FactEntry { registry: Text, document: Name }
@@ -56,7 +58,11 @@ fn registry_of(name: Str, entry: RegistryEntry) -> Registry {
   Registry {
     name,
     api: web.Client { site, timeout: Duration.from_ms(entry.timeout_ms) },
-    limits: Limits { max_concurrent: entry.max_concurrent },
+    limits: Limits {
+      max_concurrent: entry.max_concurrent,
+      attempts: entry.attempts,
+      retry_delay: Duration.from_ms(entry.retry_delay_ms),
+    },
   }
 }
 

@@ -11,6 +11,7 @@ pub type Inquiry {
   pub readonly permit: Frozen<Permit>,
   pub readonly answers: Answers,
   pub readonly pending: List<Frozen<Fact>>,
+  failures: Map<Text, Int> = Map(),
 }
   claim every fact in @pending { @application.consents.has(fact.registry) }
   claim every fact in @pending { has_open_branch(@permit.condition, @answers, fact.name) }
@@ -56,4 +57,12 @@ pub fn Inquiry.give_up(edit self, name: Str) {
   claim identical(@answers, old @answers)
 
   @pending.retain(fact => fact.name != name)
+}
+
+// Counts a failed lookup. The fact stays pending unless that was the last attempt.
+pub fn Inquiry.record_failure(edit self, name: Str, attempts: Int) {
+  claim identical(@answers, old @answers)
+
+  @failures.increment(name)
+  if @failures.get(name) is some(count) and count >= attempts { @give_up(name) }
 }

@@ -3,7 +3,11 @@ import sorted { SortedSet }
 
 pub type Positive = Int where it >= 1
 
-pub data Limits { max_concurrent: Positive }
+pub data Limits {
+  max_concurrent: Positive,
+  attempts: Positive = 1,      // A question is asked at most this many times.
+  retry_delay: Duration = 0s,  // After a failure, the registry is left alone for this long.
+}
 
 // An application's position in the batch.
 pub type Ticket = Int
@@ -14,10 +18,14 @@ pub type Lane {
   pub readonly limits: Limits,
   pub readonly busy: Set<Ticket> = Set(),
   waiting: SortedSet<Ticket> = SortedSet.new(),
+  pub readonly paused_until: MonotonicTime,
 }
   claim @busy.size <= @limits.max_concurrent
 
-pub fn Lane.new(limits: Limits) -> Lane { Lane { limits } }
+// With `wait`, it's worth trying again after that long, or when another lookup ends.
+pub type Turn<T> = go(T) | wait(Duration)
+
+pub fn Lane.new(limits: Limits, now: MonotonicTime) -> Lane { Lane { limits, paused_until: now } }
 
 pub fn Lane.join(edit self, ticket: Ticket) {
   if not @busy.has(ticket) { _ = @waiting.add(ticket) }
@@ -26,11 +34,20 @@ pub fn Lane.join(edit self, ticket: Ticket) {
 pub fn Lane.leave(edit self, ticket: Ticket) { _ = @waiting.remove(ticket) }
 
 // Takes a place for the earliest application that's waiting, if the limits allow another lookup.
-pub fn Lane.admit(edit self) -> Ticket? {
-  if @busy.size >= @limits.max_concurrent { return none }
-  ticket = try @waiting.pop_first()
+pub fn Lane.admit(edit self, now: MonotonicTime) -> Turn<Ticket> {
+  claim if result is :go(ticket) { @busy.has(ticket) and now >= @paused_until }
+
+  if @waiting.is_empty() or @busy.size >= @limits.max_concurrent { return :wait(forever) }
+  if now < @paused_until { return :wait(@paused_until - now) }
+
+  ticket = @waiting.pop_first() else panic("it isn't empty")
   @busy.add(ticket)
-  ticket
+  :go(ticket)
+}
+
+// Pauses the whole lane, since what failed one lookup is likely to fail the next.
+pub fn Lane.record_failure(edit self, now: MonotonicTime, retry_after: Duration) {
+  @paused_until = max(@paused_until, now + max(@limits.retry_delay, retry_after))
 }
 
 pub fn Lane.release(edit self, ticket: Ticket) { @busy.swap_remove(ticket) }

@@ -16,7 +16,8 @@ const latency = 200ms
 data Call { registry: Text, applicant: Text, fact: Text, at: Moment }
 
 // An applicant's name says what's true of them, so "ace" has the facts a, c and e.
-shared type Registries { calls: List<Call> = [] }
+// The first calls get the responses in `first_responses`, in place of an answer.
+shared type Registries { calls: List<Call> = [], first_responses: List<FakeResponse> = [] }
 
 Registries is Peers {
   fn respond(edit self, request: PeerRequest) -> FakeResponse {
@@ -26,6 +27,7 @@ Registries is Peers {
     expect request.peer == model.fact_of(fact).registry
 
     @calls.push(Call { registry: request.peer, applicant, fact, at: request.at })
+    if @first_responses.get(@calls.size - 1) is some(response) { return response }
     FakeResponse { body: "\{\"holds\": {applicant.contains(fact)}\}", delay_ms: latency.ms() }
   }
 }
@@ -135,6 +137,26 @@ test "another registry stands in for one that's down" {
   with_tool(() => {
     set_peer("business", :status(503))
     expect decision_for(application("ace")) == "met c e"
+  })
+}
+
+test "a failed lookup is tried again after a pause, while more sensitive registries wait" {
+  with_tool(() => {
+    Peers.first_responses = [
+      FakeResponse { status: 500 },
+      FakeResponse { status: 429, headers: [("retry-after", "7")] },
+    ]
+    expect decision_for(application("ace")) == "met a e" and facts_asked() == "a a a e"
+    expect 500ms <= Peers.calls[1].at - Peers.calls[0].at < 1s
+    expect 7s <= Peers.calls[2].at - Peers.calls[1].at < 8s
+  })
+}
+
+test "a question is asked three times at most, and once if it's refused" {
+  with_tool(() => {
+    Peers.first_responses = [503, 503, 503, 403].map(status => FakeResponse { status })
+    expect decision_for(application("ace")) == "needs_documents e a?"
+    expect facts_asked() == "a a a c e"
   })
 }
 

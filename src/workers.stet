@@ -19,7 +19,7 @@ pub fn settle(registries: [Registry], take inquiries: List<Inquiry>) {
   bells = Bells { registries: registries.map(_ => Notify.new()), printer: Notify.new() }
   limits = Map.of(registries, registry => (registry.name, registry.limits))
 
-  with Schedule = Batch.new(limits, inquiries) {
+  with Schedule = Batch.new(limits, inquiries, Clock.monotonic()) {
     tasks.cancel_when(
       () => print_reports(count, bells.printer),
       () => tasks.each_index(registries.size, index => {
@@ -36,16 +36,19 @@ pub fn settle(registries: [Registry], take inquiries: List<Inquiry>) {
 fn work(registry: Registry, own_bell: Notify, bells: Bells) {
   while not tasks.is_canceled() {
     // Nothing may wait between `start` and `ask`, or another answer could settle the question.
-    lookup = Schedule.start(registry.name) else {
-      _ = own_bell.wait()
-      continue
+    lookup = match Schedule.start(registry.name, Clock.monotonic()) {
+      :go(started) => started
+      :wait(time) => {
+        _ = own_bell.wait(time)
+        continue
+      }
     }
 
     own_bell.wake_one()
     reply = registry.ask(lookup)
     if tasks.is_canceled() { return }
 
-    Schedule.finish(lookup, reply)
+    Schedule.finish(lookup, reply, Clock.monotonic())
     for bell in bells.registries { bell.wake_one() }
     bells.printer.wake_one()
   }
