@@ -8,6 +8,7 @@ pub type Lookup {
   pub readonly ticket: Ticket,
   pub readonly applicant: Text,
   pub readonly fact: Frozen<Fact>,
+  started: MonotonicTime,
 }
 
 pub type Reply =
@@ -51,7 +52,7 @@ pub fn Batch.start(edit self, registry: Str, now: MonotonicTime) -> Turn<Lookup>
 
   inquiry = @open.get(ticket) else panic("only open inquiries wait")
   fact = inquiry.question_for(registry) else panic("only inquiries with a question wait")
-  :go(Lookup { ticket, applicant: inquiry.application.applicant, fact })
+  :go(Lookup { ticket, applicant: inquiry.application.applicant, fact, started: now })
 }
 
 pub spec fn Batch.allows(self, lookup: Lookup) -> Bool {
@@ -63,17 +64,28 @@ pub spec fn Batch.allows(self, lookup: Lookup) -> Bool {
 pub fn Batch.finish(edit self, lookup: Lookup, reply: Reply, now: MonotonicTime) {
   edit lane = @lanes.get(lookup.fact.registry) else panic("every registry has a lane")
   lane.release(lookup.ticket)
-  if reply is :failed(retry_after) { lane.record_failure(now, retry_after) }
-
-  // Another registry's answer may have finished the inquiry meanwhile.
-  edit inquiry = @open.get(lookup.ticket) else return
+  was_down = lane.is_down
   match reply {
-    :answer(answer) => inquiry.record(lookup.fact.name, answer)
-    :no_answer => inquiry.give_up(lookup.fact.name)
-    :failed(_) => inquiry.record_failure(lookup.fact.name, lane.limits.attempts)
+    :failed(retry_after) => lane.record_failure(lookup.started, now, retry_after)
+    :answer(_) | :no_answer => lane.record_response(now)
   }
 
-  @route(lookup.ticket)
+  has_gone_down = lane.is_down and not was_down
+
+  // Another registry's answer may have finished the inquiry meanwhile.
+  if edit @open.get(lookup.ticket) is some(inquiry) {
+    match reply {
+      :answer(answer) => inquiry.record(lookup.fact.name, answer)
+      :no_answer => inquiry.give_up(lookup.fact.name)
+      :failed(_) => inquiry.record_failure(lookup.fact.name, lane.limits.attempts)
+    }
+
+    @route(lookup.ticket)
+  }
+
+  if has_gone_down {
+    for ticket in @open.keys().sorted() { @route(ticket) }
+  }
 }
 
 // Hands over the inquiries that have nothing left to ask. Each is handed over once.
@@ -81,7 +93,12 @@ pub fn Batch.take_finished(edit self) -> List<Inquiry> { replace(edit @finished,
 
 // Puts an inquiry that has changed in the right lanes, or with the finished ones.
 fn Batch.route(edit self, ticket: Ticket) {
-  inquiry = @open.get(ticket) else panic("only open inquiries change")
+  edit inquiry = @open.get(ticket) else panic("only open inquiries change")
+  for registry, lane in @lanes {
+    // A lookup that's still under way may yet be answered, and its end routes the inquiry again.
+    if lane.is_down and not lane.busy.has(ticket) { inquiry.give_up_on_registry(registry) }
+  }
+
   for registry, edit lane in @lanes {
     if inquiry.question_for(registry) is none { lane.leave(ticket) } else { lane.join(ticket) }
   }

@@ -60,6 +60,17 @@ test "a failed lookup isn't tried again once it's pointless" {
   expect batch.poll("residence") is none
 }
 
+test "a lookup that's under way when its registry is given up on still counts" {
+  inquiries = List.filled(3, inquiry_of(:fact("a")))
+  var batch = batch_of(inquiries, Limits { max_concurrent: 2, give_up_after: 1m })
+  slow = batch.next("business")
+  batch.reply(batch.next("business"), :failed(1h))
+  expect batch.take_finished().map(inquiry => inquiry.answers.size) == [0, 0]
+
+  batch.reply(slow, :answer(true))
+  expect batch.take_finished().map(inquiry => inquiry.answers.size) == [1]
+}
+
 // What the test knows of an application, apart from the batch.
 data Record {
   condition: Condition,

@@ -22,6 +22,7 @@ pub data RegistryEntry {
   timeout_ms: Positive = 10_000,
   attempts: Positive = 3,
   retry_delay_ms: Positive = 500,
+  give_up_after_ms: Positive = 60_000,
 }
 
 pub data FactEntry { registry: Text, document: Name }
@@ -62,6 +63,7 @@ fn registry_of(name: Str, entry: RegistryEntry) -> Registry {
       max_concurrent: entry.max_concurrent,
       attempts: entry.attempts,
       retry_delay: Duration.from_ms(entry.retry_delay_ms),
+      give_up_after: Duration.from_ms(entry.give_up_after_ms),
     },
   }
 }

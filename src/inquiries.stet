@@ -59,6 +59,12 @@ pub fn Inquiry.give_up(edit self, name: Str) {
   @pending.retain(fact => fact.name != name)
 }
 
+pub fn Inquiry.give_up_on_registry(edit self, registry: Str) {
+  claim identical(@answers, old @answers)
+
+  @pending.retain(fact => fact.registry != registry)
+}
+
 // Counts a failed lookup. The fact stays pending unless that was the last attempt.
 pub fn Inquiry.record_failure(edit self, name: Str, attempts: Int) {
   claim identical(@answers, old @answers)

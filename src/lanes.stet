@@ -5,8 +5,9 @@ pub type Positive = Int where it >= 1
 
 pub data Limits {
   max_concurrent: Positive,
-  attempts: Positive = 1,      // A question is asked at most this many times.
-  retry_delay: Duration = 0s,  // After a failure, the registry is left alone for this long.
+  attempts: Positive = 1,             // A question is asked at most this many times.
+  retry_delay: Duration = 0s,         // After a failure, the registry is left alone for this long.
+  give_up_after: Duration = forever,  // An outage may cost this much time.
 }
 
 // An application's position in the batch.
@@ -19,13 +20,21 @@ pub type Lane {
   pub readonly busy: Set<Ticket> = Set(),
   waiting: SortedSet<Ticket> = SortedSet.new(),
   pub readonly paused_until: MonotonicTime,
+  outage: Outage,
+  pub readonly is_down: Bool = false,  // It has been given up on, for the rest of the batch.
 }
   claim @busy.size <= @limits.max_concurrent
+
+// The time spent on failed lookups and their pauses since the registry last worked. Idle time is
+// left out, so two failures that are far apart aren't taken for one long outage.
+data Outage { length: Duration = 0s, counted_until: MonotonicTime }
 
 // With `wait`, it's worth trying again after that long, or when another lookup ends.
 pub type Turn<T> = go(T) | wait(Duration)
 
-pub fn Lane.new(limits: Limits, now: MonotonicTime) -> Lane { Lane { limits, paused_until: now } }
+pub fn Lane.new(limits: Limits, now: MonotonicTime) -> Lane {
+  Lane { limits, paused_until: now, outage: Outage { counted_until: now } }
+}
 
 pub fn Lane.join(edit self, ticket: Ticket) {
   if not @busy.has(ticket) { _ = @waiting.add(ticket) }
@@ -46,8 +55,20 @@ pub fn Lane.admit(edit self, now: MonotonicTime) -> Turn<Ticket> {
 }
 
 // Pauses the whole lane, since what failed one lookup is likely to fail the next.
-pub fn Lane.record_failure(edit self, now: MonotonicTime, retry_after: Duration) {
+pub fn Lane.record_failure(
+  edit self,
+  started: MonotonicTime,
+  now: MonotonicTime,
+  retry_after: Duration,
+) {
   @paused_until = max(@paused_until, now + max(@limits.retry_delay, retry_after))
+  added = @paused_until - max(started, @outage.counted_until)
+  @outage = Outage { length: @outage.length + added, counted_until: @paused_until }
+  if @outage.length > @limits.give_up_after { @is_down = true }
+}
+
+pub fn Lane.record_response(edit self, now: MonotonicTime) {
+  @outage = Outage { counted_until: now }
 }
 
 pub fn Lane.release(edit self, ticket: Ticket) { @busy.swap_remove(ticket) }

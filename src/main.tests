@@ -160,6 +160,22 @@ test "a question is asked three times at most, and once if it's refused" {
   })
 }
 
+test "a dead registry costs the batch about a minute, and turns nobody down" {
+  with_tool(() => {
+    set_peer_behavior(
+      "property",
+      each(
+        Behavior { delay: 1h },
+        Behavior { response: :status(500) },
+        Behavior { response: :status(503), headers: [("retry-after", "86400")] },
+      ),
+    )
+    began = Clock.now()
+    expect reports_for(crowd(150, "ae")).count(report => report.outcome is :needs_documents) == 150
+    expect Clock.now() - began < 65s
+  })
+}
+
 test "each registry is kept at its limit, and the registries work at the same time" {
   with_tool(() => {
     began = Clock.now()
