@@ -5,7 +5,7 @@ import system { Setting }
 import web
 import ./applications { Name }
 import ./conditions { Condition }
-import ./lanes { Limits, Positive }
+import ./lanes { Limits, Positive, Rate }
 import ./permits { Fact, Permit }
 import ./registries { Registry }
 
@@ -19,6 +19,7 @@ pub data RegistryEntry {
   url: Setting,
   sensitivity: Int,
   max_concurrent: Positive,
+  max_per_second: Rate?,
   timeout_ms: Positive = 10_000,
   attempts: Positive = 3,
   retry_delay_ms: Positive = 500,
@@ -61,6 +62,7 @@ fn registry_of(name: Str, entry: RegistryEntry) -> Registry {
     api: web.Client { site, timeout: Duration.from_ms(entry.timeout_ms) },
     limits: Limits {
       max_concurrent: entry.max_concurrent,
+      max_per_second: entry.max_per_second,
       attempts: entry.attempts,
       retry_delay: Duration.from_ms(entry.retry_delay_ms),
       give_up_after: Duration.from_ms(entry.give_up_after_ms),

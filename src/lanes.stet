@@ -1,10 +1,16 @@
 // The applications that are waiting for one registry, and the limits on asking it.
+import rate_limit { Window, WindowLimit }
 import sorted { SortedSet }
 
 pub type Positive = Int where it >= 1
+pub type Rate = Int where 1 <= it <= 0x7fff_ffff  // This is the most that a Window can count.
+
+// A registry counts a lookup when it arrives, and some take longer to get there than others.
+const second_with_margin = 1100ms
 
 pub data Limits {
   max_concurrent: Positive,
+  max_per_second: Rate? = none,
   attempts: Positive = 1,             // A question is asked at most this many times.
   retry_delay: Duration = 0s,         // After a failure, the registry is left alone for this long.
   give_up_after: Duration = forever,  // An outage may cost this much time.
@@ -19,6 +25,7 @@ pub type Lane {
   pub readonly limits: Limits,
   pub readonly busy: Set<Ticket> = Set(),
   waiting: SortedSet<Ticket> = SortedSet.new(),
+  recent_starts: Window = Window.new(),
   pub readonly paused_until: MonotonicTime,
   outage: Outage,
   pub readonly is_down: Bool = false,  // It has been given up on, for the rest of the batch.
@@ -48,6 +55,10 @@ pub fn Lane.admit(edit self, now: MonotonicTime) -> Turn<Ticket> {
 
   if @waiting.is_empty() or @busy.size >= @limits.max_concurrent { return :wait(forever) }
   if now < @paused_until { return :wait(@paused_until - now) }
+  if @limits.max_per_second is some(n) {
+    limit = WindowLimit { n, per: second_with_margin }
+    if @recent_starts.try_take(limit, now) is :wait(time) { return :wait(time) }
+  }
 
   ticket = @waiting.pop_first() else panic("it isn't empty")
   @busy.add(ticket)

@@ -185,6 +185,17 @@ test "each registry is kept at its limit, and the registries work at the same ti
   })
 }
 
+test "a registry's rate is kept to, counting the retries" {
+  with_tool(() => {
+    write_file("config.json", config_text(limits: `"max_concurrent": 20, "max_per_second": 4`))
+    Peers.first_responses = List.filled(2, FakeResponse { status: 500 })
+    began = Clock.now()
+    expect reports_for(crowd(18, "ae")).count(report => report.outcome is :met) == 18
+    expect most_within(1s, "business") == 4 and most_within(1s, "property") == 4
+    expect Clock.now() - began < 7s
+  })
+}
+
 // Returns the most calls that the registry got in any period of this length.
 fn most_within(period: Duration, registry: Str) -> Int {
   times = Peers.calls.filter(call => call.registry == registry).map(call => call.at)
