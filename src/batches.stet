@@ -2,6 +2,7 @@
 import ./inquiries { Inquiry }
 import ./lanes { Lane, Limits, Ticket, Turn }
 import ./permits { Fact }
+import ./tallies { Tally }
 
 // Leave to ask a registry one question. Only `Batch.start` makes one.
 pub type Lookup {
@@ -13,14 +14,15 @@ pub type Lookup {
 
 pub type Reply =
   | answer(Bool)
-  | no_answer  // The registry is working, but asking again wouldn't help.
-  | failed(retry_after: Duration)
+  | no_answer(problem: Text)  // The registry is working, but asking again wouldn't help.
+  | failed(problem: Text, retry_after: Duration)
 
 // An open inquiry waits in the lane of each registry that it has a question for, and in no other.
 pub type Batch {
   open: Map<Ticket, Inquiry> = Map(),
   lanes: Map<Text, Lane> = Map(),
   finished: List<Inquiry> = [],
+  tallies: Map<Text, Tally> = Map(),
 }
 
 // `registries` has to have every registry that the inquiries' permits use.
@@ -30,7 +32,11 @@ pub fn Batch.new(
   now: MonotonicTime,
 ) -> Batch {
   var batch = Batch {}
-  for name, limits in registries { batch.lanes[name] = Lane.new(limits, now) }
+  for name, limits in registries {
+    batch.lanes[name] = Lane.new(limits, now)
+    batch.tallies[name] = Tally { registry: name }
+  }
+
   for ticket, inquiry in take inquiries {
     batch.open[ticket] = inquiry
     batch.route(ticket)
@@ -52,6 +58,7 @@ pub fn Batch.start(edit self, registry: Str, now: MonotonicTime) -> Turn<Lookup>
 
   inquiry = @open.get(ticket) else panic("only open inquiries wait")
   fact = inquiry.question_for(registry) else panic("only inquiries with a question wait")
+  @tally_for(registry).lookups += 1
   :go(Lookup { ticket, applicant: inquiry.application.applicant, fact, started: now })
 }
 
@@ -66,18 +73,23 @@ pub fn Batch.finish(edit self, lookup: Lookup, reply: Reply, now: MonotonicTime)
   lane.release(lookup.ticket)
   was_down = lane.is_down
   match reply {
-    :failed(retry_after) => lane.record_failure(lookup.started, now, retry_after)
-    :answer(_) | :no_answer => lane.record_response(now)
+    :failed(_, retry_after) => lane.record_failure(lookup.started, now, retry_after)
+    :answer(_) | :no_answer(_) => lane.record_response(now)
   }
 
   has_gone_down = lane.is_down and not was_down
+  attempts = lane.limits.attempts
+
+  edit tally = @tally_for(lookup.fact.registry)
+  if reply is :no_answer(problem) | :failed(problem, _) { tally.record_problem(problem) }
+  if has_gone_down { tally.was_given_up_on = true }
 
   // Another registry's answer may have finished the inquiry meanwhile.
   if edit @open.get(lookup.ticket) is some(inquiry) {
     match reply {
       :answer(answer) => inquiry.record(lookup.fact.name, answer)
-      :no_answer => inquiry.give_up(lookup.fact.name)
-      :failed(_) => inquiry.record_failure(lookup.fact.name, lane.limits.attempts)
+      :no_answer(_) => inquiry.give_up(lookup.fact.name)
+      :failed(_, _) => inquiry.record_failure(lookup.fact.name, attempts)
     }
 
     @route(lookup.ticket)
@@ -90,6 +102,12 @@ pub fn Batch.finish(edit self, lookup: Lookup, reply: Reply, now: MonotonicTime)
 
 // Hands over the inquiries that have nothing left to ask. Each is handed over once.
 pub fn Batch.take_finished(edit self) -> List<Inquiry> { replace(edit @finished, []) }
+
+pub fn Batch.summary(self) -> List<Text> { @tallies.map((_, tally) => tally.summary()) }
+
+fn Batch.tally_for(self, registry: Str) -> edit Tally {
+  @tallies.get(registry) else panic("every registry has a tally")
+}
 
 // Puts an inquiry that has changed in the right lanes, or with the finished ones.
 fn Batch.route(edit self, ticket: Ticket) {

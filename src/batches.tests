@@ -55,7 +55,7 @@ test "a pointless lookup keeps its place, but doesn't hold up the decision" {
 
 test "a failed lookup isn't tried again once it's pointless" {
   var batch = batch_of([either_of_equals()], Limits { max_concurrent: 1, attempts: 3 })
-  batch.reply(batch.next("residence"), :failed(0s))
+  batch.reply(batch.next("residence"), :failed("timed out", 0s))
   batch.reply(batch.next("business"), :answer(true))
   expect batch.poll("residence") is none
 }
@@ -64,7 +64,7 @@ test "a lookup that's under way when its registry is given up on still counts" {
   inquiries = List.filled(3, inquiry_of(:fact("a")))
   var batch = batch_of(inquiries, Limits { max_concurrent: 2, give_up_after: 1m })
   slow = batch.next("business")
-  batch.reply(batch.next("business"), :failed(1h))
+  batch.reply(batch.next("business"), :failed("busy", 1h))
   expect batch.take_finished().map(inquiry => inquiry.answers.size) == [0, 0]
 
   batch.reply(slow, :answer(true))
@@ -113,8 +113,8 @@ test "in any order of replies, just the useful questions are asked" (seed: u64) 
     if running.is_empty() { break }
     lookup = running.swap_remove(rng.below(running.size))
     reply: Reply = match rng.below(6) {
-      0 => :no_answer
-      1 | 2 => :failed(0s)
+      0 => :no_answer("no record")
+      1 | 2 => :failed("timed out", 0s)
       else => :answer(rng.below(2) == 0)
     }
 
@@ -123,8 +123,8 @@ test "in any order of replies, just the useful questions are asked" (seed: u64) 
     name = lookup.fact.name
     match reply {
       :answer(answer) => record.answers[name] = answer
-      :no_answer => record.given_up.add(name)
-      :failed(_) => if not record.failed_once.add(name) { record.given_up.add(name) }
+      :no_answer(_) => record.given_up.add(name)
+      :failed(_, _) => if not record.failed_once.add(name) { record.given_up.add(name) }
     }
   }
 

@@ -50,9 +50,11 @@ fn run(options: Options) {
   offered = read_config()
   inquiries = read_inquiries(options.applications?.path(), offered)
   with Http = client.new_pool(quiet: true) {
-    workers.settle(offered.registries, inquiries) catch e {
+    summary = workers.settle(offered.registries, inquiries) catch e {
       fail Failure.output_lost("the output is incomplete: {e}")
     }
+
+    for line in summary { io.print_error(line) }
   }
 }
 

@@ -202,6 +202,22 @@ fn most_within(period: Duration, registry: Str) -> Int {
   times.map(from => times.count(time => from <= time < from + period)).max() else 0
 }
 
+test "the operator is told how each registry did" {
+  with_tool(() => {
+    Peers.first_responses = [FakeResponse { status: 404 }]
+    set_peer_behavior("property", Behavior {
+      response: :status(503),
+      headers: [("retry-after", "999")],
+    })
+
+    expect gather(application("ce")).stderr.lines() == [
+      "business: 1 lookup, 1 unanswered (the last: status 404)",
+      "residence: 1 lookup",
+      "property: 1 lookup, 1 unanswered (the last: status 503), and then it was given up on",
+    ]
+  })
+}
+
 test "an empty batch prints nothing" {
   with_tool(() => { expect reports_for("").is_empty() })
 }

@@ -17,19 +17,18 @@ data Answer is Json { holds: Bool? }
 // never sends it again by itself, after the question may have become pointless.
 pub fn Registry.ask(self, lookup: Lookup) -> Reply {
   question = json.encode(Question { applicant: lookup.applicant, fact: lookup.fact.name })
-  match @api.send("/lookups", web.Request { method: "POST", body: :json(question) }) {
-    :response(response) => reply_in(response)
-    else => :failed(0s)
-  }
+  sent = @api.send("/lookups", web.Request { method: "POST", body: :json(question) })
+  if sent is :response(response) { reply_in(response) } else { :failed(sent.describe(), 0s) }
 }
 
 fn reply_in(response: web.Response) -> Reply {
   match response.status {
     200 => {
-      answer = response.parse_json<Answer>() catch _ { return :failed(0s) }
-      if answer.holds is some(holds) { :answer(holds) } else { :no_answer }
+      answer = response.parse_json<Answer>() catch _ { return :failed("an unreadable reply", 0s) }
+      if answer.holds is some(holds) { :answer(holds) } else { :no_answer("it couldn't tell") }
     }
-    408 | 429 | 500..=599 => :failed(response.retry_after(Clock.now()) else 0s)
-    else => :no_answer
+    408 | 429 | 500..=599 =>
+      :failed("status {response.status}", response.retry_after(Clock.now()) else 0s)
+    else => :no_answer("status {response.status}")
   }
 }

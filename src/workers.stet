@@ -7,14 +7,15 @@ import ./inquiries { Inquiry }
 import ./registries { Registry }
 import ./reports { Report }
 
-shared port Schedule = Batch { start, finish, take_finished }
+shared port Schedule = Batch { start, finish, take_finished, summary }
 
 // A registry's idle workers wait on its bell. One is woken at a time, and if it finds work it wakes
 // the next, so a reply doesn't wake them all.
 type Bells { registries: List<Notify>, printer: Notify }
 
-// Prints each application's report as soon as it's settled, and returns after the last one.
-pub fn settle(registries: [Registry], take inquiries: List<Inquiry>) {
+// Prints each application's report as soon as it's settled, and then returns a line about each
+// registry.
+pub fn settle(registries: [Registry], take inquiries: List<Inquiry>) -> List<Text> {
   count = inquiries.size
   bells = Bells { registries: registries.map(_ => Notify.new()), printer: Notify.new() }
   limits = Map.of(registries, registry => (registry.name, registry.limits))
@@ -29,6 +30,8 @@ pub fn settle(registries: [Registry], take inquiries: List<Inquiry>) {
         })
       }),
     )
+
+    Schedule.summary()
   }
 }
 
