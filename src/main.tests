@@ -1,9 +1,11 @@
 // These tests run the real main against fake registries, on a simulated network and clock.
 import json
+import random
 import server/scenarios {
   Behavior, CommandResult, FakeResponse, PeerRequest, Peers, peer_address, run_command, set_peer,
   set_peer_behavior, start_command, write_file,
 }
+import ./conditions { Answers, Condition }
 import ./model { registry_names }
 import ./reports { Report }
 
@@ -41,9 +43,14 @@ fn facts_asked() -> Text { Peers.calls.map(call => call.fact).join(" ") }
 // The permit needs a or c, and e.
 const usual_condition = `{"all_of": [{"any_of": [{"fact": "c"}, {"fact": "a"}]}, {"fact": "e"}]}`
 
-fn config_text(condition: Str = usual_condition, limits: Str = `"max_concurrent": 3`) -> Text {
+fn config_text(
+  condition: Str = usual_condition,
+  limits: Str = `"max_concurrent": 3`,
+  is_ranked: Bool = true,
+) -> Text {
   var registries = List<Text>()
-  for sensitivity, name in registry_names {
+  for rank, name in registry_names {
+    sensitivity = if is_ranked { rank } else { 0 }
     url = peer_address(name)
     registries.push("\"{name}\": \{\"url\": \"{url}\", \"sensitivity\": {sensitivity}, {limits}\}")
   }
@@ -86,6 +93,10 @@ fn gather(input: Str) -> CommandResult { run_command("-c config.json", input: in
 fn reports_for(input: Str) -> List<Report> {
   run = gather(input)
   expect run.exit_code == 0
+  reports_in(run)
+}
+
+fn reports_in(run: CommandResult) -> List<Report> {
   run.stdout.lines().map(line => json.try_decode<Report>(line) else panic("not a report: {line}"))
 }
 
@@ -260,5 +271,118 @@ test "when the reader goes away, the lookups stop" {
     process = start_command("-c config.json batch")
     process.close_output()
     expect process.wait_for_exit(1m) == 3 and Peers.calls.size < 15
+  })
+}
+
+// ## Made-up batches
+
+data Person { name: Text, truth: Set<Text>, consents: List<Text> }
+
+// Writes a config with a random condition, and returns that with some people who apply under it.
+fn set_up_batch(edit rng: random.Rng) -> (Condition, List<Person>) {
+  condition = model.random_condition(edit rng)
+  condition_json = json.encode_deep(condition) catch _ { panic("it's shallow") }
+  write_file("config.json", config_text(condition_json))
+
+  var people = List<Person>()
+  for number in 0..6 {
+    facts = model.fact_names.filter(_ => rng.below(2) == 0)
+    consents = registry_names.filter(_ => rng.below(5) > 0)
+    people.push(Person { name: "{facts.join("")}{number}", truth: Set.of(facts), consents })
+  }
+
+  (condition, people)
+}
+
+fn batch_text(people: [Person]) -> Text {
+  people.map(person => application(person.name, person.consents)).join("")
+}
+
+// Checks the rules that have to hold whatever the registries do.
+fn check_report(report: Report, condition: Condition, people: [Person]) {
+  person = people.first_where(person => person.name == report.id) else panic("nobody applied")
+  calls = Peers.calls.filter(call => call.applicant == person.name)
+  expect calls.all(call => person.consents.has(call.registry))
+  expect report.facts.all(found => found.holds == person.truth.has(found.fact))
+  expect report.facts.all(found => calls.any(call => call.fact == found.fact))
+  expect report.documents.is_empty() == (report.outcome is not :needs_documents)
+
+  var shown = Map.of(report.facts, found => (found.fact, found.holds))
+  for document in report.documents { shown[document.fact] = true }
+  match report.outcome {
+    :unmet => expect model.is_surely_unmet(condition, shown)
+    :met | :needs_documents => expect model.is_surely_met(condition, shown)
+  }
+}
+
+// Runs the batch, and returns each person's one report.
+fn checked_reports(condition: Condition, people: [Person]) -> List<Report> {
+  reports = reports_for(batch_text(people))
+  expect reports.size == people.size
+  for report in reports { check_report(report, condition, people) }
+  people.map(person => reports.first_where(it => it.id == person.name) else panic("no report"))
+}
+
+test "working registries are asked all that's useful, and nothing else" (seed: u64) {
+  with_tool(() => {
+    var rng = random.new(seed)
+    (condition, people) = set_up_batch(edit rng)
+    for index, report in checked_reports(condition, people) {
+      person = people[index]
+      var answers = Answers()
+      for call in Peers.calls.filter(call => call.applicant == person.name) {
+        expect model.can_change(condition, answers, call.fact)
+        answers[call.fact] = person.truth.has(call.fact)
+      }
+
+      missing = model.fact_names.filter(name => model.can_change(condition, answers, name))
+      expect not missing.any(name => person.consents.has(model.fact_of(name).registry))
+      expect Set.of((report.documents + report.alternatives).map(it => it.fact)) == Set.of(missing)
+    }
+  })
+}
+
+test "flaky registries never cause a wrong decision or a lookup without consent" (seed: u64) {
+  with_tool(() => {
+    var rng = random.new(seed)
+    (condition, people) = set_up_batch(edit rng)
+    for registry in registry_names { set_peer(registry, :flaky(40), optional: true) }
+    _ = checked_reports(condition, people)
+  })
+}
+
+// With equal sensitivities, the registries race to settle each application.
+fn set_up_race() -> (Condition, List<Person>) {
+  condition = Condition.at_least(2, model.facts("a c e"))
+  condition_json = json.encode_deep(condition) catch _ { panic("it's shallow") }
+  write_file("config.json", config_text(condition_json, `"max_concurrent": 2`, is_ranked: false))
+  people = ["ace", "ac", "e", "0"].map(name => {
+    truth = Set.of(model.fact_names.filter(fact => name.contains(fact)))
+    Person { name, truth, consents: registry_names }
+  })
+
+  (condition, people)
+}
+
+test "whatever the network and the order of tasks, each application gets one sound decision" {
+  with_tool(() => {
+    (condition, people) = set_up_race()
+
+    // A run that's killed or can't print isn't able to finish, so that's left to the next test.
+    simulate(except: [:crash, :power_loss, :error], () => {
+      _ = checked_reports(condition, people)
+    })
+  })
+}
+
+test "a run that's cut short says so, has printed only sound decisions, and can be run again" {
+  with_tool(() => {
+    (condition, people) = set_up_race()
+    run = simulate(only: [:crash, :power_loss, :error], () => gather(batch_text(people)))
+    expect run.exit_code != 0 or reports_in(run).size == people.size
+    for report in reports_in(run) { check_report(report, condition, people) }
+
+    outcomes = checked_reports(condition, people).map(report => report.outcome)
+    expect outcomes == [:met, :met, :unmet, :unmet]
   })
 }
