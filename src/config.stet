@@ -59,7 +59,8 @@ fn registry_of(name: Str, entry: RegistryEntry) -> Registry {
   site = web.site(url) catch e { fail bad("registry", name, e.operator_message()) }
   Registry {
     name,
-    api: web.Client { site, timeout: Duration.from_ms(entry.timeout_ms) },
+    site,
+    timeout: Duration.from_ms(entry.timeout_ms),
     limits: Limits {
       max_concurrent: entry.max_concurrent,
       max_per_second: entry.max_per_second,

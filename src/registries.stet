@@ -4,7 +4,7 @@ import web
 import ./batches { Lookup, Reply }
 import ./lanes { Limits }
 
-pub data Registry { name: Text, api: web.Client, limits: Limits }
+pub data Registry { name: Text, site: web.Site, timeout: Duration, limits: Limits }
 
 data Question is Json { applicant: Text, fact: Text }
 
@@ -16,12 +16,18 @@ data Answer is Json { holds: Bool? }
 // It's a POST so that the applicant stays out of the registry's access log, and so that the client
 // never sends it again by itself, after the question may have become pointless.
 pub fn Registry.ask(self, lookup: Lookup) -> Reply {
+  require lookup.fact.registry == @name
+  claim web.Http.send.calls.size <= 1
+
   question = json.encode(Question { applicant: lookup.applicant, fact: lookup.fact.name })
-  sent = @api.send("/lookups", web.Request { method: "POST", body: :json(question) })
+  api = web.Client { site: @site, timeout: @timeout }
+  sent = api.send("/lookups", web.Request { method: "POST", body: :json(question) })
   if sent is :response(response) { reply_in(response) } else { :failed(sent.describe(), 0s) }
 }
 
 fn reply_in(response: web.Response) -> Reply {
+  claim if result is :answer(_) { response.status == 200 }
+
   match response.status {
     200 => {
       answer = response.parse_json<Answer>() catch _ { return :failed("an unreadable reply", 0s) }

@@ -37,6 +37,11 @@ pub fn settle(registries: [Registry], take inquiries: List<Inquiry>) -> List<Tex
 
 // Makes one lookup after another, until it's canceled.
 fn work(registry: Registry, own_bell: Notify, bells: Bells) {
+  // Each question that's sent is the one that the schedule has just allowed.
+  claim before Registry.ask(_, lookup) {
+    last Schedule.start returned turn and turn is :go(allowed) and identical(allowed, lookup)
+  }
+
   while not tasks.is_canceled() {
     // Nothing may wait between `start` and `ask`, or another answer could settle the question.
     lookup = match Schedule.start(registry.name, Clock.monotonic()) {
