@@ -17,11 +17,11 @@ pub type Inquiry {
   claim every fact in @pending { has_open_branch(@permit.condition, @answers, fact.name) }
 
 pub fn Inquiry.new(take application: Application, take permit: Frozen<Permit>) -> Inquiry {
-  answers = Answers()
-  deciding = deciding_facts(permit.condition, answers)
-  pending =
-    permit.facts.filter(fact => deciding.has(fact.name) and application.consents.has(fact.registry))
-  Inquiry { application, permit, answers, pending }
+  pending = permit.facts.filter(fact => {
+    permit.deciding.has(fact.name) and application.consents.has(fact.registry)
+  })
+
+  Inquiry { application, permit, answers: Answers(), pending }
 }
 
 pub fn Inquiry.is_finished(self) -> Bool { @pending.is_empty() }

@@ -1,6 +1,7 @@
 // A permit: its condition, and where each of its facts comes from.
 import json
-import ./conditions { Condition }
+import ./conditions { Answers, Condition }
+import ./relevance { deciding_facts, has_open_branch }
 
 pub data Fact {
   name: Text,
@@ -10,7 +11,13 @@ pub data Fact {
 }
 
 // `facts` has each fact once, the least sensitive first, and otherwise in the condition's order.
-pub type Permit { pub readonly condition: Condition, pub readonly facts: List<Frozen<Fact>> }
+// `deciding` names those that matter before any is answered, which is the same for every applicant.
+pub type Permit {
+  pub readonly condition: Condition,
+  pub readonly facts: List<Frozen<Fact>>,
+  pub readonly deciding: Set<Text>,
+}
+  claim every name in @deciding { has_open_branch(@condition, Answers(), name) }
 
 pub type Mistake = unknown_fact(Text) | no_parts | bad_count(needed: Int, parts: Int)
 
@@ -32,7 +39,8 @@ pub fn Permit.new(take condition: Condition, defined: Map<Text, Fact>) -> Permit
   }
 
   facts.sort_by(fact => fact.sensitivity)
-  Permit { condition, facts }
+  deciding = deciding_facts(condition, Answers())
+  Permit { condition, facts, deciding }
 }
 
 // Refuses a part that would pass or fail every applicant, whatever the facts.

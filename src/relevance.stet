@@ -44,6 +44,7 @@ pub fn deciding_facts(condition: Condition, answers: Answers) -> Set<Text> {
 
 // Tries both answers to the other repeated facts. Once none is left, each branch can be steered by
 // itself, so an open one can be made to decide.
+// allow(deep-input): It builds no nested value, and goes one level deeper for each repeated fact.
 fn can_decide(condition: Condition, answers: Answers, name: Str) -> Bool {
   open = open_facts(condition, answers)
   position = open.find_where(other => other == name) else return false
