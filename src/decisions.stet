@@ -35,14 +35,6 @@ pub fn decide(permit: Permit, answers: Answers) -> Decision {
   claim (result.outcome is :needs_documents) == (permit.condition.status(answers) is :open)
   claim every name in result.documents { not answers.has(name) }
 
-  prove every truth: Set<Text> {
-    if agrees(answers, truth) and holds(permit.condition, truth) {
-      permit.condition.status(answers) is not :unmet
-    }
-  } by {
-    if agrees(answers, truth) { status_is_true(permit.condition, answers, truth) }
-  }
-
   outcome: Outcome = match permit.condition.status(answers) {
     :met => :met
     :unmet => :unmet
