@@ -60,4 +60,4 @@ That a lookup goes to its own fact's registry is checked on every call.
 
 ## Size
 
-The batch is held in memory. 100,000 applications with nine facts each took about 600,000 lookups, 20 s of CPU and 105 MB. Finding out whether a repeated fact can still matter is a search, which can take exponential time. It's a few milliseconds for conditions with 64 uses of 30 facts, but took up to half a minute for random ones with 256 uses of 60.
+The batch is held in memory. 100,000 applications with nine facts each took about 600,000 lookups, 20 s of CPU and 105 MB. Finding out whether a repeated fact can still matter is a search, which can take exponential time. It took about 20 ms for conditions with 64 uses of 30 facts, but up to half a minute for random ones with 256 uses of 60.
