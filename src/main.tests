@@ -171,6 +171,72 @@ test "a question is asked three times at most, and once if it's refused" {
   })
 }
 
+// Gives one registry these settings, and leaves the others with their defaults.
+fn configure(registry: Str, extra_settings: Str) {
+  opening = "\"{registry}\": \{"
+  write_file("config.json", config_text().replace(opening, "{opening}{extra_settings}, "))
+}
+
+fn yes_after(delay: Duration) -> FakeResponse {
+  FakeResponse { body: `{"holds": true}`, delay_ms: delay.ms() }
+}
+
+test "a lookup may take as long as timeout_ms, and no longer" {
+  with_tool(() => {
+    timeout = each(2s, 10s, 45s)  // The default is 10 s.
+    if timeout != 10s { configure("business", "\"timeout_ms\": {timeout.ms()}") }
+    Peers.first_responses = [yes_after(timeout + 100ms), yes_after(timeout - 100ms)]
+    expect decision_for(application("e")) == "met a e" and facts_asked() == "a a e"
+    expect timeout + 500ms <= Peers.calls[1].at - Peers.calls[0].at < timeout + 600ms
+  })
+}
+
+test "a question is asked as many times as its own registry's attempts" {
+  with_tool(() => {
+    attempts = each(1, 2, 5)
+    configure("business", "\"attempts\": {attempts}")
+    Peers.first_responses = List.filled(attempts + 3, FakeResponse { status: 503 })
+    expect decision_for(application("ace")) == "needs_documents e a?"
+    expect facts_asked() == "{"a ".repeat(attempts)}c c c e"
+  })
+}
+
+test "a registry is left alone for retry_delay_ms, unless its Retry-After is longer" {
+  with_tool(() => {
+    delay = each(50ms, 4s)
+    configure("business", "\"retry_delay_ms\": {delay.ms()}")
+    Peers.first_responses = [
+      FakeResponse { status: 500 },
+      FakeResponse { status: 429, headers: [("retry-after", "2")] },
+    ]
+    expect decision_for(application("ace")) == "met a e" and facts_asked() == "a a a e"
+    expect delay <= Peers.calls[1].at - Peers.calls[0].at < delay + 100ms
+    expect max(delay, 2s) <= Peers.calls[2].at - Peers.calls[1].at < max(delay, 2s) + 100ms
+  })
+}
+
+test "an outage is waited out if it's shorter than give_up_after_ms, and not if it's longer" {
+  with_tool(() => {
+    limit = each(5s, 60s, 300s)  // The default is 60 s.
+    if limit != 60s { configure("business", "\"give_up_after_ms\": {limit.ms()}") }
+    outage = each(limit - 1s, limit + 1s)
+    headers: List<(Text, Text)> = [("retry-after", "{outage.seconds()}")]
+    Peers.first_responses = [FakeResponse { status: 503, headers }]
+    if outage < limit {
+      expect decision_for(application("ace")) == "met a e" and facts_asked() == "a a e"
+    } else {
+      expect decision_for(application("ace")) == "met c e" and facts_asked() == "a c e"
+    }
+  })
+}
+
+test "the order of asking comes from sensitivity, and not from the order of the config" {
+  with_tool(() => {
+    write_file("config.json", config_text().replace(`"sensitivity": 0`, `"sensitivity": 9`))
+    expect decision_for(application("ae")) == "met e a" and facts_asked() == "c e a"
+  })
+}
+
 test "a dead registry costs the batch about a minute, and turns nobody down" {
   with_tool(() => {
     set_peer_behavior(
