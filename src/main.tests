@@ -5,6 +5,7 @@ import server/scenarios {
   Behavior, CommandResult, FakeResponse, PeerRequest, Peers, peer_address, run_command, set_peer,
   set_peer_behavior, start_command, write_file,
 }
+import ./applications { Application }
 import ./conditions { Answers, Condition }
 import ./model { registry_names }
 import ./reports { Report }
@@ -73,15 +74,10 @@ fn with_tool(scene: fn()) {
 }
 
 fn application(applicant: Str, consents: [Text] = registry_names) -> Text {
-  form = applications.Application {
-    id: applicant,
-    applicant,
-    permit: "parking",
-    consents: Set.of(consents),
-  }
-
-  "{json.encode(form)}\n"
+  line_of(Application { id: applicant, applicant, permit: "parking", consents: Set.of(consents) })
 }
+
+fn line_of(form: Application) -> Text { "{json.encode(form)}\n" }
 
 // Returns a batch of applicants who have the same facts.
 fn crowd(count: Size, facts: Str) -> Text {
@@ -104,6 +100,10 @@ fn reports_in(run: CommandResult) -> List<Report> {
 // document.
 fn decision_for(input: Str) -> Text {
   [report] = reports_for(input) else panic("expected one report")
+  in_short(report)
+}
+
+fn in_short(report: Report) -> Text {
   facts = report.facts.map(found => if found.holds { found.fact } else { "-{found.fact}" })
   documents = report.documents.map(document => "{document.fact}?")
   "{report.outcome.name} {(facts + documents).join(" ")}"
@@ -450,5 +450,109 @@ test "a run that's cut short says so, has printed only sound decisions, and can 
 
     outcomes = checked_reports(condition, people).map(report => report.outcome)
     expect outcomes == [:met, :met, :unmet, :unmet]
+  })
+}
+
+// ## People with several applications
+
+// Writes a config that offers these permits.
+fn offer(conditions: [(Text, Condition)]) {
+  permits_json = json.encode_deep(Map.of_pairs(conditions)) catch _ { panic("it's shallow") }
+  write_file(
+    "config.json",
+    config_text().replace("\{\"parking\": {usual_condition}\}", permits_json),
+  )
+}
+
+fn form_of(id: Str, applicant: Str, permit: Str, consents: Str) -> Application {
+  Application { id, applicant, permit, consents: Set.of(consents.words().map(name => "{name}")) }
+}
+
+// Runs the batch, and returns each application's one report, in the batch's order.
+fn reports_on(forms: [Application]) -> List<Report> {
+  reports = reports_for(forms.map(line_of).join(""))
+  expect reports.size == forms.size
+  forms.map(form => reports.first_where(it => it.id == form.id) else panic("no report"))
+}
+
+fn facts_asked_about(applicant: Str) -> List<Text> {
+  Peers.calls.filter(call => call.applicant == applicant).map(call => call.fact).sorted()
+}
+
+test "one person's applications share neither consent nor answers" {
+  with_tool(() => {
+    offer([("parking", :all_of(model.facts("a c"))), ("stall", :all_of(model.facts("b d")))])
+    var forms: List<Application> = [
+      form_of("1", "abcd", "parking", "business"),
+      form_of("2", "abcd", each("parking", "stall"), "residence"),
+    ]
+    is_same_permit = forms[1].permit == "parking"
+    if each(false, true) { forms.reverse() }
+
+    reports = reports_on(forms).sorted_by(report => report.id)
+    expect in_short(reports[0]) == "needs_documents a c?"
+    expect in_short(reports[1])
+      == if is_same_permit { "needs_documents c a?" } else { "needs_documents d b?" }
+    expect reports.all(report => report.documents[0].reason is :no_consent)
+    expect Peers.calls.size == 2
+    expect facts_asked_about("abcd") == ["a", if is_same_permit { "c" } else { "d" }]
+  })
+}
+
+test "a question that's given up on for one application is still asked for the other" {
+  with_tool(() => {
+    offer([("parking", :fact("a"))])
+    Peers.first_responses = [FakeResponse { status: 404 }]
+    reports = reports_on(["1", "2"].map(id => form_of(id, "a", "parking", "business")))
+    expect reports.map(in_short).sorted() == ["met a", "needs_documents a?"]
+  })
+}
+
+// Returns what working registries would say about this application, if it were the only one.
+fn answers_alone(form: Application, condition: Condition) -> Answers {
+  var answers = Answers()
+  loop {
+    useful = condition.fact_names().map(name => model.fact_of(name)).filter(fact => {
+      form.consents.has(fact.registry) and model.can_change(condition, answers, fact.name)
+    })
+
+    next = useful.min_by(fact => fact.sensitivity) else return answers
+    answers[next.name] = form.applicant.contains(next.name)
+  }
+}
+
+test "each application is looked up and decided as if it were the only one" (seed: u64) {
+  with_tool(() => {
+    var rng = random.new(seed)
+    conditions = [model.random_condition(edit rng), model.random_condition(edit rng)]
+    offer([("0", conditions[0]), ("1", conditions[1])])
+
+    // The two names are also ids, though often of the other person's applications.
+    names = [0, 1].map(n => "{model.fact_names.filter(_ => rng.below(2) == 0).join("")}{n}")
+    var forms = List<Application>(), expected = List<Answers>()
+    for id in [names[0], names[1], "x", "y", "z"] {
+      permit = rng.below(2)
+      consents = registry_names.filter(_ => rng.below(3) > 0).join(" ")
+      form = form_of(id, names[rng.below(2)], "{permit}", consents)
+      expected.push(answers_alone(form, conditions[permit]))
+      forms.push(form)
+    }
+
+    reports = reports_on(forms)
+    expect Peers.calls.size == expected.sum(answers => answers.size)
+    for name in names {
+      var facts = List<Text>()
+      for index, form in forms {
+        if form.applicant == name { facts.append(expected[index].keys()) }
+      }
+
+      expect facts_asked_about(name) == facts.sorted()
+    }
+
+    for index, form in forms {
+      Peers.calls = []
+      expect reports_on([form]) == [reports[index]]
+      expect Peers.calls.map(call => call.fact) == expected[index].keys()
+    }
   })
 }

@@ -2,6 +2,8 @@
 """Runs a large batch against real sockets, and checks every lookup and every decision.
 
 usage: large_batch.py [APPLICATIONS]
+
+That many people apply once. A twentieth as many more apply for both permits.
 """
 import asyncio
 import collections
@@ -16,19 +18,41 @@ MAX_CONCURRENT = {"business": 64, "property": 48, "residence": 32}
 SENSITIVITY = {"business": 1, "property": 1, "residence": 2}
 REGISTRY_OF = {f"{registry}{n}": registry for registry in MAX_CONCURRENT for n in range(3)}
 BRANCHES = [[f"business{n}", f"property{n}", f"residence{n}"] for n in range(3)]
+BRANCHES_NEEDED = {"p": 2, "q": 1}
+PEOPLE = COUNT + COUNT // 20
 
 rng = random.Random(1)
-truths = [{fact for fact in REGISTRY_OF if rng.random() < 0.8} for _ in range(COUNT)]
-consents = [[registry for registry in MAX_CONCURRENT if rng.random() < 0.9] for _ in range(COUNT)]
+truths = [{fact for fact in REGISTRY_OF if rng.random() < 0.8} for _ in range(PEOPLE)]
+forms = {}
+consented = collections.defaultdict(set)
 running, most_running = collections.Counter(), collections.Counter()
 asked = []
 
 
-def qualifies(facts):
-    return sum(all(fact in facts for fact in branch) for branch in BRANCHES) >= 2
+def apply(n, permit, consents):
+    id = f"A{len(forms)}"
+    forms[id] = {"id": id, "applicant": str(n), "permit": permit, "consents": consents}
+    consented[n].update(consents)
+
+
+def make_up_forms():
+    for n in range(COUNT):
+        apply(n, "p", [registry for registry in MAX_CONCURRENT if rng.random() < 0.9])
+
+    # A person's two applications consent to different registries, so they share no question.
+    for n in range(COUNT, PEOPLE):
+        permit_of = {registry: rng.choice(["p", "q", None]) for registry in MAX_CONCURRENT}
+        for permit in BRANCHES_NEEDED:
+            apply(n, permit, [registry for registry, it in permit_of.items() if it == permit])
+
+
+def qualifies(permit, facts):
+    held = sum(all(fact in facts for fact in branch) for branch in BRANCHES)
+    return held >= BRANCHES_NEEDED[permit]
 
 
 def write_input():
+    branches = [{"all_of": [{"fact": fact} for fact in facts]} for facts in BRANCHES]
     config = {
         "registries": {
             registry: {
@@ -39,15 +63,12 @@ def write_input():
             for registry, limit in MAX_CONCURRENT.items()
         },
         "facts": {fact: {"registry": at, "document": fact} for fact, at in REGISTRY_OF.items()},
-        "permits": {
-            "p": {"at_least": [2, [{"all_of": [{"fact": f} for f in facts]} for facts in BRANCHES]]}
-        },
+        "permits": {name: {"at_least": [n, branches]} for name, n in BRANCHES_NEEDED.items()},
     }
     with open("config.json", "w") as file:
         json.dump(config, file)
     with open("batch", "w") as file:
-        for n in range(COUNT):
-            form = {"id": str(n), "applicant": str(n), "permit": "p", "consents": consents[n]}
+        for form in forms.values():
             print(json.dumps(form), file=file)
 
 
@@ -82,30 +103,34 @@ async def run_batch():
 
 
 def check_report(report):
-    n = int(report["id"])
-    hidden = {fact for fact, registry in REGISTRY_OF.items() if registry not in consents[n]}
-    if qualifies(truths[n] - hidden):
+    form = forms[report["id"]]
+    n, permit = int(form["applicant"]), form["permit"]
+    hidden = {fact for fact, registry in REGISTRY_OF.items() if registry not in form["consents"]}
+    if qualifies(permit, truths[n] - hidden):
         assert report["outcome"] == "met", report
-    elif qualifies(truths[n] | hidden):
+    elif qualifies(permit, truths[n] | hidden):
         assert report["outcome"] == "needs_documents", report
     else:
         assert report["outcome"] == "unmet", report
 
     listed = {found["fact"] for found in report["facts"]}
+    assert not listed & hidden, report
     assert all(found["holds"] == (found["fact"] in truths[n]) for found in report["facts"]), report
     if report["outcome"] == "unmet":
-        assert not qualifies(REGISTRY_OF.keys() - (listed - truths[n])), report
+        assert not qualifies(permit, REGISTRY_OF.keys() - (listed - truths[n])), report
     else:
-        assert qualifies(listed & truths[n] | {it["fact"] for it in report["documents"]}), report
+        documents = {it["fact"] for it in report["documents"]}
+        assert qualifies(permit, listed & truths[n] | documents), report
 
 
+make_up_forms()
 write_input()
 reports = asyncio.run(run_batch())
-assert sorted(int(report["id"]) for report in reports) == list(range(COUNT))
+assert sorted(report["id"] for report in reports) == sorted(forms)
 for report in reports:
     check_report(report)
 
-assert all(registry == REGISTRY_OF[fact] and registry in consents[n] for registry, n, fact in asked)
+assert all(registry == REGISTRY_OF[fact] and registry in consented[n] for registry, n, fact in asked)
 assert len(set(asked)) == len(asked), "a question was asked twice"
 assert all(most_running[registry] <= limit for registry, limit in MAX_CONCURRENT.items())
 assert most_running["business"] == MAX_CONCURRENT["business"], most_running
