@@ -79,6 +79,8 @@ pub fn Condition.fact_names(self) -> List<Text> {
     if mentions(self, name) { result.has(name) }
   }
 
+  claim every name in result { mentions(self, name) }
+
   match self {
     :fact(name) => [name]
     :all_of(parts) | :any_of(parts) | :at_least(_, parts) => {

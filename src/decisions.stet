@@ -33,7 +33,7 @@ pub fn decide(permit: Permit, answers: Answers) -> Decision {
 
   // Documents are only asked for if the answers leave it open, and not for an answered fact.
   claim (result.outcome is :needs_documents) == (permit.condition.status(answers) is :open)
-  claim every name in result.documents { not answers.has(name) }
+  claim every name in result.documents { not answers.has(name) and permit.has_fact(name) }
 
   outcome: Outcome = match permit.condition.status(answers) {
     :met => :met
@@ -54,7 +54,7 @@ fn ask_for_documents(permit: Permit, answers: Answers) -> Decision {
   proved require permit.condition.status(answers) is :open
   claim result.outcome is :needs_documents
   claim every name, answer in result.facts { answers.get(name) == answer }
-  claim every name in result.documents { not answers.has(name) }
+  claim every name in result.documents { not answers.has(name) and permit.has_fact(name) }
   claim every truth: Set<Text> { is_supported(result, permit.condition, truth) }
 
   needed = essential(permit, best_case(permit.condition, answers), answers)
@@ -73,6 +73,7 @@ fn ask_for_documents(permit: Permit, answers: Answers) -> Decision {
 // Returns the answers, with a yes for each of the condition's facts that has none.
 fn best_case(condition: Condition, answers: Answers) -> Answers {
   claim every name, answer in result { answer == (answers.get(name) else true) }
+  claim every name, _ in result { answers.has(name) or mentions(condition, name) }
   claim holds_with(condition, result, false) == holds_with(condition, answers, true)
 
   var hoped = copy answers

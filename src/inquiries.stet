@@ -15,6 +15,7 @@ pub type Inquiry {
 }
   claim every fact in @pending { @application.consents.has(fact.registry) }
   claim every fact in @pending { has_open_branch(@permit.condition, @answers, fact.name) }
+  claim every name, _ in @answers { @permit.has_fact(name) }
 
 pub fn Inquiry.new(take application: Application, take permit: Frozen<Permit>) -> Inquiry {
   pending = permit.facts.filter(fact => {
@@ -42,6 +43,7 @@ pub spec fn Inquiry.may_ask(self, fact: Fact) -> Bool {
 
 // Takes a registry's answer, and drops the questions that it makes pointless.
 pub fn Inquiry.record(edit self, name: Str, answer: Bool) {
+  require @permit.has_fact(name)
   claim @answers.get(name) == answer
   claim every other: Text {
     if other != name { @answers.get(other) == (old @answers).get(other) }

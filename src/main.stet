@@ -7,6 +7,7 @@ import io
 import settings
 import system
 import ./applications
+import ./batches
 import ./config { Config, ConfigFile }
 import ./inquiries { Inquiry }
 import ./workers
@@ -47,6 +48,10 @@ fn read_inquiries(path: Path?, offered: Config) -> List<Inquiry> {
 }
 
 fn run(options: Options) {
+  // Reports are all that's printed, and only their printer takes a finished inquiry.
+  claim never uses Stdout except [workers.print_reports]
+  claim never uses batches.Batch.take_finished except [workers.print_reports]
+
   offered = read_config()
   inquiries = read_inquiries(options.applications?.path(), offered)
   with Http = client.new_pool(quiet: true) {

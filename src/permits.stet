@@ -1,6 +1,6 @@
 // A permit: its condition, and where each of its facts comes from.
 import json
-import ./conditions { Answers, Condition }
+import ./conditions { Answers, Condition, mentions }
 import ./relevance { deciding_facts, has_open_branch }
 
 pub data Fact {
@@ -18,6 +18,13 @@ pub type Permit {
   pub readonly deciding: Set<Text>,
 }
   claim every name in @deciding { has_open_branch(@condition, Answers(), name) }
+  claim every name: Text {
+    if mentions(@condition, name) {
+      any fact in @facts { fact.name == name }
+    }
+  }
+
+pub fn Permit.has_fact(self, name: Str) -> Bool { @facts.any(fact => fact.name == name) }
 
 pub type Mistake = unknown_fact(Text) | no_parts | bad_count(needed: Int, parts: Int)
 
@@ -32,6 +39,12 @@ pub Mistake is Shown {
 }
 
 pub fn Permit.new(take condition: Condition, defined: Map<Text, Fact>) -> Permit {
+  proved require every name, fact in defined { fact.name == name }
+  claim if succeeds { result.condition == old condition }
+  claim if succeeds {
+    every fact in result.facts { defined.get(fact.name) == fact }
+  }
+
   check_counts(condition)
   var facts = List<Frozen<Fact>>()
   for name in Set.of(condition.fact_names()) {

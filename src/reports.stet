@@ -1,6 +1,7 @@
 // What's printed for each application.
 import json { Json }
-import ./decisions { Outcome, decide }
+import ./conditions { Condition, agrees, holds }
+import ./decisions { Decision, Outcome, decide, is_supported }
 import ./inquiries { Inquiry }
 import ./permits { Fact }
 import ./relevance { deciding_facts }
@@ -19,14 +20,71 @@ pub data Finding { fact: Text, registry: Text, holds: Bool }
 pub data Document { document: Text, fact: Text, registry: Text, reason: Reason }
 pub type Reason = no_consent | no_answer
 
+// Says that the report has the decision's outcome, facts and documents, and no others.
+pub spec fn Report.states(self, decision: Decision) -> Bool {
+  @outcome == decision.outcome
+    and (every found in @facts { decision.facts.get(found.fact) == found.holds })
+    and (every name, _ in decision.facts {
+      any found in @facts { found.fact == name }
+    })
+    and (every needed in @documents { decision.documents.has(needed.fact) })
+    and (every name in decision.documents {
+      any needed in @documents { needed.fact == name }
+    })
+}
+
+// Says that the report is right for an applicant of whom its facts are true, whatever else is.
+pub spec fn Report.is_right_for(self, condition: Condition, truth: Set<Text>) -> Bool {
+  if any found in @facts { truth.has(found.fact) != found.holds } { return true }
+  match @outcome {
+    :met => holds(condition, truth)
+    :unmet => not holds(condition, truth)
+    :needs_documents => holds(condition, truth)
+      or any needed in @documents { not truth.has(needed.fact) }
+  }
+}
+
+// Returns the line that's printed for this application.
+pub fn line_for(inquiry: Inquiry) -> Text {
+  claim result.ends_with("\n") and json.spells(result.bytes[..result.size - 1], Report(inquiry))
+
+  "{json.encode(Report(inquiry))}\n"
+}
+
 pub fn Report.new(inquiry: Inquiry) -> Report {
+  claim result.id == inquiry.application.id
+  claim result.states(decide(inquiry.permit, inquiry.answers))
+
+  // What the applicant reads never turns them down for want of an answer.
+  claim every truth: Set<Text> {
+    if agrees(inquiry.answers, truth) and holds(inquiry.permit.condition, truth) {
+      result.outcome is not :unmet
+    }
+  }
+
+  // The facts that they read were recorded, and are enough, along with any documents.
+  claim every found in result.facts { inquiry.answers.get(found.fact) == found.holds }
+  claim every truth: Set<Text> { result.is_right_for(inquiry.permit.condition, truth) }
+
   decision = decide(inquiry.permit, inquiry.answers)
   helpful = deciding_facts(inquiry.permit.condition, inquiry.answers)
 
   var facts = List<Finding>(), documents = List<Document>(), alternatives = List<Document>()
-  for fact in inquiry.permit.facts {
-    if decision.facts.get(fact.name) is some(holds) {
-      facts.push(Finding { fact: fact.name, registry: fact.registry, holds })
+  for at, fact in inquiry.permit.facts {
+    invariant every done in inquiry.permit.facts[..at] {
+      if decision.facts.has(done.name) {
+        any found in facts { found.fact == done.name }
+      }
+    }
+
+    invariant every done in inquiry.permit.facts[..at] {
+      if decision.documents.has(done.name) {
+        any needed in documents { needed.fact == done.name }
+      }
+    }
+
+    if decision.facts.get(fact.name) is some(answer) {
+      facts.push(Finding { fact: fact.name, registry: fact.registry, holds: answer })
     } else if decision.documents.has(fact.name) {
       documents.push(document_for(inquiry, fact))
     } else if helpful.has(fact.name) {

@@ -1,11 +1,10 @@
 // Runs a batch, with a task for each lookup that may be under way, and one that prints the reports.
 import io
-import json
 import tasks { Notify }
 import ./batches { Batch }
 import ./inquiries { Inquiry }
 import ./registries { Registry }
-import ./reports { Report }
+import ./reports { line_for }
 
 shared port Schedule = Batch { start, finish, take_finished, summary }
 
@@ -16,6 +15,11 @@ type Bells { registries: List<Notify>, printer: Notify }
 // Prints each application's report as soon as it's settled, and then returns a line about each
 // registry.
 pub fn settle(registries: [Registry], take inquiries: List<Inquiry>) -> List<Text> {
+  // There's one printer, and it waits for as many reports as there are applications.
+  claim print_reports.calls.size <= 1
+  claim before print_reports(expected, _) { expected == (old inquiries).size }
+  claim if succeeds { print_reports returned _ }
+
   count = inquiries.size
   bells = Bells { registries: registries.map(_ => Notify.new()), printer: Notify.new() }
   limits = Map.of(registries, registry => (registry.name, registry.limits))
@@ -63,11 +67,37 @@ fn work(registry: Registry, own_bell: Notify, bells: Bells) {
 }
 
 fn print_reports(count: Int, bell: Notify) {
+  // The nth line is the report on the nth inquiry that's handed over, even in a run that's cut
+  // short.
+  claim before io.write_stdout(line) {
+    inquiries_taken().get(io.write_stdout.calls.size) is some(inquiry)
+      and line == line_for(inquiry).bytes
+  }
+
+  // It only succeeds once it has `count` of them, and has printed every one.
+  claim if succeeds {
+    io.write_stdout.calls.size == inquiries_taken().size >= count
+  }
+
+  claim if succeeds { io.write_stdout never failed }
+
   var printed = 0
   while printed < count {
+    invariant printed == inquiries_taken().size
+    invariant printed == io.write_stdout.calls.size
+
     finished = Schedule.take_finished()
     if finished.is_empty() and bell.wait() is not :woke { fail NoAnswer {} }
-    for inquiry in finished { io.write_stdout("{json.encode(Report(inquiry))}\n") }
+    for at, inquiry in finished {
+      invariant io.write_stdout.calls.size == printed + at
+
+      io.write_stdout(line_for(inquiry))
+    }
+
     printed += finished.size
   }
+}
+
+spec fn inquiries_taken() -> [Inquiry] {
+  Schedule.take_finished.calls.flat_map(call => call.result else [])
 }
