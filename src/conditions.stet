@@ -14,8 +14,11 @@ pub type Answers = Map<Text, Bool>
 
 pub type Status = met | unmet | open
 
+// The facts that really hold of an applicant, whether or not a registry has said so.
+pub type Truth = SpecSet<Text>
+
 // What a condition means, for an applicant of whom exactly the facts in `truth` hold.
-pub spec fn holds(condition: Condition, truth: Set<Text>) -> Bool {
+pub spec fn holds(condition: Condition, truth: Truth) -> Bool {
   match condition {
     :fact(name) => truth.has(name)
     :all_of(parts) => parts.count(part => holds(part, truth)) == parts.size
@@ -24,7 +27,7 @@ pub spec fn holds(condition: Condition, truth: Set<Text>) -> Bool {
   }
 }
 
-pub spec fn agrees(answers: Answers, truth: Set<Text>) -> Bool {
+pub spec fn agrees(answers: Answers, truth: Truth) -> Bool {
   every name, answer in answers { truth.has(name) == answer }
 }
 
@@ -92,7 +95,7 @@ pub fn Condition.fact_names(self) -> List<Text> {
 }
 
 // A condition is only called met or unmet if it's so however the unanswered facts turn out.
-pub proof fn status_is_true(condition: Condition, answers: Answers, truth: Set<Text>) {
+pub proof fn status_is_true(condition: Condition, answers: Answers, truth: Truth) {
   require agrees(answers, truth)
   claim if condition.status(answers) is :met { holds(condition, truth) }
   claim if condition.status(answers) is :unmet { not holds(condition, truth) }
@@ -100,7 +103,7 @@ pub proof fn status_is_true(condition: Condition, answers: Answers, truth: Set<T
   truth_is_between_guesses(condition, answers, truth)
 }
 
-proof fn truth_is_between_guesses(condition: Condition, answers: Answers, truth: Set<Text>) {
+pub proof fn truth_is_between_guesses(condition: Condition, answers: Answers, truth: Truth) {
   require agrees(answers, truth)
   claim if holds_with(condition, answers, false) { holds(condition, truth) }
   claim if holds(condition, truth) { holds_with(condition, answers, true) }

@@ -1,5 +1,7 @@
 // Turns the answers that were gathered into a decision, with just the facts that support it.
-import ./conditions { Answers, Condition, agrees, holds, holds_with, mentions, status_is_true }
+import ./conditions {
+  Answers, Condition, Truth, agrees, holds, holds_with, mentions, status_is_true,
+}
 import ./permits { Permit }
 
 pub type Outcome = met | unmet | needs_documents
@@ -11,7 +13,7 @@ pub data Decision {
 }
 
 // Says that the decision is right for an applicant of whom its facts are true, whatever else is.
-pub spec fn is_supported(decision: Decision, condition: Condition, truth: Set<Text>) -> Bool {
+pub spec fn is_supported(decision: Decision, condition: Condition, truth: Truth) -> Bool {
   if not agrees(decision.facts, truth) { return true }
   match decision.outcome {
     :met => holds(condition, truth)
@@ -23,13 +25,13 @@ pub spec fn is_supported(decision: Decision, condition: Condition, truth: Set<Te
 
 pub fn decide(permit: Permit, answers: Answers) -> Decision {
   // Nobody is turned down who might qualify, so a missing answer never counts against them.
-  claim every truth: Set<Text> {
+  claim every truth: Truth {
     if agrees(answers, truth) and holds(permit.condition, truth) { result.outcome is not :unmet }
   }
 
   // The listed facts are the registries' own, and are enough.
   claim every name, answer in result.facts { answers.get(name) == answer }
-  claim every truth: Set<Text> { is_supported(result, permit.condition, truth) }
+  claim every truth: Truth { is_supported(result, permit.condition, truth) }
 
   // Documents are only asked for if the answers leave it open, and not for an answered fact.
   claim (result.outcome is :needs_documents) == (permit.condition.status(answers) is :open)
@@ -42,7 +44,7 @@ pub fn decide(permit: Permit, answers: Answers) -> Decision {
   }
 
   decision = Decision { outcome, facts: essential(permit, answers, answers) }
-  prove every truth: Set<Text> { is_supported(decision, permit.condition, truth) } by {
+  prove every truth: Truth { is_supported(decision, permit.condition, truth) } by {
     if agrees(decision.facts, truth) { status_is_true(permit.condition, decision.facts, truth) }
   }
 
@@ -55,7 +57,7 @@ fn ask_for_documents(permit: Permit, answers: Answers) -> Decision {
   claim result.outcome is :needs_documents
   claim every name, answer in result.facts { answers.get(name) == answer }
   claim every name in result.documents { not answers.has(name) and permit.has_fact(name) }
-  claim every truth: Set<Text> { is_supported(result, permit.condition, truth) }
+  claim every truth: Truth { is_supported(result, permit.condition, truth) }
 
   needed = essential(permit, best_case(permit.condition, answers), answers)
   var facts = copy needed, missing = copy needed
@@ -63,7 +65,7 @@ fn ask_for_documents(permit: Permit, answers: Answers) -> Decision {
   missing.retain((name, _) => not answers.has(name))
 
   decision = Decision { outcome: :needs_documents, facts, documents: Set.of(missing.keys()) }
-  prove every truth: Set<Text> { is_supported(decision, permit.condition, truth) } by {
+  prove every truth: Truth { is_supported(decision, permit.condition, truth) } by {
     if agrees(needed, truth) { status_is_true(permit.condition, needed, truth) }
   }
 

@@ -1,5 +1,17 @@
 // Finds the facts that can still change a condition's answer.
-import ./conditions { Answers, Condition, holds_with }
+import ./conditions {
+  Answers, Condition, Truth, agrees, holds, holds_with, truth_is_between_guesses,
+}
+
+// Says that this fact can still change the answer: it would, for someone whom the answers describe.
+pub spec fn can_matter(condition: Condition, answers: Answers, name: Text) -> Bool {
+  not answers.has(name)
+    and any truth: Truth { agrees(answers, truth) and hinges_on(condition, truth, name) }
+}
+
+pub spec fn hinges_on(condition: Condition, truth: Truth, name: Text) -> Bool {
+  holds(condition, truth.with_key(name)) and not holds(condition, truth.without(name))
+}
 
 // Says that some branch leads down to this fact without passing through a settled condition.
 pub spec fn has_open_branch(condition: Condition, answers: Answers, name: Text) -> Bool {
@@ -17,6 +29,9 @@ pub spec fn has_open_branch(condition: Condition, answers: Answers, name: Text) 
 // Returns the fact at the end of each open branch, from left to right.
 fn open_facts(condition: Condition, answers: Answers) -> List<Text> {
   claim every name in result { has_open_branch(condition, answers, name) }
+  claim every name: Text {
+    if has_open_branch(condition, answers, name) { result.has(name) }
+  }
 
   if condition.status(answers) is not :open { return [] }
   match condition {
@@ -35,8 +50,17 @@ fn open_facts(condition: Condition, answers: Answers) -> List<Text> {
 // branch is still open, but a alone decides.
 pub fn deciding_facts(condition: Condition, answers: Answers) -> Set<Text> {
   claim every name in result { has_open_branch(condition, answers, name) }
+  claim every name: Text {
+    if can_matter(condition, answers, name) { result.has(name) }
+  }
 
   open = open_facts(condition, answers)
+  prove every name: Text {
+    if can_matter(condition, answers, name) { open.has(name) }
+  } by {
+    what_matters_is_open(condition, answers, name)
+  }
+
   var names = Set.of(open)
   if names.size < open.size { names.retain(name => can_decide(condition, answers, name)) }
   names
@@ -45,20 +69,32 @@ pub fn deciding_facts(condition: Condition, answers: Answers) -> Set<Text> {
 // Tries both answers to the other repeated facts. Once none is left, each branch can be steered by
 // itself, so an open one can be made to decide.
 // allow(deep-input): It builds no nested value, and goes one level deeper for each repeated fact.
-fn can_decide(condition: Condition, answers: Answers, name: Str) -> Bool {
+fn can_decide(condition: Condition, answers: Answers, name: Text) -> Bool {
+  claim if can_matter(condition, answers, name) { result }
+
   open = open_facts(condition, answers)
+  proof what_matters_is_open(condition, answers, name)
   position = open.find_where(other => other == name) else return false
   repeated = nearest_repeated(open, position) else return true
-  [true, false].any(guess => {
-    var supposed = copy answers
-    supposed[repeated] = guess
-    can_decide(condition, supposed, name)
-  })
+  can_decide(condition, supposing(answers, repeated, true), name)
+    or can_decide(condition, supposing(answers, repeated, false), name)
+}
+
+fn supposing(answers: Answers, name: Text, answer: Bool) -> Answers {
+  claim every other: Text {
+    result.get(other) == if other == name { some(answer) } else { answers.get(other) }
+  }
+
+  var supposed = copy answers
+  supposed[name] = answer
+  supposed
 }
 
 // Returns another fact that's in `names` more than once. The nearest is the likeliest to close the
 // branch at `position`, which spares the search the parts of the condition that are unrelated.
 fn nearest_repeated(names: [Text], position: Size) -> Text? {
+  claim if result is some(other) { other != names[position] }
+
   var uses = Map<Str, Int>()
   for name in names { uses.increment(name) }
 
@@ -70,4 +106,33 @@ fn nearest_repeated(names: [Text], position: Size) -> Text? {
   }
 
   names[try nearest]
+}
+
+proof fn what_matters_is_open(condition: Condition, answers: Answers, name: Text) {
+  claim if can_matter(condition, answers, name) { has_open_branch(condition, answers, name) }
+
+  prove every truth: Truth {
+    if not answers.has(name) and agrees(answers, truth) and hinges_on(condition, truth, name) {
+      has_open_branch(condition, answers, name)
+    }
+  } by {
+    hinge_is_open(condition, answers, name, truth)
+  }
+}
+
+proof fn hinge_is_open(condition: Condition, answers: Answers, name: Text, truth: Truth) {
+  require not answers.has(name), agrees(answers, truth), hinges_on(condition, truth, name)
+  claim has_open_branch(condition, answers, name)
+
+  truth_is_between_guesses(condition, answers, truth.with_key(name))
+  truth_is_between_guesses(condition, answers, truth.without(name))
+  if condition is :all_of(parts) | :any_of(parts) | :at_least(_, parts) {
+    prove every part in parts {
+      if hinges_on(part, truth, name) { has_open_branch(part, answers, name) }
+    } by {
+      hinge_is_open(part, answers, name, truth)
+    }
+
+    prove any part in parts { hinges_on(part, truth, name) }
+  }
 }

@@ -1,6 +1,6 @@
 // What's printed for each application.
 import json { Json }
-import ./conditions { Condition, agrees, holds }
+import ./conditions { Condition, Truth, agrees, holds }
 import ./decisions { Decision, Outcome, decide, is_supported }
 import ./inquiries { Inquiry }
 import ./permits { Fact }
@@ -34,7 +34,7 @@ pub spec fn Report.states(self, decision: Decision) -> Bool {
 }
 
 // Says that the report is right for an applicant of whom its facts are true, whatever else is.
-pub spec fn Report.is_right_for(self, condition: Condition, truth: Set<Text>) -> Bool {
+pub spec fn Report.is_right_for(self, condition: Condition, truth: Truth) -> Bool {
   if any found in @facts { truth.has(found.fact) != found.holds } { return true }
   match @outcome {
     :met => holds(condition, truth)
@@ -56,7 +56,7 @@ pub fn Report.new(inquiry: Inquiry) -> Report {
   claim result.states(decide(inquiry.permit, inquiry.answers))
 
   // What the applicant reads never turns them down for want of an answer.
-  claim every truth: Set<Text> {
+  claim every truth: Truth {
     if agrees(inquiry.answers, truth) and holds(inquiry.permit.condition, truth) {
       result.outcome is not :unmet
     }
@@ -64,7 +64,7 @@ pub fn Report.new(inquiry: Inquiry) -> Report {
 
   // The facts that they read were recorded, and are enough, along with any documents.
   claim every found in result.facts { inquiry.answers.get(found.fact) == found.holds }
-  claim every truth: Set<Text> { result.is_right_for(inquiry.permit.condition, truth) }
+  claim every truth: Truth { result.is_right_for(inquiry.permit.condition, truth) }
 
   decision = decide(inquiry.permit, inquiry.answers)
   helpful = deciding_facts(inquiry.permit.condition, inquiry.answers)
