@@ -2,7 +2,7 @@
 import ./applications { Application }
 import ./conditions { Answers }
 import ./permits { Fact, Permit }
-import ./relevance { deciding_facts, has_open_branch }
+import ./relevance { can_matter, deciding_facts, has_open_branch, mattered_earlier }
 
 // `pending` has the facts that a registry may still be asked for, including any that it's being
 // asked for now.
@@ -11,13 +11,46 @@ pub type Inquiry {
   pub readonly permit: Frozen<Permit>,
   pub readonly answers: Answers,
   pub readonly pending: List<Frozen<Fact>>,
-  failures: Map<Text, Int> = Map(),
+  pub readonly failures: Map<Text, Int> = Map(),
+  pub readonly facts_given_up: ProofOnly<SpecSet<Text>> = proof_only(SpecSet<Text>()),
+  pub readonly registries_given_up: ProofOnly<SpecSet<Text>> = proof_only(SpecSet<Text>()),
 }
   claim every fact in @pending { @application.consents.has(fact.registry) }
   claim every fact in @pending { has_open_branch(@permit.condition, @answers, fact.name) }
   claim every name, _ in @answers { @permit.has_fact(name) }
+  claim every fact in @pending { @permit.facts.has(fact) and not @has_given_up_on(fact) }
+  // No useful question is ever lost.
+  claim every fact in @permit.facts {
+    if @is_useful(fact) { @pending.has(fact) }
+  }
+  claim every method {
+    identical(@application, old @application) and identical(@permit, old @permit)
+  }
+  claim every method except [record] { identical(@answers, old @answers) }
+  claim every method except [record_failure] { identical(@failures, old @failures) }
+  claim every method except [give_up, record_failure] {
+    identical(@facts_given_up, old @facts_given_up)
+  }
+  claim every method except [give_up_on_registry] {
+    identical(@registries_given_up, old @registries_given_up)
+  }
+
+pub spec fn Inquiry.has_given_up_on(self, fact: Fact) -> Bool {
+  @facts_given_up.has(fact.name) or @registries_given_up.has(fact.registry)
+}
+
+// Says that a question has consent, can still change the answer, and hasn't been given up on.
+pub spec fn Inquiry.is_useful(self, fact: Fact) -> Bool {
+  @application.consents.has(fact.registry)
+    and can_matter(@permit.condition, @answers, fact.name)
+    and not @has_given_up_on(fact)
+}
 
 pub fn Inquiry.new(take application: Application, take permit: Frozen<Permit>) -> Inquiry {
+  claim identical(result.application, old application) and identical(result.permit, old permit)
+  claim result.answers.is_empty() and result.failures.is_empty()
+  claim result.facts_given_up.is_empty() and result.registries_given_up.is_empty()
+
   pending = permit.facts.filter(fact => {
     permit.deciding.has(fact.name) and application.consents.has(fact.registry)
   })
@@ -25,7 +58,14 @@ pub fn Inquiry.new(take application: Application, take permit: Frozen<Permit>) -
   Inquiry { application, permit, answers: Answers(), pending }
 }
 
-pub fn Inquiry.is_finished(self) -> Bool { @pending.is_empty() }
+pub fn Inquiry.is_finished(self) -> Bool {
+  // Nobody is asked for a document that a registry might still have spared them.
+  claim if result {
+    every fact in @permit.facts { not @is_useful(fact) }
+  }
+
+  @pending.is_empty()
+}
 
 // Returns what this registry may be asked now, if anything.
 pub fn Inquiry.question_for(self, registry: Str) -> Frozen<Fact>? {
@@ -35,42 +75,69 @@ pub fn Inquiry.question_for(self, registry: Str) -> Frozen<Fact>? {
   @pending.first_where(fact => fact.registry == registry and fact.sensitivity == lowest.sensitivity)
 }
 
-pub spec fn Inquiry.may_ask(self, fact: Fact) -> Bool {
-  @application.consents.has(fact.registry)
+pub spec fn Inquiry.may_ask(self, fact: Frozen<Fact>) -> Bool {
+  @permit.facts.has(fact)
+    and @application.consents.has(fact.registry)
+    and not @has_given_up_on(fact)
     and has_open_branch(@permit.condition, @answers, fact.name)
-    and every other in @pending { fact.sensitivity <= other.sensitivity }
+    and (every other in @pending { fact.sensitivity <= other.sensitivity })
+    and every other in @permit.facts {
+      if @is_useful(other) { fact.sensitivity <= other.sensitivity }
+    }
 }
 
 // Takes a registry's answer, and drops the questions that it makes pointless.
 pub fn Inquiry.record(edit self, name: Str, answer: Bool) {
-  require @permit.has_fact(name)
+  require @permit.has_fact(name), not @answers.has(name)
   claim @answers.get(name) == answer
   claim every other: Text {
     if other != name { @answers.get(other) == (old @answers).get(other) }
   }
 
   @answers[name] = answer
+  prove every other: Text {
+    if can_matter(@permit.condition, @answers, other) {
+      can_matter(@permit.condition, old @answers, other)
+    }
+  } by {
+    mattered_earlier(@permit.condition, old @answers, @answers, other)
+  }
+
   deciding = deciding_facts(@permit.condition, @answers)
   @pending.retain(fact => deciding.has(fact.name))
 }
 
 // Stops asking for a fact, which stays unanswered.
 pub fn Inquiry.give_up(edit self, name: Str) {
-  claim identical(@answers, old @answers)
+  claim identical(@facts_given_up, (old @facts_given_up).with_key(name))
 
+  @facts_given_up = proof_only(@facts_given_up.with_key(name))
   @pending.retain(fact => fact.name != name)
 }
 
 pub fn Inquiry.give_up_on_registry(edit self, registry: Str) {
-  claim identical(@answers, old @answers)
+  claim identical(@registries_given_up, (old @registries_given_up).with_key(registry))
 
+  @registries_given_up = proof_only(@registries_given_up.with_key(registry))
   @pending.retain(fact => fact.registry != registry)
 }
 
 // Counts a failed lookup. The fact stays pending unless that was the last attempt.
 pub fn Inquiry.record_failure(edit self, name: Str, attempts: Int) {
-  claim identical(@answers, old @answers)
+  claim every other: Text {
+    @failure_count(other) == (old self).failure_count(other) + if other == name { 1 } else { 0 }
+  }
 
-  @failures.increment(name)
-  if @failures.get(name) is some(count) and count >= attempts { @give_up(name) }
+  spec was_last = (old self).failure_count(name) + 1 >= attempts
+  claim if was_last {
+    identical(@facts_given_up, (old @facts_given_up).with_key(name))
+  }
+
+  claim if not was_last { identical(@facts_given_up, old @facts_given_up) }
+
+  count = (@failures.get(name) else 0) + 1
+  @failures[name] = count
+  if count >= attempts { @give_up(name) }
 }
+
+pub spec fn Inquiry.failure_count(self, name: Text) -> Int { @failures.get(name) else 0 }

@@ -1,7 +1,7 @@
 // A permit: its condition, and where each of its facts comes from.
 import json
 import ./conditions { Answers, Condition, mentions }
-import ./relevance { deciding_facts, has_open_branch }
+import ./relevance { can_matter, deciding_facts, has_open_branch }
 
 pub data Fact {
   name: Text,
@@ -18,6 +18,9 @@ pub type Permit {
   pub readonly deciding: Set<Text>,
 }
   claim every name in @deciding { has_open_branch(@condition, Answers(), name) }
+  claim every name: Text {
+    if can_matter(@condition, Answers(), name) { @deciding.has(name) }
+  }
   claim every name: Text {
     if mentions(@condition, name) {
       any fact in @facts { fact.name == name }

@@ -108,6 +108,16 @@ fn nearest_repeated(names: [Text], position: Size) -> Text? {
   names[try nearest]
 }
 
+// A fact that has become pointless stays so, since answers are only ever added.
+pub proof fn mattered_earlier(condition: Condition, earlier: Answers, later: Answers, name: Text) {
+  require every answered, answer in earlier { later.get(answered) == answer }
+  claim if can_matter(condition, later, name) { can_matter(condition, earlier, name) }
+
+  prove every truth: Truth {
+    if agrees(later, truth) { agrees(earlier, truth) }
+  }
+}
+
 proof fn what_matters_is_open(condition: Condition, answers: Answers, name: Text) {
   claim if can_matter(condition, answers, name) { has_open_branch(condition, answers, name) }
 
