@@ -1,5 +1,5 @@
 // Schedules a batch's lookups. It doesn't wait or call anything, so each step is indivisible.
-import ./inquiries { Inquiry }
+import ./inquiries { Inquiry, Progress }
 import ./lanes { Lane, Limits, Ticket, Turn }
 import ./permits { Fact }
 import ./tallies { Tally }
@@ -21,8 +21,29 @@ pub type Reply =
 pub type Batch {
   open: Map<Ticket, Inquiry> = Map(),
   lanes: Map<Text, Lane> = Map(),
-  finished: List<Inquiry> = [],
+  finished: Map<Ticket, Inquiry> = Map(),
   tallies: Map<Text, Tally> = Map(),
+}
+  claim every ticket, _ in @open { not @finished.has(ticket) }
+  // An inquiry only gives up on a whole registry if that's down.
+  claim every _, inquiry in @open { blames_only_outages(inquiry, @lanes) }
+  claim every _, inquiry in @finished { blames_only_outages(inquiry, @lanes) }
+  // Only a reply changes an inquiry.
+  claim every pub method except [finish] { identical(@open, old @open) }
+  claim every pub method except [finish, take_finished] { identical(@finished, old @finished) }
+
+spec fn blames_only_outages(inquiry: Inquiry, lanes: Map<Text, Lane>) -> Bool {
+  every registry: Text {
+    if inquiry.registries_given_up.has(registry) {
+      lanes.get(registry) is some(lane) and lane.is_down
+    }
+  }
+}
+
+// This is none if the inquiry has been handed over.
+spec fn Batch.progress(self, ticket: Ticket) -> Progress? {
+  inquiry = @open.get(ticket) else try @finished.get(ticket)
+  inquiry.progress()
 }
 
 // `registries` has to have every registry that the inquiries' permits use.
@@ -31,6 +52,8 @@ pub fn Batch.new(
   take inquiries: List<Inquiry>,
   now: MonotonicTime,
 ) -> Batch {
+  proved require every inquiry in inquiries { inquiry.registries_given_up.is_empty() }
+
   var batch = Batch {}
   for name, limits in registries {
     batch.lanes[name] = Lane.new(limits, now)
@@ -38,6 +61,10 @@ pub fn Batch.new(
   }
 
   for ticket, inquiry in take inquiries {
+    invariant every later: Ticket {
+      if later >= ticket { batch.progress(later) is none }
+    }
+
     batch.open[ticket] = inquiry
     batch.route(ticket)
   }
@@ -69,6 +96,31 @@ pub spec fn Batch.allows(self, lookup: Lookup) -> Bool {
 }
 
 pub fn Batch.finish(edit self, lookup: Lookup, reply: Reply, now: MonotonicTime) {
+  // The reply is recorded against its own application, if that's still open, and no other changes.
+  claim if (old @open).get(lookup.ticket) is some(was) {
+    @progress(lookup.ticket) is some(progress)
+      and (old @lanes).get(lookup.fact.registry) is some(lane)
+      and match reply {
+        :answer(answer) => progress.adds_answer(was.progress(), lookup.fact.name, answer)
+        :no_answer(_) => progress.gives_up(was.progress(), lookup.fact.name)
+        :failed(_, _) =>
+          progress.adds_failure(was.progress(), lookup.fact.name, lane.limits.attempts)
+      }
+  }
+
+  claim every ticket: Ticket {
+    if ticket != lookup.ticket or not (old @open).has(ticket) {
+      identical(@progress(ticket), (old self).progress(ticket))
+    }
+  }
+
+  // An unavailable registry never counts against anyone, since it changes nobody's answers.
+  claim every ticket: Ticket {
+    if reply is not :answer(_) {
+      identical(@progress(ticket)?.answers, (old self).progress(ticket)?.answers)
+    }
+  }
+
   edit lane = @lanes.get(lookup.fact.registry) else panic("every registry has a lane")
   lane.release(lookup.ticket)
   was_down = lane.is_down
@@ -95,13 +147,18 @@ pub fn Batch.finish(edit self, lookup: Lookup, reply: Reply, now: MonotonicTime)
     @route(lookup.ticket)
   }
 
-  if has_gone_down {
-    for ticket in @open.keys().sorted() { @route(ticket) }
-  }
+  if has_gone_down { @route_all() }
 }
 
 // Hands over the inquiries that have nothing left to ask. Each is handed over once.
-pub fn Batch.take_finished(edit self) -> List<Inquiry> { replace(edit @finished, []) }
+pub fn Batch.take_finished(edit self) -> List<Inquiry> {
+  claim identical(result, (old @finished).entry_list().map(entry => entry.value))
+  claim @finished.is_empty()
+
+  var inquiries = List<Inquiry>()
+  for _, inquiry in take replace(edit @finished, Map()) { inquiries.push(inquiry) }
+  inquiries
+}
 
 pub fn Batch.summary(self) -> List<Text> { @tallies.map((_, tally) => tally.summary()) }
 
@@ -109,8 +166,20 @@ fn Batch.tally_for(self, registry: Str) -> edit Tally {
   @tallies.get(registry) else panic("every registry has a tally")
 }
 
+fn Batch.route_all(edit self) {
+  claim every ticket: Ticket { identical(@progress(ticket), (old self).progress(ticket)) }
+
+  for ticket in @open.keys().sorted() {
+    invariant every other: Ticket { identical(@progress(other), (old self).progress(other)) }
+
+    @route(ticket)
+  }
+}
+
 // Puts an inquiry that has changed in the right lanes, or with the finished ones.
 fn Batch.route(edit self, ticket: Ticket) {
+  claim every other: Ticket { identical(@progress(other), (old self).progress(other)) }
+
   edit inquiry = @open.get(ticket) else panic("only open inquiries change")
   for registry, lane in @lanes {
     // A lookup that's still under way may yet be answered, and its end routes the inquiry again.
@@ -121,5 +190,5 @@ fn Batch.route(edit self, ticket: Ticket) {
     if inquiry.question_for(registry) is none { lane.leave(ticket) } else { lane.join(ticket) }
   }
 
-  if inquiry.is_finished() and @open.swap_remove(ticket) is some(done) { @finished.push(done) }
+  if inquiry.is_finished() and @open.swap_remove(ticket) is some(done) { @finished[ticket] = done }
 }

@@ -35,6 +35,36 @@ pub type Inquiry {
     identical(@registries_given_up, old @registries_given_up)
   }
 
+// The part of an inquiry that only a reply about it may change.
+pub spec data Progress { answers: Answers, failures: Map<Text, Int>, facts_given_up: SpecSet<Text> }
+
+pub spec fn Inquiry.progress(self) -> Progress {
+  Progress { answers: @answers, failures: @failures, facts_given_up: @facts_given_up }
+}
+
+pub spec fn Progress.adds_answer(self, was: Progress, name: Text, answer: Bool) -> Bool {
+  identical(self, Progress { ..was, answers: @answers })
+    and @answers.get(name) == answer
+    and every other: Text {
+      other == name or @answers.get(other) == was.answers.get(other)
+    }
+}
+
+pub spec fn Progress.gives_up(self, was: Progress, name: Text) -> Bool {
+  identical(self, Progress { ..was, facts_given_up: was.facts_given_up.with_key(name) })
+}
+
+// A failure uses one attempt, and the fact is given up on just when that was the last.
+pub spec fn Progress.adds_failure(self, was: Progress, name: Text, attempts: Int) -> Bool {
+  count = (was.failures.get(name) else 0) + 1
+  counted = Progress { ..was, failures: @failures }
+  @failures.get(name) == count
+    and (every other: Text {
+      other == name or @failures.get(other) == was.failures.get(other)
+    })
+    and if count >= attempts { @gives_up(counted, name) } else { identical(self, counted) }
+}
+
 pub spec fn Inquiry.has_given_up_on(self, fact: Fact) -> Bool {
   @facts_given_up.has(fact.name) or @registries_given_up.has(fact.registry)
 }
@@ -124,20 +154,9 @@ pub fn Inquiry.give_up_on_registry(edit self, registry: Str) {
 
 // Counts a failed lookup. The fact stays pending unless that was the last attempt.
 pub fn Inquiry.record_failure(edit self, name: Str, attempts: Int) {
-  claim every other: Text {
-    @failure_count(other) == (old self).failure_count(other) + if other == name { 1 } else { 0 }
-  }
-
-  spec was_last = (old self).failure_count(name) + 1 >= attempts
-  claim if was_last {
-    identical(@facts_given_up, (old @facts_given_up).with_key(name))
-  }
-
-  claim if not was_last { identical(@facts_given_up, old @facts_given_up) }
+  claim @progress().adds_failure((old self).progress(), name, attempts)
 
   count = (@failures.get(name) else 0) + 1
   @failures[name] = count
   if count >= attempts { @give_up(name) }
 }
-
-pub spec fn Inquiry.failure_count(self, name: Text) -> Int { @failures.get(name) else 0 }

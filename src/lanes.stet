@@ -31,6 +31,8 @@ pub type Lane {
   pub readonly is_down: Bool = false,  // It has been given up on, for the rest of the batch.
 }
   claim @busy.size <= @limits.max_concurrent
+  claim every method { @limits == old @limits }
+  claim every method except [record_failure] { @is_down == old @is_down }
 
 // The time spent on failed lookups and their pauses since the registry last worked. Idle time is
 // left out, so two failures that are far apart aren't taken for one long outage.
@@ -72,6 +74,8 @@ pub fn Lane.record_failure(
   now: MonotonicTime,
   retry_after: Duration,
 ) {
+  claim @is_down == (old @is_down or @outage.length > @limits.give_up_after)
+
   @paused_until = max(@paused_until, now + max(@limits.retry_delay, retry_after))
   added = @paused_until - max(started, @outage.counted_until)
   @outage = Outage { length: @outage.length + added, counted_until: @paused_until }

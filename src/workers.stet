@@ -15,6 +15,8 @@ type Bells { registries: List<Notify>, printer: Notify }
 // Prints each application's report as soon as it's settled, and then returns a line about each
 // registry.
 pub fn settle(registries: [Registry], take inquiries: List<Inquiry>) -> List<Text> {
+  proved require every inquiry in inquiries { inquiry.registries_given_up.is_empty() }
+
   // There's one printer, and it waits for as many reports as there are applications.
   claim print_reports.calls.size <= 1
   claim before print_reports(expected, _) { expected == (old inquiries).size }
