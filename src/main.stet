@@ -52,6 +52,10 @@ fn run(options: Options) {
   claim never uses Stdout except [workers.print_reports]
   claim never uses batches.Batch.take_finished except [workers.print_reports]
 
+  // Only a worker asks a registry or records a reply.
+  claim never uses network except [workers.work]
+  claim never uses batches.Batch.finish except [workers.work]
+
   offered = read_config()
   inquiries = read_inquiries(options.applications?.path(), offered)
   with Http = client.new_pool(quiet: true) {

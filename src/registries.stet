@@ -19,14 +19,31 @@ pub fn Registry.ask(self, lookup: Lookup) -> Reply {
   require lookup.fact.registry == @name
   claim web.Http.send.calls.size <= 1
 
+  // The request is about the lookup's applicant and fact.
+  claim before web.Client.send(api, _, request) {
+    identical(api.site, @site)
+      and api.timeout == @timeout
+      and request.body is :json(body)
+      and json.spells(body, Question { applicant: lookup.applicant, fact: lookup.fact.name })
+  }
+
+  // A yes or a no is only ever what the registry's response said.
+  claim if result is :answer(holds) {
+    last web.Client.send returned sent and sent is :response(response) and says(response, holds)
+  }
+
   question = json.encode(Question { applicant: lookup.applicant, fact: lookup.fact.name })
   api = web.Client { site: @site, timeout: @timeout }
   sent = api.send("/lookups", web.Request { method: "POST", body: :json(question) })
   if sent is :response(response) { reply_in(response) } else { :failed(sent.describe(), 0s) }
 }
 
+spec fn says(response: web.Response, holds: Bool) -> Bool {
+  response.status == 200 and response.parse_json<Answer>() returns answer and answer.holds == holds
+}
+
 fn reply_in(response: web.Response) -> Reply {
-  claim if result is :answer(_) { response.status == 200 }
+  claim if result is :answer(holds) { says(response, holds) }
 
   match response.status {
     200 => {

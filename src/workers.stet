@@ -48,7 +48,20 @@ fn work(registry: Registry, own_bell: Notify, bells: Bells) {
     last Schedule.start returned turn and turn is :go(allowed) and identical(allowed, lookup)
   }
 
+  // What the schedule is told is what the registry replied to that lookup, and it's told once.
+  claim before Schedule.finish(lookup, reply, _) {
+    last Registry.ask(_, asked) returned given and identical(asked, lookup) and given == reply
+  }
+
+  claim before Schedule.finish(_, _, _) {
+    Schedule.finish.calls.size + 1 == Registry.ask.calls.size
+  }
+
+  claim before Schedule.start(_, _) { Schedule.finish.calls.size == Registry.ask.calls.size }
+
   while not tasks.is_canceled() {
+    invariant Schedule.finish.calls.size == Registry.ask.calls.size
+
     // Nothing may wait between `start` and `ask`, or another answer could settle the question.
     lookup = match Schedule.start(registry.name, Clock.monotonic()) {
       :go(started) => started
