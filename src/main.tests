@@ -144,6 +144,14 @@ test "a reply that isn't a yes or a no never counts as a no" {
   })
 }
 
+test "a redirect isn't followed, since that would be a lookup that nothing has allowed" {
+  with_tool(() => {
+    status = each(301, 302, 303, 307, 308)
+    Peers.first_responses = [FakeResponse { status, headers: [("location", "/lookups")] }]
+    expect decision_for(application("ae")) == "needs_documents e a?" and facts_asked() == "a c e"
+  })
+}
+
 test "another registry stands in for one that's down" {
   with_tool(() => {
     set_peer("business", :status(503))

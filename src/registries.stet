@@ -17,7 +17,10 @@ data Answer is Json { holds: Bool? }
 // never sends it again by itself, after the question may have become pointless.
 pub fn Registry.ask(self, lookup: Lookup) -> Reply {
   require lookup.fact.registry == @name
+
+  // It makes at most one request, so it follows no redirect either.
   claim web.Http.send.calls.size <= 1
+  claim before web.Http.send(_, _, request) { request.max_redirects == 0 }
 
   // The request is about the lookup's applicant and fact.
   claim before web.Client.send(api, _, request) {
