@@ -23,8 +23,26 @@ pub type Batch {
   lanes: Map<Text, Lane> = Map(),
   finished: Map<Ticket, Inquiry> = Map(),
   tallies: Map<Text, Tally> = Map(),
+  given: ProofOnly<List<Inquiry>> = proof_only([]),  // The inquiries as they began, by ticket.
+  handed_over: ProofOnly<List<Ticket>> = proof_only([]),
 }
-  claim every ticket, _ in @open { not @finished.has(ticket) }
+  // Each application is open, finished or handed over, and just one of those, once.
+  claim every ticket: Ticket {
+    Int(@open.has(ticket)) + Int(@finished.has(ticket)) + @handed_over.count_of(ticket)
+      == Int(0 <= ticket < @given.size)
+  }
+  claim @open.size + @finished.size + @handed_over.size == @given.size
+  // A ticket always stands for the same application, under the same permit.
+  claim every ticket, inquiry in @open {
+    @given.get(ticket) is some(first) and inquiry.continues(first)
+  }
+  claim every ticket, inquiry in @finished {
+    @given.get(ticket) is some(first) and inquiry.continues(first)
+  }
+  // No application is decided while it has a question left.
+  claim every _, inquiry in @finished { inquiry.is_finished() }
+  claim every method except [tally_for] { identical(@given, old @given) }
+  claim every method except [take_finished, tally_for] { @handed_over == old @handed_over }
   // An inquiry only gives up on a whole registry if that's down.
   claim every _, inquiry in @open { blames_only_outages(inquiry, @lanes) }
   claim every _, inquiry in @finished { blames_only_outages(inquiry, @lanes) }
@@ -53,6 +71,10 @@ pub fn Batch.new(
   now: MonotonicTime,
 ) -> Batch {
   proved require every inquiry in inquiries { inquiry.registries_given_up.is_empty() }
+  claim identical(result.given, old inquiries) and result.handed_over.is_empty()
+  claim every ticket, inquiry in old inquiries {
+    identical(result.progress(ticket), some(inquiry.progress()))
+  }
 
   var batch = Batch {}
   for name, limits in registries {
@@ -61,10 +83,14 @@ pub fn Batch.new(
   }
 
   for ticket, inquiry in take inquiries {
-    invariant every later: Ticket {
-      if later >= ticket { batch.progress(later) is none }
+    invariant identical(batch.given, (old inquiries)[..ticket]) and batch.handed_over.is_empty()
+    invariant every earlier in 0..ticket {
+      identical(batch.progress(earlier), some((old inquiries)[earlier].progress()))
     }
 
+    prove inquiry.registries_given_up.is_empty()
+    prove every registry: Text { not inquiry.registries_given_up.has(registry) }
+    batch.given = proof_only(batch.given + [inquiry])
     batch.open[ticket] = inquiry
     batch.route(ticket)
   }
@@ -154,10 +180,26 @@ pub fn Batch.finish(edit self, lookup: Lookup, reply: Reply, now: MonotonicTime)
 pub fn Batch.take_finished(edit self) -> List<Inquiry> {
   claim identical(result, (old @finished).entry_list().map(entry => entry.value))
   claim @finished.is_empty()
+  claim @handed_over == old @handed_over + (old @finished).entry_list().map(entry => entry.key)
 
+  @handed_over = proof_only(@handed_over + @finished.entry_list().map(entry => entry.key))
   var inquiries = List<Inquiry>()
   for _, inquiry in take replace(edit @finished, Map()) { inquiries.push(inquiry) }
   inquiries
+}
+
+// The printer stops when it has been handed as many inquiries as there are applications. By then it
+// has been handed each of them exactly once.
+pub proof fn each_is_handed_over_once(batch: Batch) {
+  claim every ticket in batch.handed_over {
+    0 <= ticket < batch.given.size and batch.handed_over.count_of(ticket) == 1
+  }
+
+  claim if batch.handed_over.size >= batch.given.size {
+    every ticket: Ticket {
+      if 0 <= ticket < batch.given.size { batch.handed_over.has(ticket) }
+    }
+  }
 }
 
 pub fn Batch.summary(self) -> List<Text> { @tallies.map((_, tally) => tally.summary()) }

@@ -23,9 +23,7 @@ pub type Inquiry {
   claim every fact in @permit.facts {
     if @is_useful(fact) { @pending.has(fact) }
   }
-  claim every method {
-    identical(@application, old @application) and identical(@permit, old @permit)
-  }
+  claim every method { @continues(old self) }
   claim every method except [record] { identical(@answers, old @answers) }
   claim every method except [record_failure] { identical(@failures, old @failures) }
   claim every method except [give_up, record_failure] {
@@ -63,6 +61,10 @@ pub spec fn Progress.adds_failure(self, was: Progress, name: Text, attempts: Int
       other == name or @failures.get(other) == was.failures.get(other)
     })
     and if count >= attempts { @gives_up(counted, name) } else { identical(self, counted) }
+}
+
+pub spec fn Inquiry.continues(self, was: Inquiry) -> Bool {
+  identical(@application, was.application) and identical(@permit, was.permit)
 }
 
 pub spec fn Inquiry.has_given_up_on(self, fact: Fact) -> Bool {
