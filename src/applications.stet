@@ -14,8 +14,17 @@ pub data BadLine { number: Int, problem: Text }
 
 // Fails at the first line that's malformed, repeats an id, or names something that isn't offered.
 pub fn parse(input: [u8], permits: Set<Text>, registries: Set<Text>) -> List<Application> {
+  // No two applications share an id, so each report names just one.
+  claim if succeeds {
+    every later in 0..result.size {
+      every earlier in 0..later { result[earlier].id != result[later].id }
+    }
+  }
+
   var applications = List<Application>(), ids = Set<Text>(), number = 0
   for line in input.split('\n') {
+    invariant every application in applications { ids.has(application.id) }
+
     number += 1
     if line.trim().is_empty() { continue }
 

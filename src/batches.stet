@@ -70,7 +70,7 @@ pub fn Batch.new(
   take inquiries: List<Inquiry>,
   now: MonotonicTime,
 ) -> Batch {
-  proved require every inquiry in inquiries { inquiry.registries_given_up.is_empty() }
+  proved require every inquiry in inquiries { inquiry.is_new() }
   claim identical(result.given, old inquiries) and result.handed_over.is_empty()
   claim every ticket, inquiry in old inquiries {
     identical(result.progress(ticket), some(inquiry.progress()))

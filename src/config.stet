@@ -28,13 +28,35 @@ pub data RegistryEntry {
 
 pub data FactEntry { registry: Text, document: Name }
 
-pub data Config { registries: List<Registry>, permits: Map<Text, Frozen<Permit>> }
+pub type Config {
+  pub readonly registries: List<Registry>,
+  pub readonly permits: Map<Text, Frozen<Permit>>,
+}
+  claim every _, permit in @permits {
+    every fact in permit.facts {
+      any registry in @registries { registry.name == fact.registry }
+    }
+  }
 
 pub data BadConfig { problem: Text }
 
 pub fn Config.new(file: ConfigFile) -> Config {
+  // Each permit has the condition that the file gives it, and each fact the file's registry and
+  // rank.
+  claim if succeeds {
+    every name, permit in result.permits { file.offers(name, permit) }
+  }
+
+  claim if succeeds {
+    every registry in result.registries {
+      file.registries.get(registry.name) is some(entry) and entry.describes(registry)
+    }
+  }
+
   var facts = Map<Text, Fact>()
   for name, entry in file.facts {
+    invariant every key, fact in facts { fact.name == key and file.defines(fact) }
+
     source = file.registries.get(entry.registry)
       else fail bad("fact", name, "there's no registry {json.quote(entry.registry)}")
     facts[name] = Fact {
@@ -47,14 +69,45 @@ pub fn Config.new(file: ConfigFile) -> Config {
 
   var permits = Map<Text, Frozen<Permit>>()
   for name, condition in file.permits {
+    invariant every key, permit in permits { file.offers(key, permit) }
+
     permit = Permit.new(condition, facts) catch mistake { fail bad("permit", name, "{mistake}") }
     permits[name] = Frozen.of(permit)
   }
 
-  Config { registries: file.registries.map((name, entry) => registry_of(name, entry)), permits }
+  sources = file.registries.map((name, entry) => registry_of(name, entry))
+  prove every at, pair in file.registries.entry_list() {
+    sources[at].name == pair.key and pair.value.describes(sources[at])
+  }
+
+  Config { registries: sources, permits }
+}
+
+spec fn ConfigFile.offers(self, name: Text, permit: Permit) -> Bool {
+  @permits.get(name) is some(condition)
+    and identical(permit.condition, condition)
+    and every fact in permit.facts { @defines(fact) }
+}
+
+spec fn ConfigFile.defines(self, fact: Fact) -> Bool {
+  @facts.get(fact.name) is some(entry)
+    and fact.registry == entry.registry
+    and fact.document == entry.document
+    and @registries.get(fact.registry)?.sensitivity == fact.sensitivity
+}
+
+spec fn RegistryEntry.describes(self, registry: Registry) -> Bool {
+  registry.timeout == Duration.from_ms(@timeout_ms)
+    and registry.limits.max_concurrent == @max_concurrent
+    and registry.limits.max_per_second == @max_per_second
+    and registry.limits.attempts == @attempts
+    and registry.limits.retry_delay == Duration.from_ms(@retry_delay_ms)
+    and registry.limits.give_up_after == Duration.from_ms(@give_up_after_ms)
 }
 
 fn registry_of(name: Str, entry: RegistryEntry) -> Registry {
+  claim if succeeds { result.name == name and entry.describes(result) }
+
   url = settings.parse_url(entry.url) else fail bad("registry", name, "its url isn't an HTTP URL")
   site = web.site(url) catch e { fail bad("registry", name, e.operator_message()) }
   Registry {

@@ -63,6 +63,13 @@ pub spec fn Progress.adds_failure(self, was: Progress, name: Text, attempts: Int
     and if count >= attempts { @gives_up(counted, name) } else { identical(self, counted) }
 }
 
+pub spec fn Inquiry.is_new(self) -> Bool {
+  @answers.is_empty()
+    and @failures.is_empty()
+    and @facts_given_up.is_empty()
+    and @registries_given_up.is_empty()
+}
+
 pub spec fn Inquiry.continues(self, was: Inquiry) -> Bool {
   identical(@application, was.application) and identical(@permit, was.permit)
 }
@@ -80,8 +87,7 @@ pub spec fn Inquiry.is_useful(self, fact: Fact) -> Bool {
 
 pub fn Inquiry.new(take application: Application, take permit: Frozen<Permit>) -> Inquiry {
   claim identical(result.application, old application) and identical(result.permit, old permit)
-  claim result.answers.is_empty() and result.failures.is_empty()
-  claim result.facts_given_up.is_empty() and result.registries_given_up.is_empty()
+  claim result.is_new()
 
   pending = permit.facts.filter(fact => {
     permit.deciding.has(fact.name) and application.consents.has(fact.registry)

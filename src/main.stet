@@ -35,6 +35,21 @@ fn read_config() -> Config {
 
 // Checks the whole batch, so that a mistake in it stops the run before anyone is looked up.
 fn read_inquiries(path: Path?, offered: Config) -> List<Inquiry> {
+  // Each application that was read gets one inquiry, under its own permit, that starts from
+  // nothing.
+  claim if succeeds {
+    last applications.parse returned batch
+      and result.size == batch.size
+      and every at, inquiry in result { identical(inquiry.application, batch[at]) }
+  }
+
+  claim if succeeds {
+    every inquiry in result {
+      inquiry.is_new()
+        and identical(offered.permits.get(inquiry.application.permit), some(inquiry.permit))
+    }
+  }
+
   input = io.reader_or_stdin(path).read_all() catch e { fail Failure.bad_input("{e}") }
   registry_names = Set.of(offered.registries.map(registry => registry.name))
   batch = applications.parse(input, Set.of(offered.permits.keys()), registry_names) catch e {

@@ -43,7 +43,7 @@ pub Mistake is Shown {
 
 pub fn Permit.new(take condition: Condition, defined: Map<Text, Fact>) -> Permit {
   proved require every name, fact in defined { fact.name == name }
-  claim if succeeds { result.condition == old condition }
+  claim if succeeds { identical(result.condition, old condition) }
   claim if succeeds {
     every fact in result.facts { defined.get(fact.name) == fact }
   }

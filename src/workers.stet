@@ -15,7 +15,7 @@ type Bells { registries: List<Notify>, printer: Notify }
 // Prints each application's report as soon as it's settled, and then returns a line about each
 // registry.
 pub fn settle(registries: [Registry], take inquiries: List<Inquiry>) -> List<Text> {
-  proved require every inquiry in inquiries { inquiry.registries_given_up.is_empty() }
+  proved require every inquiry in inquiries { inquiry.is_new() }
 
   // There's one printer, and it waits for as many reports as there are applications.
   claim print_reports.calls.size <= 1
