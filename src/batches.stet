@@ -1,5 +1,5 @@
 // Schedules a batch's lookups. It doesn't wait or call anything, so each step is indivisible.
-import ./inquiries { Inquiry, Progress }
+import ./inquiries { Inquiry, Progress, has_next_question }
 import ./lanes { Lane, Limits, Ticket, Turn }
 import ./permits { Fact }
 import ./tallies { Tally }
@@ -17,7 +17,6 @@ pub type Reply =
   | no_answer(problem: Text)  // The registry is working, but asking again wouldn't help.
   | failed(problem: Text, retry_after: Duration)
 
-// An open inquiry waits in the lane of each registry that it has a question for, and in no other.
 pub type Batch {
   open: Map<Ticket, Inquiry> = Map(),
   lanes: Map<Text, Lane> = Map(),
@@ -49,6 +48,29 @@ pub type Batch {
   // Only a reply changes an inquiry.
   claim every pub method except [finish] { identical(@open, old @open) }
   claim every pub method except [finish, take_finished] { identical(@finished, old @finished) }
+  // `new` routes every inquiry, and each step keeps them so. See `nobody_is_stranded`.
+  claim every pub method {
+    if (old self).is_all_routed() { @is_all_routed() }
+  }
+  claim every inquiry in @given {
+    every fact in inquiry.permit.facts { @lanes.has(fact.registry) }
+  }
+
+// An open inquiry has a question left. It waits in the lane of each registry that it has one for,
+// unless that registry is being asked about it now, and in no other.
+spec fn Batch.is_routed(self, ticket: Ticket) -> Bool {
+  (if @open.get(ticket) is some(inquiry) { not inquiry.is_finished() })
+    and every registry, lane in @lanes {
+      lane.is_waiting(ticket)
+        == (@open.get(ticket) is some(inquiry)
+          and inquiry.has_question_for(registry)
+          and not lane.busy.has(ticket))
+    }
+}
+
+pub spec fn Batch.is_all_routed(self) -> Bool {
+  every ticket: Ticket { @is_routed(ticket) }
+}
 
 spec fn blames_only_outages(inquiry: Inquiry, lanes: Map<Text, Lane>) -> Bool {
   every registry: Text {
@@ -64,13 +86,18 @@ spec fn Batch.progress(self, ticket: Ticket) -> Progress? {
   inquiry.progress()
 }
 
-// `registries` has to have every registry that the inquiries' permits use.
 pub fn Batch.new(
   registries: Map<Text, Limits>,
   take inquiries: List<Inquiry>,
   now: MonotonicTime,
 ) -> Batch {
   proved require every inquiry in inquiries { inquiry.is_new() }
+  proved require every inquiry in inquiries {
+    every fact in inquiry.permit.facts { registries.has(fact.registry) }
+  }
+
+  claim result.is_all_routed()
+  claim every name, lane in result.lanes { registries.get(name) == lane.limits }
   claim identical(result.given, old inquiries) and result.handed_over.is_empty()
   claim every ticket, inquiry in old inquiries {
     identical(result.progress(ticket), some(inquiry.progress()))
@@ -83,6 +110,8 @@ pub fn Batch.new(
   }
 
   for ticket, inquiry in take inquiries {
+    invariant batch.is_all_routed()
+    invariant every name: Text { batch.lanes.get(name)?.limits == registries.get(name) }
     invariant identical(batch.given, (old inquiries)[..ticket]) and batch.handed_over.is_empty()
     invariant every earlier in 0..ticket {
       identical(batch.progress(earlier), some((old inquiries)[earlier].progress()))
@@ -202,6 +231,17 @@ pub proof fn each_is_handed_over_once(batch: Batch) {
   }
 }
 
+// Whatever the registries have done, an application that's still open is in some registry's queue,
+// or is being looked up there.
+pub proof fn nobody_is_stranded(batch: Batch, ticket: Ticket) {
+  require batch.is_all_routed(), batch.open.has(ticket)
+  claim any _, lane in batch.lanes { lane.is_waiting(ticket) or lane.busy.has(ticket) }
+
+  prove batch.is_routed(ticket)
+
+  has_next_question(batch.open[ticket])
+}
+
 pub fn Batch.summary(self) -> List<Text> { @tallies.map((_, tally) => tally.summary()) }
 
 fn Batch.tally_for(self, registry: Str) -> edit Tally {
@@ -210,8 +250,10 @@ fn Batch.tally_for(self, registry: Str) -> edit Tally {
 
 fn Batch.route_all(edit self) {
   claim every ticket: Ticket { identical(@progress(ticket), (old self).progress(ticket)) }
+  claim if (old self).is_all_routed() { @is_all_routed() }
 
   for ticket in @open.keys().sorted() {
+    invariant if (old self).is_all_routed() { @is_all_routed() }
     invariant every other: Ticket { identical(@progress(other), (old self).progress(other)) }
 
     @route(ticket)
@@ -221,16 +263,42 @@ fn Batch.route_all(edit self) {
 // Puts an inquiry that has changed in the right lanes, or with the finished ones.
 fn Batch.route(edit self, ticket: Ticket) {
   claim every other: Ticket { identical(@progress(other), (old self).progress(other)) }
+  claim @is_routed(ticket)
+  claim every other: Ticket {
+    if other != ticket and (old self).is_routed(other) { @is_routed(other) }
+  }
+
+  claim every registry: Text {
+    @lanes.get(registry)?.limits == (old @lanes).get(registry)?.limits
+  }
 
   edit inquiry = @open.get(ticket) else panic("only open inquiries change")
-  for registry, lane in @lanes {
+  give_up_on_outages(ticket, edit inquiry, @lanes)
+  queue(ticket, inquiry, edit @lanes)
+  if inquiry.is_finished() and @open.swap_remove(ticket) is some(done) { @finished[ticket] = done }
+}
+
+fn give_up_on_outages(ticket: Ticket, edit inquiry: Inquiry, lanes: Map<Text, Lane>) {
+  claim inquiry.continues(old inquiry) and identical(inquiry.progress(), (old inquiry).progress())
+  claim if blames_only_outages(old inquiry, lanes) { blames_only_outages(inquiry, lanes) }
+
+  for registry, lane in lanes {
     // A lookup that's still under way may yet be answered, and its end routes the inquiry again.
     if lane.is_down and not lane.busy.has(ticket) { inquiry.give_up_on_registry(registry) }
   }
+}
 
-  for registry, edit lane in @lanes {
-    if inquiry.question_for(registry) is none { lane.leave(ticket) } else { lane.join(ticket) }
+fn queue(ticket: Ticket, inquiry: Inquiry, edit lanes: Map<Text, Lane>) {
+  claim every registry: Text { lanes.has(registry) == (old lanes).has(registry) }
+  claim every registry, lane in lanes {
+    (old lanes).get(registry) is some(was) and lane.differs_only_in(was, ticket)
   }
 
-  if inquiry.is_finished() and @open.swap_remove(ticket) is some(done) { @finished[ticket] = done }
+  claim every registry, lane in lanes {
+    lane.is_waiting(ticket) == (inquiry.has_question_for(registry) and not lane.busy.has(ticket))
+  }
+
+  for registry, edit lane in lanes {
+    if inquiry.question_for(registry) is none { lane.leave(ticket) } else { lane.join(ticket) }
+  }
 }

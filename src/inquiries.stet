@@ -108,9 +108,26 @@ pub fn Inquiry.is_finished(self) -> Bool {
 // Returns what this registry may be asked now, if anything.
 pub fn Inquiry.question_for(self, registry: Str) -> Frozen<Fact>? {
   claim if result is some(fact) { fact.registry == registry and @may_ask(fact) }
+  claim (result is not none) == @has_question_for(registry)
 
   lowest = try @pending.min_by(fact => fact.sensitivity)
   @pending.first_where(fact => fact.registry == registry and fact.sensitivity == lowest.sensitivity)
+}
+
+pub spec fn Inquiry.has_question_for(self, registry: Text) -> Bool {
+  any fact in @pending {
+    fact.registry == registry and every other in @pending { fact.sensitivity <= other.sensitivity }
+  }
+}
+
+// An inquiry that isn't finished always has something to ask now.
+pub proof fn has_next_question(inquiry: Inquiry) {
+  require not inquiry.is_finished()
+  claim any fact in inquiry.permit.facts { inquiry.has_question_for(fact.registry) }
+
+  if inquiry.pending.min_by(fact => fact.sensitivity) is some(lowest) {
+    prove inquiry.has_question_for(lowest.registry)
+  }
 }
 
 pub spec fn Inquiry.may_ask(self, fact: Frozen<Fact>) -> Bool {

@@ -1,6 +1,6 @@
 // The applications that are waiting for one registry, and the limits on asking it.
 import rate_limit { Window, WindowLimit }
-import sorted { SortedSet }
+import sorted { SortedMap }
 
 pub type Positive = Int where it >= 1
 pub type Rate = Int where 1 <= it <= 0x7fff_ffff  // This is the most that a Window can count.
@@ -24,15 +24,31 @@ pub type Ticket = Int
 pub type Lane {
   pub readonly limits: Limits,
   pub readonly busy: Set<Ticket> = Set(),
-  waiting: SortedSet<Ticket> = SortedSet.new(),
+  waiting: SortedMap<Ticket, ()> = SortedMap.new(),  // A proof can't see into a SortedSet.
   recent_starts: Window = Window.new(),
   pub readonly paused_until: MonotonicTime,
   outage: Outage,
   pub readonly is_down: Bool = false,  // It has been given up on, for the rest of the batch.
 }
   claim @busy.size <= @limits.max_concurrent
+  claim @waiting.is_valid()
+  claim every ticket in @busy { not @is_waiting(ticket) }
+  claim every method except [admit, release] { identical(@busy, old @busy) }
+  claim every method except [join, leave, admit] { identical(@waiting, old @waiting) }
   claim every method { @limits == old @limits }
   claim every method except [record_failure] { @is_down == old @is_down }
+
+pub spec fn Lane.is_waiting(self, ticket: Ticket) -> Bool { @waiting.has(ticket) }
+
+// Says that the limits, the lookups under way and every other ticket's wait are as they were.
+pub spec fn Lane.differs_only_in(self, was: Lane, ticket: Ticket) -> Bool {
+  @limits == was.limits
+    and @is_down == was.is_down
+    and identical(@busy, was.busy)
+    and every other: Ticket {
+      other == ticket or @is_waiting(other) == was.is_waiting(other)
+    }
+}
 
 // The time spent on failed lookups and their pauses since the registry last worked. Idle time is
 // left out, so two failures that are far apart aren't taken for one long outage.
@@ -42,18 +58,50 @@ data Outage { length: Duration = 0s, counted_until: MonotonicTime }
 pub type Turn<T> = go(T) | wait(Duration)
 
 pub fn Lane.new(limits: Limits, now: MonotonicTime) -> Lane {
+  claim result.limits == limits and result.busy.is_empty() and not result.is_down
+  claim every ticket: Ticket { not result.is_waiting(ticket) }
+
   Lane { limits, paused_until: now, outage: Outage { counted_until: now } }
 }
 
 pub fn Lane.join(edit self, ticket: Ticket) {
-  if not @busy.has(ticket) { _ = @waiting.add(ticket) }
+  claim @is_waiting(ticket) == not @busy.has(ticket)
+  claim @differs_only_in(old self, ticket)
+
+  if not @busy.has(ticket) { _ = @waiting.put(ticket, ()) }
 }
 
-pub fn Lane.leave(edit self, ticket: Ticket) { _ = @waiting.remove(ticket) }
+pub fn Lane.leave(edit self, ticket: Ticket) {
+  claim not @is_waiting(ticket)
+  claim @differs_only_in(old self, ticket)
+
+  _ = @waiting.remove(ticket)
+}
 
 // Takes a place for the earliest application that's waiting, if the limits allow another lookup.
 pub fn Lane.admit(edit self, now: MonotonicTime) -> Turn<Ticket> {
   claim if result is :go(ticket) { @busy.has(ticket) and now >= @paused_until }
+
+  // Each lookup takes a place of its own, and only its application stops waiting.
+  claim @busy.size == old @busy.size + Int(result is :go(_))
+  claim if result is :go(ticket) { (old self).is_waiting(ticket) }
+  claim every other: Ticket {
+    if result == :go(other) {
+      not @is_waiting(other)
+    } else {
+      @is_waiting(other) == (old self).is_waiting(other)
+        and @busy.has(other) == (old @busy).has(other)
+    }
+  }
+
+  // Nobody is kept waiting except by a limit or a pause.
+  claim every ticket: Ticket {
+    if result is :wait(_) and @is_waiting(ticket) {
+      @busy.size == @limits.max_concurrent
+        or now < @paused_until
+        or @limits.max_per_second is not none
+    }
+  }
 
   if @waiting.is_empty() or @busy.size >= @limits.max_concurrent { return :wait(forever) }
   if now < @paused_until { return :wait(@paused_until - now) }
@@ -62,7 +110,7 @@ pub fn Lane.admit(edit self, now: MonotonicTime) -> Turn<Ticket> {
     if @recent_starts.try_take(limit, now) is :wait(time) { return :wait(time) }
   }
 
-  ticket = @waiting.pop_first() else panic("it isn't empty")
+  ticket = @waiting.pop_first()?.key else panic("it isn't empty")
   @busy.add(ticket)
   :go(ticket)
 }
@@ -86,4 +134,10 @@ pub fn Lane.record_response(edit self, now: MonotonicTime) {
   @outage = Outage { counted_until: now }
 }
 
-pub fn Lane.release(edit self, ticket: Ticket) { @busy.swap_remove(ticket) }
+pub fn Lane.release(edit self, ticket: Ticket) {
+  claim every other: Ticket {
+    @busy.has(other) == (other != ticket and (old @busy).has(other))
+  }
+
+  @busy.swap_remove(ticket)
+}

@@ -16,6 +16,11 @@ type Bells { registries: List<Notify>, printer: Notify }
 // registry.
 pub fn settle(registries: [Registry], take inquiries: List<Inquiry>) -> List<Text> {
   proved require every inquiry in inquiries { inquiry.is_new() }
+  proved require every inquiry in inquiries {
+    every fact in inquiry.permit.facts {
+      any registry in registries { registry.name == fact.registry }
+    }
+  }
 
   // There's one printer, and it waits for as many reports as there are applications.
   claim print_reports.calls.size <= 1
