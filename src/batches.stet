@@ -48,6 +48,11 @@ pub type Batch {
   // Only a reply changes an inquiry.
   claim every pub method except [finish] { identical(@open, old @open) }
   claim every pub method except [finish, take_finished] { identical(@finished, old @finished) }
+  claim every pub method {
+    every registry: Text {
+      @lanes.get(registry)?.limits == (old @lanes).get(registry)?.limits
+    }
+  }
   // `new` routes every inquiry, and each step keeps them so. See `nobody_is_stranded`.
   claim every pub method {
     if (old self).is_all_routed() { @is_all_routed() }
@@ -132,6 +137,16 @@ pub fn Batch.new(
 pub fn Batch.start(edit self, registry: Str, now: MonotonicTime) -> Turn<Lookup> {
   claim if result is :go(lookup) { lookup.fact.registry == registry and @allows(lookup) }
 
+  // The lookup takes a place that was free, and no other place is taken or given up.
+  claim if result is :go(lookup) { not (old self).is_asking(registry, lookup.ticket) }
+  claim every name: Text {
+    every ticket: Ticket {
+      @is_asking(name, ticket)
+        == ((old self).is_asking(name, ticket)
+          or (name == registry and result is :go(lookup) and lookup.ticket == ticket))
+    }
+  }
+
   edit lane = @lanes.get(registry) else panic("every registry has a lane")
   ticket = match lane.admit(now) {
     :go(admitted) => admitted
@@ -142,6 +157,10 @@ pub fn Batch.start(edit self, registry: Str, now: MonotonicTime) -> Turn<Lookup>
   fact = inquiry.question_for(registry) else panic("only inquiries with a question wait")
   @tally_for(registry).lookups += 1
   :go(Lookup { ticket, applicant: inquiry.application.applicant, fact, started: now })
+}
+
+spec fn Batch.is_asking(self, registry: Text, ticket: Ticket) -> Bool {
+  @lanes.get(registry) is some(lane) and lane.busy.has(ticket)
 }
 
 pub spec fn Batch.allows(self, lookup: Lookup) -> Bool {
@@ -173,6 +192,15 @@ pub fn Batch.finish(edit self, lookup: Lookup, reply: Reply, now: MonotonicTime)
   claim every ticket: Ticket {
     if reply is not :answer(_) {
       identical(@progress(ticket)?.answers, (old self).progress(ticket)?.answers)
+    }
+  }
+
+  // It frees this lookup's place, and no other.
+  claim every name: Text {
+    every ticket: Ticket {
+      @is_asking(name, ticket)
+        == ((old self).is_asking(name, ticket)
+          and not (name == lookup.fact.registry and ticket == lookup.ticket))
     }
   }
 
@@ -248,11 +276,20 @@ fn Batch.tally_for(self, registry: Str) -> edit Tally {
   @tallies.get(registry) else panic("every registry has a tally")
 }
 
+spec fn have_same_lookups(lanes: Map<Text, Lane>, was: Map<Text, Lane>) -> Bool {
+  every registry: Text {
+    lanes.get(registry)?.limits == was.get(registry)?.limits
+      and identical(lanes.get(registry)?.busy, was.get(registry)?.busy)
+  }
+}
+
 fn Batch.route_all(edit self) {
   claim every ticket: Ticket { identical(@progress(ticket), (old self).progress(ticket)) }
   claim if (old self).is_all_routed() { @is_all_routed() }
+  claim have_same_lookups(@lanes, old @lanes)
 
   for ticket in @open.keys().sorted() {
+    invariant have_same_lookups(@lanes, old @lanes)
     invariant if (old self).is_all_routed() { @is_all_routed() }
     invariant every other: Ticket { identical(@progress(other), (old self).progress(other)) }
 
@@ -268,9 +305,7 @@ fn Batch.route(edit self, ticket: Ticket) {
     if other != ticket and (old self).is_routed(other) { @is_routed(other) }
   }
 
-  claim every registry: Text {
-    @lanes.get(registry)?.limits == (old @lanes).get(registry)?.limits
-  }
+  claim have_same_lookups(@lanes, old @lanes)
 
   edit inquiry = @open.get(ticket) else panic("only open inquiries change")
   give_up_on_outages(ticket, edit inquiry, @lanes)

@@ -71,6 +71,16 @@ fn run(options: Options) {
   claim never uses network except [workers.work]
   claim never uses batches.Batch.finish except [workers.work]
 
+  // The whole batch is settled, once, with the config's registries.
+  claim before workers.settle(sources, batch) {
+    (last read_config returned checked and identical(sources, checked.registries[..]))
+      and last read_inquiries returned all
+      and identical(batch, all)
+  }
+
+  claim workers.settle.calls.size <= 1
+  claim if succeeds { workers.settle returned _ }
+
   offered = read_config()
   inquiries = read_inquiries(options.applications?.path(), offered)
   with Http = client.new_pool(quiet: true) {
@@ -88,6 +98,8 @@ fn report_error(exit_code: u8, message: Str) -> u8 {
 }
 
 fn main() -> u8 {
+  claim if result == 0 { run never failed }
+
   options = cli.read<Options>("gather") catch e { return cli.report(e) }
   run(options) catch failure {
     return match failure {

@@ -22,6 +22,13 @@ pub fn settle(registries: [Registry], take inquiries: List<Inquiry>) -> List<Tex
     }
   }
 
+  // The schedule starts with these inquiries, and each registry's own limits.
+  claim before Batch.new(limits_by_name, given, _) {
+    identical(given, old inquiries) and every name, own in limits_by_name {
+      any registry in registries { registry.name == name and registry.limits == own }
+    }
+  }
+
   // There's one printer, and it waits for as many reports as there are applications.
   claim print_reports.calls.size <= 1
   claim before print_reports(expected, _) { expected == (old inquiries).size }
