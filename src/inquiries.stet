@@ -18,8 +18,8 @@ pub type Inquiry {
   claim every fact in @pending { @application.consents.has(fact.registry) }
   claim every fact in @pending { has_open_branch(@permit.condition, @answers, fact.name) }
   claim every name, _ in @answers { @permit.has_fact(name) }
-  claim every fact in @pending { @permit.facts.has(fact) and not @has_given_up_on(fact) }
-  // No useful question is ever lost.
+  // The pending questions are exactly the useful ones.
+  claim every fact in @pending { @permit.facts.has(fact) and @is_useful(fact) }
   claim every fact in @permit.facts {
     if @is_useful(fact) { @pending.has(fact) }
   }
@@ -133,7 +133,7 @@ pub proof fn has_next_question(inquiry: Inquiry) {
 pub spec fn Inquiry.may_ask(self, fact: Frozen<Fact>) -> Bool {
   @permit.facts.has(fact)
     and @application.consents.has(fact.registry)
-    and not @has_given_up_on(fact)
+    and @is_useful(fact)
     and has_open_branch(@permit.condition, @answers, fact.name)
     and (every other in @pending { fact.sensitivity <= other.sensitivity })
     and every other in @permit.facts {

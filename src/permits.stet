@@ -19,7 +19,7 @@ pub type Permit {
 }
   claim every name in @deciding { has_open_branch(@condition, Answers(), name) }
   claim every name: Text {
-    if can_matter(@condition, Answers(), name) { @deciding.has(name) }
+    @deciding.has(name) == can_matter(@condition, Answers(), name)
   }
   claim every name: Text {
     if mentions(@condition, name) {

@@ -1,4 +1,6 @@
 // Finds the facts that can still change a condition's answer.
+part proofs/steering
+
 import ./conditions {
   Answers, Condition, Truth, agrees, holds, holds_with, truth_is_between_guesses,
 }
@@ -29,9 +31,7 @@ pub spec fn has_open_branch(condition: Condition, answers: Answers, name: Text) 
 // Returns the fact at the end of each open branch, from left to right.
 fn open_facts(condition: Condition, answers: Answers) -> List<Text> {
   claim every name in result { has_open_branch(condition, answers, name) }
-  claim every name: Text {
-    if has_open_branch(condition, answers, name) { result.has(name) }
-  }
+  claim result == open_names(condition, answers)
 
   if condition.status(answers) is not :open { return [] }
   match condition {
@@ -50,9 +50,7 @@ fn open_facts(condition: Condition, answers: Answers) -> List<Text> {
 // branch is still open, but a alone decides.
 pub fn deciding_facts(condition: Condition, answers: Answers) -> Set<Text> {
   claim every name in result { has_open_branch(condition, answers, name) }
-  claim every name: Text {
-    if can_matter(condition, answers, name) { result.has(name) }
-  }
+  claim every name: Text { result.has(name) == can_matter(condition, answers, name) }
 
   open = open_facts(condition, answers)
   prove every name: Text {
@@ -62,6 +60,13 @@ pub fn deciding_facts(condition: Condition, answers: Answers) -> Set<Text> {
   }
 
   var names = Set.of(open)
+  prove every name in open {
+    if names.size == open.size { can_matter(condition, answers, name) }
+  } by {
+    distinct_names_do_not_repeat(open, name)
+    open_branch_matters(condition, answers, name)
+  }
+
   if names.size < open.size { names.retain(name => can_decide(condition, answers, name)) }
   names
 }
@@ -70,14 +75,23 @@ pub fn deciding_facts(condition: Condition, answers: Answers) -> Set<Text> {
 // itself, so an open one can be made to decide.
 // allow(deep-input): It builds no nested value, and goes one level deeper for each repeated fact.
 fn can_decide(condition: Condition, answers: Answers, name: Text) -> Bool {
-  claim if can_matter(condition, answers, name) { result }
+  claim result == can_matter(condition, answers, name)
 
   open = open_facts(condition, answers)
   proof what_matters_is_open(condition, answers, name)
   position = open.find_where(other => other == name) else return false
-  repeated = nearest_repeated(open, position) else return true
-  can_decide(condition, supposing(answers, repeated, true), name)
-    or can_decide(condition, supposing(answers, repeated, false), name)
+  repeated = nearest_repeated(open, position) else {
+    proof open_branch_matters(condition, answers, name)
+    return true
+  }
+
+  for guess in [true, false] {
+    supposed = supposing(answers, repeated, guess)
+    proof mattered_earlier(condition, answers, supposed, name)
+    if can_decide(condition, supposed, name) { return true }
+  }
+
+  false
 }
 
 fn supposing(answers: Answers, name: Text, answer: Bool) -> Answers {
@@ -93,10 +107,16 @@ fn supposing(answers: Answers, name: Text, answer: Bool) -> Answers {
 // Returns another fact that's in `names` more than once. The nearest is the likeliest to close the
 // branch at `position`, which spares the search the parts of the condition that are unrelated.
 fn nearest_repeated(names: [Text], position: Size) -> Text? {
-  claim if result is some(other) { other != names[position] }
+  require position < names.size
+  claim if result is some(other) { other != names[position] and names.has(other) }
+  claim if result is none { repeats_only(names, names[position]) }
 
   var uses = Map<Str, Int>()
-  for name in names { uses.increment(name) }
+  for index, name in names {
+    invariant every other: Text { (uses.get(other) else 0) == names[..index].count_of(other) }
+
+    uses.increment(name)
+  }
 
   var nearest: Int? = none
   for index, name in names {
