@@ -30,4 +30,5 @@ test "a mistake is reported with its line" {
 
 test "consent is never assumed" {
   expect problem_in(ann.replace(`, "consents": ["residence"]`, "")) == `1: "consents": is needed`
+  expect problem_in(ann.replace("}", `, "consents": []}`)).starts_with(`1: "consents": `)
 }

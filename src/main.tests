@@ -238,6 +238,18 @@ test "an outage is waited out if it's shorter than give_up_after_ms, and not if 
   })
 }
 
+test "the largest settings and the longest Retry-After are handled" {
+  with_tool(() => {
+    most = Int.max_value()
+    setting = each("timeout_ms", "attempts", "retry_delay_ms", "give_up_after_ms")
+    configure("business", "\"{setting}\": {most}")
+    wait = if setting == "give_up_after_ms" { 3600 } else { each(3600, most) }
+    Peers.first_responses = [FakeResponse { status: 503, headers: [("retry-after", "{wait}")] }]
+    expect decision_for(application("ace"))
+      == if setting == "give_up_after_ms" { "met a e" } else { "met c e" }
+  })
+}
+
 test "the order of asking comes from sensitivity, and not from the order of the config" {
   with_tool(() => {
     write_file("config.json", config_text().replace(`"sensitivity": 0`, `"sensitivity": 9`))
@@ -315,6 +327,7 @@ test "a mistake in the batch stops the run before any lookup" {
   with_tool(() => {
     expect gather(application("a").repeat(2)) == refusal(`line 2: the id "a" is used twice`)
     expect run_command("-c config.json x") == refusal(`"x": no such file or folder`)
+    expect run_command("--no-such-option", input: application("a")).exit_code == 2
     expect Peers.calls.is_empty()
   })
 }
@@ -334,6 +347,15 @@ test "a mistake in the config is named" {
       == refusal(`registry "business": its url isn't an HTTP URL`)
     expect run_with_config(`"max_concurrent": 3`, `"max_concurrent": 0`)
       == refusal(`"config.json":2: max_concurrent must be at least 1`)
+    expect run_with_config(`{"fact": "e"}`, `{"all_of": []}`)
+      == refusal(`permit "parking": all_of and any_of need at least one part`)
+    expect run_with_config(`{"fact": "e"}`, `{"at_least": [2, [{"fact": "e"}]]}`)
+      == refusal(`permit "parking": at_least can't ask for 2 of 1`)
+    for setting in ["timeout_ms", "attempts", "retry_delay_ms", "give_up_after_ms"] {
+      expect run_with_config(`"max_concurrent"`, "\"{setting}\": 0, \"max_concurrent\"")
+        == refusal("\"config.json\":2: {setting} must be at least 1")
+    }
+
     misspelled = run_with_config(`"max_concurrent"`, `"timeout": 5, "max_concurrent"`)
     expect misspelled.exit_code == 2 and misspelled.stderr.contains("timeout isn't allowed here")
   })
