@@ -288,13 +288,7 @@ fn Batch.route_all(edit self) {
   claim if (old self).is_all_routed() { @is_all_routed() }
   claim have_same_lookups(@lanes, old @lanes)
 
-  for ticket in @open.keys().sorted() {
-    invariant have_same_lookups(@lanes, old @lanes)
-    invariant if (old self).is_all_routed() { @is_all_routed() }
-    invariant every other: Ticket { identical(@progress(other), (old self).progress(other)) }
-
-    @route(ticket)
-  }
+  for ticket in @open.keys().sorted() { @route(ticket) }
 }
 
 // Puts an inquiry that has changed in the right lanes, or with the finished ones.

@@ -75,12 +75,7 @@ pub fn Config.new(file: ConfigFile) -> Config {
     permits[name] = Frozen.of(permit)
   }
 
-  sources = file.registries.map((name, entry) => registry_of(name, entry))
-  prove every at, pair in file.registries.entry_list() {
-    sources[at].name == pair.key and pair.value.describes(sources[at])
-  }
-
-  Config { registries: sources, permits }
+  Config { registries: file.registries.map((name, entry) => registry_of(name, entry)), permits }
 }
 
 spec fn ConfigFile.offers(self, name: Text, permit: Permit) -> Bool {

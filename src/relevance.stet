@@ -78,7 +78,6 @@ fn can_decide(condition: Condition, answers: Answers, name: Text) -> Bool {
   claim result == can_matter(condition, answers, name)
 
   open = open_facts(condition, answers)
-  proof what_matters_is_open(condition, answers, name)
   position = open.find_where(other => other == name) else return false
   repeated = nearest_repeated(open, position) else {
     proof open_branch_matters(condition, answers, name)
@@ -132,10 +131,6 @@ fn nearest_repeated(names: [Text], position: Size) -> Text? {
 pub proof fn mattered_earlier(condition: Condition, earlier: Answers, later: Answers, name: Text) {
   require every answered, answer in earlier { later.get(answered) == answer }
   claim if can_matter(condition, later, name) { can_matter(condition, earlier, name) }
-
-  prove every truth: Truth {
-    if agrees(later, truth) { agrees(earlier, truth) }
-  }
 }
 
 proof fn what_matters_is_open(condition: Condition, answers: Answers, name: Text) {

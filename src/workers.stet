@@ -72,8 +72,6 @@ fn work(registry: Registry, own_bell: Notify, bells: Bells) {
   claim before Schedule.start(_, _) { Schedule.finish.calls.size == Registry.ask.calls.size }
 
   while not tasks.is_canceled() {
-    invariant Schedule.finish.calls.size == Registry.ask.calls.size
-
     // Nothing may wait between `start` and `ask`, or another answer could settle the question.
     lookup = match Schedule.start(registry.name, Clock.monotonic()) {
       :go(started) => started

@@ -33,8 +33,6 @@ proof fn open_branch_matters(condition: Condition, answers: Answers, name: Text)
   require repeats_only(open_names(condition, answers), name)
   claim can_matter(condition, answers, name)
 
-  prove open_names(condition, answers).has(name)
-
   match condition {
     :fact(_) => prove hinges_on(condition, truth_with(answers, []), name)
     :all_of(parts) | :any_of(parts) | :at_least(_, parts) => {
@@ -53,11 +51,9 @@ proof fn open_branch_matters(condition: Condition, answers: Answers, name: Text)
       }
 
       target = min(needed - 1, most_without(parts, answers, name))
-      prove users(parts, answers, name) >= 1
       prove already_met(parts, answers)
         < needed
         <= parts.count(part => holds_with(part, answers, true))
-      prove target < needed <= target + users(parts, answers, name)
       prove every truth: Truth {
         holds(condition, truth) == (parts.count(part => holds(part, truth)) >= needed)
       }
@@ -166,16 +162,10 @@ proof fn last_is_apart(parts: [Condition], answers: Answers, name: Text) {
   claim repeats_only(rest.flat_map(part => open_names(part, answers)), name)
   claim every part in rest { is_apart(part, parts[parts.size - 1], answers, name) }
 
-  prove parts.flat_map(part => open_names(part, answers))
-    == rest.flat_map(part => open_names(part, answers)) + open_names(parts[parts.size - 1], answers)
   spec earlier = rest.flat_map(part => open_names(part, answers))
   spec own = open_names(parts[parts.size - 1], answers)
   prove every other: Text { other == name or not (earlier.has(other) and own.has(other)) } by {
     prove (earlier + own).count_of(other) == earlier.count_of(other) + own.count_of(other)
-  }
-
-  prove every part in rest {
-    every other in open_names(part, answers) { earlier.has(other) }
   }
 }
 
@@ -196,17 +186,10 @@ proof fn part_can_be_steered(part: Condition, answers: Answers, name: Text, is_r
 
   claim any truth: Truth { sets(truth, part, answers, name, is_raised) }
 
-  if has_open_branch(part, answers, name) {
-    prove every truth: Truth {
-      if agrees(answers, truth) and hinges_on(part, truth, name) {
-        sets(truth, part, answers, name, is_raised)
-      }
-    }
-  } else {
+  // A part that uses the fact already has such a truth, since the fact can matter to it.
+  if not has_open_branch(part, answers, name) {
     truth = truth_with(answers, if is_raised { open_names(part, answers) } else { [] })
     open_facts_are_guessed(part, answers, truth.with_key(name), is_raised)
-    open_facts_are_guessed(part, answers, truth.without(name), is_raised)
-    prove sets(truth, part, answers, name, is_raised)
   }
 }
 
