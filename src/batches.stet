@@ -40,6 +40,7 @@ pub type Batch {
   }
   // No application is decided while it has a question left.
   claim every _, inquiry in @finished { inquiry.is_finished() }
+  // The record for proofs only changes when inquiries are handed over.
   claim every method except [tally_for] { identical(@given, old @given) }
   claim every method except [take_finished, tally_for] { @handed_over == old @handed_over }
   // An inquiry only gives up on a whole registry if that's down.
@@ -48,15 +49,20 @@ pub type Batch {
   // Only a reply changes an inquiry.
   claim every pub method except [finish] { identical(@open, old @open) }
   claim every pub method except [finish, take_finished] { identical(@finished, old @finished) }
+  // A registry's limits never change, and only a reply can take it down.
   claim every pub method {
     every registry: Text {
       @lanes.get(registry)?.limits == (old @lanes).get(registry)?.limits
     }
   }
+  claim every pub method except [finish] {
+    every registry: Text { @is_down(registry) == (old self).is_down(registry) }
+  }
   // `new` routes every inquiry, and each step keeps them so. See `nobody_is_stranded`.
   claim every pub method {
     if (old self).is_all_routed() { @is_all_routed() }
   }
+  // Every registry that a permit uses has a lane.
   claim every inquiry in @given {
     every fact in inquiry.permit.facts { @lanes.has(fact.registry) }
   }
@@ -85,6 +91,8 @@ spec fn blames_only_outages(inquiry: Inquiry, lanes: Map<Text, Lane>) -> Bool {
   }
 }
 
+spec fn Batch.is_down(self, registry: Text) -> Bool { @lanes.get(registry)?.is_down == true }
+
 // This is none if the inquiry has been handed over.
 spec fn Batch.progress(self, ticket: Ticket) -> Progress? {
   inquiry = @open.get(ticket) else try @finished.get(ticket)
@@ -102,6 +110,7 @@ pub fn Batch.new(
   }
 
   claim result.is_all_routed()
+  claim every name: Text { not result.is_down(name) }
   claim every name, lane in result.lanes { registries.get(name) == lane.limits }
   claim identical(result.given, old inquiries) and result.handed_over.is_empty()
   claim every ticket, inquiry in old inquiries {
@@ -116,6 +125,7 @@ pub fn Batch.new(
 
   for ticket, inquiry in take inquiries {
     invariant batch.is_all_routed()
+    invariant every name: Text { not batch.is_down(name) }
     invariant every name: Text { batch.lanes.get(name)?.limits == registries.get(name) }
     invariant identical(batch.given, (old inquiries)[..ticket]) and batch.handed_over.is_empty()
     invariant every earlier in 0..ticket {
@@ -195,6 +205,12 @@ pub fn Batch.finish(edit self, lookup: Lookup, reply: Reply, now: MonotonicTime)
     }
   }
 
+  // Only a registry's own failure can have it given up on.
+  claim every name: Text {
+    @is_down(name) == (old self).is_down(name)
+      or (name == lookup.fact.registry and reply is :failed(_, _))
+  }
+
   // It frees this lookup's place, and no other.
   claim every name: Text {
     every ticket: Ticket {
@@ -230,6 +246,9 @@ pub fn Batch.finish(edit self, lookup: Lookup, reply: Reply, now: MonotonicTime)
     @route(lookup.ticket)
   }
 
+  // Only this lookup's inquiry was out of place, and it has been routed again if it's still open.
+  prove if (old self).is_all_routed() { @is_routed(lookup.ticket) }
+  prove if (old self).is_all_routed() { @is_all_routed() }
   if has_gone_down { @route_all() }
 }
 
@@ -276,9 +295,11 @@ fn Batch.tally_for(self, registry: Str) -> edit Tally {
   @tallies.get(registry) else panic("every registry has a tally")
 }
 
-spec fn have_same_lookups(lanes: Map<Text, Lane>, was: Map<Text, Lane>) -> Bool {
+// Says that each lane has the same limits and lookups under way, and is down just if it was.
+spec fn differ_only_in_queues(lanes: Map<Text, Lane>, was: Map<Text, Lane>) -> Bool {
   every registry: Text {
     lanes.get(registry)?.limits == was.get(registry)?.limits
+      and lanes.get(registry)?.is_down == was.get(registry)?.is_down
       and identical(lanes.get(registry)?.busy, was.get(registry)?.busy)
   }
 }
@@ -286,7 +307,7 @@ spec fn have_same_lookups(lanes: Map<Text, Lane>, was: Map<Text, Lane>) -> Bool 
 fn Batch.route_all(edit self) {
   claim every ticket: Ticket { identical(@progress(ticket), (old self).progress(ticket)) }
   claim if (old self).is_all_routed() { @is_all_routed() }
-  claim have_same_lookups(@lanes, old @lanes)
+  claim differ_only_in_queues(@lanes, old @lanes)
 
   for ticket in @open.keys().sorted() { @route(ticket) }
 }
@@ -299,7 +320,7 @@ fn Batch.route(edit self, ticket: Ticket) {
     if other != ticket and (old self).is_routed(other) { @is_routed(other) }
   }
 
-  claim have_same_lookups(@lanes, old @lanes)
+  claim differ_only_in_queues(@lanes, old @lanes)
 
   edit inquiry = @open.get(ticket) else panic("only open inquiries change")
   give_up_on_outages(ticket, edit inquiry, @lanes)

@@ -55,6 +55,8 @@ pub fn settle(registries: [Registry], take inquiries: List<Inquiry>) -> List<Tex
 
 // Makes one lookup after another, until it's canceled.
 fn work(registry: Registry, own_bell: Notify, bells: Bells) {
+  claim never uses network except [Registry.ask]
+
   // Each question that's sent is the one that the schedule has just allowed.
   claim before Registry.ask(_, lookup) {
     last Schedule.start returned turn and turn is :go(allowed) and identical(allowed, lookup)
@@ -92,8 +94,9 @@ fn work(registry: Registry, own_bell: Notify, bells: Bells) {
 }
 
 fn print_reports(count: Int, bell: Notify) {
-  // The nth line is the report on the nth inquiry that's handed over, even in a run that's cut
-  // short.
+  claim never uses Stdout except [io.write_stdout]
+
+  // The nth line reports on the nth inquiry that's handed over, even if the run is cut short.
   claim before io.write_stdout(line) {
     inquiries_taken().get(io.write_stdout.calls.size) is some(inquiry)
       and line == line_for(inquiry).bytes
