@@ -41,22 +41,46 @@ With no file of applications, it reads standard input. It exits with 0 once ever
 
 ## What's proved
 
-For any condition and any answers:
-- An application is only unmet if no answer to the missing facts could meet the condition.
-- A decision's facts are among the recorded answers, and support it whatever the other facts are. If it asks for documents, those are enough to meet the condition. It asks for them just when the answers leave the condition open, and never for a fact that was answered.
-- The scheduler only allows a lookup if the application consents to that registry, some branch that uses the fact is still open, and none of the application's pending questions is less sensitive.
-- A worker only sends the lookup that the scheduler last allowed it, and asking makes at most one HTTP request.
-- The scheduler's count of a registry's lookups under way never passes `max_concurrent`.
+These hold for any condition, any replies and any order of them. A question is *useful* if the application consents to its registry, its answer can still change the outcome, and neither it nor its registry has been given up on.
+
+**An unavailable registry never counts against an applicant.**
+- A reply only counts as a yes or a no if it's a 200 that says so, to a request that named that applicant and fact.
+- It's recorded as it was given, for that application and fact alone. Any other reply changes nobody's answers.
+- A report only says `unmet` if no answer to the missing facts could meet the condition.
+
+**A decision is supported.**
+- Each printed line is the JSON of a report with its application's id, and exactly the outcome, facts and documents that were decided.
+- Its facts are among the recorded answers, and support it whatever the other facts are. If it asks for documents, those are enough to meet the condition. It asks for them just when the answers leave the condition open, and never for a fact that was answered.
+
+**Just the useful questions are asked, the less sensitive first.**
+- An application's pending questions are exactly its useful ones, and it isn't decided while it has any.
+- The scheduler only allows a useful question, on a branch that's still open, and only if none of the application's useful questions is less sensitive.
+- A question is given up on just when its registry declines to answer it, or it has used its attempts. A whole registry is only given up on at one of its own failures.
+- A worker only sends the lookup that the scheduler last allowed it, in at most one HTTP request, and follows no redirect. Nothing else uses the network.
+
+**Each application gets one decision.**
+- At every step, an application is open, finished or handed to the printer, and just one of those. None is handed over twice, and once as many have been as there are applications, each of them has.
+- The printer prints one line for each that it's handed, in order, and only succeeds once it has printed that many. Nothing else takes a finished application, or prints to standard output during a run. No two applications share an id.
+- An open application is always in some registry's queue, or being looked up there. That the workers wake to serve it, and so that the run ends, is only tested.
+
+**The config is followed.** Its conditions, sensitivities, timeouts and limits are the ones that the scheduler and the requests are given. Each lookup holds its own place until its reply is recorded, and a registry never has more places taken than `max_concurrent`.
+
+The proofs are about each step of the scheduler, and about each worker and the printer by itself. None is about a whole run with its tasks together, and none rules out a panic.
+
+## What's checked on every call
+
+- A lookup goes to its own fact's registry.
+- An answer is for one of the permit's facts, and one that has no answer yet.
 
 ## What's only tested
 
-These are tested against fake registries, a model that tries every combination of facts, simulated faults, and 10,000 applications over real sockets:
-- Reading the input and the replies, recording each reply against the right fact (and a failure as no answer), and writing a decision as JSON.
-- That the pending questions are exactly those that can change the answer, and that no listed fact or document is spare.
+These are tested against fake registries, a model that tries every combination of facts, simulated faults, and 11,000 applications over real sockets. The tests include people with several applications, and each of a registry's settings.
+- Reading the config and the batch, the settings' defaults, and each registry's address.
+- That a working registry's answer is accepted, and which statuses are retried.
+- A report's `alternatives`, its registries, titles and reasons, and the names in its JSON. That no listed fact or document is spare or repeated.
 - That nothing happens between allowing a lookup and sending it, and that the registries see their limits kept.
-- Rates, retries, giving up on a registry, and that every application gets exactly one decision.
-
-That a lookup goes to its own fact's registry is checked on every call.
+- Rates, timeouts, pauses, and how long an outage lasts before its registry is given up on.
+- That a whole run ends, with one decision for each application.
 
 ## Size
 

@@ -238,6 +238,7 @@ pub fn Batch.finish(edit self, lookup: Lookup, reply: Reply, now: MonotonicTime)
   // Another registry's answer may have finished the inquiry meanwhile.
   if edit @open.get(lookup.ticket) is some(inquiry) {
     match reply {
+      // allow(slow-guard): It scans the permit's facts, as `record` does anyway.
       :answer(answer) => inquiry.record(lookup.fact.name, answer)
       :no_answer(_) => inquiry.give_up(lookup.fact.name)
       :failed(_, _) => inquiry.record_failure(lookup.fact.name, attempts)
