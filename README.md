@@ -45,7 +45,7 @@ These hold for any condition, any replies and any order of them. A question is *
 
 **An unavailable registry never counts against an applicant.**
 - A reply only counts as a yes or a no if it's a 200 that says so, to a request that named that applicant and fact.
-- It's recorded as it was given, for that application and fact alone. Any other reply changes nobody's answers.
+- If the application is still open, that's recorded as it was given, for that application and fact alone. Any other reply changes nobody's answers.
 - A report only says `unmet` if no answer to the missing facts could meet the condition.
 
 **A decision is supported.**
@@ -56,7 +56,7 @@ These hold for any condition, any replies and any order of them. A question is *
 - An application's pending questions are exactly its useful ones, and it isn't decided while it has any.
 - The scheduler only allows a useful question, on a branch that's still open, and only if none of the application's useful questions is less sensitive.
 - A question is given up on just when its registry declines to answer it, or it has used its attempts. A whole registry is only given up on at one of its own failures.
-- A worker only sends the lookup that the scheduler last allowed it, in at most one HTTP request, and follows no redirect. Nothing else uses the network.
+- A worker only sends the lookup that the scheduler last allowed it, in at most one HTTP request, and follows no redirect. Nothing else in a run uses the network.
 
 **Each application gets one decision.**
 - At every step, an application is open, finished or handed to the printer, and just one of those. None is handed over twice, and once as many have been as there are applications, each of them has.

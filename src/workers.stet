@@ -29,6 +29,11 @@ pub fn settle(registries: [Registry], take inquiries: List<Inquiry>) -> List<Tex
     }
   }
 
+  // A lookup goes to one of these registries, with its own address and timeout.
+  claim before Registry.ask(asked, _) {
+    any registry in registries { identical(registry, asked) }
+  }
+
   // There's one printer, and it waits for as many reports as there are applications.
   claim print_reports.calls.size <= 1
   claim before print_reports(expected, _) { expected == (old inquiries).size }
