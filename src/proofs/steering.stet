@@ -60,6 +60,8 @@ proof fn open_branch_matters(condition: Condition, answers: Answers, name: Text)
 
       counts_are_in_order(parts, answers, name)
       parts_can_be_steered(parts, answers, name, target)
+
+      // The parts that use the fact then make up the difference.
       prove every truth: Truth {
         if steers(truth, parts, answers, name, target) { hinges_on(condition, truth, name) }
       }
@@ -164,9 +166,7 @@ proof fn last_is_apart(parts: [Condition], answers: Answers, name: Text) {
 
   spec earlier = rest.flat_map(part => open_names(part, answers))
   spec own = open_names(parts[parts.size - 1], answers)
-  prove every other: Text { other == name or not (earlier.has(other) and own.has(other)) } by {
-    prove (earlier + own).count_of(other) == earlier.count_of(other) + own.count_of(other)
-  }
+  prove every other: Text { other == name or not (earlier.has(other) and own.has(other)) }
 }
 
 // Says that a part holds just if it's raised, or else if it uses the fact and that holds.
