@@ -1,5 +1,6 @@
 // These tests run the real main against fake registries, on a simulated network and clock.
 import json
+import net { Net }
 import random
 import server/scenarios {
   Behavior, CommandResult, FakeResponse, PeerRequest, Peers, peer_address, run_command, set_peer,
@@ -9,6 +10,7 @@ import ./applications { Application }
 import ./conditions { Answers, Condition }
 import ./model { registry_names }
 import ./reports { Report }
+import ./slow_network { Delays, Dialing, SlowNetwork }
 
 with scenarios
 
@@ -367,6 +369,23 @@ test "when the reader goes away, the lookups stop" {
     process = start_command("-c config.json batch")
     process.close_output()
     expect process.wait_for_exit(1m) == 3 and Peers.calls.size < 15
+  })
+}
+
+// ## Slow connections
+
+with Dialing = Delays {}
+
+fn with_slow_connections(scene: fn()) {
+  scenarios.run(() => with Net = SlowNetwork {} { main() }, autostart: false, scene)
+}
+
+test "lookups that are slow to connect don't arrive together with the next second's" {
+  with_slow_connections(() => {
+    Dialing.delays = List.filled(4, 900ms)
+    write_file("config.json", config_text(limits: `"max_concurrent": 20, "max_per_second": 4`))
+    expect reports_for(crowd(8, "ae")).count(report => report.outcome is :met) == 8
+    expect most_within(1s, "business") == 4
   })
 }
 
