@@ -389,6 +389,39 @@ test "lookups that are slow to connect don't arrive together with the next secon
   })
 }
 
+// Some connections open at once, and the rest take up to three seconds.
+fn random_delays(edit rng: random.Rng) -> List<Duration> {
+  List.filled_by(12, _ => Duration.from_ms(rng.below(2) * rng.below(3000)))
+}
+
+test "however long connections take to open, each registry sees its limits kept" (seed: u64) {
+  with_slow_connections(() => {
+    var rng = random.new(seed)
+    (places, rate) = (1 + rng.below(6), 1 + rng.below(4))
+    limits = "\"max_concurrent\": {places}, \"max_per_second\": {rate}"
+    write_file("config.json", config_text(limits: limits))
+    Dialing.delays = random_delays(edit rng)
+    Peers.first_responses = List.filled(rng.below(3), FakeResponse { status: 500, delay_ms: 200 })
+
+    expect reports_for(crowd(8, "ae")).count(report => report.outcome is :met) == 8
+    for registry in registry_names {
+      expect most_within(1s, registry) <= rate and most_within(latency, registry) <= places
+    }
+  })
+}
+
+test "slow answers don't lower a registry's rate" {
+  with_tool(() => {
+    write_file(
+      "config.json",
+      config_text(`{"fact": "a"}`, `"max_concurrent": 20, "max_per_second": 4`),
+    )
+    Peers.first_responses = List.filled(12, yes_after(5s))
+    expect reports_for(crowd(12, "a")).size == 12
+    expect most_within(1s, "business") == 4 and most_within(2300ms, "business") == 12
+  })
+}
+
 // ## Made-up batches
 
 data Person { name: Text, truth: Set<Text>, consents: List<Text> }
