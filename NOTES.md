@@ -22,6 +22,6 @@
 - A timeout, a broken connection, an unreadable 200, a 408, a 429 or a 5xx is a failure: it uses an attempt and pauses the whole registry. Any other status, or a 200 with no `holds`, leaves the fact unanswered and isn't retried.
 - A lookup that times out gives up its place under `max_concurrent`, though the registry may still be working on it.
 - An outage is the time spent on failed lookups and their pauses since the registry last worked. A Retry-After that would take it past `give_up_after_ms` gives the registry up at once.
-- `max_per_second` counts each lookup for 1.1 s, to allow for delays in the network. Limits are kept within one run, so two runs at once can double them.
+- `max_per_second` counts each lookup while it connects, and for 1.1 s after it's sent, to allow for delays in the network. Limits are kept within one run, so two runs at once can double them.
 - Where several sets of facts or documents would do, the decision prefers answers to documents, and then less sensitive facts. None is spare, but the list isn't always the shortest possible.
 - Nothing is saved. After an interrupted run, the printed decisions stand, and the rest have to be run again.

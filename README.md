@@ -31,7 +31,7 @@ With no file of applications, it reads standard input. It exits with 0 once ever
 | `url` | required | Its address |
 | `sensitivity` | required | Lower ones are asked first, and equal ones at the same time |
 | `max_concurrent` | required | The most lookups under way at once |
-| `max_per_second` | no limit | The most lookups that start in any second |
+| `max_per_second` | no limit | The most lookups that are sent in any second |
 | `timeout_ms` | 10000 | How long a lookup may take |
 | `attempts` | 3 | The most times that one question is asked |
 | `retry_delay_ms` | 500 | How long it's left alone after a failure, unless its Retry-After is longer |

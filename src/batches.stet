@@ -169,6 +169,12 @@ pub fn Batch.start(edit self, registry: Str, now: MonotonicTime) -> Turn<Lookup>
   :go(Lookup { ticket, applicant: inquiry.application.applicant, fact, started: now })
 }
 
+// Notes that a lookup has its connection and is on its way, which is when its registry counts it.
+pub fn Batch.record_sending(edit self, lookup: Lookup, now: MonotonicTime) {
+  edit lane = @lanes.get(lookup.fact.registry) else panic("every registry has a lane")
+  lane.record_sending(lookup.ticket, now)
+}
+
 spec fn Batch.is_asking(self, registry: Text, ticket: Ticket) -> Bool {
   @lanes.get(registry) is some(lane) and lane.busy.has(ticket)
 }
@@ -221,7 +227,7 @@ pub fn Batch.finish(edit self, lookup: Lookup, reply: Reply, now: MonotonicTime)
   }
 
   edit lane = @lanes.get(lookup.fact.registry) else panic("every registry has a lane")
-  lane.release(lookup.ticket)
+  lane.release(lookup.ticket, now)
   was_down = lane.is_down
   match reply {
     :failed(_, retry_after) => lane.record_failure(lookup.started, now, retry_after)

@@ -16,6 +16,10 @@ pub data Limits {
   give_up_after: Duration = forever,  // An outage may cost this much time.
 }
 
+fn Limits.rate(self) -> WindowLimit? {
+  WindowLimit { n: try @max_per_second, per: second_with_margin }
+}
+
 // An application's position in the batch.
 pub type Ticket = Int
 
@@ -25,7 +29,8 @@ pub type Lane {
   pub readonly limits: Limits,
   pub readonly busy: Set<Ticket> = Set(),
   waiting: SortedMap<Ticket, ()> = SortedMap.new(),  // A proof can't see into a SortedSet.
-  recent_starts: Window = Window.new(),
+  connecting: Set<Ticket> = Set(),  // These are in `busy`, but haven't been sent yet.
+  recently_sent: Window = Window.new(),
   pub readonly paused_until: MonotonicTime,
   outage: Outage,
   pub readonly is_down: Bool = false,  // It has been given up on, for the rest of the batch.
@@ -105,14 +110,24 @@ pub fn Lane.admit(edit self, now: MonotonicTime) -> Turn<Ticket> {
 
   if @waiting.is_empty() or @busy.size >= @limits.max_concurrent { return :wait(forever) }
   if now < @paused_until { return :wait(@paused_until - now) }
-  if @limits.max_per_second is some(n) {
-    limit = WindowLimit { n, per: second_with_margin }
-    if @recent_starts.try_take(limit, now) is :wait(time) { return :wait(time) }
+
+  // A lookup that's still connecting may be sent at any moment, so the rate keeps room for it.
+  if @limits.rate() is some(rate) and @recently_sent.remaining(rate, now) <= @connecting.size {
+    refill = @recently_sent.time_until_refill(rate, now)
+    return :wait(if refill > 0s { refill } else { rate.per })
   }
 
   ticket = @waiting.pop_first()?.key else panic("it isn't empty")
   @busy.add(ticket)
+  @connecting.add(ticket)
   :go(ticket)
+}
+
+// Counts a lookup toward the rate from now on, unless it has been counted already.
+pub fn Lane.record_sending(edit self, ticket: Ticket, now: MonotonicTime) {
+  if @connecting.swap_remove(ticket) and @limits.rate() is some(rate) {
+    :allowed = @recently_sent.try_take(rate, now) else panic("admit kept room for it")
+  }
 }
 
 // Pauses the whole lane, since what failed one lookup is likely to fail the next.
@@ -134,10 +149,11 @@ pub fn Lane.record_response(edit self, now: MonotonicTime) {
   @outage = Outage { counted_until: now }
 }
 
-pub fn Lane.release(edit self, ticket: Ticket) {
+pub fn Lane.release(edit self, ticket: Ticket, now: MonotonicTime) {
   claim every other: Ticket {
     @busy.has(other) == (other != ticket and (old @busy).has(other))
   }
 
+  @record_sending(ticket, now)  // One that failed while connecting may have been sent in part.
   @busy.swap_remove(ticket)
 }

@@ -368,7 +368,10 @@ test "when the reader goes away, the lookups stop" {
     write_file("batch", crowd(30, "ae"))
     process = start_command("-c config.json batch")
     process.close_output()
-    expect process.wait_for_exit(1m) == 3 and Peers.calls.size < 15
+    expect process.wait_for_exit(1m) == 3
+
+    // The first report takes two lookups, and it fails to print just as the third round is sent.
+    expect Peers.calls.all(call => call.at - Peers.calls[0].at < latency * 2 + 10ms)
   })
 }
 

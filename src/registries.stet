@@ -15,7 +15,10 @@ data Answer is Json { holds: Bool? }
 //
 // It's a POST so that the applicant stays out of the registry's access log, and so that the client
 // never sends it again by itself, after the question may have become pointless.
-pub fn Registry.ask(self, lookup: Lookup) -> Reply {
+//
+// Connecting can take seconds, so `on_connected` is called when that's over and the request is on
+// its way. The body is sent as an upload, since a plain call gives no sign of that moment.
+pub fn Registry.ask(self, lookup: Lookup, on_connected: fn()) -> Reply {
   require lookup.fact.registry == @name
 
   // It makes at most one request, so it follows no redirect either.
@@ -24,20 +27,34 @@ pub fn Registry.ask(self, lookup: Lookup) -> Reply {
 
   // The request is about the lookup's applicant and fact.
   claim before web.Client.send(api, _, request) {
-    identical(api.site, @site)
-      and api.timeout == @timeout
-      and request.body is :json(body)
-      and json.spells(body, Question { applicant: lookup.applicant, fact: lookup.fact.name })
+    identical(api.site, @site) and request.timeout == @timeout and request.body is :empty
+  }
+
+  claim before web.Upload.write(_, body) {
+    json.spells(body, Question { applicant: lookup.applicant, fact: lookup.fact.name })
   }
 
   // A yes or a no is only ever what the registry's response said.
   claim if result is :answer(holds) {
-    last web.Client.send returned sent and sent is :response(response) and says(response, holds)
+    last web.Upload.finish returned sent and sent is :response(response) and says(response, holds)
   }
 
   question = json.encode(Question { applicant: lookup.applicant, fact: lookup.fact.name })
-  api = web.Client { site: @site, timeout: @timeout }
-  sent = api.send("/lookups", web.Request { method: "POST", body: :json(question) })
+  api = web.Client { site: @site }
+  headers: [(Str, Str)] = [("content-type", "application/json")]
+  request = web.Request { method: "POST", headers, timeout: @timeout }
+  var upload = web.open_upload(
+    request,
+    question.size,
+    @timeout,
+    it => api.send("/lookups", it),
+  ) catch sent {
+    return :failed(sent.describe(), 0s)
+  }
+
+  on_connected()
+  _ = upload.write(question)  // If that fails, `finish` says why.
+  sent = upload.finish()
   if sent is :response(response) { reply_in(response) } else { :failed(sent.describe(), 0s) }
 }
 

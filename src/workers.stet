@@ -1,12 +1,13 @@
 // Runs a batch, with a task for each lookup that may be under way, and one that prints the reports.
 import io
 import tasks { Notify }
+import web
 import ./batches { Batch }
 import ./inquiries { Inquiry }
 import ./registries { Registry }
 import ./reports { line_for }
 
-shared port Schedule = Batch { start, finish, take_finished, summary }
+shared port Schedule = Batch { start, record_sending, finish, take_finished, summary }
 
 // A registry's idle workers wait on its bell. One is woken at a time, and if it finds work it wakes
 // the next, so a reply doesn't wake them all.
@@ -30,7 +31,7 @@ pub fn settle(registries: [Registry], take inquiries: List<Inquiry>) -> List<Tex
   }
 
   // A lookup goes to one of these registries, with its own address and timeout.
-  claim before Registry.ask(asked, _) {
+  claim before Registry.ask(asked, _, _) {
     any registry in registries { identical(registry, asked) }
   }
 
@@ -60,16 +61,17 @@ pub fn settle(registries: [Registry], take inquiries: List<Inquiry>) -> List<Tex
 
 // Makes one lookup after another, until it's canceled.
 fn work(registry: Registry, own_bell: Notify, bells: Bells) {
-  claim never uses network except [Registry.ask]
+  // The client closes a request that's dropped halfway, and that asks nothing.
+  claim never uses network except [Registry.ask, web.Http.close]
 
   // Each question that's sent is the one that the schedule has just allowed.
-  claim before Registry.ask(_, lookup) {
+  claim before Registry.ask(_, lookup, _) {
     last Schedule.start returned turn and turn is :go(allowed) and identical(allowed, lookup)
   }
 
   // What the schedule is told is what the registry replied to that lookup, and it's told once.
   claim before Schedule.finish(lookup, reply, _) {
-    last Registry.ask(_, asked) returned given and identical(asked, lookup) and given == reply
+    last Registry.ask(_, asked, _) returned given and identical(asked, lookup) and given == reply
   }
 
   claim before Schedule.finish(_, _, _) {
@@ -89,7 +91,7 @@ fn work(registry: Registry, own_bell: Notify, bells: Bells) {
     }
 
     own_bell.wake_one()
-    reply = registry.ask(lookup)
+    reply = registry.ask(lookup, () => Schedule.record_sending(lookup, Clock.monotonic()))
     if tasks.is_canceled() { return }
 
     Schedule.finish(lookup, reply, Clock.monotonic())
