@@ -392,6 +392,19 @@ test "lookups that are slow to connect don't arrive together with the next secon
   })
 }
 
+test "a question that's settled while its connection opens isn't sent" {
+  with_slow_connections(() => {
+    either = `{"any_of": [{"fact": "a"}, {"fact": "c"}]}`
+    write_file("config.json", config_text(either, `"max_concurrent": 1`, is_ranked: false))
+    Dialing.delays = [900ms]  // This is the business registry's.
+
+    run = gather(application("c") + application("a", ["business"]))
+    expect reports_in(run).map(in_short) == ["met c", "met a"]
+    expect facts_asked_about("c") == ["c"]
+    expect run.stderr.lines().first() == "business: 1 lookup"
+  })
+}
+
 // Some connections open at once, and the rest take up to three seconds.
 fn random_delays(edit rng: random.Rng) -> List<Duration> {
   List.filled_by(12, _ => Duration.from_ms(rng.below(2) * rng.below(3000)))
