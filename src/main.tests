@@ -426,6 +426,27 @@ test "however long connections take to open, each registry sees its limits kept"
   })
 }
 
+test "however long connections take to open, each question is useful when it arrives" (seed: u64) {
+  with_slow_connections(() => {
+    var rng = random.new(seed)
+    (condition, people) = set_up_batch(edit rng, is_ranked: false)
+    Dialing.delays = random_delays(edit rng)
+
+    for report in checked_reports(condition, people) {
+      calls = Peers.calls.filter(call => call.applicant == report.id)
+      for call in calls {
+        // An answer may cross with a question on the wire.
+        heard = calls.filter(earlier => earlier.at + latency + 10ms < call.at)
+        answers = Map.of(heard, earlier => (earlier.fact, report.id.contains(earlier.fact)))
+        expect model.can_change(condition, answers, call.fact)
+      }
+
+      // Holding a question back never costs anyone a document.
+      expect (report.documents + report.alternatives).all(it => it.reason is :no_consent)
+    }
+  })
+}
+
 test "slow answers don't lower a registry's rate" {
   with_tool(() => {
     write_file(
@@ -443,10 +464,10 @@ test "slow answers don't lower a registry's rate" {
 data Person { name: Text, truth: Set<Text>, consents: List<Text> }
 
 // Writes a config with a random condition, and returns that with some people who apply under it.
-fn set_up_batch(edit rng: random.Rng) -> (Condition, List<Person>) {
+fn set_up_batch(edit rng: random.Rng, is_ranked: Bool = true) -> (Condition, List<Person>) {
   condition = model.random_condition(edit rng)
   condition_json = json.encode_deep(condition) catch _ { panic("it's shallow") }
-  write_file("config.json", config_text(condition_json))
+  write_file("config.json", config_text(condition_json, is_ranked: is_ranked))
 
   var people = List<Person>()
   for number in 0..6 {
