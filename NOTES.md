@@ -18,6 +18,7 @@
 - A mistake anywhere in the batch stops the run before any lookup. That includes a repeated id, an unknown field or permit, and consent for an unknown registry. Blank lines are skipped.
 - An empty `all_of` or `any_of` is refused, and so is an `at_least` of less than one or of more than its parts, since each would pass or fail everyone.
 - A registry serves earlier applications first, and gets one question at a time about each, in the condition's order.
+- A question that's settled while its connection opens is withdrawn. The registry sees a request that breaks off after its headers, which name neither the applicant nor the fact. That counts toward its rate, but uses no attempt.
 - A question that's being retried still holds back the more sensitive ones. A question that has no consent, or has been given up on, doesn't.
 - A timeout, a broken connection, an unreadable 200, a 408, a 429 or a 5xx is a failure: it uses an attempt and pauses the whole registry. Any other status, or a 200 with no `holds`, leaves the fact unanswered and isn't retried.
 - A lookup that times out gives up its place under `max_concurrent`, though the registry may still be working on it.

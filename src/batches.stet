@@ -16,6 +16,7 @@ pub type Reply =
   | answer(Bool)
   | no_answer(problem: Text)  // The registry is working, but asking again wouldn't help.
   | failed(problem: Text, retry_after: Duration)
+  | withdrawn  // The question wasn't sent, since it had become pointless.
 
 pub type Batch {
   open: Map<Ticket, Inquiry> = Map(),
@@ -142,8 +143,8 @@ pub fn Batch.new(
   batch
 }
 
-// Returns the next lookup for this registry, which the caller has to send at once. A retry comes
-// through here too, so it's held to the same rules as a first attempt.
+// Returns the next lookup for this registry, which the caller has to confirm just as it's sent. A
+// retry comes through here too, so it's held to the same rules as a first attempt.
 pub fn Batch.start(edit self, registry: Str, now: MonotonicTime) -> Turn<Lookup> {
   claim if result is :go(lookup) { lookup.fact.registry == registry and @allows(lookup) }
 
@@ -169,10 +170,20 @@ pub fn Batch.start(edit self, registry: Str, now: MonotonicTime) -> Turn<Lookup>
   :go(Lookup { ticket, applicant: inquiry.application.applicant, fact, started: now })
 }
 
-// Notes that a lookup has its connection and is on its way, which is when its registry counts it.
-pub fn Batch.record_sending(edit self, lookup: Lookup, now: MonotonicTime) {
+// Returns whether a lookup that now has its connection may go ahead, since another registry may
+// have settled its question meanwhile. Either way its headers have gone, so the rate counts it.
+pub fn Batch.confirm(edit self, lookup: Lookup, now: MonotonicTime) -> Bool {
+  claim if result {
+    @open.get(lookup.ticket) is some(inquiry) and inquiry.may_ask(lookup.fact)
+  }
+
+  claim differ_only_in_queues(@lanes, old @lanes)
+
   edit lane = @lanes.get(lookup.fact.registry) else panic("every registry has a lane")
   lane.record_sending(lookup.ticket, now)
+
+  inquiry = @open.get(lookup.ticket) else return false
+  inquiry.question_for(lookup.fact.registry) == lookup.fact
 }
 
 spec fn Batch.is_asking(self, registry: Text, ticket: Ticket) -> Bool {
@@ -195,6 +206,7 @@ pub fn Batch.finish(edit self, lookup: Lookup, reply: Reply, now: MonotonicTime)
         :no_answer(_) => progress.gives_up(was.progress(), lookup.fact.name)
         :failed(_, _) =>
           progress.adds_failure(was.progress(), lookup.fact.name, lane.limits.attempts)
+        :withdrawn => identical(progress, was.progress())
       }
   }
 
@@ -232,6 +244,7 @@ pub fn Batch.finish(edit self, lookup: Lookup, reply: Reply, now: MonotonicTime)
   match reply {
     :failed(_, retry_after) => lane.record_failure(lookup.started, now, retry_after)
     :answer(_) | :no_answer(_) => lane.record_response(now)
+    :withdrawn => {}
   }
 
   has_gone_down = lane.is_down and not was_down
@@ -239,6 +252,7 @@ pub fn Batch.finish(edit self, lookup: Lookup, reply: Reply, now: MonotonicTime)
 
   edit tally = @tally_for(lookup.fact.registry)
   if reply is :no_answer(problem) | :failed(problem, _) { tally.record_problem(problem) }
+  if reply is :withdrawn { tally.lookups -= 1 }
   if has_gone_down { tally.was_given_up_on = true }
 
   // Another registry's answer may have finished the inquiry meanwhile.
@@ -248,6 +262,7 @@ pub fn Batch.finish(edit self, lookup: Lookup, reply: Reply, now: MonotonicTime)
       :answer(answer) => inquiry.record(lookup.fact.name, answer)
       :no_answer(_) => inquiry.give_up(lookup.fact.name)
       :failed(_, _) => inquiry.record_failure(lookup.fact.name, attempts)
+      :withdrawn => {}
     }
 
     @route(lookup.ticket)

@@ -30,10 +30,10 @@ test "a registry takes the earliest applications, up to its limit" {
   expect third.ticket == 1 and third.fact.name == "b"
 }
 
-// Returns an inquiry into "a or c", whose two registries are equally sensitive.
-fn either_of_equals() -> Inquiry {
+// Returns an inquiry, by default into "a or c", whose registries are equally sensitive.
+fn either_of_equals(condition: Condition = :any_of([:fact("a"), :fact("c")])) -> Inquiry {
   defined = Map.of(model.fact_names, name => (name, Fact { ..model.fact_of(name), sensitivity: 0 }))
-  permit = Permit.new(:any_of(facts("a c")), defined) catch _ { panic("no such fact") }
+  permit = Permit.new(condition, defined) catch _ { panic("no such fact") }
   Inquiry.new(inquiry_of(:fact("a")).application, Frozen.of(permit))
 }
 
@@ -51,6 +51,18 @@ test "a pointless lookup keeps its place, but doesn't hold up the decision" {
 
   batch.reply(slow, :answer(false))
   expect batch.take_finished().is_empty() and batch.next("residence").ticket == 1
+}
+
+test "a lookup is only confirmed while its own question is useful" {
+  var batch = batch_of([either_of_equals(:all_of([:any_of(facts("a c")), :fact("d")]))])
+  slow = batch.next("residence")
+  expect slow.fact.name == "c" and batch.confirm(slow, Clock.monotonic())
+
+  batch.reply(batch.next("business"), :answer(true))
+  expect not batch.confirm(slow, Clock.monotonic())
+
+  batch.reply(slow, :withdrawn)
+  expect batch.next("residence").fact.name == "d"
 }
 
 test "a failed lookup isn't tried again once it's pointless" {
@@ -112,7 +124,8 @@ test "in any order of replies, just the useful questions are asked" (seed: u64) 
 
     if running.is_empty() { break }
     lookup = running.swap_remove(rng.below(running.size))
-    reply: Reply = match rng.below(6) {
+    reply: Reply = match rng.below(7) {
+      6 => :withdrawn
       0 => :no_answer("no record")
       1 | 2 => :failed("timed out", 0s)
       else => :answer(rng.below(2) == 0)
@@ -125,6 +138,7 @@ test "in any order of replies, just the useful questions are asked" (seed: u64) 
       :answer(answer) => record.answers[name] = answer
       :no_answer(_) => record.given_up.add(name)
       :failed(_, _) => if not record.failed_once.add(name) { record.given_up.add(name) }
+      :withdrawn => {}
     }
   }
 

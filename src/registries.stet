@@ -16,13 +16,13 @@ data Answer is Json { holds: Bool? }
 // It's a POST so that the applicant stays out of the registry's access log, and so that the client
 // never sends it again by itself, after the question may have become pointless.
 //
-// Connecting can take seconds, so `on_connected` is called when that's over and the request is on
-// its way. The body is sent as an upload, since a plain call gives no sign of that moment.
-pub fn Registry.ask(self, lookup: Lookup, on_connected: fn()) -> Reply {
+// Connecting can take seconds, so `confirm` is called when that's over, and the question is only
+// sent if it agrees. The body goes as an upload, since a plain call gives no sign of that moment.
+pub fn Registry.ask(self, lookup: Lookup, confirm: fn() -> Bool) -> Reply {
   require lookup.fact.registry == @name
 
   // It makes at most one request, so it follows no redirect either.
-  claim web.Http.send.calls.size <= 1
+  claim web.Http.send.calls.size <= 1 and web.Upload.write.calls.size <= 1
   claim before web.Http.send(_, _, request) { request.max_redirects == 0 }
 
   // The request is about the lookup's applicant and fact.
@@ -52,7 +52,7 @@ pub fn Registry.ask(self, lookup: Lookup, on_connected: fn()) -> Reply {
     return :failed(sent.describe(), 0s)
   }
 
-  on_connected()
+  if not confirm() { return :withdrawn }
   _ = upload.write(question)  // If that fails, `finish` says why.
   sent = upload.finish()
   if sent is :response(response) { reply_in(response) } else { :failed(sent.describe(), 0s) }

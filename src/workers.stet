@@ -7,7 +7,7 @@ import ./inquiries { Inquiry }
 import ./registries { Registry }
 import ./reports { line_for }
 
-shared port Schedule = Batch { start, record_sending, finish, take_finished, summary }
+shared port Schedule = Batch { start, confirm, finish, take_finished, summary }
 
 // A registry's idle workers wait on its bell. One is woken at a time, and if it finds work it wakes
 // the next, so a reply doesn't wake them all.
@@ -69,6 +69,14 @@ fn work(registry: Registry, own_bell: Notify, bells: Bells) {
     last Schedule.start returned turn and turn is :go(allowed) and identical(allowed, lookup)
   }
 
+  // The applicant isn't named until the schedule has allowed it again, with the connection open.
+  claim before web.Upload.write(_, _) {
+    last Schedule.start returned turn
+      and turn is :go(allowed)
+      and last Schedule.confirm(confirmed, _) returned true
+      and identical(confirmed, allowed)
+  }
+
   // What the schedule is told is what the registry replied to that lookup, and it's told once.
   claim before Schedule.finish(lookup, reply, _) {
     last Registry.ask(_, asked, _) returned given and identical(asked, lookup) and given == reply
@@ -81,7 +89,6 @@ fn work(registry: Registry, own_bell: Notify, bells: Bells) {
   claim before Schedule.start(_, _) { Schedule.finish.calls.size == Registry.ask.calls.size }
 
   while not tasks.is_canceled() {
-    // Nothing may wait between `start` and `ask`, or another answer could settle the question.
     lookup = match Schedule.start(registry.name, Clock.monotonic()) {
       :go(started) => started
       :wait(time) => {
@@ -91,7 +98,7 @@ fn work(registry: Registry, own_bell: Notify, bells: Bells) {
     }
 
     own_bell.wake_one()
-    reply = registry.ask(lookup, () => Schedule.record_sending(lookup, Clock.monotonic()))
+    reply = registry.ask(lookup, () => Schedule.confirm(lookup, Clock.monotonic()))
     if tasks.is_canceled() { return }
 
     Schedule.finish(lookup, reply, Clock.monotonic())
