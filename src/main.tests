@@ -225,6 +225,15 @@ test "a registry is left alone for retry_delay_ms, unless its Retry-After is lon
   })
 }
 
+test "a Retry-After is obeyed even if the body of its response breaks off" {
+  with_tool(() => {
+    headers: List<(Text, Text)> = [("retry-after", "7"), ("content-length", "500")]
+    Peers.first_responses = [FakeResponse { status: each(429, 503), headers }]
+    expect decision_for(application("ace")) == "met a e" and facts_asked() == "a a e"
+    expect 7s <= Peers.calls[1].at - Peers.calls[0].at < 8s
+  })
+}
+
 test "an outage is waited out if it's shorter than give_up_after_ms, and not if it's longer" {
   with_tool(() => {
     limit = each(5s, 60s, 300s)  // The default is 60 s.
