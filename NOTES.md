@@ -20,7 +20,7 @@
 - A registry serves earlier applications first, and gets one question at a time about each, in the condition's order.
 - A question that's settled while its connection opens is withdrawn. The registry sees a request that breaks off after its headers, which name neither the applicant nor the fact. That counts toward its rate, but uses no attempt.
 - A question that's being retried still holds back the more sensitive ones. A question that has no consent, or has been given up on, doesn't.
-- A timeout, a broken connection, an unreadable 200, a 408, a 429 or a 5xx is a failure: it uses an attempt and pauses the whole registry. Any other status, or a 200 with no `holds`, leaves the fact unanswered and isn't retried.
+- A timeout, a broken connection, an unreadable 200, a 408, a 429 or a 5xx is a failure: it uses an attempt and pauses the whole registry. Any other status, or a 200 with no `holds`, leaves the fact unanswered and isn't retried. An error's status and Retry-After count even if its body breaks off.
 - A lookup that times out gives up its place under `max_concurrent`, though the registry may still be working on it.
 - An outage is the time spent on failed lookups and their pauses since the registry last worked. A Retry-After that would take it past `give_up_after_ms` gives the registry up at once.
 - `max_per_second` counts each lookup while it connects, and for 1.1 s after it's sent, to allow for delays in the network. Limits are kept within one run, so two runs at once can double them.

@@ -140,6 +140,7 @@ test "a reply that isn't a yes or a no never counts as a no" {
         Behavior { body: `{}` },
         Behavior { body: `{"holds": null}` },
         Behavior { body: `{"holds": 0}` },
+        Behavior { body: `{"holds": false}`, headers: [("content-length", "500")] },
       ),
     )
     expect decision_for(application("a")) == "needs_documents a e?"

@@ -42,7 +42,9 @@ pub fn Registry.ask(self, lookup: Lookup, confirm: fn() -> Bool) -> Reply {
   question = json.encode(Question { applicant: lookup.applicant, fact: lookup.fact.name })
   api = web.Client { site: @site }
   headers: [(Str, Str)] = [("content-type", "application/json")]
-  request = web.Request { method: "POST", headers, timeout: @timeout }
+
+  // With `truncate_body`, an error keeps its Retry-After even if its body breaks off.
+  request = web.Request { method: "POST", headers, timeout: @timeout, truncate_body: true }
   var upload = web.open_upload(
     request,
     question.size,
