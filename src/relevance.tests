@@ -30,6 +30,12 @@ test "repeated facts elsewhere in the condition don't slow the search" {
   expect names.size == 41 and not names.has("b")
 }
 
+test "a long list that two branches share doesn't stall the search" {
+  points = Condition.at_least(15, List.filled_by(30, i => Condition.fact("x{i}")))
+  condition = Condition.any_of([:all_of([:fact("a"), points]), :all_of([:fact("b"), points])])
+  expect deciding_facts(condition, answers_of("a")) == Set.of(points.fact_names())
+}
+
 test "the deciding facts are those whose answer could flip the result" (seed: u64) {
   var rng = random.new(seed)
   condition = model.random_condition(edit rng)
