@@ -36,6 +36,41 @@ test "a long list that two branches share doesn't stall the search" {
   expect deciding_facts(condition, answers_of("a")) == Set.of(points.fact_names())
 }
 
+// Returns a condition that uses each of these facts once, with any nesting and any counts.
+fn random_rule(edit rng: random.Rng, names: [Text]) -> Condition {
+  if names is [name] { return :fact(name) }
+
+  var parts = List<Condition>()
+  group_size = if rng.below(2) == 0 { 1 } else { 1 + rng.below(names.size / 2) }
+  for group in names.chunks(group_size) { parts.push(random_rule(edit rng, group)) }
+  :at_least(1 + rng.below(parts.size), parts)
+}
+
+// Returns the same condition as someone else might write it, with its parts in another order.
+fn reordered(edit rng: random.Rng, condition: Condition) -> Condition {
+  :at_least(needed, parts) = condition else return condition
+  var others = List<Condition>()
+  for part in parts { others.push(reordered(edit rng, part)) }
+  rng.shuffle(edit others)
+  :at_least(needed, others)
+}
+
+test "any rule that several branches share is searched in good time" (seed: u64) {
+  var rng = random.new(seed), branches = List<Condition>()
+  names = List.filled_by(30, i => "x{i}")
+  rule = random_rule(edit rng, names)
+
+  // Either answer to "a" can leave just the rule, which makes the other branches pointless.
+  is_any = rng.below(2) == 0
+  for own in model.facts("a b c").first_items(2 + rng.below(2)) {
+    parts: List<Condition> = [own, reordered(edit rng, rule)]
+    branches.push(if is_any { :all_of(parts) } else { :any_of(parts) })
+  }
+
+  condition: Condition = if is_any { :any_of(branches) } else { :all_of(branches) }
+  expect deciding_facts(condition, answers_of(if is_any { "a" } else { "-a" })) == Set.of(names)
+}
+
 test "the deciding facts are those whose answer could flip the result" (seed: u64) {
   var rng = random.new(seed)
   condition = model.random_condition(edit rng)
