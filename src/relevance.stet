@@ -1,9 +1,11 @@
 // Finds the facts that can still change a condition's answer.
-part proofs/steering
+part proofs/remainders, proofs/steering
 
 import ./conditions {
   Answers, Condition, Truth, agrees, holds, holds_with, truth_is_between_guesses,
 }
+
+const max_dead_ends = 10_000  // This only limits memory. One that's forgotten is searched again.
 
 // Says that this fact can still change the answer: it would, for someone whom the answers describe.
 pub spec fn can_matter(condition: Condition, answers: Answers, name: Text) -> Bool {
@@ -67,14 +69,31 @@ pub fn deciding_facts(condition: Condition, answers: Answers) -> Set<Text> {
     open_branch_matters(condition, answers, name)
   }
 
-  if names.size < open.size { names.retain(name => can_decide(condition, answers, name)) }
+  if names.size < open.size {
+    names.retain(name => {
+      var dead_ends = Set<Condition>()
+      can_decide(condition, answers, name, edit dead_ends)
+    })
+  }
+
   names
 }
 
 // Tries both answers to the other repeated facts. Once none is left, each branch can be steered by
 // itself, so an open one can be made to decide.
+//
+// Many sets of answers leave the same remainder, as any three yeses to "at least ten" do. So
+// `dead_ends` keeps those in which the fact turned out not to matter, and they aren't searched
+// again.
 // allow(deep-input): It builds no nested value, and goes one level deeper for each repeated fact.
-fn can_decide(condition: Condition, answers: Answers, name: Text) -> Bool {
+fn can_decide(
+  condition: Condition,
+  answers: Answers,
+  name: Text,
+  edit dead_ends: Set<Condition>,
+) -> Bool {
+  proved require every rest in dead_ends { ignores(rest, name) }
+  claim every rest in dead_ends { ignores(rest, name) }
   claim result == can_matter(condition, answers, name)
 
   open = open_facts(condition, answers)
@@ -84,13 +103,55 @@ fn can_decide(condition: Condition, answers: Answers, name: Text) -> Bool {
     return true
   }
 
+  rest = remainder(condition, answers)
+  proof remainder_keeps_what_matters(rest, condition, answers, name)
+  if dead_ends.has(rest) { return false }
+
   for guess in [true, false] {
     supposed = supposing(answers, repeated, guess)
     proof mattered_earlier(condition, answers, supposed, name)
-    if can_decide(condition, supposed, name) { return true }
+    if can_decide(condition, supposed, name, edit dead_ends) { return true }
   }
 
+  if dead_ends.size >= max_dead_ends { dead_ends.clear() }
+  dead_ends.add(rest)
   false
+}
+
+// Returns what's left of an open condition, without the parts that the answers have settled.
+fn remainder(condition: Condition, answers: Answers) -> Condition {
+  proved require condition.status(answers) is :open
+  claim is_remainder(result, condition, answers)
+
+  (needed, parts) = match condition {
+    :fact(_) => return condition
+    :all_of(parts) => (parts.size, parts[..])
+    :any_of(parts) => (1, parts[..])
+    :at_least(needed, parts) => (needed, parts[..])
+  }
+
+  var open = List<Condition>(), met = 0
+  for at, part in parts {
+    invariant every truth: Truth {
+      met + open.count(rest => holds(rest, truth))
+        == parts[..at].count(done => holds(done, corrected(truth, answers)))
+    }
+
+    prove every truth: Truth {
+      part.status(answers) is :open
+        or holds(part, corrected(truth, answers)) == (part.status(answers) is :met)
+    } by {
+      truth_is_between_guesses(part, answers, corrected(truth, answers))
+    }
+
+    match part.status(answers) {
+      :met => met += 1
+      :unmet => {}
+      :open => open.push(remainder(part, answers))
+    }
+  }
+
+  :at_least(needed - met, open)
 }
 
 fn supposing(answers: Answers, name: Text, answer: Bool) -> Answers {
