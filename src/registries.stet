@@ -30,11 +30,13 @@ pub fn Registry.ask(self, lookup: Lookup, confirm: fn() -> Bool) -> Reply {
     identical(api.site, @site) and request.timeout == @timeout and request.body is :empty
   }
 
+  claim before web.open_upload(_, _, time_limit, _) { time_limit == @timeout }
   claim before web.Upload.write(_, body) {
     json.spells(body, Question { applicant: lookup.applicant, fact: lookup.fact.name })
   }
 
-  // A yes or a no is only ever what the registry's response said.
+  // A yes or a no is only ever what the registry's response said, after the question was sent.
+  claim if result is :answer(_) { web.Upload.write called }
   claim if result is :answer(holds) {
     last web.Upload.finish returned sent and sent is :response(response) and says(response, holds)
   }
