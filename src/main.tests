@@ -547,10 +547,10 @@ test "flaky registries never cause a wrong decision or a lookup without consent"
 }
 
 // With equal sensitivities, the registries race to settle each application.
-fn set_up_race() -> (Condition, List<Person>) {
+fn set_up_race(limits: Str = `"max_concurrent": 2`) -> (Condition, List<Person>) {
   condition = Condition.at_least(2, model.facts("a c e"))
   condition_json = json.encode_deep(condition) catch _ { panic("it's shallow") }
-  write_file("config.json", config_text(condition_json, `"max_concurrent": 2`, is_ranked: false))
+  write_file("config.json", config_text(condition_json, limits, is_ranked: false))
   people = ["ace", "ac", "e", "0"].map(name => {
     truth = Set.of(model.fact_names.filter(fact => name.contains(fact)))
     Person { name, truth, consents: registry_names }
@@ -564,6 +564,15 @@ test "whatever the network and the order of tasks, each application gets one sou
     (condition, people) = set_up_race()
 
     // A run that's killed or can't print isn't able to finish, so that's left to the next test.
+    simulate(except: [:crash, :power_loss, :error], () => {
+      _ = checked_reports(condition, people)
+    })
+  })
+}
+
+test "whatever the network and the order of tasks, lookups that wait for the rate get their turn" {
+  with_tool(() => {
+    (condition, people) = set_up_race(`"max_concurrent": 3, "max_per_second": 2`)
     simulate(except: [:crash, :power_loss, :error], () => {
       _ = checked_reports(condition, people)
     })
