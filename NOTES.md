@@ -2,8 +2,14 @@
 
 ## Open questions
 - The spec doesn't say how a registry is reached. Each is taken to be an HTTP service that answers one yes-or-no question a call, and needs no credential.
-- Should a lookup that has already been sent be broken off when it becomes pointless? Here it isn't, until the batch ends: the registry may still be working on it, so it keeps its place under the registry's limit. No decision waits for it.
+- Should a lookup that has already been sent be broken off when it becomes pointless? Here it isn't, until the batch ends: the registry may still be working on it, so it keeps its place under the registry's limit. A decision that's settled doesn't wait for it, but that application's next question to the same registry does.
 - Is consent given by a person, or for one application? Here it's for one application, so two applications from the same person share neither consent nor answers.
+- Does a registry stop working on a lookup when its connection closes? Here it's taken to, so a lookup that times out gives up its place under `max_concurrent`. One that carries on can be left with many more than that (18 under a limit of 2, in a trial). The alternative is to hold the place for some time longer, which slows every outage.
+- Should a few applicants whose lookups always hang be able to have a working registry given up on? Here they can, if nothing else is answered meanwhile: with one place and the default settings, two in a row do it, and everyone else is asked for documents. The alternative is to try other applicants before giving up.
+- Should a lookup use an attempt if this machine had no socket left to send it? Here it does, so if the `max_concurrent` settings add up to more than the hard limit on open files, some people are asked for documents that a registry would have spared them. Standard error says so. The alternative is to wait for a socket, or to refuse such a config.
+- Should a fact be asked for if the application will need documents whatever the registry says? Here it is, if it bears on the condition, since it can change which documents would do. The alternative asks less, and may ask for more documents.
+- Can one document show several facts? Here each is asked for by fact, so a title that two facts share can be listed twice, or beside another that it might have made needless. The alternative is to ask for the fewest titles.
+- How large can a condition be? Here there's no limit, and one that repeats dozens of facts at random can stall the whole batch (see Size in README.md). The alternative is to cut the search short, and ask a question that may be pointless.
 
 ## Rules that must always hold
 1. A registry that's unavailable never counts against me. I'm only turned down if no answer to the missing facts could have helped.
@@ -21,8 +27,7 @@
 - A question that's settled while its connection opens is withdrawn. The registry sees a request that breaks off after its headers, which name neither the applicant nor the fact. That counts toward its rate, but uses no attempt.
 - A question that's being retried still holds back the more sensitive ones. A question that has no consent, or has been given up on, doesn't.
 - A timeout, a broken connection, an unreadable 200, a 408, a 429 or a 5xx is a failure: it uses an attempt and pauses the whole registry. Any other status, or a 200 with no `holds`, leaves the fact unanswered and isn't retried. An error's status and Retry-After count even if its body breaks off.
-- A lookup that times out gives up its place under `max_concurrent`, though the registry may still be working on it.
-- An outage is the time spent on failed lookups and their pauses since the registry last worked. A Retry-After that would take it past `give_up_after_ms` gives the registry up at once.
+- An outage is the time spent on failed lookups and their pauses since the registry last worked. A Retry-After that would take it past `give_up_after_ms` gives the registry up at once. A Retry-After counts as a day at most.
 - `max_per_second` counts each lookup while it connects, and for 1.1 s after it's sent, to allow for delays in the network. Limits are kept within one run, so two runs at once can double them.
-- Where several sets of facts or documents would do, the decision prefers answers to documents, and then less sensitive facts. None is spare, but the list isn't always the shortest possible.
+- Where several sets of facts or documents would do, the decision prefers answers to documents, and then less sensitive facts. No fact is spare, but the list isn't always the shortest possible.
 - Nothing is saved. After an interrupted run, the printed decisions stand, and the rest have to be run again.

@@ -41,7 +41,7 @@ With no file of applications, it reads standard input. It exits with 0 once ever
 
 ## What's proved
 
-These hold for any condition, any replies and any order of them. A question is *useful* if the application consents to its registry, its answer can still change the outcome, and neither it nor its registry has been given up on.
+These hold for any condition, any replies and any order of them. A question is *useful* if the application consents to its registry, its answer can still change whether the condition is met, and neither it nor its registry has been given up on. One can be useful even though the application will need documents either way.
 
 **An unavailable registry never counts against an applicant.**
 - A reply only counts as a yes or a no if it's a 200 that says so, to a request that named that applicant and fact.
@@ -56,7 +56,7 @@ These hold for any condition, any replies and any order of them. A question is *
 - An application's pending questions are exactly its useful ones, and it isn't decided while it has any.
 - The scheduler only allows a useful question, on a branch that's still open, and only if none of the application's useful questions is less sensitive.
 - A question is given up on just when its registry declines to answer it, or it has used its attempts. A whole registry is only given up on at one of its own failures.
-- A worker only sends the lookup that the scheduler last allowed it, in at most one HTTP request, and follows no redirect. Nothing else in a run uses the network.
+- A worker only sends the lookup that the scheduler last allowed it, in at most one HTTP request, and follows no redirect. It only names the applicant after the scheduler has allowed the question again, with the connection open. Nothing else in a run uses the network, except to close a request.
 
 **Each application gets one decision.**
 - At every step, an application is open, finished or handed to the printer, and just one of those. None is handed over twice, and once as many have been as there are applications, each of them has.
@@ -74,14 +74,14 @@ The proofs are about each step of the scheduler, and about each worker and the p
 
 ## What's only tested
 
-These are tested against fake registries, a model that tries every combination of facts, simulated faults, and 11,000 applications over real sockets. The tests include people with several applications, and each of a registry's settings.
+These are tested against fake registries, a model that tries every combination of facts, simulated faults, slow connections, and 11,000 applications over real sockets. The tests include people with several applications, and each of a registry's settings.
 - Reading the config and the batch, the settings' defaults, and each registry's address.
 - That a working registry's answer is accepted, and which statuses are retried.
-- A report's `alternatives`, its registries, titles and reasons, and the names in its JSON. That no listed fact or document is spare or repeated.
-- That nothing happens between allowing a lookup and sending it, and that the registries see their limits kept.
+- A report's `alternatives`, its registries, titles and reasons, and the names in its JSON. That no listed fact is spare or repeated, whether it was answered or needs a document.
+- That a question is still useful when it reaches its registry, that a useful one isn't withdrawn, and that the registries see their limits kept.
 - Rates, timeouts, pauses, and how long an outage lasts before its registry is given up on.
 - That a whole run ends, with one decision for each application.
 
 ## Size
 
-The batch is held in memory. 100,000 applications with nine facts each took about 600,000 lookups, 20 s of CPU and 105 MB. Finding out whether a repeated fact can still matter is a search, which can take exponential time. It took about 20 ms for conditions with 64 uses of 30 facts, but up to half a minute for random ones with 256 uses of 60.
+The batch is held in memory. 100,000 applications with nine facts each took about 600,000 lookups, 27 s of CPU and 105 MB. Finding out whether a repeated fact can still matter is a search, which can take exponential time. It runs when a permit is loaded and after each answer, and nothing else runs meanwhile. A rule that several branches share is quick: an application took 4 ms with "3 of these 12" in two branches, 46 ms with 10 of 20, and 2.5 s with 30 of 60. One search took tens of milliseconds for random conditions with 64 uses of 30 facts, but over half a minute for some with 256 uses of 60.
