@@ -54,6 +54,8 @@ proof fn open_branch_matters(condition: Condition, answers: Answers, name: Text)
       prove already_met(parts, answers)
         < needed
         <= parts.count(part => holds_with(part, answers, true))
+
+      // All three kinds of condition come down to reaching that count.
       prove every truth: Truth {
         holds(condition, truth) == (parts.count(part => holds(part, truth)) >= needed)
       }
