@@ -22,7 +22,12 @@ data Call { registry: Text, applicant: Text, fact: Text, at: Moment }
 
 // An applicant's name says what's true of them, so "ace" has the facts a, c and e.
 // The first calls get the responses in `first_responses`, in place of an answer.
-shared type Registries { calls: List<Call> = [], first_responses: List<FakeResponse> = [] }
+shared type Registries {
+  calls: List<Call> = [],
+  first_responses: List<FakeResponse> = [],
+  outage: Duration = 0s,     // Each call gets a 503 for this long, from the first.
+  stuck: Set<Text> = Set(),  // Lookups of these applicants hang.
+}
 
 Registries is Peers {
   fn respond(edit self, request: PeerRequest) -> FakeResponse {
@@ -33,6 +38,8 @@ Registries is Peers {
 
     @calls.push(Call { registry: request.peer, applicant, fact, at: request.at })
     if @first_responses.get(@calls.size - 1) is some(response) { return response }
+    if request.at - @calls[0].at < @outage { return FakeResponse { status: 503 } }
+    if @stuck.has(applicant) { return yes_after(1h) }
     FakeResponse { body: "\{\"holds\": {applicant.contains(fact)}\}", delay_ms: latency.ms() }
   }
 }
@@ -282,6 +289,30 @@ test "a dead registry costs the batch about a minute, and turns nobody down" {
     began = Clock.now()
     expect reports_for(crowd(150, "ae")).count(report => report.outcome is :needs_documents) == 150
     expect Clock.now() - began < 65s
+  })
+}
+
+// Runs a batch of applicants a0, a1 and so on, who each need one fact that they have, and returns
+// those who aren't told that it's met.
+fn sent_for_documents(count: Size, places: Int) -> Set<Text> {
+  write_file("config.json", config_text(`{"fact": "a"}`, "\"max_concurrent\": {places}"))
+  reports = reports_for(crowd(count, "a"))
+  expect reports.size == count and reports.all(report => report.outcome is not :unmet)
+  Set.of(reports.filter(report => report.outcome is :needs_documents).map(report => report.id))
+}
+
+test "two stuck records don't cost anyone else their lookup" {
+  with_tool(() => {
+    Peers.stuck = Set.of(["a5", "a6"])
+    expect sent_for_documents(200, places: 1).size == 2
+    expect facts_asked_about("a5").size == 3 and facts_asked_about("a6").size == 3
+  })
+}
+
+test "a short outage doesn't use up anyone's attempts while others haven't been tried" {
+  with_tool(() => {
+    Peers.outage = 30s
+    expect sent_for_documents(200, places: 2).size == 0
   })
 }
 
