@@ -89,7 +89,28 @@ data Record {
   consents: List<Text>,
   answers: Answers = Answers(),
   given_up: Set<Text> = Set(),
-  failed_once: Set<Text> = Set(),
+  failures: Map<Text, Int> = Map(),
+}
+
+fn Record.hear(edit self, name: Text, reply: Reply, attempts: Int) {
+  match reply {
+    :answer(answer) => @answers[name] = answer
+    :no_answer(_) => @given_up.add(name)
+    :failed(_, _) => {
+      @failures.increment(name)
+      if @failures.get(name) == attempts { @given_up.add(name) }
+    }
+    :withdrawn => {}
+  }
+}
+
+fn random_reply(edit rng: random.Rng) -> Reply {
+  match rng.below(7) {
+    6 => :withdrawn
+    0 => :no_answer("no record")
+    1 | 2 => :failed("timed out", 0s)
+    else => :answer(rng.below(2) == 0)
+  }
 }
 
 fn Record.useful_facts(self) -> List<Fact> {
@@ -124,24 +145,62 @@ test "in any order of replies, just the useful questions are asked" (seed: u64) 
 
     if running.is_empty() { break }
     lookup = running.swap_remove(rng.below(running.size))
-    reply: Reply = match rng.below(7) {
-      6 => :withdrawn
-      0 => :no_answer("no record")
-      1 | 2 => :failed("timed out", 0s)
-      else => :answer(rng.below(2) == 0)
+    reply = random_reply(edit rng)
+    batch.reply(lookup, reply)
+    records[lookup.ticket].hear(lookup.fact.name, reply, attempts: 2)
+  }
+
+  expect records.all(record => record.useful_facts().is_empty())
+  expect batch.take_finished().size == records.size
+}
+
+// Returns how often this registry's next question has failed, if it has one. The registries are
+// taken to be equally sensitive.
+fn Record.failures_at(self, registry: Str) -> Int? {
+  useful = @useful_facts().filter(fact => fact.registry == registry).map(fact => fact.name)
+  name = try @condition.fact_names().first_where(name => useful.has(name))
+  @failures.get(name) else 0
+}
+
+// The registries race, so one's answer can change the question that's waiting at another.
+test "a registry serves the least failed in an outage, and otherwise the earliest" (seed: u64) {
+  var rng = random.new(seed), records = List<Record>()
+  for _ in 0..5 {
+    records.push(Record {
+      condition: model.random_condition(edit rng),
+      consents: model.registry_names,
+    })
+  }
+
+  limits = Limits { max_concurrent: 1 + rng.below(3), attempts: 2 + rng.below(3) }
+  var batch = batch_of(records.map(record => either_of_equals(record.condition)), limits)
+  var running = List<Lookup>(), in_outage = Set<Text>()
+  loop {
+    for registry in model.registry_names {
+      while batch.poll(registry) is some(lookup) {
+        var turns = List<(Int, Ticket)>()
+        for ticket, record in records {
+          if running.any(it => it.ticket == ticket and it.fact.registry == registry) { continue }
+          failures = record.failures_at(registry) else continue
+          turns.push((if in_outage.has(registry) { failures } else { 0 }, ticket))
+        }
+
+        expect turns.min()?.1 == lookup.ticket
+        running.push(lookup)
+      }
     }
 
+    if running.is_empty() { break }
+    lookup = running.swap_remove(rng.below(running.size))
+    reply: Reply = if rng.below(3) == 0 { :failed("busy", 0s) } else { random_reply(edit rng) }
     batch.reply(lookup, reply)
-    edit record = records[lookup.ticket]
-    name = lookup.fact.name
+    records[lookup.ticket].hear(lookup.fact.name, reply, limits.attempts)
     match reply {
-      :answer(answer) => record.answers[name] = answer
-      :no_answer(_) => record.given_up.add(name)
-      :failed(_, _) => if not record.failed_once.add(name) { record.given_up.add(name) }
+      :failed(_, _) => in_outage.add(lookup.fact.registry)
+      :answer(_) | :no_answer(_) => in_outage.swap_remove(lookup.fact.registry)
       :withdrawn => {}
     }
   }
 
-  expect records.all(record => record.useful_facts().is_empty())
   expect batch.take_finished().size == records.size
 }

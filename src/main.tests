@@ -309,6 +309,14 @@ test "two stuck records don't cost anyone else their lookup" {
   })
 }
 
+test "up to five stuck records, anywhere in a batch, only cost their own applicants" (seed: u64) {
+  with_tool(() => {
+    var rng = random.new(seed)
+    for _ in 0..=rng.below(5) { Peers.stuck.add("a{rng.below(12)}") }
+    expect sent_for_documents(12, places: 1 + rng.below(3)) == Peers.stuck
+  })
+}
+
 test "a short outage doesn't use up anyone's attempts while others haven't been tried" {
   with_tool(() => {
     Peers.outage = 30s
