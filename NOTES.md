@@ -5,7 +5,6 @@
 - Should a lookup that has already been sent be broken off when it becomes pointless? Here it isn't, until the batch ends: the registry may still be working on it, so it keeps its place under the registry's limit. A decision that's settled doesn't wait for it, but that application's next question to the same registry does.
 - Is consent given by a person, or for one application? Here it's for one application, so two applications from the same person share neither consent nor answers.
 - Does a registry stop working on a lookup when its connection closes? Here it's taken to, so a lookup that times out gives up its place under `max_concurrent`. One that carries on can be left with many more than that (18 under a limit of 2, in a trial). The alternative is to hold the place for some time longer, which slows every outage.
-- Should a few applicants whose lookups always hang be able to have a working registry given up on? Here they can, if nothing else is answered meanwhile: with one place and the default settings, two in a row do it, and everyone else is asked for documents. The alternative is to try other applicants before giving up.
 - Should a lookup use an attempt if this machine had no socket left to send it? Here it does, so if the `max_concurrent` settings add up to more than the hard limit on open files, some people are asked for documents that a registry would have spared them. Standard error says so. The alternative is to wait for a socket, or to refuse such a config.
 - Should a fact be asked for if the application will need documents whatever the registry says? Here it is, if it bears on the condition, since it can change which documents would do. The alternative asks less, and may ask for more documents.
 - Can one document show several facts? Here each is asked for by fact, so a title that two facts share can be listed twice, or beside another that it might have made needless. The alternative is to ask for the fewest titles.
@@ -19,11 +18,13 @@
 5. The facts in my decision are what the registries said, and are enough to support it. If it asks for documents, those are enough to complete it.
 6. No registry gets more lookups than its limits allow.
 7. Every application gets exactly one decision, whatever the registries do.
+8. During an outage, a registry doesn't start my question while one that has failed less often is waiting.
 
 ## Other rules
 - A mistake anywhere in the batch stops the run before any lookup. That includes a repeated id, an unknown field or permit, and consent for an unknown registry. Blank lines are skipped.
 - An empty `all_of` or `any_of` is refused, and so is an `at_least` of less than one or of more than its parts, since each would pass or fail everyone.
-- A registry serves earlier applications first, and gets one question at a time about each, in the condition's order.
+- A registry gets one question at a time about each application, in the condition's order.
+- Failures are counted by question, so an application's next question starts from none. A registry *works* when it gives any reply that isn't a failure, even a 404, and even to a lookup that was sent before the failure. A withdrawn question neither begins an outage nor ends one.
 - A question that's settled while its connection opens is withdrawn. The registry sees a request that breaks off after its headers, which name neither the applicant nor the fact. That counts toward its rate, but uses no attempt.
 - A question that's being retried still holds back the more sensitive ones. A question that has no consent, or has been given up on, doesn't.
 - A timeout, a broken connection, an unreadable 200, a 408, a 429 or a 5xx is a failure: it uses an attempt and pauses the whole registry. Any other status, or a 200 with no `holds`, leaves the fact unanswered and isn't retried. An error's status and Retry-After count even if its body breaks off.

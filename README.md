@@ -39,6 +39,12 @@ With no file of applications, it reads standard input. It exits with 0 once ever
 
 **A registry** gets `POST URL/lookups` with `{"applicant":"cai","fact":"has_no_driveway"}`. It answers 200 with `{"holds":true}` or `{"holds":false}`, or `{"holds":null}` if it can't tell. Nothing else counts as a no.
 
+A registry serves the earliest application that's waiting. But in an *outage*, from a failure until it next works, it serves the one whose question has failed least often, and the earliest among equals.
+
+## Limits
+
+- Enough stuck records in a row, or stuck records with nobody else waiting, look like an outage, and can have a working registry given up on. With one place and the default settings, that takes six timeouts with no reply between them. That could be six stuck records in a row, a retry of an earlier one and then five, or two that use all their attempts while nobody else waits. A larger `give_up_after_ms` allows more.
+
 ## What's proved
 
 These hold for any condition, any replies and any order of them. A question is *useful* if the application consents to its registry, its answer can still change whether the condition is met, and neither it nor its registry has been given up on. One can be useful even though the application will need documents either way.
@@ -79,6 +85,7 @@ These are tested against fake registries, a model that tries every combination o
 - That a working registry's answer is accepted, and which statuses are retried.
 - A report's `alternatives`, its registries, titles and reasons, and the names in its JSON. That no listed fact is spare or repeated, whether it was answered or needs a document.
 - That a question is still useful when it reaches its registry, that a useful one isn't withdrawn, and that the registries see their limits kept.
+- The order in which a registry serves applications.
 - Rates, timeouts, pauses, and how long an outage lasts before its registry is given up on.
 - That a whole run ends, with one decision for each application.
 

@@ -371,6 +371,9 @@ fn queue(ticket: Ticket, inquiry: Inquiry, edit lanes: Map<Text, Lane>) {
   }
 
   for registry, edit lane in lanes {
-    if inquiry.question_for(registry) is none { lane.leave(ticket) } else { lane.join(ticket) }
+    match inquiry.question_for(registry) {
+      some(fact) => lane.join(ticket, inquiry.failures_of(fact.name))
+      none => lane.leave(ticket)
+    }
   }
 }

@@ -177,11 +177,13 @@ pub fn Inquiry.give_up_on_registry(edit self, registry: Str) {
   @pending.retain(fact => fact.registry != registry)
 }
 
+pub fn Inquiry.failures_of(self, name: Str) -> Int { @failures.get(name) else 0 }
+
 // Counts a failed lookup. The fact stays pending unless that was the last attempt.
 pub fn Inquiry.record_failure(edit self, name: Str, attempts: Int) {
   claim @progress().adds_failure((old self).progress(), name, attempts)
 
-  count = (@failures.get(name) else 0) + 1
+  count = @failures_of(name) + 1
   @failures[name] = count
   if count >= attempts { @give_up(name) }
 }

@@ -28,22 +28,34 @@ pub type Ticket = Int
 pub type Lane {
   pub readonly limits: Limits,
   pub readonly busy: Set<Ticket> = Set(),
-  waiting: SortedMap<Ticket, ()> = SortedMap.new(),  // A proof can't see into a SortedSet.
+  waiting: SortedMap<Ticket, Int> = SortedMap.new(),  // How often each one's question has failed.
+  by_failures: SortedMap<(Int, Ticket), ()> = SortedMap.new(),  // Proofs can't see into SortedSet.
   connecting: Set<Ticket> = Set(),  // These are in `busy`, but haven't been sent yet.
   recently_sent: Window = Window.new(),
   pub readonly paused_until: MonotonicTime,
   outage: Outage,
-  pub readonly is_down: Bool = false,  // It has been given up on, for the rest of the batch.
+  pub readonly is_in_outage: Bool = false,  // A lookup has failed since it last worked.
+  pub readonly is_down: Bool = false,       // It has been given up on, for the rest of the batch.
 }
   claim @busy.size <= @limits.max_concurrent
-  claim @waiting.is_valid()
+  claim @waiting.is_valid() and @by_failures.is_valid()
+  // `by_failures` is the same queue in another order.
+  claim every ticket: Ticket {
+    every failures: Int {
+      @by_failures.has((failures, ticket)) == (@failures_of(ticket) == failures)
+    }
+  }
   claim every ticket in @busy { not @is_waiting(ticket) }
   claim every method except [admit, release] { identical(@busy, old @busy) }
   claim every method except [join, leave, admit] { identical(@waiting, old @waiting) }
   claim every method { @limits == old @limits }
   claim every method except [record_failure] { @is_down == old @is_down }
+  claim every method except [record_failure, record_response] { @is_in_outage == old @is_in_outage }
 
 pub spec fn Lane.is_waiting(self, ticket: Ticket) -> Bool { @waiting.has(ticket) }
+
+// This is none if the ticket isn't waiting.
+pub spec fn Lane.failures_of(self, ticket: Ticket) -> Int? { @waiting.value_of(ticket) }
 
 // Says that the limits, the lookups under way and every other ticket's wait are as they were.
 pub spec fn Lane.differs_only_in(self, was: Lane, ticket: Ticket) -> Bool {
@@ -69,21 +81,36 @@ pub fn Lane.new(limits: Limits, now: MonotonicTime) -> Lane {
   Lane { limits, paused_until: now, outage: Outage { counted_until: now } }
 }
 
-pub fn Lane.join(edit self, ticket: Ticket) {
+// An application that's already waiting joins again, since its question may be a different one.
+pub fn Lane.join(edit self, ticket: Ticket, failures: Int) {
   claim @is_waiting(ticket) == not @busy.has(ticket)
   claim @differs_only_in(old self, ticket)
 
-  if not @busy.has(ticket) { _ = @waiting.put(ticket, ()) }
+  if @busy.has(ticket) { return }
+  @leave(ticket)
+  _ = @waiting.put(ticket, failures)
+  _ = @by_failures.put((failures, ticket), ())
 }
 
 pub fn Lane.leave(edit self, ticket: Ticket) {
   claim not @is_waiting(ticket)
   claim @differs_only_in(old self, ticket)
 
-  _ = @waiting.remove(ticket)
+  if @waiting.remove(ticket) is some(failures) { _ = @by_failures.remove((failures, ticket)) }
 }
 
-// Takes a place for the earliest application that's waiting, if the limits allow another lookup.
+// In an outage the least failed question goes first, so that a few stuck records aren't taken for a
+// dead registry, and nobody's attempts run out while others haven't been tried.
+fn Lane.next_in_line(self) -> Ticket? {
+  claim if result is some(ticket) { @is_waiting(ticket) }
+
+  if not @is_in_outage { return @waiting.first()?.key }
+  (failures, ticket) = try @by_failures.first()?.key
+  prove @by_failures.has((failures, ticket))
+  ticket
+}
+
+// Takes a place for the application that's next in line, if the limits allow another lookup.
 pub fn Lane.admit(edit self, now: MonotonicTime) -> Turn<Ticket> {
   claim if result is :go(ticket) { @busy.has(ticket) and now >= @paused_until }
 
@@ -117,7 +144,8 @@ pub fn Lane.admit(edit self, now: MonotonicTime) -> Turn<Ticket> {
     return :wait(if refill > 0s { refill } else { rate.per })
   }
 
-  ticket = @waiting.pop_first()?.key else panic("it isn't empty")
+  ticket = @next_in_line() else panic("it isn't empty")
+  @leave(ticket)
   @busy.add(ticket)
   @connecting.add(ticket)
   :go(ticket)
@@ -139,6 +167,7 @@ pub fn Lane.record_failure(
 ) {
   claim @is_down == (old @is_down or @outage.length > @limits.give_up_after)
 
+  @is_in_outage = true
   @paused_until = max(@paused_until, now + max(@limits.retry_delay, retry_after))
   added = @paused_until - max(started, @outage.counted_until)
   @outage = Outage { length: @outage.length + added, counted_until: @paused_until }
@@ -146,6 +175,7 @@ pub fn Lane.record_failure(
 }
 
 pub fn Lane.record_response(edit self, now: MonotonicTime) {
+  @is_in_outage = false
   @outage = Outage { counted_until: now }
 }
 

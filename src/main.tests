@@ -317,6 +317,14 @@ test "up to five stuck records, anywhere in a batch, only cost their own applica
   })
 }
 
+test "six stuck records in a row look like an outage, and five don't" {
+  with_tool(() => {
+    in_a_row = each(5, 6)
+    Peers.stuck = Set.of(List.filled_by(in_a_row, i => "a{i}"))
+    expect sent_for_documents(30, places: 1).size == if in_a_row == 5 { 5 } else { 30 }
+  })
+}
+
 test "a short outage doesn't use up anyone's attempts while others haven't been tried" {
   with_tool(() => {
     Peers.outage = 30s
