@@ -64,6 +64,10 @@ These hold for any condition, any replies and any order of them. A question is *
 - A question is given up on just when its registry declines to answer it, or it has used its attempts. A whole registry is only given up on at one of its own failures.
 - A worker only sends the lookup that the scheduler last allowed it, in at most one HTTP request, and follows no redirect. It only names the applicant after the scheduler has allowed the question again, with the connection open. Nothing else in a run uses the network, except to close a request.
 
+**Applications take their turn.**
+- During an outage, a registry doesn't start a question while one that has failed less often is waiting. Among equals, and at all other times, it starts the earliest application's. One that it's already being asked about isn't waiting.
+- A registry's outage begins just when one of its lookups fails, and ends just when one gets a reply that isn't a failure.
+
 **Each application gets one decision.**
 - At every step, an application is open, finished or handed to the printer, and just one of those. None is handed over twice, and once as many have been as there are applications, each of them has.
 - The printer prints one line for each that it's handed, in order, and only succeeds once it has printed that many. Nothing else takes a finished application, or prints to standard output during a run. No two applications share an id.
@@ -85,8 +89,7 @@ These are tested against fake registries, a model that tries every combination o
 - That a working registry's answer is accepted, and which statuses are retried.
 - A report's `alternatives`, its registries, titles and reasons, and the names in its JSON. That no listed fact is spare or repeated, whether it was answered or needs a document.
 - That a question is still useful when it reaches its registry, that a useful one isn't withdrawn, and that the registries see their limits kept.
-- The order in which a registry serves applications.
-- Rates, timeouts, pauses, and how long an outage lasts before its registry is given up on.
+- Rates, timeouts, pauses, and how long an outage lasts before its registry is given up on. That a few stuck records or a short outage cost nobody else their lookup.
 - That a whole run ends, with one decision for each application.
 
 ## Size

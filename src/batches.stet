@@ -50,7 +50,7 @@ pub type Batch {
   // Only a reply changes an inquiry.
   claim every pub method except [finish] { identical(@open, old @open) }
   claim every pub method except [finish, take_finished] { identical(@finished, old @finished) }
-  // A registry's limits never change, and only a reply can take it down.
+  // A registry's limits never change, and only a reply can take it down, or begin or end an outage.
   claim every pub method {
     every registry: Text {
       @lanes.get(registry)?.limits == (old @lanes).get(registry)?.limits
@@ -58,6 +58,9 @@ pub type Batch {
   }
   claim every pub method except [finish] {
     every registry: Text { @is_down(registry) == (old self).is_down(registry) }
+  }
+  claim every pub method except [finish] {
+    every registry: Text { @is_in_outage(registry) == (old self).is_in_outage(registry) }
   }
   // `new` routes every inquiry, and each step keeps them so. See `nobody_is_stranded`.
   claim every pub method {
@@ -69,7 +72,8 @@ pub type Batch {
   }
 
 // An open inquiry has a question left. It waits in the lane of each registry that it has one for,
-// unless that registry is being asked about it now, and in no other.
+// unless that registry is being asked about it now, and in no other. Each of those lanes knows how
+// often that question has failed.
 spec fn Batch.is_routed(self, ticket: Ticket) -> Bool {
   (if @open.get(ticket) is some(inquiry) { not inquiry.is_finished() })
     and every registry, lane in @lanes {
@@ -77,6 +81,11 @@ spec fn Batch.is_routed(self, ticket: Ticket) -> Bool {
         == (@open.get(ticket) is some(inquiry)
           and inquiry.has_question_for(registry)
           and not lane.busy.has(ticket))
+    }
+    and every registry, lane in @lanes {
+      if lane.is_waiting(ticket) and @open.get(ticket) is some(inquiry) {
+        lane.failures_of(ticket) == inquiry.failures_at(registry)
+      }
     }
 }
 
@@ -93,6 +102,10 @@ spec fn blames_only_outages(inquiry: Inquiry, lanes: Map<Text, Lane>) -> Bool {
 }
 
 spec fn Batch.is_down(self, registry: Text) -> Bool { @lanes.get(registry)?.is_down == true }
+
+spec fn Batch.is_in_outage(self, registry: Text) -> Bool {
+  @lanes.get(registry)?.is_in_outage == true
+}
 
 // This is none if the inquiry has been handed over.
 spec fn Batch.progress(self, ticket: Ticket) -> Progress? {
@@ -111,7 +124,7 @@ pub fn Batch.new(
   }
 
   claim result.is_all_routed()
-  claim every name: Text { not result.is_down(name) }
+  claim every name: Text { not result.is_down(name) and not result.is_in_outage(name) }
   claim every name, lane in result.lanes { registries.get(name) == lane.limits }
   claim identical(result.given, old inquiries) and result.handed_over.is_empty()
   claim every ticket, inquiry in old inquiries {
@@ -126,7 +139,7 @@ pub fn Batch.new(
 
   for ticket, inquiry in take inquiries {
     invariant batch.is_all_routed()
-    invariant every name: Text { not batch.is_down(name) }
+    invariant every name: Text { not batch.is_down(name) and not batch.is_in_outage(name) }
     invariant every name: Text { batch.lanes.get(name)?.limits == registries.get(name) }
     invariant identical(batch.given, (old inquiries)[..ticket]) and batch.handed_over.is_empty()
     invariant every earlier in 0..ticket {
@@ -147,6 +160,21 @@ pub fn Batch.new(
 // retry comes through here too, so it's held to the same rules as a first attempt.
 pub fn Batch.start(edit self, registry: Str, now: MonotonicTime) -> Turn<Lookup> {
   claim if result is :go(lookup) { lookup.fact.registry == registry and @allows(lookup) }
+
+  // In an outage, nobody who's waiting has a question that has failed less often. Among equals, and
+  // at all other times, nobody who's waiting applied earlier.
+  claim if (old self).is_all_routed() and result is :go(lookup) {
+    @open.get(lookup.ticket) is some(chosen) and every ticket, other in @open {
+      if other.failures_at(registry) is some(theirs) and not @is_asking(registry, ticket) {
+        own = chosen.failures.get(lookup.fact.name) else 0
+        if @is_in_outage(registry) and own != theirs {
+          own < theirs
+        } else {
+          lookup.ticket < ticket
+        }
+      }
+    }
+  }
 
   // The lookup takes a place that was free, and no other place is taken or given up.
   claim if result is :go(lookup) { not (old self).is_asking(registry, lookup.ticket) }
@@ -229,6 +257,16 @@ pub fn Batch.finish(edit self, lookup: Lookup, reply: Reply, now: MonotonicTime)
       or (name == lookup.fact.registry and reply is :failed(_, _))
   }
 
+  // A registry's outage lasts from a failure until it next works.
+  claim every name: Text {
+    @is_in_outage(name)
+      == if name != lookup.fact.registry or reply is :withdrawn {
+        (old self).is_in_outage(name)
+      } else {
+        reply is :failed(_, _)
+      }
+  }
+
   // It frees this lookup's place, and no other.
   claim every name: Text {
     every ticket: Ticket {
@@ -263,6 +301,10 @@ pub fn Batch.finish(edit self, lookup: Lookup, reply: Reply, now: MonotonicTime)
       :no_answer(_) => inquiry.give_up(lookup.fact.name)
       :failed(_, _) => inquiry.record_failure(lookup.fact.name, attempts)
       :withdrawn => {}
+    }
+
+    prove every other: Ticket {
+      if other != lookup.ticket and (old self).is_routed(other) { @is_routed(other) }
     }
 
     @route(lookup.ticket)
@@ -317,11 +359,13 @@ fn Batch.tally_for(self, registry: Str) -> edit Tally {
   @tallies.get(registry) else panic("every registry has a tally")
 }
 
-// Says that each lane has the same limits and lookups under way, and is down just if it was.
+// Says that each lane has the same limits and lookups under way, and is down or in an outage just
+// if it was.
 spec fn differ_only_in_queues(lanes: Map<Text, Lane>, was: Map<Text, Lane>) -> Bool {
   every registry: Text {
     lanes.get(registry)?.limits == was.get(registry)?.limits
       and lanes.get(registry)?.is_down == was.get(registry)?.is_down
+      and lanes.get(registry)?.is_in_outage == was.get(registry)?.is_in_outage
       and identical(lanes.get(registry)?.busy, was.get(registry)?.busy)
   }
 }
@@ -368,6 +412,10 @@ fn queue(ticket: Ticket, inquiry: Inquiry, edit lanes: Map<Text, Lane>) {
 
   claim every registry, lane in lanes {
     lane.is_waiting(ticket) == (inquiry.has_question_for(registry) and not lane.busy.has(ticket))
+  }
+
+  claim every registry, lane in lanes {
+    if lane.is_waiting(ticket) { lane.failures_of(ticket) == inquiry.failures_at(registry) }
   }
 
   for registry, edit lane in lanes {

@@ -120,6 +120,12 @@ pub spec fn Inquiry.has_question_for(self, registry: Text) -> Bool {
   }
 }
 
+// How often the question that this registry may be asked now has failed, if there is one.
+pub spec fn Inquiry.failures_at(self, registry: Text) -> Int? {
+  fact = try @question_for(registry)
+  @failures.get(fact.name) else 0
+}
+
 // An inquiry that isn't finished always has something to ask now.
 pub proof fn has_next_question(inquiry: Inquiry) {
   require not inquiry.is_finished()

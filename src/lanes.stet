@@ -57,13 +57,23 @@ pub spec fn Lane.is_waiting(self, ticket: Ticket) -> Bool { @waiting.has(ticket)
 // This is none if the ticket isn't waiting.
 pub spec fn Lane.failures_of(self, ticket: Ticket) -> Int? { @waiting.value_of(ticket) }
 
+// Says that this ticket is waiting, and that no other has a better right to be served.
+pub spec fn Lane.is_next(self, ticket: Ticket) -> Bool {
+  @failures_of(ticket) is some(own) and every other: Ticket {
+    if @failures_of(other) is some(theirs) {
+      if @is_in_outage and own != theirs { own < theirs } else { ticket <= other }
+    }
+  }
+}
+
 // Says that the limits, the lookups under way and every other ticket's wait are as they were.
 pub spec fn Lane.differs_only_in(self, was: Lane, ticket: Ticket) -> Bool {
   @limits == was.limits
     and @is_down == was.is_down
+    and @is_in_outage == was.is_in_outage
     and identical(@busy, was.busy)
     and every other: Ticket {
-      other == ticket or @is_waiting(other) == was.is_waiting(other)
+      other == ticket or @failures_of(other) == was.failures_of(other)
     }
 }
 
@@ -76,6 +86,7 @@ pub type Turn<T> = go(T) | wait(Duration)
 
 pub fn Lane.new(limits: Limits, now: MonotonicTime) -> Lane {
   claim result.limits == limits and result.busy.is_empty() and not result.is_down
+  claim not result.is_in_outage
   claim every ticket: Ticket { not result.is_waiting(ticket) }
 
   Lane { limits, paused_until: now, outage: Outage { counted_until: now } }
@@ -84,6 +95,7 @@ pub fn Lane.new(limits: Limits, now: MonotonicTime) -> Lane {
 // An application that's already waiting joins again, since its question may be a different one.
 pub fn Lane.join(edit self, ticket: Ticket, failures: Int) {
   claim @is_waiting(ticket) == not @busy.has(ticket)
+  claim if @is_waiting(ticket) { @failures_of(ticket) == failures }
   claim @differs_only_in(old self, ticket)
 
   if @busy.has(ticket) { return }
@@ -102,7 +114,7 @@ pub fn Lane.leave(edit self, ticket: Ticket) {
 // In an outage the least failed question goes first, so that a few stuck records aren't taken for a
 // dead registry, and nobody's attempts run out while others haven't been tried.
 fn Lane.next_in_line(self) -> Ticket? {
-  claim if result is some(ticket) { @is_waiting(ticket) }
+  claim if result is some(ticket) { @is_next(ticket) }
 
   if not @is_in_outage { return @waiting.first()?.key }
   (failures, ticket) = try @by_failures.first()?.key
@@ -116,12 +128,12 @@ pub fn Lane.admit(edit self, now: MonotonicTime) -> Turn<Ticket> {
 
   // Each lookup takes a place of its own, and only its application stops waiting.
   claim @busy.size == old @busy.size + Int(result is :go(_))
-  claim if result is :go(ticket) { (old self).is_waiting(ticket) }
+  claim if result is :go(ticket) { (old self).is_next(ticket) }
   claim every other: Ticket {
     if result == :go(other) {
       not @is_waiting(other)
     } else {
-      @is_waiting(other) == (old self).is_waiting(other)
+      @failures_of(other) == (old self).failures_of(other)
         and @busy.has(other) == (old @busy).has(other)
     }
   }
@@ -165,6 +177,7 @@ pub fn Lane.record_failure(
   now: MonotonicTime,
   retry_after: Duration,
 ) {
+  claim @is_in_outage
   claim @is_down == (old @is_down or @outage.length > @limits.give_up_after)
 
   @is_in_outage = true
@@ -175,6 +188,8 @@ pub fn Lane.record_failure(
 }
 
 pub fn Lane.record_response(edit self, now: MonotonicTime) {
+  claim not @is_in_outage
+
   @is_in_outage = false
   @outage = Outage { counted_until: now }
 }
