@@ -1,4 +1,5 @@
 // These tests run the real main against fake registries, on a simulated network and clock.
+import arrays
 import json
 import net { Net }
 import random
@@ -69,6 +70,10 @@ fn config_text(
     "\"{name}\": \{\"registry\": \"{model.fact_of(name).registry}\", \"document\": \"paper {name}\"\}"
   })
 
+  config_of(registries, facts, condition)
+}
+
+fn config_of(registries: [Text], facts: [Text], condition: Str) -> Text {
   """
     \{
       "registries": \{{registries.join(",")}\},
@@ -429,6 +434,126 @@ test "when the reader goes away, the lookups stop" {
 
     // The first report takes two lookups, and it fails to print just as the third round is sent.
     expect Peers.calls.all(call => call.at - Peers.calls[0].at < latency * 2 + 10ms)
+  })
+}
+
+// ## Documents that show several facts
+
+// Runs one application while no registry can be reached. Each fact is a name, a registry and a
+// title.
+fn run_offline(facts: [(Str, Str, Str)], condition: Str, consents: [Text] = []) -> CommandResult {
+  var registries = List<Text>()
+  for rank, name in ["business", "property", "residence"] {
+    registries.push(
+      "\"{name}\": \{\"url\": \"http://127.0.0.1:1\", \"sensitivity\": {rank}, \"max_concurrent\": 1\}"
+    )
+  }
+
+  entries = facts.map(((name, registry, title)) => {
+    "\"{name}\": \{\"registry\": \"{registry}\", \"document\": \"{title}\"\}"
+  })
+
+  write_file("config.json", config_of(registries, entries, condition))
+  run = gather(application("A1", consents))
+  expect run.exit_code == 0
+  run
+}
+
+// Returns the one report's documents, and then its alternatives.
+fn papers_in(run: CommandResult) -> [Text; 2] {
+  [report] = reports_in(run) else panic("expected one report")
+  expect report.outcome is :needs_documents and report.facts.is_empty()
+  arrays.map([report.documents, report.alternatives], documents => {
+    documents.map(it => "{it.document} for {it.fact}").join(", ")
+  })
+}
+
+const runs_business = ("runs_business", "business", "Certificate")
+const owns_home = ("owns_home", "property", "Title deed")
+const has_no_driveway = ("has_no_driveway", "property", "Title deed")
+
+const business_or_home = `{"all_of": [{"fact": "has_no_driveway"},`
+  + ` {"any_of": [{"fact": "runs_business"}, {"fact": "owns_home"}]}]}`
+
+test "a document isn't asked for if another that's asked for would do" {
+  with_tool(() => {
+    expect run_offline([runs_business, owns_home, has_no_driveway], business_or_home).stdout
+      == `{"id":"A1","outcome":"needs_documents","facts":[],"documents":[`
+        + `{"document":"Title deed","fact":"has_no_driveway","registry":"property","reason":"no_consent"},`
+        + `{"document":"Title deed","fact":"owns_home","registry":"property","reason":"no_consent"}`
+        + `],"alternatives":[`
+        + `{"document":"Certificate","fact":"runs_business","registry":"business","reason":"no_consent"}`
+        + "]\}\n"
+  })
+}
+
+test "titles are only the same if their text is exactly the same" {
+  with_tool(() => {
+    facts = [runs_business, ("owns_home", "property", "title deed"), has_no_driveway]
+    expect papers_in(run_offline(facts, business_or_home)) == [
+      "Certificate for runs_business, Title deed for has_no_driveway",
+      "title deed for owns_home",
+    ]
+  })
+}
+
+test "a title is only listed for the facts that it has to show" {
+  with_tool(() => {
+    facts = [runs_business, owns_home, has_no_driveway, ("has_garden", "property", "Title deed")]
+    two_of = `{"at_least": [2, [{"fact": "runs_business"}, {"fact": "owns_home"},`
+      + ` {"fact": "has_no_driveway"}, {"fact": "has_garden"}]]}`
+    expect papers_in(run_offline(facts, two_of)) == [
+      "Title deed for owns_home, Title deed for has_no_driveway",
+      "Certificate for runs_business, Title deed for has_garden",
+    ]
+  })
+}
+
+test "a list with no spare title stays, though another title alone would do" {
+  with_tool(() => {
+    facts = [runs_business, owns_home, has_no_driveway, ("filed_accounts", "business", "Accounts")]
+    two_of = `{"at_least": [2, [{"fact": "runs_business"}, {"fact": "filed_accounts"},`
+      + ` {"fact": "owns_home"}, {"fact": "has_no_driveway"}]]}`
+    expect papers_in(run_offline(facts, two_of)) == [
+      "Certificate for runs_business, Accounts for filed_accounts",
+      "Title deed for owns_home, Title deed for has_no_driveway",
+    ]
+  })
+}
+
+test "of two titles that make each other spare, the later is dropped" {
+  with_tool(() => {
+    facts = [
+      ("rents_shop", "property", "Lease"),
+      ("owns_shop", "property", "Title deed"),
+      owns_home,
+      ("rents_home", "property", "Lease"),
+    ]
+    shop_and_home = `{"all_of": [{"any_of": [{"fact": "rents_shop"}, {"fact": "owns_shop"}]},`
+      + ` {"any_of": [{"fact": "owns_home"}, {"fact": "rents_home"}]}]}`
+    expect papers_in(run_offline(facts, shop_and_home)) == [
+      "Lease for rents_shop, Lease for rents_home",
+      "Title deed for owns_shop, Title deed for owns_home",
+    ]
+  })
+}
+
+test "a title shows facts of several registries, each with its own reason" {
+  with_tool(() => {
+    facts = [
+      runs_business,
+      ("has_no_driveway", "property", "Lease"),
+      ("is_resident", "residence", "Lease"),
+    ]
+    resident_or_business = `{"all_of": [{"fact": "has_no_driveway"},`
+      + ` {"any_of": [{"fact": "is_resident"}, {"fact": "runs_business"}]}]}`
+    run = run_offline(facts, resident_or_business, ["business", "property"])
+    expect papers_in(run)
+      == ["Lease for has_no_driveway, Lease for is_resident", "Certificate for runs_business"]
+
+    report = reports_in(run)[0]
+    expect (report.documents + report.alternatives).map(it => "{it.registry} {it.reason.name}")
+      == ["property no_answer", "residence no_consent", "business no_answer"]
   })
 }
 
