@@ -23,6 +23,13 @@ pub spec fn is_supported(decision: Decision, condition: Condition, truth: Truth)
   }
 }
 
+// Says that the answers and the documents with these titles would meet the condition, with each
+// document showing every unanswered fact that it stands for.
+pub spec fn would_meet(permit: Permit, answers: Answers, titles: SpecSet<Text>) -> Bool {
+  shown = permit.facts.filter(fact => answers.get(fact.name) else titles.has(fact.document))
+  holds(permit.condition, SpecSet.of(shown.map(fact => fact.name)))
+}
+
 pub fn decide(permit: Permit, answers: Answers) -> Decision {
   // Nobody is turned down who might qualify, so a missing answer never counts against them.
   claim every truth: Truth {

@@ -1,5 +1,6 @@
 import random
 import ./model { answers_of, facts, permit_of }
+import ./permits { Fact }
 
 fn decision_on(condition: Condition, answers: Str) -> Decision {
   decide(permit_of(condition), answers_of(answers))
@@ -45,5 +46,67 @@ fn is_enough(condition: Condition, outcome: Outcome, shown: Answers) -> Bool {
   match outcome {
     :unmet => model.is_surely_unmet(condition, shown)
     :met | :needs_documents => model.is_surely_met(condition, shown)
+  }
+}
+
+// Returns the answers, and a yes for each unanswered fact that one of these titles stands for.
+fn with_papers(permit: Permit, answers: Answers, titles: [Text]) -> Answers {
+  var shown = copy answers
+  for fact in permit.facts.filter(fact => titles.has(fact.document)) {
+    shown[fact.name] = answers.get(fact.name) else true
+  }
+
+  shown
+}
+
+// Works out the decision from `by_fact`, which is what it would be if no two facts shared a title.
+fn decision_by_title(permit: Permit, answers: Answers, by_fact: Decision) -> Decision {
+  var titles = List<Text>()
+  for fact in permit.facts {
+    if by_fact.documents.has(fact.name) { titles.push_unique(fact.document) }
+  }
+
+  count = titles.size
+  while titles.find_last_where(title => {
+    others = titles.filter(other => other != title)
+    model.is_surely_met(permit.condition, with_papers(permit, answers, others))
+  }) is some(spare) {
+    _ = titles.remove(spare)
+  }
+
+  if titles.size == count { return by_fact }
+
+  // Documents are done without before answers are, and the more sensitive before the less.
+  var shown = with_papers(permit, answers, titles)
+  for is_answered in [false, true] {
+    for fact in permit.facts.reversed().filter(fact => answers.has(fact.name) == is_answered) {
+      var fewer = copy shown
+      fewer.swap_remove(fact.name)
+      if model.is_surely_met(permit.condition, fewer) { shown = fewer }
+    }
+  }
+
+  documents = Set.of(shown.keys().filter(name => not answers.has(name)))
+  shown.retain((name, _) => answers.has(name))
+  Decision { outcome: :needs_documents, facts: shown, documents }
+}
+
+test "whichever facts share a title, just the spare titles are dropped, the last first" (
+  seed: u64,
+) {
+  var rng = random.new(seed)
+
+  // Most conditions are settled or need one document, so it takes many to find a spare title.
+  for _ in 0..20 {
+    condition = model.random_condition(edit rng)
+    var answers = model.random_answers(edit rng), defined = Map<Text, Fact>()
+    answers.retain((name, _) => condition.fact_names().has(name) and rng.below(2) == 0)
+    for name in model.fact_names {
+      defined[name] = Fact { ..model.fact_of(name), document: "paper {rng.below(3)}" }
+    }
+
+    permit = Permit.new(condition, defined)
+    by_fact = decide(permit_of(condition), answers)
+    expect decide(permit, answers) == decision_by_title(permit, answers, by_fact)
   }
 }

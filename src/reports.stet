@@ -1,7 +1,7 @@
 // What's printed for each application.
 import json { Json }
 import ./conditions { Condition, Truth, agrees, holds }
-import ./decisions { Decision, Outcome, decide, is_supported }
+import ./decisions { Decision, Outcome, decide, is_supported, would_meet }
 import ./inquiries { Inquiry }
 import ./permits { Fact }
 import ./relevance { deciding_facts }
@@ -44,6 +44,8 @@ pub spec fn Report.is_right_for(self, condition: Condition, truth: Truth) -> Boo
   }
 }
 
+spec fn Report.titles(self) -> SpecSet<Text> { SpecSet.of(@documents.map(it => it.document)) }
+
 // Returns the line that's printed for this application.
 pub fn line_for(inquiry: Inquiry) -> Text {
   claim result.ends_with("\n") and json.spells(result.bytes[..result.size - 1], Report(inquiry))
@@ -65,6 +67,15 @@ pub fn Report.new(inquiry: Inquiry) -> Report {
   // The facts that they read were recorded, and are enough, along with any documents.
   claim every found in result.facts { inquiry.answers.get(found.fact) == found.holds }
   claim every truth: Truth { result.is_right_for(inquiry.permit.condition, truth) }
+
+  // The titles that they're asked for are enough, and the others never make one of them needless.
+  claim if result.outcome is :needs_documents {
+    would_meet(inquiry.permit, inquiry.answers, result.titles())
+  }
+
+  claim every needed in result.documents {
+    not would_meet(inquiry.permit, inquiry.answers, result.titles().without(needed.document))
+  }
 
   decision = decide(inquiry.permit, inquiry.answers)
   helpful = deciding_facts(inquiry.permit.condition, inquiry.answers)
