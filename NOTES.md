@@ -7,7 +7,6 @@
 - Does a registry stop working on a lookup when its connection closes? Here it's taken to, so a lookup that times out gives up its place under `max_concurrent`. One that carries on can be left with many more than that (18 under a limit of 2, in a trial). The alternative is to hold the place for some time longer, which slows every outage.
 - Should a lookup use an attempt if this machine had no socket left to send it? Here it does, so if the `max_concurrent` settings add up to more than the hard limit on open files, some people are asked for documents that a registry would have spared them. Standard error says so. The alternative is to wait for a socket, or to refuse such a config.
 - Should a fact be asked for if the application will need documents whatever the registry says? Here it is, if it bears on the condition, since it can change which documents would do. The alternative asks less, and may ask for more documents.
-- Can one document show several facts? Here each is asked for by fact, so a title that two facts share can be listed twice, or beside another that it might have made needless. The alternative is to ask for the fewest titles.
 - How large can a condition be? Here there's no limit, and one that repeats dozens of facts at random can stall the whole batch (see Size in README.md). The alternative is to cut the search short, and ask a question that may be pointless.
 
 ## Rules that must always hold
@@ -19,6 +18,7 @@
 6. No registry gets more lookups than its limits allow.
 7. Every application gets exactly one decision, whatever the registries do.
 8. During an outage, a registry doesn't start my question while one that has failed less often is waiting.
+9. The documents that I'm asked for are enough, and the others never make one of them needless.
 
 ## Other rules
 - A mistake anywhere in the batch stops the run before any lookup. That includes a repeated id, an unknown field or permit, and consent for an unknown registry. Blank lines are skipped.
@@ -31,4 +31,5 @@
 - An outage is the time spent on failed lookups and their pauses since the registry last worked. A Retry-After that would take it past `give_up_after_ms` gives the registry up at once. A Retry-After counts as a day at most.
 - `max_per_second` counts each lookup while it connects, and for 1.1 s after it's sent, to allow for delays in the network. Limits are kept within one run, so two runs at once can double them.
 - Where several sets of facts or documents would do, the decision prefers answers to documents, and then less sensitive facts. No fact is spare, but the list isn't always the shortest possible.
+- Facts are chosen that way first, without regard to titles. Then each title that's spare is dropped, starting with the one whose first entry is last, and the facts are chosen again among the answers and what the remaining titles show. So no title is added, and a list with no spare title is left alone, even if some other document would do by itself.
 - Nothing is saved. After an interrupted run, the printed decisions stand, and the rest have to be run again.

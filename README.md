@@ -17,12 +17,14 @@ With no file of applications, it reads standard input. It exits with 0 once ever
 
     {"id": "A3", "applicant": "cai", "permit": "parking", "consents": ["property"]}
 
-**A decision** is a line of JSON too, printed as soon as it's settled. This one is spread out for reading. `facts` and `documents` together are enough to meet the condition, and `alternatives` are the other documents that could help. A `reason` is `no_consent` or `no_answer`. At the end, standard error gets a line about each registry.
+**A decision** is a line of JSON too, printed as soon as it's settled. This one is spread out for reading. `facts` and `documents` together are enough to meet the condition, and `alternatives` are the documents for the other facts that could help. A `reason` is `no_consent` or `no_answer`. At the end, standard error gets a line about each registry.
 
     {"id":"A3","outcome":"needs_documents",
      "facts":[{"fact":"has_no_driveway","registry":"property","holds":true}],
      "documents":[{"document":"Certificate of registration","fact":"runs_local_business","registry":"business","reason":"no_consent"}],
      "alternatives":[{"document":"Recent utility bill","fact":"is_resident","registry":"residence","reason":"no_consent"}]}
+
+Facts whose `document` is exactly the same text are shown by one document, even across registries. There's an entry for each fact, so a title appears in `documents` once for each fact that it has to show, and may be in `alternatives` for another. No title in `documents` is *spare*, which it would be if the answers and the other titles would meet the condition, with each showing every unanswered fact that it stands for.
 
 **The config** names the registries, the facts and the permits (see demo/config.json). Each fact has a registry, and a document that can stand in for it. A permit's condition is `{"fact": NAME}`, `{"all_of": [...]}`, `{"any_of": [...]}` or `{"at_least": [N, [...]]}`, and these nest.
 
@@ -57,6 +59,7 @@ These hold for any condition, any replies and any order of them. A question is *
 **A decision is supported.**
 - Each printed line is the JSON of a report with its application's id, and exactly the outcome, facts and documents that were decided.
 - Its facts are among the recorded answers, and support it whatever the other facts are. If it asks for documents, those are enough to meet the condition. It asks for them just when the answers leave the condition open, and never for a fact that was answered.
+- The titles that it asks for are enough, and none of them is spare.
 
 **Just the useful questions are asked, the less sensitive first.**
 - An application's pending questions are exactly its useful ones, and it isn't decided while it has any.
@@ -87,7 +90,8 @@ The proofs are about each step of the scheduler, and about each worker and the p
 These are tested against fake registries, a model that tries every combination of facts, simulated faults, slow connections, and 11,000 applications over real sockets. The tests include people with several applications, and each of a registry's settings.
 - Reading the config and the batch, the settings' defaults, and each registry's address.
 - That a working registry's answer is accepted, and which statuses are retried.
-- A report's `alternatives`, its registries, titles and reasons, and the names in its JSON. That no listed fact is spare or repeated, whether it was answered or needs a document.
+- A report's `alternatives`, its registries and reasons, that each title is beside its own fact, and the names in its JSON. That no listed fact is spare or repeated, whether it was answered or needs a document.
+- Which spare title is dropped, that none is added, and that a decision with no spare title is left alone.
 - That a question is still useful when it reaches its registry, that a useful one isn't withdrawn, and that the registries see their limits kept.
 - Rates, timeouts, pauses, and how long an outage lasts before its registry is given up on. That a few stuck records or a short outage cost nobody else their lookup.
 - That a whole run ends, with one decision for each application.

@@ -1,8 +1,10 @@
 // Turns the answers that were gathered into a decision, with just the facts that support it.
+part proofs/titles
+
 import ./conditions {
   Answers, Condition, Truth, agrees, holds, holds_with, mentions, status_is_true,
 }
-import ./permits { Permit }
+import ./permits { Fact, Permit }
 
 pub type Outcome = met | unmet | needs_documents
 
@@ -23,11 +25,43 @@ pub spec fn is_supported(decision: Decision, condition: Condition, truth: Truth)
   }
 }
 
-// Says that the answers and the documents with these titles would meet the condition, with each
-// document showing every unanswered fact that it stands for.
-pub spec fn would_meet(permit: Permit, answers: Answers, titles: SpecSet<Text>) -> Bool {
+// The facts that the answers and the documents with these titles show. A document shows every
+// unanswered fact that it stands for.
+pub spec fn shown_by(permit: Permit, answers: Answers, titles: [Text]) -> Truth {
+  claim every name: Text {
+    result.has(name) == any fact in permit.facts {
+      fact.name == name and (answers.get(name) else titles.has(fact.document))
+    }
+  }
+
   shown = permit.facts.filter(fact => answers.get(fact.name) else titles.has(fact.document))
-  holds(permit.condition, SpecSet.of(shown.map(fact => fact.name)))
+  SpecSet.of(shown.map(fact => fact.name))
+}
+
+pub spec fn would_meet(permit: Permit, answers: Answers, titles: [Text]) -> Bool {
+  holds(permit.condition, shown_by(permit, answers, titles))
+}
+
+// Says that no choice of the other titles would meet the condition without this one.
+pub spec fn needs_title(permit: Permit, answers: Answers, titles: [Text], title: Text) -> Bool {
+  every others: [Text] {
+    if every other in others { other != title and titles.has(other) } {
+      not would_meet(permit, answers, others)
+    }
+  }
+}
+
+pub spec fn has_no_spare(permit: Permit, answers: Answers, titles: [Text]) -> Bool {
+  every title in titles { needs_title(permit, answers, titles, title) }
+}
+
+pub spec fn Decision.titles(self, permit: Permit) -> [Text] {
+  claim every title: Text {
+    result.has(title)
+      == any fact in permit.facts { @documents.has(fact.name) and fact.document == title }
+  }
+
+  permit.facts.filter(fact => @documents.has(fact.name)).map(fact => fact.document)
 }
 
 pub fn decide(permit: Permit, answers: Answers) -> Decision {
@@ -43,6 +77,7 @@ pub fn decide(permit: Permit, answers: Answers) -> Decision {
   // Documents are only asked for if the answers leave it open, and not for an answered fact.
   claim (result.outcome is :needs_documents) == (permit.condition.status(answers) is :open)
   claim every name in result.documents { not answers.has(name) and permit.has_fact(name) }
+  claim has_no_spare(permit, answers, result.titles(permit))
 
   outcome: Outcome = match permit.condition.status(answers) {
     :met => :met
@@ -65,8 +100,10 @@ fn ask_for_documents(permit: Permit, answers: Answers) -> Decision {
   claim every name, answer in result.facts { answers.get(name) == answer }
   claim every name in result.documents { not answers.has(name) and permit.has_fact(name) }
   claim every truth: Truth { is_supported(result, permit.condition, truth) }
+  claim has_no_spare(permit, answers, result.titles(permit))
 
-  needed = essential(permit, best_case(permit.condition, answers), answers)
+  chosen = essential(permit, best_case(permit.condition, answers), answers)
+  needed = without_spare_titles(permit, answers, chosen)
   var facts = copy needed, missing = copy needed
   facts.retain((name, _) => answers.has(name))
   missing.retain((name, _) => not answers.has(name))
@@ -76,12 +113,108 @@ fn ask_for_documents(permit: Permit, answers: Answers) -> Decision {
     if agrees(needed, truth) { status_is_true(permit.condition, needed, truth) }
   }
 
+  proof fewer_titles_stay_needed(
+    permit,
+    answers,
+    decision.titles(permit),
+    titles_for(permit, answers, needed),
+  )
+
   decision
+}
+
+// One document can show several facts, which may make another needless. This chooses the facts
+// again from the titles that are still needed, and so comes back to the same ones if they all are.
+fn without_spare_titles(permit: Permit, answers: Answers, chosen: Answers) -> Answers {
+  proved require is_sufficient(permit, answers, chosen)
+  proved require has_no_spare_fact(permit, answers, chosen)
+  claim is_sufficient(permit, answers, result)
+  claim has_no_spare(permit, answers, titles_for(permit, answers, result))
+
+  listed = titles_for(permit, answers, chosen)
+  titles = Set.of(listed)
+
+  // No fact is spare, so no title is either, unless one shows a fact that wasn't chosen.
+  if permit.facts.all(
+    fact => chosen.has(fact.name) or answers.has(fact.name) or not titles.has(fact.document)
+  ) {
+    proof needed_facts_need_their_titles(permit, answers, chosen, listed)
+    return chosen
+  }
+
+  proof their_titles_would_meet(permit, answers, chosen, titles)
+  kept = needed_titles(permit, answers, titles)
+  needed = essential(permit, with_documents(permit, answers, kept), answers)
+  prove every fact in permit.facts {
+    if needed.has(fact.name) and not answers.has(fact.name) { kept.has(fact.document) }
+  }
+
+  spec relisted = titles_for(permit, answers, needed)
+  prove every title in relisted { kept.has(title) }
+  proof fewer_titles_stay_needed(permit, answers, relisted, kept.keys())
+  needed
+}
+
+// Returns the title of each chosen fact that's unanswered, in the order that a report has them.
+fn titles_for(permit: Permit, answers: Answers, chosen: Answers) -> List<Text> {
+  claim every title: Text {
+    result.has(title) == any fact in permit.facts {
+      chosen.has(fact.name) and not answers.has(fact.name) and fact.document == title
+    }
+  }
+
+  missing = permit.facts.filter(fact => chosen.has(fact.name) and not answers.has(fact.name))
+  missing.map(fact => fact.document)
+}
+
+// Drops each title that the answers and the remaining titles can do without, the last first.
+fn needed_titles(permit: Permit, answers: Answers, titles: Set<Text>) -> Set<Text> {
+  proved require would_meet(permit, answers, titles.keys())
+  claim would_meet(permit, answers, result.keys()) and has_no_spare(permit, answers, result.keys())
+
+  var kept = copy titles
+  last_first = titles.keys().reversed()
+  for at, title in last_first {
+    invariant would_meet(permit, answers, kept.keys())
+    invariant every other in kept { titles.has(other) }
+    invariant every done in last_first[..at] {
+      if kept.has(done) { needs_title(permit, answers, kept.keys(), done) }
+    }
+
+    var fewer = copy kept
+    fewer.swap_remove(title)
+    proof fewer_titles_stay_needed(permit, answers, fewer.keys(), kept.keys())
+    if permit.condition.holds_if(with_documents(permit, answers, fewer), false) { kept = fewer }
+  }
+
+  kept
+}
+
+// Returns the answers, with a yes for each unanswered fact that one of these titles stands for.
+fn with_documents(permit: Permit, answers: Answers, titles: Set<Text>) -> Answers {
+  claim adds_documents(result, permit.facts, answers, titles)
+  claim holds_with(permit.condition, result, false) == would_meet(permit, answers, titles.keys())
+  claim every fewer: [Text] {
+    if (every title in fewer { titles.has(title) }) and would_meet(permit, answers, fewer) {
+      holds_with(permit.condition, result, false)
+    }
+  }
+
+  var shown = copy answers
+  for at, fact in permit.facts {
+    invariant adds_documents(shown, permit.facts[..at], answers, titles)
+
+    if titles.has(fact.document) and not answers.has(fact.name) { shown[fact.name] = true }
+  }
+
+  proof documents_are_yeses(permit, answers, titles, shown)
+  shown
 }
 
 // Returns the answers, with a yes for each of the condition's facts that has none.
 fn best_case(condition: Condition, answers: Answers) -> Answers {
   claim every name, answer in result { answer == (answers.get(name) else true) }
+  claim every name, _ in answers { result.has(name) }
   claim every name, _ in result { answers.has(name) or mentions(condition, name) }
   claim holds_with(condition, result, false) == holds_with(condition, answers, true)
 
@@ -111,14 +244,28 @@ proof fn filling_in_is_guessing(condition: Condition, answers: Answers, hoped: A
 // choice, it keeps those in `gathered`, which cost the applicant nothing, and then the less
 // sensitive ones.
 fn essential(permit: Permit, all: Answers, gathered: Answers) -> Answers {
+  proved require every name, answer in gathered { all.get(name) == answer }
   claim permit.condition.status(result) == permit.condition.status(all)
   claim every name, answer in result { all.get(name) == answer }
+  claim if permit.condition.status(all) is :met { has_no_spare_fact(permit, gathered, result) }
 
   status = permit.condition.status(all)
   var kept = copy all
-  for fact in permit.facts.reversed().sorted_by(fact => gathered.has(fact.name)) {
+  order = permit.facts.reversed().sorted_by(fact => gathered.has(fact.name))
+  for at, fact in order {
+    invariant every name, answer in gathered {
+      kept.get(name) == answer or any done in order[..at] { gathered.has(done.name) }
+    }
+
+    invariant every done in order[..at] {
+      if status is :met and kept.has(done.name) and not gathered.has(done.name) {
+        needs_fact(permit.condition, gathered, kept, done.name)
+      }
+    }
+
     var fewer = copy kept
     fewer.swap_remove(fact.name)
+    proof fewer_yeses_do_not_help(permit.condition, fewer)
     if permit.condition.status(fewer) == status { kept = fewer }
   }
 

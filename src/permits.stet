@@ -17,6 +17,12 @@ pub type Permit {
   pub readonly facts: List<Frozen<Fact>>,
   pub readonly deciding: Set<Text>,
 }
+  // A name stands for one fact, and so for one title.
+  claim every one in @facts {
+    every other in @facts {
+      if one.name == other.name { one.document == other.document }
+    }
+  }
   claim every name in @deciding { has_open_branch(@condition, Answers(), name) }
   claim every name: Text {
     @deciding.has(name) == can_matter(@condition, Answers(), name)

@@ -1,7 +1,7 @@
 // What's printed for each application.
 import json { Json }
 import ./conditions { Condition, Truth, agrees, holds }
-import ./decisions { Decision, Outcome, decide, is_supported, would_meet }
+import ./decisions { Decision, Outcome, decide, has_no_spare, is_supported, shown_by, would_meet }
 import ./inquiries { Inquiry }
 import ./permits { Fact }
 import ./relevance { deciding_facts }
@@ -44,7 +44,7 @@ pub spec fn Report.is_right_for(self, condition: Condition, truth: Truth) -> Boo
   }
 }
 
-spec fn Report.titles(self) -> SpecSet<Text> { SpecSet.of(@documents.map(it => it.document)) }
+spec fn Report.titles(self) -> [Text] { @documents.map(needed => needed.document) }
 
 // Returns the line that's printed for this application.
 pub fn line_for(inquiry: Inquiry) -> Text {
@@ -73,9 +73,7 @@ pub fn Report.new(inquiry: Inquiry) -> Report {
     would_meet(inquiry.permit, inquiry.answers, result.titles())
   }
 
-  claim every needed in result.documents {
-    not would_meet(inquiry.permit, inquiry.answers, result.titles().without(needed.document))
-  }
+  claim has_no_spare(inquiry.permit, inquiry.answers, result.titles())
 
   decision = decide(inquiry.permit, inquiry.answers)
   helpful = deciding_facts(inquiry.permit.condition, inquiry.answers)
@@ -94,6 +92,12 @@ pub fn Report.new(inquiry: Inquiry) -> Report {
       }
     }
 
+    invariant every needed in documents {
+      any own in inquiry.permit.facts {
+        own.name == needed.fact and own.document == needed.document
+      }
+    }
+
     if decision.facts.get(fact.name) is some(answer) {
       facts.push(Finding { fact: fact.name, registry: fact.registry, holds: answer })
     } else if decision.documents.has(fact.name) {
@@ -101,6 +105,14 @@ pub fn Report.new(inquiry: Inquiry) -> Report {
     } else if helpful.has(fact.name) {
       alternatives.push(document_for(inquiry, fact))
     }
+  }
+
+  spec titles = documents.map(needed => needed.document)
+  prove every title in titles { decision.titles(inquiry.permit).has(title) }
+
+  prove agrees(decision.facts, shown_by(inquiry.permit, inquiry.answers, titles))
+  prove every name in decision.documents {
+    shown_by(inquiry.permit, inquiry.answers, titles).has(name)
   }
 
   Report { id: inquiry.application.id, outcome: decision.outcome, facts, documents, alternatives }
