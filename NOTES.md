@@ -1,13 +1,7 @@
 # Notes
 
 ## Open questions
-- The spec doesn't say how a registry is reached. Each is taken to be an HTTP service that answers one yes-or-no question a call, and needs no credential.
-- Should a lookup that has already been sent be broken off when it becomes pointless? Here it isn't, until the batch ends: the registry may still be working on it, so it keeps its place under the registry's limit. A decision that's settled doesn't wait for it, but that application's next question to the same registry does.
-- Is consent given by a person, or for one application? Here it's for one application, so two applications from the same person share neither consent nor answers.
-- Does a registry stop working on a lookup when its connection closes? Here it's taken to, so a lookup that times out gives up its place under `max_concurrent`. One that carries on can be left with many more than that (18 under a limit of 2, in a trial). The alternative is to hold the place for some time longer, which slows every outage.
-- Should a lookup use an attempt if this machine had no socket left to send it? Here it does, so if the `max_concurrent` settings add up to more than the hard limit on open files, some people are asked for documents that a registry would have spared them. Standard error says so. The alternative is to wait for a socket, or to refuse such a config.
-- Should a fact be asked for if the application will need documents whatever the registry says? Here it is, if it bears on the condition, since it can change which documents would do. The alternative asks less, and may ask for more documents.
-- How large can a condition be? Here there's no limit, and one that repeats dozens of facts at random can stall the whole batch (see Size in README.md). The alternative is to cut the search short, and ask a question that may be pointless.
+None.
 
 ## Rules that must always hold
 1. A registry that's unavailable never counts against me. I'm only turned down if no answer to the missing facts could have helped.

@@ -13,7 +13,7 @@ demo/registries.py serves three made-up registries while the command after it ru
 
 With no file of applications, it reads standard input. It exits with 0 once every application has its decision, even if a registry was down, with 2 for a mistake in the options, the config or the batch, and with 3 if it couldn't print.
 
-**An application** is a line of JSON. `consents` lists the registries that may be asked.
+**An application** is a line of JSON. `consents` lists the registries that may be asked. Consent and answers belong to one application, so two from the same person share neither.
 
     {"id": "A3", "applicant": "cai", "permit": "parking", "consents": ["property"]}
 
@@ -39,13 +39,18 @@ Facts whose `document` is exactly the same text are shown by one document, even 
 | `retry_delay_ms` | 500 | How long it's left alone after a failure, unless its Retry-After is longer |
 | `give_up_after_ms` | 60000 | How long an outage may last before the rest of the batch does without it |
 
-**A registry** gets `POST URL/lookups` with `{"applicant":"cai","fact":"has_no_driveway"}`. It answers 200 with `{"holds":true}` or `{"holds":false}`, or `{"holds":null}` if it can't tell. Nothing else counts as a no.
+**A registry** is an HTTP service that needs no credential. It gets `POST URL/lookups` with `{"applicant":"cai","fact":"has_no_driveway"}`. It answers 200 with `{"holds":true}` or `{"holds":false}`, or `{"holds":null}` if it can't tell. Nothing else counts as a no.
 
 A registry serves the earliest application that's waiting. But in an *outage*, from a failure until it next works, it serves the one whose question has failed least often, and the earliest among equals.
 
-## Limits
+## Rules and limits
 
 - Enough stuck records in a row, or stuck records with nobody else waiting, look like an outage, and can have a working registry given up on. With one place and the default settings, that takes six timeouts with no reply between them. That could be six stuck records in a row, a retry of an earlier one and then five, or two that use all their attempts while nobody else waits. A larger `give_up_after_ms` allows more.
+- Set `timeout_ms` above the registry's slowest reply. A lookup that times out gives up its place, so a registry that carries on working on it can be left with more than `max_concurrent`.
+- Keep the sum of the `max_concurrent` settings under the limit on open files. A lookup that finds no socket uses an attempt, so people can be asked for documents that a registry would have spared them.
+- A lookup that has been sent isn't broken off when it becomes pointless, until the batch ends. It keeps its place, and holds up that application's next question to the same registry, but not a decision that's settled.
+- A fact that bears on the condition is asked for even if documents will be needed anyway, since it can change which documents would do.
+- A condition has no size limit, and the search for the facts that can still matter is exact. So one that repeats dozens of facts at random can stall the whole batch (see Size).
 
 ## What's proved
 
