@@ -194,6 +194,16 @@ pub fn Batch.start(edit self, registry: Str, now: MonotonicTime) -> Turn<Lookup>
 
   inquiry = @open.get(ticket) else panic("only open inquiries wait")
   fact = inquiry.question_for(registry) else panic("only inquiries with a question wait")
+
+  // The lane chose by the counts that the inquiries have.
+  prove every other, waiting in @open {
+    if (old self).is_routed(other)
+        and (old @lanes).get(registry) is some(was)
+        and not was.busy.has(other) {
+      was.failures_of(other) == waiting.failures_at(registry)
+    }
+  }
+
   @tally_for(registry).lookups += 1
   :go(Lookup { ticket, applicant: inquiry.application.applicant, fact, started: now })
 }
