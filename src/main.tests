@@ -1,5 +1,4 @@
 // These tests run the real main against fake registries, on a simulated network and clock.
-import arrays
 import json
 import net { Net }
 import random
@@ -460,10 +459,10 @@ fn run_offline(facts: [(Str, Str, Str)], condition: Str, consents: [Text] = []) 
 }
 
 // Returns the one report's documents, and then its alternatives.
-fn papers_in(run: CommandResult) -> [Text; 2] {
+fn papers_in(run: CommandResult) -> List<Text> {
   [report] = reports_in(run) else panic("expected one report")
   expect report.outcome is :needs_documents and report.facts.is_empty()
-  arrays.map([report.documents, report.alternatives], documents => {
+  [report.documents, report.alternatives].map(documents => {
     documents.map(it => "{it.document} for {it.fact}").join(", ")
   })
 }
