@@ -204,6 +204,12 @@ pub fn Batch.start(edit self, registry: Str, now: MonotonicTime) -> Turn<Lookup>
     }
   }
 
+  // The chosen inquiry has gone from the queue to a lookup, and the others are where they were.
+  prove if (old self).is_routed(ticket) { @is_routed(ticket) }
+  prove every other: Ticket {
+    if other != ticket and (old self).is_routed(other) { @is_routed(other) }
+  }
+
   @tally_for(registry).lookups += 1
   :go(Lookup { ticket, applicant: inquiry.application.applicant, fact, started: now })
 }
