@@ -1,21 +1,24 @@
 # Notes
 
 ## Open questions
-None.
+- Should a recorded no outrank a document that was asked for while that line wasn't good? Say that I withdraw consent, am asked for a title deed, and bring it with my consent restored. The old no is good again, so rule 12 and "the registry's answer stands, even a no" pull apart. For now the no stands, and rule 12 is taken to be about the same good lines in both runs.
 
 ## Rules that must always hold
 1. A registry that's unavailable never counts against me. I'm only turned down if no answer to the missing facts could have helped.
 2. No registry is asked about me without my consent for that registry.
 3. Nobody asks for a fact about me once every branch that uses it is settled, or if it can't change the answer.
 4. A more sensitive registry isn't asked about me while a less sensitive one still has something useful to say.
-5. The facts in my decision are what the registries said, and are enough to support it. If it asks for documents, those are enough to complete it.
+5. The facts in my decision are what the registries said or my documents show, and are enough to support it. If it asks for documents, those are enough to complete it.
 6. No registry gets more lookups than its limits allow.
 7. Every application gets exactly one decision, whatever the registries do.
 8. During an outage, a registry doesn't start my question while one that has failed less often is waiting.
 9. The documents that I'm asked for are enough, and the others never make one of them needless.
+10. However a run ends, every registry's answer behind a printed decision is in the record, and no registry is asked for a fact that has a good line.
+11. A recorded answer only counts for the application that it was given for, while it's fresh and I still consent.
+12. If I bring the documents that I was asked for while my recorded answers are good, I'm `met` with no more lookups.
 
 ## Other rules
-- A mistake anywhere in the batch stops the run before any lookup. That includes a repeated id, an unknown field or permit, and consent for an unknown registry. Blank lines are skipped.
+- A mistake anywhere in the batch stops the run before any lookup. That includes a repeated id, an unknown field or permit, consent for an unknown registry, and a brought title that's repeated or that no fact in the config has. Blank lines are skipped.
 - An empty `all_of` or `any_of` is refused, and so is an `at_least` of less than one or of more than its parts, since each would pass or fail everyone.
 - A registry gets one question at a time about each application, in the condition's order.
 - Failures are counted by question, so an application's next question starts from none. A registry *works* when it gives any reply that isn't a failure, even a 404, and even to a lookup that was sent before the failure. A withdrawn question neither begins an outage nor ends one.
@@ -26,4 +29,9 @@ None.
 - `max_per_second` counts each lookup while it connects, and for 1.1 s after it's sent, to allow for delays in the network. Limits are kept within one run, so two runs at once can double them.
 - Where several sets of facts or documents would do, the decision prefers answers to documents, and then less sensitive facts. No fact is spare, but the list isn't always the shortest possible.
 - Facts are chosen that way first, without regard to titles. Then each title that's spare is dropped, starting with the one whose first entry is last, and the facts are chosen again among the answers and what the remaining titles show. So no title is added, and a list with no spare title is left alone, even if some other document would do by itself.
-- Nothing is saved. After an interrupted run, the printed decisions stand, and the rest have to be run again.
+- Without `--record`, nothing is saved. After an interrupted run, the printed decisions stand, and the rest have to be run again.
+- The *last* good line is the last in the file, whatever its date. A line's age is judged once, when the run has read its batch and got the record.
+- `at` is written in whole seconds, rounded down. Any RFC 3339 time is read, even with a fraction or an offset. A line with an unknown or repeated field is a mistake.
+- A last line that lacks its newline but is whole counts like any other, and is given its newline. If that, or removing half a line, can't be written, the run exits with 3 before any lookup.
+- An answer that comes after its application is decided isn't recorded. One that has become pointless while the application is still open is.
+- Once the record can't be written or synced, no more decisions are printed either. Moving, replacing or adding to it during a run counts as that.
