@@ -7,13 +7,19 @@ pub data Application is Json {
   id: Name,
   applicant: Name,  // The registries know the applicant by this.
   permit: Text,
-  consents: Set<Text>,  // These registries may be asked.
+  consents: Set<Text>,         // These registries may be asked.
+  brought: Set<Text> = Set(),  // A clerk has accepted the documents with these titles.
 }
 
 pub data BadLine { number: Int, problem: Text }
 
 // Fails at the first line that's malformed, repeats an id, or names something that isn't offered.
-pub fn parse(input: [u8], permits: Set<Text>, registries: Set<Text>) -> List<Application> {
+pub fn parse(
+  input: [u8],
+  permits: Set<Text>,
+  registries: Set<Text>,
+  titles: Set<Text>,
+) -> List<Application> {
   // No two applications share an id, so each report names just one.
   claim if succeeds {
     every later in 0..result.size {
@@ -43,6 +49,12 @@ pub fn parse(input: [u8], permits: Set<Text>, registries: Set<Text>) -> List<App
     for registry in application.consents {
       if not registries.has(registry) {
         fail BadLine { number, problem: "there's no registry {json.quote(registry)}" }
+      }
+    }
+
+    for title in application.brought {
+      if not titles.has(title) {
+        fail BadLine { number, problem: "there's no document {json.quote(title)}" }
       }
     }
 

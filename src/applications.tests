@@ -1,7 +1,7 @@
 const ann = `{"id": "A1", "applicant": "ann", "permit": "parking", "consents": ["residence"]}`
 
 fn read(input: Str) -> List<Application> {
-  parse(input, Set.of(["parking"]), Set.of(["residence"]))
+  parse(input, Set.of(["parking"]), Set.of(["residence"]), Set.of(["Lease"]))
 }
 
 fn problem_in(input: Str) -> Text {
@@ -31,4 +31,12 @@ test "a mistake is reported with its line" {
 test "consent is never assumed" {
   expect problem_in(ann.replace(`, "consents": ["residence"]`, "")) == `1: "consents": is needed`
   expect problem_in(ann.replace("}", `, "consents": []}`)).starts_with(`1: "consents": `)
+}
+
+fn ann_bringing(titles: Str) -> Text { ann.replace("}", ", \"brought\": {titles}\}") }
+
+test "each brought title has to be known, and given once" {
+  expect read(ann_bringing(`["Lease"]`))[0].brought == Set.of(["Lease"])
+  expect problem_in(ann_bringing(`["Lease", "lease"]`)) == `1: there's no document "lease"`
+  expect problem_in(ann_bringing(`["Lease", "Lease"]`)) == `1: "brought[1]": appears twice`
 }

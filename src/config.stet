@@ -31,6 +31,7 @@ pub data FactEntry { registry: Text, document: Name }
 pub type Config {
   pub readonly registries: List<Registry>,
   pub readonly permits: Map<Text, Frozen<Permit>>,
+  pub readonly titles: Set<Text>,  // Each fact's document, even if no permit uses the fact.
 }
   claim every _, permit in @permits {
     every fact in permit.facts {
@@ -75,7 +76,11 @@ pub fn Config.new(file: ConfigFile) -> Config {
     permits[name] = Frozen.of(permit)
   }
 
-  Config { registries: file.registries.map((name, entry) => registry_of(name, entry)), permits }
+  Config {
+    registries: file.registries.map((name, entry) => registry_of(name, entry)),
+    permits,
+    titles: Set.of(file.facts.map((_, entry) => entry.document)),
+  }
 }
 
 spec fn ConfigFile.offers(self, name: Text, permit: Permit) -> Bool {

@@ -191,7 +191,7 @@ fn needed_titles(permit: Permit, answers: Answers, titles: Set<Text>) -> Set<Tex
 }
 
 // Returns the answers, with a yes for each unanswered fact that one of these titles stands for.
-fn with_documents(permit: Permit, answers: Answers, titles: Set<Text>) -> Answers {
+pub fn with_documents(permit: Permit, answers: Answers, titles: Set<Text>) -> Answers {
   claim adds_documents(result, permit.facts, answers, titles)
   claim holds_with(permit.condition, result, false) == would_meet(permit, answers, titles.keys())
   claim every fewer: [Text] {

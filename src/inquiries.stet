@@ -1,15 +1,17 @@
 // One application's progress: what's been answered, and what may be asked next.
 import ./applications { Application }
 import ./conditions { Answers }
+import ./decisions { with_documents }
 import ./permits { Fact, Permit }
 import ./relevance { can_matter, deciding_facts, has_open_branch, mattered_earlier }
 
 // `pending` has the facts that a registry may still be asked for, including any that it's being
-// asked for now.
+// asked for now. `answers` has a yes for each fact in `shown`, which a brought document shows.
 pub type Inquiry {
   pub readonly application: Application,
   pub readonly permit: Frozen<Permit>,
   pub readonly answers: Answers,
+  pub readonly shown: Set<Text>,
   pub readonly pending: List<Frozen<Fact>>,
   pub readonly failures: Map<Text, Int> = Map(),
   pub readonly facts_given_up: ProofOnly<SpecSet<Text>> = proof_only(SpecSet<Text>()),
@@ -18,6 +20,7 @@ pub type Inquiry {
   claim every fact in @pending { @application.consents.has(fact.registry) }
   claim every fact in @pending { has_open_branch(@permit.condition, @answers, fact.name) }
   claim every name, _ in @answers { @permit.has_fact(name) }
+  claim every name in @shown { @answers.get(name) == true }
   // The pending questions are exactly the useful ones.
   claim every fact in @pending { @permit.facts.has(fact) and @is_useful(fact) }
   claim every fact in @permit.facts {
@@ -64,14 +67,24 @@ pub spec fn Progress.adds_failure(self, was: Progress, name: Text, attempts: Int
 }
 
 pub spec fn Inquiry.is_new(self) -> Bool {
-  @answers.is_empty()
-    and @failures.is_empty()
-    and @facts_given_up.is_empty()
-    and @registries_given_up.is_empty()
+  @failures.is_empty() and @facts_given_up.is_empty() and @registries_given_up.is_empty()
+}
+
+// Says that its answers are a yes for each fact that a brought document stands for, and no others.
+pub spec fn Inquiry.starts_from_documents(self) -> Bool {
+  every name: Text {
+    is_shown = any fact in @permit.facts {
+      fact.name == name and @application.brought.has(fact.document)
+    }
+
+    @shown.has(name) == is_shown and @answers.has(name) == is_shown
+  }
 }
 
 pub spec fn Inquiry.continues(self, was: Inquiry) -> Bool {
-  identical(@application, was.application) and identical(@permit, was.permit)
+  identical(@application, was.application)
+    and identical(@permit, was.permit)
+    and identical(@shown, was.shown)
 }
 
 pub spec fn Inquiry.has_given_up_on(self, fact: Fact) -> Bool {
@@ -87,13 +100,21 @@ pub spec fn Inquiry.is_useful(self, fact: Fact) -> Bool {
 
 pub fn Inquiry.new(take application: Application, take permit: Frozen<Permit>) -> Inquiry {
   claim identical(result.application, old application) and identical(result.permit, old permit)
-  claim result.is_new()
+  claim result.is_new() and result.starts_from_documents()
+
+  answers = with_documents(permit, Answers(), application.brought)
+  shown = Set.of(answers.keys())
+  deciding = if answers.is_empty() {
+    permit.deciding
+  } else {
+    deciding_facts(permit.condition, answers)
+  }
 
   pending = permit.facts.filter(fact => {
-    permit.deciding.has(fact.name) and application.consents.has(fact.registry)
+    deciding.has(fact.name) and application.consents.has(fact.registry)
   })
 
-  Inquiry { application, permit, answers: Answers(), pending }
+  Inquiry { application, permit, answers, shown, pending }
 }
 
 pub fn Inquiry.is_finished(self) -> Bool {

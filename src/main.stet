@@ -36,7 +36,7 @@ fn read_config() -> Config {
 // Checks the whole batch, so that a mistake in it stops the run before anyone is looked up.
 fn read_inquiries(path: Path?, offered: Config) -> List<Inquiry> {
   // Each application that was read gets one inquiry, under its own permit, that starts from
-  // nothing.
+  // its documents alone.
   claim if succeeds {
     last applications.parse returned batch
       and result.size == batch.size
@@ -46,13 +46,15 @@ fn read_inquiries(path: Path?, offered: Config) -> List<Inquiry> {
   claim if succeeds {
     every inquiry in result {
       inquiry.is_new()
+        and inquiry.starts_from_documents()
         and identical(offered.permits.get(inquiry.application.permit), some(inquiry.permit))
     }
   }
 
   input = io.reader_or_stdin(path).read_all() catch e { fail Failure.bad_input("{e}") }
   registry_names = Set.of(offered.registries.map(registry => registry.name))
-  batch = applications.parse(input, Set.of(offered.permits.keys()), registry_names) catch e {
+  permit_names = Set.of(offered.permits.keys())
+  batch = applications.parse(input, permit_names, registry_names, offered.titles) catch e {
     fail Failure.bad_input("line {e.number}: {e.problem}")
   }
 

@@ -556,6 +556,80 @@ test "a title shows facts of several registries, each with its own reason" {
   })
 }
 
+// ## Documents that were brought
+
+fn bringing(titles: [Text], applicant: Str, consents: [Text] = registry_names) -> Text {
+  form = form_of(applicant, applicant, "parking", consents.join(" "))
+  line_of(Application { ..form, brought: Set.of(titles) })
+}
+
+test "a fact that a document shows isn't looked up, and nor is one that it makes pointless" {
+  with_tool(() => {
+    expect decision_for(bringing(["paper c"], "e")) == "met c e" and facts_asked() == "e"
+  })
+}
+
+test "a title that the config has and the permit doesn't use is ignored" {
+  with_tool(() => {
+    expect decision_for(bringing(["paper f"], "ae")) == "met a e" and facts_asked() == "a e"
+  })
+}
+
+test "a title that the config doesn't have stops the run before any lookup" {
+  with_tool(() => {
+    expect gather(application("a") + bringing(["Passport"], "e"))
+      == refusal(`line 2: there's no document "Passport"`)
+    expect Peers.calls.is_empty()
+  })
+}
+
+// No registry can be reached under this config, and one title stands for two facts.
+const town_config = `{"registries":{`
+  + `"business":{"url":"http://127.0.0.1:1","sensitivity":1,"max_concurrent":1,"attempts":1,"retry_delay_ms":1},`
+  + `"property":{"url":"http://127.0.0.1:1","sensitivity":2,"max_concurrent":1,"attempts":1,"retry_delay_ms":1},`
+  + `"residence":{"url":"http://127.0.0.1:1","sensitivity":3,"max_concurrent":1,"attempts":1,"retry_delay_ms":1}`
+  + `},"facts":{`
+  + `"runs_business":{"registry":"business","document":"Certificate"},`
+  + `"filed_accounts":{"registry":"business","document":"Accounts"},`
+  + `"owns_home":{"registry":"property","document":"Title deed"},`
+  + `"has_no_driveway":{"registry":"property","document":"Title deed"},`
+  + `"is_resident":{"registry":"residence","document":"Utility bill"}`
+  + `},"permits":{`
+  + `"parking":{"all_of":[{"fact":"has_no_driveway"},{"any_of":[{"fact":"is_resident"},{"fact":"runs_business"}]}]},`
+  + `"stall":{"at_least":[2,[{"all_of":[{"fact":"runs_business"},{"fact":"filed_accounts"}]},{"fact":"owns_home"},{"fact":"is_resident"}]]},`
+  + `"garage":{"all_of":[{"fact":"has_no_driveway"},{"any_of":[{"fact":"owns_home"},{"fact":"is_resident"}]}]},`
+  + `"skip":{"fact":"owns_home"},`
+  + `"visitor":{"fact":"is_resident"}}}`
+
+// Runs a batch under that config, and returns the lines that it prints.
+fn run_in_town(batch: [Str], options: Str = "") -> List<Text> {
+  write_file("config.json", town_config)
+  run = run_command("-c config.json {options}", input: batch.join("\n"))
+  expect run.exit_code == 0
+  run.stdout.lines().map(line => "{line}")
+}
+
+test "a shown fact is listed with its document, and needs no consent" {
+  with_tool(() => {
+    expect run_in_town([
+      `{"id":"A1","applicant":"ann","permit":"parking","consents":[],"brought":["Title deed","Accounts"]}`,
+      `{"id":"A2","applicant":"bo","permit":"parking","consents":["business","property","residence"],"brought":["Utility bill","Certificate","Title deed"]}`,
+      `{"id":"A3","applicant":"cai","permit":"stall","consents":[],"brought":["Certificate","Utility bill"]}`,
+    ])
+      == [
+        `{"id":"A1","outcome":"needs_documents","facts":[{"fact":"has_no_driveway","document":"Title deed","holds":true}],`
+          + `"documents":[{"document":"Certificate","fact":"runs_business","registry":"business","reason":"no_consent"}],`
+          + `"alternatives":[{"document":"Utility bill","fact":"is_resident","registry":"residence","reason":"no_consent"}]}`,
+        `{"id":"A2","outcome":"met","facts":[{"fact":"runs_business","document":"Certificate","holds":true},`
+          + `{"fact":"has_no_driveway","document":"Title deed","holds":true}],"documents":[],"alternatives":[]}`,
+        `{"id":"A3","outcome":"needs_documents","facts":[{"fact":"runs_business","document":"Certificate","holds":true},`
+          + `{"fact":"is_resident","document":"Utility bill","holds":true}],`
+          + `"documents":[{"document":"Accounts","fact":"filed_accounts","registry":"business","reason":"no_consent"}],`
+          + `"alternatives":[{"document":"Title deed","fact":"owns_home","registry":"property","reason":"no_consent"}]}`,
+      ]
+  })
+}
+
 // ## Slow connections
 
 with Dialing = Delays {}

@@ -16,7 +16,9 @@ pub data Report is Json {
   alternatives: List<Document>,
 }
 
-pub data Finding { fact: Text, registry: Text, holds: Bool }
+// It has the registry that answered, or else the brought document that shows the fact.
+pub data Finding { fact: Text, registry: Text? = none, document: Text? = none, holds: Bool }
+
 pub data Document { document: Text, fact: Text, registry: Text, reason: Reason }
 pub type Reason = no_consent | no_answer
 
@@ -68,6 +70,12 @@ pub fn Report.new(inquiry: Inquiry) -> Report {
   claim every found in result.facts { inquiry.answers.get(found.fact) == found.holds }
   claim every truth: Truth { result.is_right_for(inquiry.permit.condition, truth) }
 
+  // What a document showed is never put down to a registry, or the other way around.
+  claim every found in result.facts {
+    is_shown = inquiry.shown.has(found.fact)
+    (found.document is not none) == is_shown and (found.registry is none) == is_shown
+  }
+
   // The titles that they're asked for are enough, and the others never make one of them needless.
   claim if result.outcome is :needs_documents {
     would_meet(inquiry.permit, inquiry.answers, result.titles())
@@ -99,7 +107,7 @@ pub fn Report.new(inquiry: Inquiry) -> Report {
     }
 
     if decision.facts.get(fact.name) is some(answer) {
-      facts.push(Finding { fact: fact.name, registry: fact.registry, holds: answer })
+      facts.push(finding_for(inquiry, fact, answer))
     } else if decision.documents.has(fact.name) {
       documents.push(document_for(inquiry, fact))
     } else if helpful.has(fact.name) {
@@ -116,6 +124,14 @@ pub fn Report.new(inquiry: Inquiry) -> Report {
   }
 
   Report { id: inquiry.application.id, outcome: decision.outcome, facts, documents, alternatives }
+}
+
+fn finding_for(inquiry: Inquiry, fact: Fact, answer: Bool) -> Finding {
+  if inquiry.shown.has(fact.name) {
+    Finding { fact: fact.name, document: fact.document, holds: answer }
+  } else {
+    Finding { fact: fact.name, registry: fact.registry, holds: answer }
+  }
 }
 
 fn document_for(inquiry: Inquiry, fact: Fact) -> Document {
