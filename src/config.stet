@@ -6,7 +6,7 @@ import web
 import ./applications { Name }
 import ./conditions { Condition }
 import ./lanes { Limits, Positive, Rate }
-import ./permits { Fact, Permit }
+import ./permits { Days, Fact, Permit }
 import ./registries { Registry }
 
 pub data ConfigFile is Json {
@@ -24,6 +24,7 @@ pub data RegistryEntry {
   attempts: Positive = 3,
   retry_delay_ms: Positive = 500,
   give_up_after_ms: Positive = 60_000,
+  answer_life_days: Days = 30,
 }
 
 pub data FactEntry { registry: Text, document: Name }
@@ -42,8 +43,8 @@ pub type Config {
 pub data BadConfig { problem: Text }
 
 pub fn Config.new(file: ConfigFile) -> Config {
-  // Each permit has the condition that the file gives it, and each fact the file's registry and
-  // rank.
+  // Each permit has the condition that the file gives it, and each fact the file's registry,
+  // rank and answer life.
   claim if succeeds {
     every name, permit in result.permits { file.offers(name, permit) }
   }
@@ -65,6 +66,7 @@ pub fn Config.new(file: ConfigFile) -> Config {
       registry: entry.registry,
       sensitivity: source.sensitivity,
       document: entry.document,
+      answer_life_days: source.answer_life_days,
     }
   }
 
@@ -94,6 +96,7 @@ spec fn ConfigFile.defines(self, fact: Fact) -> Bool {
     and fact.registry == entry.registry
     and fact.document == entry.document
     and @registries.get(fact.registry)?.sensitivity == fact.sensitivity
+    and @registries.get(fact.registry)?.answer_life_days == fact.answer_life_days
 }
 
 spec fn RegistryEntry.describes(self, registry: Registry) -> Bool {

@@ -419,6 +419,11 @@ test "a mistake in the config is named" {
         == refusal("\"config.json\":2: {setting} must be at least 1")
     }
 
+    for days in [0, 36501] {
+      expect run_with_config(`"max_concurrent"`, "\"answer_life_days\": {days}, \"max_concurrent\"")
+        == refusal(`"config.json":2: answer_life_days must be 1 to 36500`)
+    }
+
     misspelled = run_with_config(`"max_concurrent"`, `"timeout": 5, "max_concurrent"`)
     expect misspelled.exit_code == 2 and misspelled.stderr.contains("timeout isn't allowed here")
   })

@@ -14,7 +14,13 @@ pub const registry_names: List<Text> = ["business", "residence", "property"]
 
 pub fn fact_of(name: Text) -> Fact {
   sensitivity = (fact_names.find(name) else panic("no such fact")) / 2
-  Fact { name, registry: registry_names[sensitivity], sensitivity, document: "paper {name}" }
+  Fact {
+    name,
+    registry: registry_names[sensitivity],
+    sensitivity,
+    document: "paper {name}",
+    answer_life_days: 30,
+  }
 }
 
 pub fn permit_of(condition: Condition) -> Permit {

@@ -3,11 +3,14 @@ import json
 import ./conditions { Answers, Condition, mentions }
 import ./relevance { can_matter, deciding_facts, has_open_branch }
 
+pub type Days = Int where 1 <= it <= 36_500
+
 pub data Fact {
   name: Text,
   registry: Text,
-  sensitivity: Int,  // This is the registry's, and lower is less sensitive.
-  document: Text,    // This shows the fact if the registry doesn't.
+  sensitivity: Int,        // This is the registry's, and lower is less sensitive.
+  document: Text,          // This shows the fact if the registry doesn't.
+  answer_life_days: Days,  // This is the registry's too.
 }
 
 // `facts` has each fact once, the least sensitive first, and otherwise in the condition's order.

@@ -1,0 +1,93 @@
+// The lines of a record of answers, and which of them an application may start from.
+import json { Json }
+import time { Timestamp }
+import ./applications { Application }
+import ./conditions { Answers }
+import ./permits { Permit }
+
+// What a registry said about one application, and when.
+pub data Entry is Json {
+  id: Text,
+  applicant: Text,
+  fact: Text,
+  registry: Text,
+  holds: Bool,
+  at: Timestamp,
+}
+
+pub spec fn Entry.is_good(self, application: Application, permit: Permit, now: Moment) -> Bool {
+  @id == application.id
+    and @applicant == application.applicant
+    and application.consents.has(@registry)
+    and any fact in permit.facts {
+      fact.name == @fact
+        and fact.registry == @registry
+        and 0 <= now.micros() - @at.moment().micros() < fact.answer_life_days * 86_400_000_000
+    }
+}
+
+// Says that `answers` has what the last good entry for each fact says, and nothing else.
+pub spec fn are_last_good(
+  answers: Answers,
+  entries: [Entry],
+  application: Application,
+  permit: Permit,
+  now: Moment,
+) -> Bool {
+  every name: Text {
+    answers.get(name) == last_good(entries, name, application, permit, now)
+  }
+}
+
+spec fn last_good(
+  entries: [Entry],
+  name: Text,
+  application: Application,
+  permit: Permit,
+  now: Moment,
+) -> Bool? {
+  last = try entries.last()
+  if last.fact == name and last.is_good(application, permit, now) { return last.holds }
+  last_good(entries[..entries.size - 1], name, application, permit, now)
+}
+
+// Returns the answers that this application starts from.
+pub fn good_answers(
+  entries: [Entry],
+  application: Application,
+  permit: Permit,
+  now: Moment,
+) -> Answers {
+  claim are_last_good(result, entries, application, permit, now)
+  claim every name, _ in result { permit.has_fact(name) }
+
+  // Nobody is judged by another's answer, by one that they no longer consent to, or by a stale one.
+  claim every name, answer in result {
+    any entry in entries {
+      entry.fact == name and entry.holds == answer and entry.is_good(application, permit, now)
+    }
+  }
+
+  var answers = Answers()
+  for at, entry in entries {
+    invariant are_last_good(answers, entries[..at], application, permit, now)
+
+    if counts(entry, application, permit, now) { answers[entry.fact] = entry.holds }
+  }
+
+  answers
+}
+
+fn counts(entry: Entry, application: Application, permit: Permit, now: Moment) -> Bool {
+  claim result == entry.is_good(application, permit, now)
+
+  if entry.id != application.id or entry.applicant != application.applicant { return false }
+  if not application.consents.has(entry.registry) { return false }
+
+  age = now - entry.at.moment()
+  permit.facts.any(fact => {
+    fact.name == entry.fact
+      and fact.registry == entry.registry
+      and 0s <= age < 24h * fact.answer_life_days
+  })
+}
