@@ -34,7 +34,7 @@ test "a registry takes the earliest applications, up to its limit" {
 fn either_of_equals(condition: Condition = :any_of([:fact("a"), :fact("c")])) -> Inquiry {
   defined = Map.of(model.fact_names, name => (name, Fact { ..model.fact_of(name), sensitivity: 0 }))
   permit = Permit.new(condition, defined) catch _ { panic("no such fact") }
-  Inquiry.new(inquiry_of(:fact("a")).application, Frozen.of(permit))
+  Inquiry.new(inquiry_of(:fact("a")).application, Frozen.of(permit), Answers())
 }
 
 test "a waiting question is dropped when another registry settles it" {

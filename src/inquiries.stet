@@ -70,14 +70,15 @@ pub spec fn Inquiry.is_new(self) -> Bool {
   @failures.is_empty() and @facts_given_up.is_empty() and @registries_given_up.is_empty()
 }
 
-// Says that its answers are a yes for each fact that a brought document stands for, and no others.
-pub spec fn Inquiry.starts_from_documents(self) -> Bool {
+// Says that it has the recorded answers, a yes for each other fact that a brought document stands
+// for, and no more.
+pub spec fn Inquiry.starts_from(self, recorded: Answers) -> Bool {
   every name: Text {
-    is_shown = any fact in @permit.facts {
+    is_shown = not recorded.has(name) and any fact in @permit.facts {
       fact.name == name and @application.brought.has(fact.document)
     }
 
-    @shown.has(name) == is_shown and @answers.has(name) == is_shown
+    @shown.has(name) == is_shown and (is_shown or @answers.get(name) == recorded.get(name))
   }
 }
 
@@ -98,12 +99,17 @@ pub spec fn Inquiry.is_useful(self, fact: Fact) -> Bool {
     and not @has_given_up_on(fact)
 }
 
-pub fn Inquiry.new(take application: Application, take permit: Frozen<Permit>) -> Inquiry {
+pub fn Inquiry.new(
+  take application: Application,
+  take permit: Frozen<Permit>,
+  recorded: Answers,
+) -> Inquiry {
+  proved require every name, _ in recorded { permit.has_fact(name) }
   claim identical(result.application, old application) and identical(result.permit, old permit)
-  claim result.is_new() and result.starts_from_documents()
+  claim result.is_new() and result.starts_from(recorded)
 
-  answers = with_documents(permit, Answers(), application.brought)
-  shown = Set.of(answers.keys())
+  answers = with_documents(permit, recorded, application.brought)
+  shown = Set.of(answers.keys().filter(name => not recorded.has(name)))
   deciding = if answers.is_empty() {
     permit.deciding
   } else {

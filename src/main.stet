@@ -1,24 +1,30 @@
-// gather --config FILE [APPLICATIONS]
+// gather --config FILE [--record FILE] [APPLICATIONS]
 //
 // Settles a batch of permit applications by asking registries, and prints a decision for each.
 import cli
 import client
 import io
+import json
 import settings
 import system
-import ./applications
+import ./applications { Application, BadLine }
 import ./batches
 import ./config { Config, ConfigFile }
 import ./inquiries { Inquiry }
+import ./recorders { Record }
+import ./records { EntriesById, good_answers }
 import ./workers
 
 // Settles permit applications, asking registries only for facts that can still change the answer.
 data Options {
-  config: cli.File,               // the registries, facts and permits, as JSON
+  config: cli.File,  // the registries, facts and permits, as JSON
+  record: cli.File?,  // keep the registries' answers here, and start from those that are still good
   applications: cli.FileOrDash?,  // one line of JSON for each application (default: standard input)
 }
 
-Options is cli.Cli { config as "-c --config FILE", applications as "APPLICATIONS" }
+Options is cli.Cli {
+  config as "-c --config FILE", record as "--record FILE", applications as "APPLICATIONS"
+}
 
 // The ways that a run can fail. Each one holds the message for the user.
 type Failure = bad_input(Text) | output_lost(Text)
@@ -34,34 +40,80 @@ fn read_config() -> Config {
 }
 
 // Checks the whole batch, so that a mistake in it stops the run before anyone is looked up.
-fn read_inquiries(path: Path?, offered: Config) -> List<Inquiry> {
-  // Each application that was read gets one inquiry, under its own permit, that starts from
-  // its documents alone.
+fn read_batch(path: Path?, offered: Config) -> List<Application> {
   claim if succeeds {
-    last applications.parse returned batch
-      and result.size == batch.size
-      and every at, inquiry in result { identical(inquiry.application, batch[at]) }
-  }
-
-  claim if succeeds {
-    every inquiry in result {
-      inquiry.is_new()
-        and inquiry.starts_from_documents()
-        and identical(offered.permits.get(inquiry.application.permit), some(inquiry.permit))
-    }
+    last applications.parse returned batch and identical(result, batch)
   }
 
   input = io.reader_or_stdin(path).read_all() catch e { fail Failure.bad_input("{e}") }
   registry_names = Set.of(offered.registries.map(registry => registry.name))
   permit_names = Set.of(offered.permits.keys())
-  batch = applications.parse(input, permit_names, registry_names, offered.titles) catch e {
+  applications.parse(input, permit_names, registry_names, offered.titles) catch e {
     fail Failure.bad_input("line {e.number}: {e.problem}")
+  }
+}
+
+fn open_record(path: Path, batch: [Application]) -> Record {
+  recorders.open(path, Set.of(batch.map(application => application.id))) catch e {
+    name = json.quote(path.display())
+    fail Failure.bad_input(match e {
+      BadLine(bad) => "{name}: line {bad.number}: {bad.problem}"
+      io.Error(error) if error.reason is :busy => "{name}: another run is using it"
+      io.Error(error) => "{error}"
+    })
+  }
+}
+
+fn begin_inquiries(
+  batch: [Application],
+  offered: Config,
+  entries: EntriesById,
+  now: Moment,
+) -> List<Inquiry> {
+  // Each application gets one inquiry, under its own permit.
+  claim result.size == batch.size
+  claim every at, inquiry in result { identical(inquiry.application, batch[at]) }
+  claim every inquiry in result {
+    inquiry.is_new()
+      and identical(offered.permits.get(inquiry.application.permit), some(inquiry.permit))
+  }
+
+  // It starts from its own good lines and its documents, and nothing else.
+  claim every inquiry in result {
+    inquiry.starts_from(
+      good_answers(
+        entries.get(inquiry.application.id) else [],
+        inquiry.application,
+        inquiry.permit,
+        now,
+      )
+    )
   }
 
   batch.map(application => {
     permit = offered.permits.get(application.permit) else panic("parse checks the permit")
-    Inquiry.new(application, permit)
+    recorded = good_answers(entries.get(application.id) else [], application, permit, now)
+    Inquiry.new(application, permit, recorded)
   })
+}
+
+// Reads the batch and any record. The record comes last, so that no mistake is found after it has
+// been created or mended.
+fn prepare(options: Options, offered: Config) -> (List<Inquiry>, io.Appender?) {
+  claim before begin_inquiries(given, _, _, _) {
+    last read_batch returned batch and identical(given, batch[..])
+  }
+
+  claim if succeeds {
+    last begin_inquiries returned all and identical(result.0, all)
+  }
+
+  batch = read_batch(options.applications?.path(), offered)
+  file = options.record else return (begin_inquiries(batch, offered, Map(), Clock.now()), none)
+  record = open_record(file.path(), batch)
+  inquiries = begin_inquiries(batch, offered, record.entries, Clock.now())
+  log = record.mend() catch e { fail Failure.output_lost("the record can't be written: {e}") }
+  (inquiries, log)
 }
 
 fn run(options: Options) {
@@ -76,7 +128,7 @@ fn run(options: Options) {
   // The whole batch is settled, once, with the config's registries.
   claim before workers.settle(sources, batch) {
     (last read_config returned checked and identical(sources, checked.registries[..]))
-      and last read_inquiries returned all
+      and last begin_inquiries returned all
       and identical(batch, all)
   }
 
@@ -84,7 +136,7 @@ fn run(options: Options) {
   claim if succeeds { workers.settle returned _ }
 
   offered = read_config()
-  inquiries = read_inquiries(options.applications?.path(), offered)
+  (inquiries, _log) = prepare(options, offered)
   with Http = client.new_pool(quiet: true) {
     summary = workers.settle(offered.registries, inquiries) catch e {
       fail Failure.output_lost("the output is incomplete: {e}")

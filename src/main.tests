@@ -3,8 +3,8 @@ import json
 import net { Net }
 import random
 import server/scenarios {
-  Behavior, CommandResult, FakeResponse, PeerRequest, Peers, peer_address, run_command, set_peer,
-  set_peer_behavior, start_command, write_file,
+  Behavior, CommandResult, FakeResponse, PeerRequest, Peers, peer_address, read_file,
+  read_file_bytes, run_command, set_peer, set_peer_behavior, start_command, wait_for, write_file,
 }
 import ./applications { Application }
 import ./conditions { Answers, Condition }
@@ -590,8 +590,8 @@ test "a title that the config doesn't have stops the run before any lookup" {
 
 // No registry can be reached under this config, and one title stands for two facts.
 const town_config = `{"registries":{`
-  + `"business":{"url":"http://127.0.0.1:1","sensitivity":1,"max_concurrent":1,"attempts":1,"retry_delay_ms":1},`
-  + `"property":{"url":"http://127.0.0.1:1","sensitivity":2,"max_concurrent":1,"attempts":1,"retry_delay_ms":1},`
+  + `"business":{"url":"http://127.0.0.1:1","sensitivity":1,"max_concurrent":1,"attempts":1,"retry_delay_ms":1,"answer_life_days":36500},`
+  + `"property":{"url":"http://127.0.0.1:1","sensitivity":2,"max_concurrent":1,"attempts":1,"retry_delay_ms":1,"answer_life_days":36500},`
   + `"residence":{"url":"http://127.0.0.1:1","sensitivity":3,"max_concurrent":1,"attempts":1,"retry_delay_ms":1}`
   + `},"facts":{`
   + `"runs_business":{"registry":"business","document":"Certificate"},`
@@ -632,6 +632,207 @@ test "a shown fact is listed with its document, and needs no consent" {
           + `"documents":[{"document":"Accounts","fact":"filed_accounts","registry":"business","reason":"no_consent"}],`
           + `"alternatives":[{"document":"Title deed","fact":"owns_home","registry":"property","reason":"no_consent"}]}`,
       ]
+  })
+}
+
+// ## Starting from a record
+
+// Returns a line of a record, from words such as "A1 ann -owns_home property" for a no.
+fn recorded(words: Str, at: Str = "2020-03-01T09:00:00Z") -> Text {
+  [id, applicant, fact, registry] = words.words().list() else panic("expected four words")
+  "\{\"id\":\"{id}\",\"applicant\":\"{applicant}\",\"fact\":\"{fact.trim_prefix("-")}\","
+    + "\"registry\":\"{registry}\",\"holds\":{not fact.starts_with("-")},\"at\":\"{at}\"\}\n"
+}
+
+fn write_record(lines: [Str]) {
+  write_file("record", lines.map(words => recorded(words)).join(""))
+}
+
+fn carry_on(input: Str) -> CommandResult {
+  run_command("-c config.json --record record", input: input)
+}
+
+const ann_parks =
+  `{"id":"A1","applicant":"ann","permit":"parking","consents":["business","property","residence"]}`
+
+const ann_may_park =
+  `{"id":"A1","outcome":"met","facts":[{"fact":"runs_business","registry":"business","holds":true},`
+    + `{"fact":"has_no_driveway","registry":"property","holds":true}],"documents":[],"alternatives":[]}`
+
+test "recorded answers are listed like any others" {
+  with_tool(() => {
+    write_record([
+      "A3 cai -runs_business business",
+      "A1 ann runs_business business",
+      "A2 bo runs_business business",
+      "A2 bo -filed_accounts business",
+      "A1 ann has_no_driveway property",
+      "A2 bo -owns_home property",
+      "A3 cai has_no_driveway property",
+    ])
+
+    expect run_in_town(
+      [
+        ann_parks,
+        `{"id":"A2","applicant":"bo","permit":"stall","consents":["business","property","residence"]}`,
+        `{"id":"A3","applicant":"cai","permit":"parking","consents":["business","property","residence"]}`,
+      ],
+      "--record record",
+    )
+      == [
+        ann_may_park,
+        `{"id":"A2","outcome":"unmet","facts":[{"fact":"filed_accounts","registry":"business","holds":false},`
+          + `{"fact":"owns_home","registry":"property","holds":false}],"documents":[],"alternatives":[]}`,
+        `{"id":"A3","outcome":"needs_documents","facts":[{"fact":"has_no_driveway","registry":"property","holds":true}],`
+          + `"documents":[{"document":"Utility bill","fact":"is_resident","registry":"residence","reason":"no_answer"}],"alternatives":[]}`,
+      ]
+  })
+}
+
+test "a good line outranks a document, and a stale one doesn't" {
+  with_tool(() => {
+    write_record([
+      "A1 ann -owns_home property",
+      "A2 bo -owns_home property",
+      "A3 cai -owns_home property",
+      "A4 dee -is_resident residence",
+    ])
+
+    expect run_in_town(
+      [
+        `{"id":"A1","applicant":"ann","permit":"garage","consents":["property"],"brought":["Title deed"]}`,
+        `{"id":"A2","applicant":"bo","permit":"garage","consents":["property"],"brought":["Title deed","Utility bill"]}`,
+        `{"id":"A3","applicant":"cai","permit":"skip","consents":["property"],"brought":["Title deed"]}`,
+        `{"id":"A4","applicant":"dee","permit":"visitor","consents":["residence"],"brought":["Utility bill"]}`,
+      ],
+      "--record record",
+    )
+      == [
+        `{"id":"A1","outcome":"needs_documents","facts":[{"fact":"has_no_driveway","document":"Title deed","holds":true}],`
+          + `"documents":[{"document":"Utility bill","fact":"is_resident","registry":"residence","reason":"no_consent"}],"alternatives":[]}`,
+        `{"id":"A2","outcome":"met","facts":[{"fact":"has_no_driveway","document":"Title deed","holds":true},`
+          + `{"fact":"is_resident","document":"Utility bill","holds":true}],"documents":[],"alternatives":[]}`,
+        `{"id":"A3","outcome":"unmet","facts":[{"fact":"owns_home","registry":"property","holds":false}],"documents":[],"alternatives":[]}`,
+        `{"id":"A4","outcome":"met","facts":[{"fact":"is_resident","document":"Utility bill","holds":true}],"documents":[],"alternatives":[]}`,
+      ]
+  })
+}
+
+test "a line without consent, or for another person, application or registry, is left unused" {
+  with_tool(() => {
+    write_record([
+      "A1 ann -owns_home property",
+      "A2 eve -owns_home property",
+      "A9 cai owns_home property",
+      "A4 dee -owns_home business",
+      "A4 dee keeps_bees hives",
+    ])
+
+    before = read_file("record")
+    expect run_in_town(
+      [
+        `{"id":"A1","applicant":"ann","permit":"skip","consents":[]}`,
+        `{"id":"A2","applicant":"bo","permit":"skip","consents":["property"]}`,
+        `{"id":"A3","applicant":"cai","permit":"skip","consents":["property"]}`,
+        `{"id":"A4","applicant":"dee","permit":"skip","consents":["property"]}`,
+      ],
+      "--record record",
+    )
+      == [1, 2, 3, 4].map(n => {
+        reason = if n == 1 { "no_consent" } else { "no_answer" }
+        "\{\"id\":\"A{n}\","
+          + `"outcome":"needs_documents","facts":[],"documents":[{"document":"Title deed","fact":"owns_home",`
+          + "\"registry\":\"property\",\"reason\":\"{reason}\"\}],\"alternatives\":[]\}"
+      })
+
+    expect read_file("record") == before
+  })
+}
+
+test "half a line is removed, and the last good lines serve this permit and then another" {
+  with_tool(() => {
+    whole = recorded("A1 ann -has_no_driveway property")
+      + "\n"
+      + recorded("A1 ann runs_business business")
+      + recorded("A1 ann has_no_driveway property", "2020-03-02T09:00:00Z")
+      + recorded("A1 ann -has_no_driveway property", "2999-01-01T00:00:00Z")
+    write_file(
+      "record",
+      whole
+        + `{"id":"A1","applicant":"ann","fact":"has_no_driveway","registry":"property","holds":fal`,
+    )
+    expect run_in_town([ann_parks], "--record record") == [ann_may_park]
+    expect read_file("record") == whole
+
+    expect run_in_town(
+      [
+        `{"id":"A1","applicant":"ann","permit":"stall","consents":["business"],"brought":["Accounts","Title deed"]}`,
+      ],
+      "--record record",
+    )
+      == [
+        `{"id":"A1","outcome":"met","facts":[{"fact":"runs_business","registry":"business","holds":true},`
+          + `{"fact":"filed_accounts","document":"Accounts","holds":true},`
+          + `{"fact":"owns_home","document":"Title deed","holds":true}],"documents":[],"alternatives":[]}`,
+      ]
+  })
+}
+
+test "a line that's cut at any byte is removed, and one that only lacks its newline is kept" {
+  with_tool(() => {
+    first = recorded("A1 ann runs_business business")
+    last = recorded("A2 zoë owns_home property")
+    for size in 1..last.size {
+      write_file("record", concat([first, last.bytes[..size]]))
+      expect carry_on("").exit_code == 0
+      expect read_file("record") == if size == last.size - 1 { first + last } else { first }
+    }
+  })
+}
+
+test "any other mistake in the record is named, and stops the run with the record as it was" {
+  with_tool(() => {
+    line = recorded("a a a business")
+    rest = each(
+      recorded("a a a business", "yesterday") + line,
+      recorded("a a a business", "2020-03-01T09:00:00"),
+      line.replace("true", "null"),
+      line.replace(`"applicant":"a",`, ""),
+      line.replace("}", `,"note":1}`),
+      line.replace("}\n", `,"holds":false}`),  // It lacks its newline, but it's whole JSON.
+      `{"id":"a"}`,
+      "\{\"id\":\n\{\"id\":",
+      " \{\"id\":",
+      "[1,",
+    )
+
+    write_file("record", "{line}\n{rest}")
+    run = carry_on(application("a"))
+    expect run.exit_code == 2 and run.stdout == "" and Peers.calls.is_empty()
+    expect run.stderr.starts_with(`gather: "record": line 3: `)
+    expect read_file("record") == "{line}\n{rest}"
+  })
+}
+
+test "a mistake in the batch neither creates the record nor mends it" {
+  with_tool(() => {
+    expect carry_on(bringing(["Passport"], "a")).exit_code == 2 and read_file("record") is none
+    write_file("record", `{"id":`)
+    expect carry_on(bringing(["Passport"], "a")).exit_code == 2 and read_file("record") == `{"id":`
+  })
+}
+
+test "a record that can't be opened, or that another run is using, is refused" {
+  with_tool(() => {
+    expect run_command("-c config.json --record no/record", input: application("a"))
+      == refusal(`"no/record": no such file or folder`)
+
+    write_file("batch", application("ae"))
+    Peers.first_responses = [yes_after(5s)]
+    first = start_command("-c config.json --record record batch")
+    wait_for(1s, () => Peers.calls.size == 1)
+    expect carry_on(application("ce")) == refusal(`"record": another run is using it`)
+    expect first.wait_for_exit(1m) == 0 and facts_asked() == "a e"
   })
 }
 

@@ -31,7 +31,7 @@ pub fn permit_of(condition: Condition) -> Permit {
 
 pub fn inquiry_of(condition: Condition, consents: [Text] = registry_names) -> Inquiry {
   application = Application { id: "A1", applicant: "ann", permit: "p", consents: Set.of(consents) }
-  Inquiry.new(application, Frozen.of(permit_of(condition)))
+  Inquiry.new(application, Frozen.of(permit_of(condition)), Answers())
 }
 
 pub fn facts(names: Str) -> List<Condition> { names.words().map(name => Condition.fact(name)) }

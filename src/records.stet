@@ -15,6 +15,9 @@ pub data Entry is Json {
   at: Timestamp,
 }
 
+// Each application's entries, in the file's order.
+pub type EntriesById = Map<Text, List<Entry>>
+
 pub spec fn Entry.is_good(self, application: Application, permit: Permit, now: Moment) -> Bool {
   @id == application.id
     and @applicant == application.applicant
