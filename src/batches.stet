@@ -7,6 +7,7 @@ import ./tallies { Tally }
 // Leave to ask a registry one question. Only `Batch.start` makes one.
 pub type Lookup {
   pub readonly ticket: Ticket,
+  pub readonly id: Text,
   pub readonly applicant: Text,
   pub readonly fact: Frozen<Fact>,
   started: MonotonicTime,
@@ -211,7 +212,13 @@ pub fn Batch.start(edit self, registry: Str, now: MonotonicTime) -> Turn<Lookup>
   }
 
   @tally_for(registry).lookups += 1
-  :go(Lookup { ticket, applicant: inquiry.application.applicant, fact, started: now })
+  :go(Lookup {
+    ticket,
+    id: inquiry.application.id,
+    applicant: inquiry.application.applicant,
+    fact,
+    started: now,
+  })
 }
 
 // Returns whether a lookup that now has its connection may go ahead, since another registry may
@@ -236,9 +243,13 @@ spec fn Batch.is_asking(self, registry: Text, ticket: Ticket) -> Bool {
 
 pub spec fn Batch.allows(self, lookup: Lookup) -> Bool {
   @open.get(lookup.ticket) is some(inquiry)
+    and inquiry.application.id == lookup.id
     and inquiry.application.applicant == lookup.applicant
     and inquiry.may_ask(lookup.fact)
 }
+
+// Returns whether a reply to this lookup would still be taken, since its application is undecided.
+pub fn Batch.is_open(self, lookup: Lookup) -> Bool { @open.has(lookup.ticket) }
 
 pub fn Batch.finish(edit self, lookup: Lookup, reply: Reply, now: MonotonicTime) {
   // The reply is recorded against its own application, if that's still open, and no other changes.

@@ -11,7 +11,7 @@ import ./applications { Application, BadLine }
 import ./batches
 import ./config { Config, ConfigFile }
 import ./inquiries { Inquiry }
-import ./recorders { Record }
+import ./recorders { NotRecorded, Record, Recorder }
 import ./records { EntriesById, good_answers }
 import ./workers
 
@@ -28,6 +28,10 @@ Options is cli.Cli {
 
 // The ways that a run can fail. Each one holds the message for the user.
 type Failure = bad_input(Text) | output_lost(Text)
+
+fn record_lost(lost: NotRecorded) -> Failure {
+  :output_lost("the record can't be written: {lost.cause}")
+}
 
 fn read_config() -> Config {
   file = settings.load(
@@ -99,7 +103,7 @@ fn begin_inquiries(
 
 // Reads the batch and any record. The record comes last, so that no mistake is found after it has
 // been created or mended.
-fn prepare(options: Options, offered: Config) -> (List<Inquiry>, io.Appender?) {
+fn prepare(options: Options, offered: Config) -> (List<Inquiry>, Recorder) {
   claim before begin_inquiries(given, _, _, _) {
     last read_batch returned batch and identical(given, batch[..])
   }
@@ -109,11 +113,11 @@ fn prepare(options: Options, offered: Config) -> (List<Inquiry>, io.Appender?) {
   }
 
   batch = read_batch(options.applications?.path(), offered)
-  file = options.record else return (begin_inquiries(batch, offered, Map(), Clock.now()), none)
+  file =
+    options.record else return (begin_inquiries(batch, offered, Map(), Clock.now()), Recorder.off())
   record = open_record(file.path(), batch)
   inquiries = begin_inquiries(batch, offered, record.entries, Clock.now())
-  log = record.mend() catch e { fail Failure.output_lost("the record can't be written: {e}") }
-  (inquiries, log)
+  (inquiries, record.into_recorder() catch e { fail record_lost(e) })
 }
 
 fn run(options: Options) {
@@ -126,7 +130,7 @@ fn run(options: Options) {
   claim never uses batches.Batch.finish except [workers.work]
 
   // The whole batch is settled, once, with the config's registries.
-  claim before workers.settle(sources, batch) {
+  claim before workers.settle(sources, batch, _) {
     (last read_config returned checked and identical(sources, checked.registries[..]))
       and last begin_inquiries returned all
       and identical(batch, all)
@@ -136,9 +140,10 @@ fn run(options: Options) {
   claim if succeeds { workers.settle returned _ }
 
   offered = read_config()
-  (inquiries, _log) = prepare(options, offered)
+  (inquiries, recorder) = prepare(options, offered)
   with Http = client.new_pool(quiet: true) {
-    summary = workers.settle(offered.registries, inquiries) catch e {
+    summary = workers.settle(offered.registries, inquiries, recorder) catch e {
+      if e is NotRecorded(lost) { fail record_lost(lost) }
       fail Failure.output_lost("the output is incomplete: {e}")
     }
 

@@ -3,12 +3,14 @@ import json
 import net { Net }
 import random
 import server/scenarios {
-  Behavior, CommandResult, FakeResponse, PeerRequest, Peers, peer_address, read_file,
-  read_file_bytes, run_command, set_peer, set_peer_behavior, start_command, wait_for, write_file,
+  Behavior, CommandResult, FakeResponse, PeerRequest, Peers, main_host, move_clock, peer_address,
+  read_file, set_disk_fault, run_command, set_peer, set_peer_behavior, start_command, wait_for,
+  write_file,
 }
 import ./applications { Application }
 import ./conditions { Answers, Condition }
 import ./model { registry_names }
+import ./records { Entry }
 import ./reports { Report }
 import ./slow_network { Delays, Dialing, SlowNetwork }
 
@@ -833,6 +835,114 @@ test "a record that can't be opened, or that another run is using, is refused" {
     wait_for(1s, () => Peers.calls.size == 1)
     expect carry_on(application("ce")) == refusal(`"record": another run is using it`)
     expect first.wait_for_exit(1m) == 0 and facts_asked() == "a e"
+  })
+}
+
+// ## Adding to a record
+
+fn entries_recorded() -> List<Entry> {
+  (read_file("record") else "").lines().map(line => {
+    json.try_decode<Entry>(line) else panic("not an entry: {line}")
+  })
+}
+
+fn facts_recorded() -> Text {
+  entries_recorded().map(entry => if entry.holds { entry.fact } else { "-{entry.fact}" }).join(" ")
+}
+
+fn decisions_carried_on(input: Str) -> List<Text> {
+  run = carry_on(input)
+  expect run.exit_code == 0
+  reports_in(run).map(in_short)
+}
+
+test "each yes or no is recorded with its time, listed or not, and nothing else is" {
+  with_tool(() => {
+    offer([("parking", :all_of([:any_of(model.facts("a b c")), :fact("d"), :fact("e")]))])
+    Peers.first_responses = [FakeResponse { status: 500 }, FakeResponse { status: 404 }]
+    form = Application {
+      ..form_of("A1", "ce", "parking", "business residence property"),
+      brought: Set.of(["paper d"]),
+    }
+
+    expect decisions_carried_on(line_of(form)) == ["met c d e"] and facts_asked() == "a a b c e"
+
+    times = Peers.calls.map(call => "{"{call.at + latency}"[..19]}Z")
+    expect read_file("record")
+      == recorded("A1 ce -b business", times[2])
+        + recorded("A1 ce c residence", times[3])
+        + recorded("A1 ce e property", times[4])
+  })
+}
+
+test "an answer that has become pointless is recorded, unless its application is decided" {
+  with_tool(() => {
+    either_and_e = `{"all_of": [{"any_of": [{"fact": "a"}, {"fact": "c"}]}, {"fact": "e"}]}`
+    write_file("config.json", config_text(either_and_e, is_ranked: false))
+    e_delay = each(1s, 3s)
+
+    // The third call is for the second application, which keeps the run going.
+    Peers.first_responses = [100ms, 2s, 5s, e_delay].map(yes_after)
+    input = application("A1") + bringing(["paper e"], "A2", ["residence"])
+    expect carry_on(input).exit_code == 0 and facts_asked() == "a c c e"
+    expect entries_recorded().filter(entry => entry.id == "A1").map(entry => entry.fact).join(" ")
+      == if e_delay < 2s { "a e" } else { "a c e" }
+  })
+}
+
+test "after an outage, a rerun only asks what wasn't answered" {
+  with_tool(() => {
+    set_peer("property", :status(503))
+    expect decisions_carried_on(application("ce")) == ["needs_documents c e?"]
+
+    set_peer_behavior("property", Behavior {})
+    Peers.calls = []
+    for _ in 0..2 {
+      expect decisions_carried_on(application("ce")) == ["met c e"] and facts_asked() == "e"
+      expect facts_recorded() == "-a c e"
+    }
+  })
+}
+
+test "an answer is asked for again once it has outlived its own registry's answer_life_days" {
+  with_tool(() => {
+    configure("business", `"answer_life_days": 2`)
+    expect decisions_carried_on(application("ae")) == ["met a e"]
+
+    (age, again) = each((48h - 1m, ""), (48h, " a"), (720h - 1m, " a"), (720h, " a e"))
+    move_clock(age)
+    expect decisions_carried_on(application("ae")) == ["met a e"]
+    expect facts_asked() == "a e{again}" and facts_recorded() == "a e{again}"
+  })
+}
+
+test "new lines follow the last whole one" {
+  with_tool(() => {
+    old_line = recorded("A1 ann b business")
+    write_file("record", each(old_line.trim_end(), old_line + `{"id":"A`))
+    expect decisions_carried_on(application("ae")) == ["met a e"] and facts_recorded() == "b a e"
+  })
+}
+
+test "when an answer can't be written, no more lookups start and its decision isn't printed" {
+  with_tool(() => {
+    write_file("config.json", config_text(`{"fact": "a"}`, `"max_concurrent": 1`))
+    write_file("record", "")
+    main_host().edit_disk(disk => disk.free_bytes = 250)  // That's two lines and a half.
+    run = carry_on(crowd(9, "a"))
+    expect run.exit_code == 3
+      and run.stderr.starts_with(`gather: the record can't be written: "record": `)
+    expect facts_asked() == "a a a" and facts_recorded() == "a a"
+    expect reports_in(run).map(report => report.id) == ["a0", "a1"]
+  })
+}
+
+test "a decision isn't printed if its answers can't be synced" {
+  with_tool(() => {
+    write_file("record", "")
+    set_disk_fault(:error_after(0))
+    run = carry_on(application("ae"))
+    expect run.exit_code == 3 and run.stdout == "" and facts_recorded() == ""
   })
 }
 

@@ -42,14 +42,77 @@ fn is_half_a_line(last_line: [u8]) -> Bool {
 }
 
 // Makes the file end with a whole line, so that more can be added.
-pub fn Record.mend(take self) -> io.Appender {
+pub fn Record.into_recorder(take self) -> Recorder {
   var log = take @log
-  match @ending {
-    :newline => return log
-    :no_newline => log.add("\n")
-    :torn(from) => log.cut_to(from)
+  {
+    match @ending {
+      :newline => {}
+      :no_newline => log.add("\n")
+      :torn(from) => log.cut_to(from)
+    }
+
+    if @ending is not :newline { log.sync() }
+  } catch cause {
+    fail NotRecorded { cause }
   }
 
-  log.sync()
+  Recorder { state: :ready(log) }
+}
+
+pub data NotRecorded { cause: io.Error }
+
+pub shared port Recording = Recorder { add, is_up_to_date, check, lend, give_back }
+
+// Writes each answer as it comes. A shared value can't wait for the disk, so the file is lent out
+// to be synced, and the lines that come meanwhile wait in `backlog`.
+pub type Recorder { state: State, backlog: Text = "" }
+  claim @backlog.is_empty() or @state is :lent | :failed(_)
+
+type State = off | ready(io.Appender) | lent | failed(io.Error)
+
+// Returns the recorder for a run that has no record.
+pub fn Recorder.off() -> Recorder { Recorder { state: :off } }
+
+fn Recorder.add(edit self, entry: Entry) {
+  match edit @state {
+    :off | :failed(_) => {}
+    :lent => @backlog.add(entry.line())
+    :ready(log) => log.add(entry.line()) catch e { @state = :failed(e) }
+  }
+}
+
+// Returns whether every answer so far has been written. After a failure, that's never so again.
+fn Recorder.is_up_to_date(self) -> Bool { @backlog.is_empty() and @state is not :failed(_) }
+
+fn Recorder.check(self) fails NotRecorded {
+  if @state is :failed(cause) { fail NotRecorded { cause } }
+}
+
+// Returns the file, with every answer so far written to it, or none if the run has no record.
+fn Recorder.lend(edit self) -> io.Appender? fails NotRecorded {
+  @check()
+  if @state is :off { return none }
+  :ready(log) = replace(edit @state, :lent) else panic("only the printer syncs")
   log
+}
+
+fn Recorder.give_back(edit self, take log: io.Appender) {
+  backlog = replace(edit @backlog, "")
+  if not backlog.is_empty() {
+    log.add(backlog) catch e {
+      @state = :failed(e)
+      return
+    }
+  }
+
+  @state = :ready(log)
+}
+
+// Makes every answer so far survive a power cut. Other tasks run meanwhile.
+pub fn sync() {
+  claim if succeeds { Recording.lend returned none or io.Appender.sync returned _ }
+
+  var log = Recording.lend() else return
+  log.sync() catch cause { fail NotRecorded { cause } }
+  Recording.give_back(log)
 }

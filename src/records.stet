@@ -15,6 +15,8 @@ pub data Entry is Json {
   at: Timestamp,
 }
 
+pub fn Entry.line(self) -> Text { "{json.encode(self)}\n" }
+
 // Each application's entries, in the file's order.
 pub type EntriesById = Map<Text, List<Entry>>
 

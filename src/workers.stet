@@ -1,21 +1,32 @@
 // Runs a batch, with a task for each lookup that may be under way, and one that prints the reports.
 import io
 import tasks { Notify }
+import time { Timestamp }
 import web
-import ./batches { Batch }
+import ./batches { Batch, Lookup }
 import ./inquiries { Inquiry }
+import ./recorders { Recorder, Recording }
+import ./records { Entry }
 import ./registries { Registry }
 import ./reports { line_for }
 
-shared port Schedule = Batch { start, confirm, finish, take_finished, summary }
+shared port Schedule = Batch { start, confirm, is_open, finish, take_finished, summary }
 
 // A registry's idle workers wait on its bell. One is woken at a time, and if it finds work it wakes
 // the next, so a reply doesn't wake them all.
 type Bells { registries: List<Notify>, printer: Notify }
 
+fn Bells.wake_workers(self) {
+  for bell in @registries { bell.wake_one() }
+}
+
 // Prints each application's report as soon as it's settled, and then returns a line about each
 // registry.
-pub fn settle(registries: [Registry], take inquiries: List<Inquiry>) -> List<Text> {
+pub fn settle(
+  registries: [Registry],
+  take inquiries: List<Inquiry>,
+  take recorder: Recorder,
+) -> List<Text> {
   proved require every inquiry in inquiries { inquiry.is_new() }
   proved require every inquiry in inquiries {
     every fact in inquiry.permit.facts {
@@ -44,9 +55,9 @@ pub fn settle(registries: [Registry], take inquiries: List<Inquiry>) -> List<Tex
   bells = Bells { registries: registries.map(_ => Notify.new()), printer: Notify.new() }
   limits = Map.of(registries, registry => (registry.name, registry.limits))
 
-  with Schedule = Batch.new(limits, inquiries, Clock.monotonic()) {
+  with Schedule = Batch.new(limits, inquiries, Clock.monotonic()), Recording = recorder {
     tasks.cancel_when(
-      () => print_reports(count, bells.printer),
+      () => print_reports(count, bells),
       () => tasks.each_index(registries.size, index => {
         registry = registries[index]
         tasks.each_index(min(registry.limits.max_concurrent, count), _ => {
@@ -88,7 +99,34 @@ fn work(registry: Registry, own_bell: Notify, bells: Bells) {
 
   claim before Schedule.start(_, _) { Schedule.finish.calls.size == Registry.ask.calls.size }
 
+  // Each answer goes to the record before the schedule hears of it, unless it comes too late to
+  // count. Nothing else does.
+  claim before Schedule.finish(lookup, reply, _) {
+    if reply is :answer(holds) {
+      last Schedule.is_open(checked) returned is_open
+        and identical(checked, lookup)
+        and if is_open {
+          last Recording.add(entry) returned _ and says(entry, lookup, holds)
+        }
+    }
+  }
+
+  claim before Recording.add(entry) {
+    last Registry.ask(_, lookup, _) returned reply
+      and reply is :answer(holds)
+      and says(entry, lookup, holds)
+      and last Schedule.is_open(_) returned true
+  }
+
+  // No lookup starts while an answer hasn't been written.
+  claim before Schedule.start(_, _) { last Recording.is_up_to_date returned true }
+
   while not tasks.is_canceled() {
+    if not Recording.is_up_to_date() {
+      _ = own_bell.wait()
+      continue
+    }
+
     lookup = match Schedule.start(registry.name, Clock.monotonic()) {
       :go(started) => started
       :wait(time) => {
@@ -101,13 +139,38 @@ fn work(registry: Registry, own_bell: Notify, bells: Bells) {
     reply = registry.ask(lookup, () => Schedule.confirm(lookup, Clock.monotonic()))
     if tasks.is_canceled() { return }
 
+    // There's no wait between these, so the record and the schedule take the same answers.
+    if reply is :answer(holds) and Schedule.is_open(lookup) {
+      Recording.add(entry_for(lookup, holds, Clock.now()))
+    }
+
     Schedule.finish(lookup, reply, Clock.monotonic())
-    for bell in bells.registries { bell.wake_one() }
+    bells.wake_workers()
     bells.printer.wake_one()
   }
 }
 
-fn print_reports(count: Int, bell: Notify) {
+spec fn says(entry: Entry, lookup: Lookup, holds: Bool) -> Bool {
+  entry.id == lookup.id
+    and entry.applicant == lookup.applicant
+    and entry.fact == lookup.fact.name
+    and entry.registry == lookup.fact.registry
+    and entry.holds == holds
+}
+
+fn entry_for(lookup: Lookup, holds: Bool, now: Moment) -> Entry {
+  Entry {
+    id: lookup.id,
+    applicant: lookup.applicant,
+    fact: lookup.fact.name,
+    registry: lookup.fact.registry,
+    holds,
+    // It's rounded down, or a rerun within the second would find it dated in the future.
+    at: Timestamp.of(Moment.from_seconds(now.seconds())),
+  }
+}
+
+fn print_reports(count: Int, bells: Bells) {
   claim never uses Stdout except [io.write_stdout]
 
   // The nth line reports on the nth inquiry that's handed over, even if the run is cut short.
@@ -123,13 +186,25 @@ fn print_reports(count: Int, bell: Notify) {
 
   claim if succeeds { io.write_stdout never failed }
 
+  // The record is synced after the inquiries are handed over, and before they're reported on.
+  claim before io.write_stdout(_) {
+    after Schedule.take_finished returned _ { recorders.sync returned _ }
+  }
+
   var printed = 0
   while printed < count {
     invariant printed == inquiries_taken().size
     invariant printed == io.write_stdout.calls.size
 
+    Recording.check()
     finished = Schedule.take_finished()
-    if finished.is_empty() and bell.wait() is not :woke { fail NoAnswer {} }
+    if finished.is_empty() {
+      if bells.printer.wait() is not :woke { fail NoAnswer {} }
+      continue
+    }
+
+    recorders.sync()
+    bells.wake_workers()  // They may have stopped for an answer that came during the sync.
     for at, inquiry in finished {
       invariant io.write_stdout.calls.size == printed + at
 
