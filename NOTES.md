@@ -2,6 +2,7 @@
 
 ## Open questions
 - Should a recorded no outrank a document that was asked for while that line wasn't good? Say that I withdraw consent, am asked for a title deed, and bring it with my consent restored. The old no is good again, so rule 12 and "the registry's answer stands, even a no" pull apart. For now the no stands, and rule 12 is taken to be about the same good lines in both runs.
+- Should the zeros that a power cut can leave at the end of a record be removed, as half a line is? No printed decision rests on them. For now they're "any other line", so the next run exits with 2 and names it.
 
 ## Rules that must always hold
 1. A registry that's unavailable never counts against me. I'm only turned down if no answer to the missing facts could have helped.

@@ -4,8 +4,8 @@ import net { Net }
 import random
 import server/scenarios {
   Behavior, CommandResult, FakeResponse, PeerRequest, Peers, main_host, move_clock, peer_address,
-  read_file, set_disk_fault, run_command, set_peer, set_peer_behavior, start_command, wait_for,
-  write_file,
+  power_loss, read_file, set_disk_fault, run_command, set_peer, set_peer_behavior, start_command,
+  wait_for, write_file,
 }
 import ./applications { Application }
 import ./conditions { Answers, Condition }
@@ -1152,6 +1152,102 @@ test "a run that's cut short says so, has printed only sound decisions, and can 
   })
 }
 
+// ## Made-up batches that are carried on
+
+fn expect_answers_recorded(reports: [Report], entries: [Entry]) {
+  for report in reports {
+    for found in report.facts.filter(found => found.document is none) {
+      expect entries.any(entry => {
+        entry.id == report.id and entry.fact == found.fact and entry.holds == found.holds
+      })
+    }
+  }
+}
+
+test "however a run ends, its decisions' answers are in the record, and aren't asked for again" {
+  with_tool(() => {
+    (condition, people) = set_up_race()
+    run = simulate(only: [:crash, :power_loss, :error], () => carry_on(batch_text(people)))
+    power_loss()
+    expect run.exit_code != 0 or reports_in(run).size == people.size
+
+    record = read_file("record") else ""
+    lines = record.lines()
+    whole = lines.find_where(line => json.try_decode<Entry>(line) is none) else lines.size
+    entries = lines[..whole].filter_map(line => json.try_decode<Entry>(line))
+    expect_answers_recorded(reports_in(run), entries)
+
+    // A power cut can leave zeros where lines weren't synced, which the operator has to remove.
+    is_half =
+      whole == lines.size - 1 and not record.ends_with("\n") and lines[whole].starts_with("\{")
+    if whole < lines.size and not is_half {
+      refused = carry_on(batch_text(people))
+      expect lines[whole].has('\0') and refused.exit_code == 2
+      expect refused.stderr.starts_with("gather: \"record\": line {whole + 1}: ")
+      write_file("record", entries.map(entry => entry.line()).join(""))
+    }
+
+    asked_before = Peers.calls.size
+    rerun = carry_on(batch_text(people))
+    expect rerun.exit_code == 0 and reports_in(rerun).size == people.size
+    for report in reports_in(rerun) { check_report(report, condition, people) }
+    expect_answers_recorded(reports_in(rerun), entries_recorded())
+    for call in Peers.calls[asked_before..] {
+      expect not entries.any(entry => entry.id == call.applicant and entry.fact == call.fact)
+    }
+  })
+}
+
+test "whatever the network and the order of tasks, each decision's answers are recorded once" {
+  with_tool(() => {
+    (condition, people) = set_up_race()
+    run = simulate(except: [:crash, :power_loss, :error], () => carry_on(batch_text(people)))
+    expect run.exit_code == 0 and reports_in(run).size == people.size
+    for report in reports_in(run) { check_report(report, condition, people) }
+
+    entries = entries_recorded()
+    expect_answers_recorded(reports_in(run), entries)
+    expect Set.of(entries.map(entry => (entry.id, entry.fact))).size == entries.size
+  })
+}
+
+test "answers that come during a slow sync are all recorded, and the run goes on" {
+  with_tool(() => {
+    Peers.first_responses = List.filled_by(12, n => yes_after(Duration.from_ms(100 + n * 70)))
+    set_disk_fault(:slow(each(50ms, 2s)))
+    expect decisions_carried_on(crowd(12, "ae")) == List.filled<Text>(12, "met a e")
+    expect Peers.calls.size == 24 and entries_recorded().size == 24
+  })
+}
+
+test "whoever brings the documents that were asked for is met with no more lookups" (seed: u64) {
+  with_tool(() => {
+    var rng = random.new(seed)
+    (_, people) = set_up_batch(edit rng, is_ranked: rng.below(2) == 0)
+    for registry in registry_names { set_peer(registry, :flaky(60), optional: true) }
+
+    // Facts of different registries share titles, and some people have brought one already.
+    config = read_file("config.json") else panic("it was just written")
+    write_file("config.json", config.replace("paper d", "paper a").replace("paper e", "paper b"))
+    early: List<Text> = ["paper a", "paper c"]
+    brought = Map.of(people, person => (person.name, early.filter(_ => rng.below(4) == 0)))
+    first = carry_on(people.map(it => bringing(brought[it.name], it.name, it.consents)).join(""))
+    expect first.exit_code == 0
+
+    var second = List<Text>()
+    for report in reports_in(first).filter(report => report.outcome is :needs_documents) {
+      person = people.first_where(it => it.name == report.id) else panic("nobody applied")
+      titles = brought[person.name] + report.documents.map(it => it.document)
+      second.push(bringing(titles, person.name, person.consents))
+    }
+
+    (calls, record) = (Peers.calls.size, read_file("record"))
+    decisions = decisions_carried_on(second.join(""))
+    expect decisions.size == second.size and decisions.all(it => it.starts_with("met "))
+    expect Peers.calls.size == calls and read_file("record") == record
+  })
+}
+
 // ## People with several applications
 
 // Writes a config that offers these permits.
@@ -1208,8 +1304,12 @@ test "a question that's given up on for one application is still asked for the o
 }
 
 // Returns what working registries would say about this application, if it were the only one.
-fn answers_alone(form: Application, condition: Condition) -> Answers {
-  var answers = Answers()
+fn answers_alone(
+  form: Application,
+  condition: Condition,
+  take known: Answers = Answers(),
+) -> Answers {
+  var answers = known
   loop {
     useful = condition.fact_names().map(name => model.fact_of(name)).filter(fact => {
       form.consents.has(fact.registry) and model.can_change(condition, answers, fact.name)
@@ -1252,6 +1352,51 @@ test "each application is looked up and decided as if it were the only one" (see
       Peers.calls = []
       expect reports_on([form]) == [reports[index]]
       expect Peers.calls.map(call => call.fact) == expected[index].keys()
+    }
+  })
+}
+
+test "with any record and documents, just what's still unknown and useful is asked" (seed: u64) {
+  with_tool(() => {
+    var rng = random.new(seed)
+    (condition, _) = set_up_batch(edit rng)
+    consents = registry_names.filter(_ => rng.below(4) > 0)
+    shown = model.fact_names.filter(_ => rng.below(4) == 0)
+    form = Application {
+      ..form_of("A1", "ace", "parking", consents.join(" ")),
+      brought: Set.of(shown.map(name => "paper {name}")),
+    }
+
+    // Each line has at most one flaw, apart from its fact and its consent.
+    var record = "", good = Answers()
+    for _ in 0..rng.below(10) {
+      fact = model.fact_of(model.fact_names[rng.below(6)])
+      (holds, flaw) = (rng.below(2) == 0, rng.below(10))
+      id = if flaw == 0 { "A2" } else { "A1" }
+      applicant = if flaw == 1 { "bo" } else { "ace" }
+      registry = if flaw == 2 { registry_names[(fact.sensitivity + 1) % 3] } else { fact.registry }
+      age = if flaw == 3 { -1h } else if flaw == 4 { 721h } else { 1h * rng.below(720) }
+      sign = if holds { "" } else { "-" }
+      record.add(recorded("{id} {applicant} {sign}{fact.name} {registry}", "{Clock.now() - age}"))
+      if flaw > 4 and consents.has(registry) { good[fact.name] = holds }
+    }
+
+    var known = Map.of(shown, name => (name, true))
+    for name, holds in good { known[name] = holds }
+    answers = answers_alone(form, condition, known)
+
+    write_file("record", record)
+    [report] = reports_in(carry_on(line_of(form))) else panic("expected one report")
+    asked = answers.keys()[known.size..]
+    expect Peers.calls.map(call => call.fact) == asked
+    expect entries_recorded()[record.lines().size..].map(entry => entry.fact) == asked
+
+    expect (report.outcome is :met) == model.is_surely_met(condition, answers)
+    expect (report.outcome is :unmet) == model.is_surely_unmet(condition, answers)
+    for found in report.facts {
+      is_shown = shown.has(found.fact) and not good.has(found.fact)
+      expect found.holds == answers[found.fact]
+      expect found.document == if is_shown { some("paper {found.fact}") } else { none }
     }
   })
 }
