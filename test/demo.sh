@@ -1,5 +1,6 @@
 #!/bin/sh
 # Runs the demo's batch against its registries, first with all of them up and then with one down.
+# Then it carries on from that outage.
 set -eu
 
 demo=$(dirname "$0")/../demo
@@ -7,7 +8,7 @@ sed "s/:8700/:$PORT/" "$demo/config.json" > config.json
 
 outcomes() {
   python3 "$demo/registries.py" --port "$PORT" "$@" \
-    "$PROGRAM" --config config.json "$demo/applications.jsonl" > out 2> err
+    "$PROGRAM" --config config.json ${record:+--record "$record"} "$demo/applications.jsonl" > out 2> err
   sort out | cut -d '"' -f 8 | tr '\n' ' '
 }
 
@@ -15,3 +16,8 @@ outcomes() {
 grep -qx 'residence: 2 lookups' err
 
 [ "$(outcomes --down residence)" = 'met unmet needs_documents needs_documents needs_documents unmet ' ]
+
+record=answers.jsonl
+[ "$(outcomes --down residence)" = 'met unmet needs_documents needs_documents needs_documents unmet ' ]
+[ "$(outcomes)" = 'met unmet needs_documents met met unmet ' ]
+[ "$(tr '\n' ' ' < err)" = 'business: 0 lookups property: 0 lookups residence: 2 lookups ' ]

@@ -3,7 +3,8 @@
 
 usage: large_batch.py [APPLICATIONS]
 
-That many people apply once. A twentieth as many more apply for both permits.
+That many people apply once. A twentieth as many more apply for both permits. The batch is run
+without a record, then with one until it's killed halfway, and then again from that record.
 """
 import asyncio
 import collections
@@ -27,6 +28,7 @@ forms = {}
 consented = collections.defaultdict(set)
 running, most_running = collections.Counter(), collections.Counter()
 asked = []
+connections = set()
 
 
 def apply(n, permit, consents):
@@ -73,6 +75,7 @@ def write_input():
 
 
 async def serve(reader, writer):
+    connections.add(writer)
     try:
         while True:
             head = (await reader.readuntil(b"\r\n\r\n")).decode().lower()
@@ -90,16 +93,21 @@ async def serve(reader, writer):
             writer.write(f"HTTP/1.1 200 OK\r\ncontent-length: {len(body)}\r\n\r\n{body}".encode())
     except (asyncio.IncompleteReadError, asyncio.CancelledError, ConnectionError):
         writer.close()
+        connections.remove(writer)
 
 
-async def run_batch():
-    await asyncio.start_server(serve, "127.0.0.1", PORT, backlog=512)
+async def run_batch(*options, kill_after=None):
+    """Returns the reports. With kill_after, the run is killed once it has printed that many."""
+    asked.clear()
     process = await asyncio.create_subprocess_exec(
-        os.environ["PROGRAM"], "-c", "config.json", "batch", stdout=asyncio.subprocess.PIPE
+        os.environ["PROGRAM"], "-c", "config.json", *options, "batch", stdout=asyncio.subprocess.PIPE
     )
-    output, _ = await asyncio.wait_for(process.communicate(), 300)
-    assert process.returncode == 0
-    return [json.loads(line) for line in output.splitlines()]
+    lines = [await process.stdout.readline() for _ in range(kill_after or 0)]
+    if kill_after:
+        process.kill()
+    output, _ = await process.communicate()
+    assert process.returncode == (-9 if kill_after else 0)
+    return [json.loads(line) for line in lines + output.splitlines()]
 
 
 def check_report(report):
@@ -123,14 +131,46 @@ def check_report(report):
         assert qualifies(permit, listed & truths[n] | documents), report
 
 
+def check_whole_run(reports):
+    assert sorted(report["id"] for report in reports) == sorted(forms)
+    for report in reports:
+        check_report(report)
+
+    assert all(registry == REGISTRY_OF[fact] and registry in consented[n] for registry, n, fact in asked)
+    assert len(set(asked)) == len(asked), "a question was asked twice"
+    assert all(most_running[registry] <= limit for registry, limit in MAX_CONCURRENT.items())
+    assert most_running["business"] == MAX_CONCURRENT["business"], most_running
+
+
+def check_record(reports):
+    """Returns the questions that the record answers."""
+    with open("record") as file:
+        entries = [json.loads(line) for line in file if line.endswith("}\n")]
+
+    answers = {(it["id"], it["fact"]): it["holds"] for it in entries}
+    assert len(answers) == len(entries), "an answer was recorded twice"
+    assert all(it["holds"] == (it["fact"] in truths[int(it["applicant"])]) for it in entries)
+    for report in reports:
+        assert all(answers[report["id"], it["fact"]] == it["holds"] for it in report["facts"]), report
+
+    return {(it["registry"], int(it["applicant"]), it["fact"]) for it in entries}
+
+
+async def main():
+    await asyncio.start_server(serve, "127.0.0.1", PORT, backlog=512)
+    check_whole_run(await run_batch())
+
+    answered = check_record(await run_batch("--record", "record", kill_after=COUNT // 2))
+    assert os.stat("record").st_mode & 0o777 == 0o600
+    while connections:  # What the killed run sent mustn't count against the next.
+        await asyncio.sleep(0.01)
+
+    reports = await run_batch("--record", "record")
+    check_whole_run(reports)
+    check_record(reports)
+    assert not answered & set(asked), "a recorded question was asked again"
+
+
 make_up_forms()
 write_input()
-reports = asyncio.run(run_batch())
-assert sorted(report["id"] for report in reports) == sorted(forms)
-for report in reports:
-    check_report(report)
-
-assert all(registry == REGISTRY_OF[fact] and registry in consented[n] for registry, n, fact in asked)
-assert len(set(asked)) == len(asked), "a question was asked twice"
-assert all(most_running[registry] <= limit for registry, limit in MAX_CONCURRENT.items())
-assert most_running["business"] == MAX_CONCURRENT["business"], most_running
+asyncio.run(asyncio.wait_for(main(), 600))
