@@ -74,6 +74,8 @@ pub fn decide(permit: Permit, answers: Answers) -> Decision {
   claim every name, answer in result.facts { answers.get(name) == answer }
   claim every truth: Truth { is_supported(result, permit.condition, truth) }
 
+  claim (result.outcome is :met) == (permit.condition.status(answers) is :met)
+
   // Documents are only asked for if the answers leave it open, and not for an answered fact.
   claim (result.outcome is :needs_documents) == (permit.condition.status(answers) is :open)
   claim every name in result.documents { not answers.has(name) and permit.has_fact(name) }

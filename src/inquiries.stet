@@ -20,7 +20,7 @@ pub type Inquiry {
   claim every fact in @pending { @application.consents.has(fact.registry) }
   claim every fact in @pending { has_open_branch(@permit.condition, @answers, fact.name) }
   claim every name, _ in @answers { @permit.has_fact(name) }
-  claim every name in @shown { @answers.get(name) == true }
+  claim every name in @shown { @answers.get(name) == true and @has_brought_for(name) }
   // The pending questions are exactly the useful ones.
   claim every fact in @pending { @permit.facts.has(fact) and @is_useful(fact) }
   claim every fact in @permit.facts {
@@ -70,14 +70,17 @@ pub spec fn Inquiry.is_new(self) -> Bool {
   @failures.is_empty() and @facts_given_up.is_empty() and @registries_given_up.is_empty()
 }
 
+pub spec fn Inquiry.has_brought_for(self, name: Text) -> Bool {
+  any fact in @permit.facts {
+    fact.name == name and @application.brought.has(fact.document)
+  }
+}
+
 // Says that it has the recorded answers, a yes for each other fact that a brought document stands
 // for, and no more.
 pub spec fn Inquiry.starts_from(self, recorded: Answers) -> Bool {
   every name: Text {
-    is_shown = not recorded.has(name) and any fact in @permit.facts {
-      fact.name == name and @application.brought.has(fact.document)
-    }
-
+    is_shown = not recorded.has(name) and @has_brought_for(name)
     @shown.has(name) == is_shown and (is_shown or @answers.get(name) == recorded.get(name))
   }
 }
@@ -109,13 +112,13 @@ pub fn Inquiry.new(
   claim result.is_new() and result.starts_from(recorded)
 
   answers = with_documents(permit, recorded, application.brought)
-  shown = Set.of(answers.keys().filter(name => not recorded.has(name)))
-  deciding = if answers.is_empty() {
-    permit.deciding
-  } else {
-    deciding_facts(permit.condition, answers)
+  var shown = Set.of(answers.keys())
+  shown.retain(name => not recorded.has(name))
+  prove every name: Text {
+    shown.has(name) == (answers.has(name) and not recorded.has(name))
   }
 
+  deciding = permit.deciding_given(answers)
   pending = permit.facts.filter(fact => {
     deciding.has(fact.name) and application.consents.has(fact.registry)
   })

@@ -94,11 +94,14 @@ fn begin_inquiries(
     )
   }
 
-  batch.map(application => {
+  var inquiries = List<Inquiry>()
+  for application in batch {
     permit = offered.permits.get(application.permit) else panic("parse checks the permit")
     recorded = good_answers(entries.get(application.id) else [], application, permit, now)
-    Inquiry.new(application, permit, recorded)
-  })
+    inquiries.push(Inquiry.new(application, permit, recorded))
+  }
+
+  inquiries
 }
 
 // Reads the batch and any record. The record comes last, so that no mistake is found after it has

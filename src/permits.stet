@@ -38,6 +38,19 @@ pub type Permit {
 
 pub fn Permit.has_fact(self, name: Str) -> Bool { @facts.any(fact => fact.name == name) }
 
+// Returns the facts that can still matter. With no answers, that needs no search.
+pub fn Permit.deciding_given(self, answers: Answers) -> Set<Text> {
+  claim every name in result { has_open_branch(@condition, answers, name) }
+  claim every name: Text { result.has(name) == can_matter(@condition, answers, name) }
+
+  if not answers.is_empty() { return deciding_facts(@condition, answers) }
+  prove every name in @deciding { has_open_branch(@condition, answers, name) } by {
+    relevance.empty_answers_are_alike(@condition, answers, name)
+  }
+
+  @deciding
+}
+
 pub type Mistake = unknown_fact(Text) | no_parts | bad_count(needed: Int, parts: Int)
 
 pub Mistake is Shown {

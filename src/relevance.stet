@@ -194,6 +194,24 @@ pub proof fn mattered_earlier(condition: Condition, earlier: Answers, later: Ans
   claim if can_matter(condition, later, name) { can_matter(condition, earlier, name) }
 }
 
+// Two empty Maps needn't be identical, but a condition can't tell them apart.
+pub proof fn empty_answers_are_alike(condition: Condition, empty: Answers, name: Text) {
+  require empty.is_empty()
+  claim holds_with(condition, empty, false) == holds_with(condition, Answers(), false)
+  claim holds_with(condition, empty, true) == holds_with(condition, Answers(), true)
+  claim has_open_branch(condition, empty, name) == has_open_branch(condition, Answers(), name)
+
+  if condition is :all_of(parts) | :any_of(parts) | :at_least(_, parts) {
+    prove every part in parts {
+      holds_with(part, empty, false) == holds_with(part, Answers(), false)
+        and holds_with(part, empty, true) == holds_with(part, Answers(), true)
+        and has_open_branch(part, empty, name) == has_open_branch(part, Answers(), name)
+    } by {
+      empty_answers_are_alike(part, empty, name)
+    }
+  }
+}
+
 proof fn what_matters_is_open(condition: Condition, answers: Answers, name: Text) {
   claim if can_matter(condition, answers, name) { has_open_branch(condition, answers, name) }
 

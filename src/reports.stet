@@ -1,6 +1,6 @@
 // What's printed for each application.
 import json { Json }
-import ./conditions { Condition, Truth, agrees, holds }
+import ./conditions { Answers, Condition, Truth, agrees, holds }
 import ./decisions { Decision, Outcome, decide, has_no_spare, is_supported, shown_by, would_meet }
 import ./inquiries { Inquiry }
 import ./permits { Fact }
@@ -124,6 +124,38 @@ pub fn Report.new(inquiry: Inquiry) -> Report {
   }
 
   Report { id: inquiry.application.id, outcome: decision.outcome, facts, documents, alternatives }
+}
+
+// An applicant who comes back with the documents that were asked for, and with the registries'
+// answers as they were, is met before any lookup.
+pub proof fn bringing_is_enough(first: Inquiry, recorded: Answers, again: Inquiry) {
+  require identical(again.permit, first.permit), again.starts_from(recorded)
+  require every name: Text {
+    recorded.get(name) == if first.shown.has(name) { none } else { first.answers.get(name) }
+  }
+
+  require every title in first.application.brought { again.application.brought.has(title) }
+  claim if Report(first).outcome is :needs_documents
+      and (every needed in Report(first).documents {
+        again.application.brought.has(needed.document)
+      }) {
+    again.is_finished() and Report(again).outcome is :met
+  }
+
+  report = Report(first)
+  if report.outcome is :needs_documents
+      and (every needed in report.documents { again.application.brought.has(needed.document) }) {
+    truth = shown_by(first.permit, first.answers, report.titles())
+    prove every title in report.titles() { again.application.brought.has(title) }
+    prove every name: Text {
+      if first.shown.has(name) { again.has_brought_for(name) }
+    }
+
+    prove decisions.has_only_yeses(truth, again.answers)
+    decisions.fewer_yeses_do_not_help(again.permit.condition, again.answers)
+    prove again.permit.condition.status(again.answers) is :met
+    prove every fact in again.pending { false }
+  }
 }
 
 fn finding_for(inquiry: Inquiry, fact: Fact, answer: Bool) -> Finding {

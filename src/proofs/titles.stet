@@ -99,13 +99,13 @@ proof fn documents_are_yeses(permit: Permit, answers: Answers, titles: Set<Text>
   only_yeses_count(permit.condition, shown, shown_by(permit, answers, titles.keys()))
 }
 
-spec fn has_only_yeses(truth: Truth, shown: Answers) -> Bool {
+pub spec fn has_only_yeses(truth: Truth, shown: Answers) -> Bool {
   every name: Text {
     if truth.has(name) { shown.get(name) == true }
   }
 }
 
-proof fn fewer_yeses_do_not_help(condition: Condition, shown: Answers) {
+pub proof fn fewer_yeses_do_not_help(condition: Condition, shown: Answers) {
   claim every truth: Truth {
     if has_only_yeses(truth, shown) and holds(condition, truth) {
       holds_with(condition, shown, false)
