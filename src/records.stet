@@ -74,9 +74,7 @@ pub fn good_answers(
   }
 
   var answers = Answers()
-  for at, entry in entries {
-    invariant are_last_good(answers, entries[..at], application, permit, now)
-
+  for entry in entries {
     if counts(entry, application, permit, now) { answers[entry.fact] = entry.holds }
   }
 

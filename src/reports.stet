@@ -153,6 +153,8 @@ pub proof fn bringing_is_enough(first: Inquiry, recorded: Answers, again: Inquir
 
     prove decisions.has_only_yeses(truth, again.answers)
     decisions.fewer_yeses_do_not_help(again.permit.condition, again.answers)
+
+    // The condition is met from the start, so it has no open branch to ask about.
     prove again.permit.condition.status(again.answers) is :met
     prove every fact in again.pending { false }
   }
