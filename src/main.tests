@@ -4,8 +4,8 @@ import net { Net }
 import random
 import server/scenarios {
   Behavior, CommandResult, FakeResponse, PeerRequest, Peers, main_host, move_clock, peer_address,
-  power_loss, read_file, set_disk_fault, run_command, set_peer, set_peer_behavior, start_command,
-  wait_for, write_file,
+  power_loss, read_file, remove_file, run_command, set_disk_fault, set_peer, set_peer_behavior,
+  start_command, wait_for, write_file,
 }
 import ./applications { Application }
 import ./conditions { Answers, Condition }
@@ -943,6 +943,17 @@ test "a decision isn't printed if its answers can't be synced" {
     set_disk_fault(:error_after(0))
     run = carry_on(application("ae"))
     expect run.exit_code == 3 and run.stdout == "" and facts_recorded() == ""
+  })
+}
+
+test "a record that's removed during a run stops it, since its answers would be lost" {
+  with_tool(() => {
+    write_file("batch", application("ae"))
+    Peers.first_responses = [yes_after(5s)]
+    process = start_command("-c config.json --record record batch")
+    wait_for(1s, () => Peers.calls.size == 1)
+    remove_file("record")
+    expect process.wait_for_exit(1m) == 3 and process.stdout() == "" and facts_asked() == "a"
   })
 }
 
