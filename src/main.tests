@@ -812,6 +812,7 @@ test "any other mistake in the record is named, and stops the run with the recor
     run = carry_on(application("a"))
     expect run.exit_code == 2 and run.stdout == "" and Peers.calls.is_empty()
     expect run.stderr.starts_with(`gather: "record": line 3: `)
+      and not run.stderr.contains("line 1")
     expect read_file("record") == "{line}\n{rest}"
   })
 }

@@ -29,7 +29,12 @@ pub fn open(path: Path, ids: Set<Text>) -> Record {
     from += line.size + 1
     if ending is :torn(_) or line.trim().is_empty() { continue }
 
-    entry = json.decode_strict<Entry>(line) catch e { fail BadLine { number, problem: "{e}" } }
+    entry = json.decode_strict<Entry>(line) catch e {
+      // The decoder only sees one line, and some of its messages begin with its own number for
+      // that.
+      fail BadLine { number, problem: "{e}".trim_prefix("line 1: ") }
+    }
+
     if ids.has(entry.id) { entries.get_or_insert(entry.id, []).push(entry) }
   }
 
