@@ -7,15 +7,20 @@ Settles a batch of permit applications by querying slow registries, and asks onl
     stet build
     python3 demo/registries.py tmp/main --config demo/config.json demo/applications.jsonl
 
-demo/registries.py serves three made-up registries while the command after it runs. To see an outage:
+demo/registries.py serves three made-up registries while the command after it runs. To see an outage, and then a rerun that carries on from it:
 
-    python3 demo/registries.py --down residence tmp/main --config demo/config.json demo/applications.jsonl
+    python3 demo/registries.py --down residence tmp/main --config demo/config.json --record tmp/answers.jsonl demo/applications.jsonl
+    python3 demo/registries.py tmp/main --config demo/config.json --record tmp/answers.jsonl demo/applications.jsonl
 
-With no file of applications, it reads standard input. It exits with 0 once every application has its decision, even if a registry was down, with 2 for a mistake in the options, the config or the batch, and with 3 if it couldn't print.
+The first run asks A4 and A5 for a utility bill. The second makes just the two lookups that went unanswered, and both are met.
+
+With no file of applications, it reads standard input. It exits with 0 once every application has its decision, even if a registry was down, with 2 for a mistake in the options, the config, the batch or the record, and with 3 if it couldn't print or write to the record.
 
 **An application** is a line of JSON. `consents` lists the registries that may be asked. Consent and answers belong to one application, so two from the same person share neither.
 
     {"id": "A3", "applicant": "cai", "permit": "parking", "consents": ["property"]}
+
+It may also have `"brought": ["Title deed"]`, the titles of the documents that a clerk has accepted. That needs no consent and no record. Each *shows* every fact that it stands for, unless the record has a good line for that fact, even a no. A shown fact counts as a yes, is never looked up or recorded, and is listed as `{"fact":"owns_local_property","document":"Title deed","holds":true}`. So give every accepted title in each run, and not just the new ones. A title that the permit doesn't use is ignored, but one that's repeated or that the config doesn't have is a mistake.
 
 **A decision** is a line of JSON too, printed as soon as it's settled. This one is spread out for reading. `facts` and `documents` together are enough to meet the condition, and `alternatives` are the documents for the other facts that could help. A `reason` is `no_consent` or `no_answer`. At the end, standard error gets a line about each registry.
 
@@ -38,10 +43,26 @@ Facts whose `document` is exactly the same text are shown by one document, even 
 | `attempts` | 3 | The most times that one question is asked |
 | `retry_delay_ms` | 500 | How long it's left alone after a failure, unless its Retry-After is longer |
 | `give_up_after_ms` | 60000 | How long an outage may last before the rest of the batch does without it |
+| `answer_life_days` | 30 | How long its recorded answers are good for, from 1 to 36500 |
 
 **A registry** is an HTTP service that needs no credential. It gets `POST URL/lookups` with `{"applicant":"cai","fact":"has_no_driveway"}`. It answers 200 with `{"holds":true}` or `{"holds":false}`, or `{"holds":null}` if it can't tell. Nothing else counts as a no.
 
 A registry serves the earliest application that's waiting. But in an *outage*, from a failure until it next works, it serves the one whose question has failed least often, and the earliest among equals.
+
+## The record
+
+`--record FILE` keeps the registries' answers. Each yes or no that an undecided application gets is added as a line, and reaches the disk before its decision is printed.
+
+    {"id":"A3","applicant":"cai","fact":"has_no_driveway","registry":"property","holds":true,"at":"2027-01-07T13:59:30Z"}
+
+**The record holds personal data, and is never pruned.** A line stays after it has expired, and after its consent is withdrawn. A missing file is created so that only its owner can read it, and an existing one keeps its permissions. To remove lines, edit or delete it between runs.
+
+An application starts with the last *good* line for each fact, as if the registry had just said so. Other lines are ignored. A line is good if, when the run starts:
+- it has the application's `id` and `applicant`, and one of its permit's facts;
+- it names that fact's registry in today's config, and the application still consents to that registry;
+- it isn't dated in the future, and is younger than the registry's `answer_life_days`.
+
+Blank lines are skipped, and half a line that a killed run left at the end is removed. Any other line that isn't of this form gives exit 2 with its number, before any lookup. So does a record that can't be opened, or that another run is using, and the record is left as it was. A power cut can leave zeros at its end, which have to be removed by hand. No printed decision rests on them. If an answer can't be written, no more lookups start, and the run exits with 3.
 
 ## Rules and limits
 
@@ -58,13 +79,18 @@ These hold for any condition, any replies and any order of them. A question is *
 
 **An unavailable registry never counts against an applicant.**
 - A reply only counts as a yes or a no if it's a 200 that says so, to a request that named that applicant and fact.
-- If the application is still open, that's recorded as it was given, for that application and fact alone. Any other reply changes nobody's answers.
+- If the application is still open, that's taken as it was given, for that application and fact alone. Any other reply changes nobody's answers.
 - A report only says `unmet` if no answer to the missing facts could meet the condition.
 
 **A decision is supported.**
 - Each printed line is the JSON of a report with its application's id, and exactly the outcome, facts and documents that were decided.
-- Its facts are among the recorded answers, and support it whatever the other facts are. If it asks for documents, those are enough to meet the condition. It asks for them just when the answers leave the condition open, and never for a fact that was answered.
+- Its facts are among the application's answers, counting good lines and shown facts, and support it whatever the other facts are. A fact has `document` in place of `registry` just if it was shown. If it asks for documents, those are enough to meet the condition. It asks for them just when the answers leave the condition open, and never for a fact that was answered.
 - The titles that it asks for are enough, and none of them is spare.
+
+**An application is carried on from its own answers.**
+- Of the lines that were read for it, it starts with the last good one for each fact, a yes for each other fact that its documents show, and nothing else. No question is allowed about any of those facts. Reading the lines from the file is only tested.
+- If it comes back with the same answers from the registries, the titles that it had brought and those that it was asked for, it's `met` with nothing to ask. That the record gives the same answers back is only tested.
+- A worker hands the recorder each yes or no for an undecided application, with its id, applicant, fact and registry, before the scheduler takes it, and hands it nothing else. It starts no lookup unless the recorder says that all of those are written. With a record, the printer syncs it between taking a decision and printing it. That the recorder writes what it's handed is only tested.
 
 **Just the useful questions are asked, the less sensitive first.**
 - An application's pending questions are exactly its useful ones, and it isn't decided while it has any.
@@ -81,7 +107,7 @@ These hold for any condition, any replies and any order of them. A question is *
 - The printer prints one line for each that it's handed, in order, and only succeeds once it has printed that many. Nothing else takes a finished application, or prints to standard output during a run. No two applications share an id.
 - An open application is always in some registry's queue, or being looked up there. That the workers wake to serve it, and so that the run ends, is only tested.
 
-**The config is followed.** Its conditions, sensitivities, timeouts and limits are the ones that the scheduler and the requests are given. Each lookup holds its own place until its reply is recorded, and a registry never has more places taken than `max_concurrent`.
+**The config is followed.** Its conditions, sensitivities, timeouts, limits and answer lives are the ones that the scheduler, the requests and the test of a good line are given. Each lookup holds its own place until its reply is recorded, and a registry never has more places taken than `max_concurrent`.
 
 The proofs are about each step of the scheduler, and about each worker and the printer by itself. None is about a whole run with its tasks together, and none rules out a panic.
 
@@ -92,15 +118,18 @@ The proofs are about each step of the scheduler, and about each worker and the p
 
 ## What's only tested
 
-These are tested against fake registries, a model that tries every combination of facts, simulated faults, slow connections, and 11,000 applications over real sockets. The tests include people with several applications, and each of a registry's settings.
+These are tested against fake registries, a model that tries every combination of facts, simulated faults, slow connections, 11,000 applications over real sockets, and a record of a million lines. The tests include people with several applications, and each of a registry's settings.
 - Reading the config and the batch, the settings' defaults, and each registry's address.
 - That a working registry's answer is accepted, and which statuses are retried.
 - A report's `alternatives`, its registries and reasons, that each title is beside its own fact, and the names in its JSON. That no listed fact is spare or repeated, whether it was answered or needs a document.
 - Which spare title is dropped, that none is added, and that a decision with no spare title is left alone.
 - That a question is still useful when it reaches its registry, that a useful one isn't withdrawn, and that the registries see their limits kept.
 - Rates, timeouts, pauses, and how long an outage lasts before its registry is given up on. That a few stuck records or a short outage cost nobody else their lookup.
+- The record's file: its lines and their times, its permissions, its lock, half lines and mistakes, and the exit codes. That a printed decision's answers survive a kill, a power cut or a failing disk, and aren't asked for again.
 - That a whole run ends, with one decision for each application.
 
 ## Size
 
-The batch is held in memory. 100,000 applications with nine facts each took about 600,000 lookups, 27 s of CPU and 105 MB. Finding out whether a repeated fact can still matter is a search, which can take exponential time. It runs when a permit is loaded and after each answer, and nothing else runs meanwhile. A rule that several branches share is quick: an application took 4 ms with "3 of these 12" in two branches, 46 ms with 10 of 20, and 2.5 s with 30 of 60. One search took tens of milliseconds for random conditions with 64 uses of 30 facts, but over half a minute for some with 256 uses of 60.
+The batch is held in memory. 110,000 applications with nine facts each took 640,000 lookups, 36 s of CPU and 140 MB, or 43 s with a record. The record's lines that have one of the batch's ids are held too, until the lookups begin: 100,000 applications were settled from a million lines in 2 s and 460 MB. A slow disk slows a run with a record, since no lookup starts while an answer is waiting for a sync to end.
+
+Finding out whether a repeated fact can still matter is a search, which can take exponential time. It runs when a permit is loaded and after each answer, and nothing else runs meanwhile. A rule that several branches share is quick: an application took 4 ms with "3 of these 12" in two branches, 46 ms with 10 of 20, and 2.5 s with 30 of 60. One search took tens of milliseconds for random conditions with 64 uses of 30 facts, but over half a minute for some with 256 uses of 60.
