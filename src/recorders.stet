@@ -95,6 +95,8 @@ fn Recorder.check(self) fails NotRecorded {
 
 // Returns the file, with every answer so far written to it, or none if the run has no record.
 fn Recorder.lend(edit self) -> io.Appender? fails NotRecorded {
+  claim if succeeds { (result is none) == (old @state is :off) }
+
   @check()
   if @state is :off { return none }
   :ready(log) = replace(edit @state, :lent) else panic("only the printer syncs")

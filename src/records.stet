@@ -6,14 +6,9 @@ import ./conditions { Answers }
 import ./permits { Permit }
 
 // What a registry said about one application, and when.
-pub data Entry is Json {
-  id: Text,
-  applicant: Text,
-  fact: Text,
-  registry: Text,
-  holds: Bool,
-  at: Timestamp,
-}
+pub data Entry { id: Text, applicant: Text, fact: Text, registry: Text, holds: Bool, at: Timestamp }
+
+pub Entry is Json { is_saved = true }
 
 pub fn Entry.line(self) -> Text { "{json.encode(self)}\n" }
 
