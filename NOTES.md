@@ -1,8 +1,7 @@
 # Notes
 
 ## Open questions
-- Should a recorded no outrank a document that was asked for while that line wasn't good? Say that I withdraw consent, am asked for a title deed, and bring it with my consent restored. The old no is good again, so rule 12 and "the registry's answer stands, even a no" pull apart. For now the no stands, and rule 12 is taken to be about the same good lines in both runs.
-- Should the zeros that a power cut can leave at the end of a record be removed, as half a line is? No printed decision rests on them. For now they're "any other line", so the next run exits with 2 and names it.
+- What should I be told when no set of documents would do without one that I lack? `documents` can't then come from the other titles and still be enough (rules 5 and 9), and I can't be turned down (rule 1). For now those rules win: it's `needs_documents`, and has each lacked title that can't be done without. `alternatives` is then empty, since any fact could only help along with a lacked title. Nothing else in the decision marks this case.
 
 ## Rules that must always hold
 1. A registry that's unavailable never counts against me. I'm only turned down if no answer to the missing facts could have helped.
@@ -16,10 +15,12 @@
 9. The documents that I'm asked for are enough, and the others never make one of them needless.
 10. However a run ends, every registry's answer behind a printed decision is in the record, and no registry is asked for a fact that has a good line.
 11. A recorded answer only counts for the application that it was given for, while it's fresh and I still consent.
-12. If I bring the documents that I was asked for while my recorded answers are good, I'm `met` with no more lookups.
+12. If I bring the documents that I was asked for while the same recorded answers are good, I'm `met` with no more lookups.
+13. I'm not sent for a document that I lack while others would do.
+14. What I lack makes no difference to what the registries are asked about me.
 
 ## Other rules
-- A mistake anywhere in the batch stops the run before any lookup. That includes a repeated id, an unknown field or permit, consent for an unknown registry, and a brought title that's repeated or that no fact in the config has. Blank lines are skipped.
+- A mistake anywhere in the batch stops the run before any lookup. That includes a repeated id, an unknown field or permit, consent for an unknown registry, and a brought or lacked title that's repeated or that no fact in the config has. Blank lines are skipped.
 - An empty `all_of` or `any_of` is refused, and so is an `at_least` of less than one or of more than its parts, since each would pass or fail everyone.
 - A registry gets one question at a time about each application, in the condition's order.
 - Failures are counted by question, so an application's next question starts from none. A registry *works* when it gives any reply that isn't a failure, even a 404, and even to a lookup that was sent before the failure. A withdrawn question neither begins an outage nor ends one.
@@ -30,8 +31,10 @@
 - `max_per_second` counts each lookup while it connects, and for 1.1 s after it's sent, to allow for delays in the network. Limits are kept within one run, so two runs at once can double them.
 - Where several sets of facts or documents would do, the decision prefers answers to documents, and then less sensitive facts. No fact is spare, but the list isn't always the shortest possible.
 - Facts are chosen that way first, without regard to titles. Then each title that's spare is dropped, starting with the one whose first entry is last, and the facts are chosen again among the answers and what the remaining titles show. So no title is added, and a list with no spare title is left alone, even if some other document would do by itself.
+- Lacked titles are set aside before any of that, one at a time, so long as the answers and the remaining titles could still meet the condition. It starts with the one whose first unanswered fact is last, by sensitivity and then the condition's order, so the order of `lacks` doesn't matter. Where some have to stay, none of them could be done without, but they aren't always the fewest possible.
 - Without `--record`, nothing is saved. After an interrupted run, the printed decisions stand, and the rest have to be run again.
 - The *last* good line is the last in the file, whatever its date. A line's age is judged once, when the run has read its batch and got the record.
+- A recorded no that's good again, as when consent is restored, outranks a document, even one that was asked for in between.
 - `at` is written in whole seconds, rounded down. Any RFC 3339 time is read, even with a fraction or an offset. A line with an unknown or repeated field is a mistake.
 - A last line that lacks its newline but is whole counts like any other, and is given its newline. If that, or removing half a line, can't be written, the run exits with 3 before any lookup.
 - An answer that comes after its application is decided isn't recorded. One that has become pointless while the application is still open is.
