@@ -806,6 +806,7 @@ test "any other mistake in the record is named, and stops the run with the recor
       "\{\"id\":\n\{\"id\":",
       " \{\"id\":",
       "[1,",
+      "\0\0\0\0",  // A power cut can leave these.
     )
 
     write_file("record", "{line}\n{rest}")
@@ -914,6 +915,14 @@ test "an answer is asked for again once it has outlived its own registry's answe
     move_clock(age)
     expect decisions_carried_on(application("ae")) == ["met a e"]
     expect facts_asked() == "a e{again}" and facts_recorded() == "a e{again}"
+  })
+}
+
+test "a no that's good again outranks a document that was asked for in between" {
+  with_tool(() => {
+    expect decisions_carried_on(application("a")) == ["unmet -e"]
+    expect decisions_carried_on(application("a", ["business"])) == ["needs_documents a e?"]
+    expect decisions_carried_on(bringing(["paper e"], "a")) == ["unmet -e"]
   })
 }
 
