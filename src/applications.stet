@@ -9,6 +9,7 @@ pub data Application is Json {
   permit: Text,
   consents: Set<Text>,         // These registries may be asked.
   brought: Set<Text> = Set(),  // A clerk has accepted the documents with these titles.
+  lacks: Set<Text> = Set(),    // The applicant has said that they can't supply these.
 }
 
 pub data BadLine { number: Int, problem: Text }
@@ -52,7 +53,7 @@ pub fn parse(
       }
     }
 
-    for title in application.brought {
+    for title in application.brought.union(application.lacks) {
       if not titles.has(title) {
         fail BadLine { number, problem: "there's no document {json.quote(title)}" }
       }

@@ -40,3 +40,13 @@ test "each brought title has to be known, and given once" {
   expect problem_in(ann_bringing(`["Lease", "lease"]`)) == `1: there's no document "lease"`
   expect problem_in(ann_bringing(`["Lease", "Lease"]`)) == `1: "brought[1]": appears twice`
 }
+
+fn ann_lacking(titles: Str) -> Text { ann.replace("}", ", \"lacks\": {titles}\}") }
+
+test "each lacked title has to be known, and given once, though it may be brought too" {
+  expect read(ann_lacking(`["Lease"]`))[0].lacks == Set.of(["Lease"])
+  expect read(ann_lacking("[]")) == read(ann)
+  expect problem_in(ann_lacking(`["Lease", "lease"]`)) == `1: there's no document "lease"`
+  expect problem_in(ann_lacking(`["Lease", "Lease"]`)) == `1: "lacks[1]": appears twice`
+  expect problem_in(ann_lacking(`["Lease"], "brought": ["Lease"]`)) == "none"
+}
