@@ -64,7 +64,8 @@ pub spec fn Decision.titles(self, permit: Permit) -> [Text] {
   permit.facts.filter(fact => @documents.has(fact.name)).map(fact => fact.document)
 }
 
-pub fn decide(permit: Permit, answers: Answers) -> Decision {
+// `lacks` has the titles that the applicant can't supply.
+pub fn decide(permit: Permit, answers: Answers, lacks: Set<Text>) -> Decision {
   // Nobody is turned down who might qualify, so a missing answer never counts against them.
   claim every truth: Truth {
     if agrees(answers, truth) and holds(permit.condition, truth) { result.outcome is not :unmet }
@@ -84,7 +85,7 @@ pub fn decide(permit: Permit, answers: Answers) -> Decision {
   outcome: Outcome = match permit.condition.status(answers) {
     :met => :met
     :unmet => :unmet
-    :open => return ask_for_documents(permit, answers)
+    :open => return ask_for_documents(permit, answers, lacks)
   }
 
   decision = Decision { outcome, facts: essential(permit, answers, answers) }
@@ -95,8 +96,9 @@ pub fn decide(permit: Permit, answers: Answers) -> Decision {
   decision
 }
 
-// Supposes that the applicant can show every missing fact, and keeps those that are then needed.
-fn ask_for_documents(permit: Permit, answers: Answers) -> Decision {
+// Supposes that the applicant brings every title on offer, and keeps the facts that are then
+// needed.
+fn ask_for_documents(permit: Permit, answers: Answers, lacks: Set<Text>) -> Decision {
   proved require permit.condition.status(answers) is :open
   claim result.outcome is :needs_documents
   claim every name, answer in result.facts { answers.get(name) == answer }
@@ -104,7 +106,8 @@ fn ask_for_documents(permit: Permit, answers: Answers) -> Decision {
   claim every truth: Truth { is_supported(result, permit.condition, truth) }
   claim has_no_spare(permit, answers, result.titles(permit))
 
-  chosen = essential(permit, best_case(permit.condition, answers), answers)
+  offered = titles_on_offer(permit, answers, lacks)
+  chosen = essential(permit, with_documents(permit, answers, offered), answers)
   needed = without_spare_titles(permit, answers, chosen)
   var facts = copy needed, missing = copy needed
   facts.retain((name, _) => answers.has(name))
@@ -123,6 +126,15 @@ fn ask_for_documents(permit: Permit, answers: Answers) -> Decision {
   )
 
   decision
+}
+
+// Returns the titles of the unanswered facts, without those that are lacked. A lacked one only
+// stays if the condition couldn't be met without it, since a request always has to be enough.
+fn titles_on_offer(permit: Permit, answers: Answers, lacks: Set<Text>) -> Set<Text> {
+  proved require permit.condition.status(answers) is :open
+
+  missing = permit.facts.filter(fact => not answers.has(fact.name))
+  needed_titles(permit, answers, Set.of(missing.map(fact => fact.document)), lacks)
 }
 
 // One document can show several facts, which may make another needless. This chooses the facts
@@ -145,7 +157,7 @@ fn without_spare_titles(permit: Permit, answers: Answers, chosen: Answers) -> An
   }
 
   proof their_titles_would_meet(permit, answers, chosen, titles)
-  kept = needed_titles(permit, answers, titles)
+  kept = needed_titles(permit, answers, titles, titles)
   needed = essential(permit, with_documents(permit, answers, kept), answers)
   prove every fact in permit.facts {
     if needed.has(fact.name) and not answers.has(fact.name) { kept.has(fact.document) }
@@ -169,10 +181,18 @@ fn titles_for(permit: Permit, answers: Answers, chosen: Answers) -> List<Text> {
   missing.map(fact => fact.document)
 }
 
-// Drops each title that the answers and the remaining titles can do without, the last first.
-fn needed_titles(permit: Permit, answers: Answers, titles: Set<Text>) -> Set<Text> {
+// Drops each unwanted title that the answers and the remaining ones can do without, the last first.
+fn needed_titles(
+  permit: Permit,
+  answers: Answers,
+  titles: Set<Text>,
+  unwanted: Set<Text>,
+) -> Set<Text> {
   proved require would_meet(permit, answers, titles.keys())
-  claim would_meet(permit, answers, result.keys()) and has_no_spare(permit, answers, result.keys())
+  claim would_meet(permit, answers, result.keys())
+  claim every title in result {
+    if unwanted.has(title) { needs_title(permit, answers, result.keys(), title) }
+  }
 
   var kept = copy titles
   last_first = titles.keys().reversed()
@@ -180,8 +200,10 @@ fn needed_titles(permit: Permit, answers: Answers, titles: Set<Text>) -> Set<Tex
     invariant would_meet(permit, answers, kept.keys())
     invariant every other in kept { titles.has(other) }
     invariant every done in last_first[..at] {
-      if kept.has(done) { needs_title(permit, answers, kept.keys(), done) }
+      if kept.has(done) and unwanted.has(done) { needs_title(permit, answers, kept.keys(), done) }
     }
+
+    if not unwanted.has(title) { continue }
 
     var fewer = copy kept
     fewer.swap_remove(title)
@@ -211,35 +233,6 @@ pub fn with_documents(permit: Permit, answers: Answers, titles: Set<Text>) -> An
 
   proof documents_are_yeses(permit, answers, titles, shown)
   shown
-}
-
-// Returns the answers, with a yes for each of the condition's facts that has none.
-fn best_case(condition: Condition, answers: Answers) -> Answers {
-  claim every name, answer in result { answer == (answers.get(name) else true) }
-  claim every name, _ in answers { result.has(name) }
-  claim every name, _ in result { answers.has(name) or mentions(condition, name) }
-  claim holds_with(condition, result, false) == holds_with(condition, answers, true)
-
-  var hoped = copy answers
-  for name in condition.fact_names() { hoped[name] = answers.get(name) else true }
-  proof filling_in_is_guessing(condition, answers, hoped)
-  hoped
-}
-
-proof fn filling_in_is_guessing(condition: Condition, answers: Answers, hoped: Answers) {
-  require every name: Text {
-    if mentions(condition, name) { hoped.get(name) == (answers.get(name) else true) }
-  }
-
-  claim holds_with(condition, hoped, false) == holds_with(condition, answers, true)
-
-  if condition is :all_of(parts) | :any_of(parts) | :at_least(_, parts) {
-    prove every part in parts {
-      holds_with(part, hoped, false) == holds_with(part, answers, true)
-    } by {
-      filling_in_is_guessing(part, answers, hoped)
-    }
-  }
 }
 
 // Returns `all` without the answers that the condition's status doesn't depend on. Where there's a

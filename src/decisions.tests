@@ -2,8 +2,9 @@ import random
 import ./model { answers_of, facts, permit_of }
 import ./permits { Fact }
 
-fn decision_on(condition: Condition, answers: Str) -> Decision {
-  decide(permit_of(condition), answers_of(answers))
+fn decision_on(condition: Condition, answers: Str, lacks: Str = "") -> Decision {
+  titles = Set.of(lacks.words().map(name => "paper {name}"))
+  decide(permit_of(condition), answers_of(answers), titles)
 }
 
 test "a decision lists only the facts that it needs, and the less sensitive of two" {
@@ -28,7 +29,7 @@ test "a decision's facts and documents are enough, and none is spare" (seed: u64
   condition = model.random_condition(edit rng)
   var answers = model.random_answers(edit rng)
   answers.retain((name, _) => condition.fact_names().has(name))
-  decision = decide(permit_of(condition), answers)
+  decision = decide(permit_of(condition), answers, Set())
 
   var shown = copy decision.facts
   for name in decision.documents { shown[name] = true }
@@ -91,6 +92,18 @@ fn decision_by_title(permit: Permit, answers: Answers, by_fact: Decision) -> Dec
   Decision { outcome: :needs_documents, facts: shown, documents }
 }
 
+// Returns a permit whose facts share some of these titles, and a few answers.
+fn random_case(edit rng: random.Rng, titles: Int) -> (Permit, Answers) {
+  condition = model.random_condition(edit rng)
+  var answers = model.random_answers(edit rng), defined = Map<Text, Fact>()
+  answers.retain((name, _) => condition.fact_names().has(name) and rng.below(2) == 0)
+  for name in model.fact_names {
+    defined[name] = Fact { ..model.fact_of(name), document: "paper {rng.below(titles)}" }
+  }
+
+  (Permit.new(condition, defined) catch _ { panic("no such fact") }, answers)
+}
+
 test "whichever facts share a title, just the spare titles are dropped, the last first" (
   seed: u64,
 ) {
@@ -98,15 +111,61 @@ test "whichever facts share a title, just the spare titles are dropped, the last
 
   // Most conditions are settled or need one document, so it takes many to find a spare title.
   for _ in 0..20 {
-    condition = model.random_condition(edit rng)
-    var answers = model.random_answers(edit rng), defined = Map<Text, Fact>()
-    answers.retain((name, _) => condition.fact_names().has(name) and rng.below(2) == 0)
-    for name in model.fact_names {
-      defined[name] = Fact { ..model.fact_of(name), document: "paper {rng.below(3)}" }
+    (permit, answers) = random_case(edit rng, titles: 3)
+    by_fact = decide(permit_of(permit.condition), answers, Set())
+    expect decide(permit, answers, Set()) == decision_by_title(permit, answers, by_fact)
+  }
+}
+
+fn asking_for(names: Str, answers: Str = "") -> Decision {
+  documents = Set.of(names.words().map(name => "{name}"))
+  Decision { outcome: :needs_documents, facts: answers_of(answers), documents }
+}
+
+test "a lacked title is passed over, along with the answer that went with it" {
+  condition = Condition.any_of([:all_of(facts("a b")), :all_of(facts("c d e"))])
+  expect decision_on(condition, "a c") == asking_for("b", answers: "a")
+  expect decision_on(condition, "a c", lacks: "b") == asking_for("d e", answers: "c")
+  expect decision_on(condition, "a c", lacks: "a c e f") == asking_for("b", answers: "a")
+}
+
+test "if nothing else would do, just the lacked titles that can't be done without are asked for" {
+  condition = Condition.all_of([:fact("a"), :any_of(facts("b c"))])
+  expect decision_on(condition, "", lacks: "a") == asking_for("a b")
+  expect decision_on(condition, "", lacks: "a b") == asking_for("a c")
+  expect decision_on(condition, "", lacks: each("a b c", "c b a")) == asking_for("a b")
+  expect decision_on(condition, "a -c", lacks: "b") == asking_for("b", answers: "a")
+}
+
+test "whatever is lacked, the choice is the usual one among the other titles, if they'd do" (
+  seed: u64,
+) {
+  var rng = random.new(seed)
+  titles = List.filled_by(5, n => "paper {n}")
+  for _ in 0..20 {
+    (permit, answers) = random_case(edit rng, titles.size)
+    lacks = titles.filter(_ => rng.below(3) == 0)
+    decision = decide(permit, answers, Set.of(lacks))
+    usual = decide(permit, answers, Set())
+    expect decision == decide(permit, answers, Set.of(lacks.reversed()))
+    if usual.outcome is not :needs_documents {
+      expect decision == usual
+      continue
     }
 
-    permit = Permit.new(condition, defined)
-    by_fact = decide(permit_of(condition), answers)
-    expect decide(permit, answers) == decision_by_title(permit, answers, by_fact)
+    asked = permit.facts.filter(it => decision.documents.has(it.name)).map(it => it.document)
+    expect decision.outcome is :needs_documents
+    expect model.is_surely_met(permit.condition, with_papers(permit, decision.facts, asked))
+
+    // Nothing that they could bring would stand in for a lacked title that they're asked for.
+    for lacked in asked.filter(title => lacks.has(title)) {
+      others = titles.filter(it => it != lacked and (asked.has(it) or not lacks.has(it)))
+      expect not model.is_surely_met(permit.condition, with_papers(permit, answers, others))
+    }
+
+    ruled_out = model.ruling_out(permit, answers, lacks)
+    if not model.is_surely_unmet(permit.condition, ruled_out) {
+      expect decision == decide(permit, ruled_out, Set())
+    }
   }
 }

@@ -101,3 +101,10 @@ pub fn can_change(condition: Condition, answers: Answers, name: Text) -> Bool {
     is_satisfied(condition, truth) != is_satisfied(condition, truth.union(Set.of([name])))
   })
 }
+
+// Returns the answers, and a no for each unanswered fact that one of these titles stands for.
+pub fn ruling_out(permit: Permit, answers: Answers, titles: [Text]) -> Answers {
+  var supposed = Map.of(permit.facts.filter(it => titles.has(it.document)), it => (it.name, false))
+  for name, answer in answers { supposed[name] = answer }
+  supposed
+}

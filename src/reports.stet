@@ -57,7 +57,7 @@ pub fn line_for(inquiry: Inquiry) -> Text {
 
 pub fn Report.new(inquiry: Inquiry) -> Report {
   claim result.id == inquiry.application.id
-  claim result.states(decide(inquiry.permit, inquiry.answers))
+  claim result.states(decide(inquiry.permit, inquiry.answers, inquiry.application.lacks))
 
   // What the applicant reads never turns them down for want of an answer.
   claim every truth: Truth {
@@ -83,7 +83,7 @@ pub fn Report.new(inquiry: Inquiry) -> Report {
 
   claim has_no_spare(inquiry.permit, inquiry.answers, result.titles())
 
-  decision = decide(inquiry.permit, inquiry.answers)
+  decision = decide(inquiry.permit, inquiry.answers, inquiry.application.lacks)
   helpful = deciding_facts(inquiry.permit.condition, inquiry.answers)
 
   var facts = List<Finding>(), documents = List<Document>(), alternatives = List<Document>()
