@@ -967,6 +967,174 @@ test "a record that's removed during a run stops it, since its answers would be 
   })
 }
 
+// ## Documents that are lacked
+
+// This is the town with a title for each fact, and two more permits.
+fn town_with_site_plans() -> Text {
+  permits = `"library":{"any_of":[{"fact":"owns_home"},{"fact":"is_resident"}]},`
+    + `"loading":{"any_of":[{"fact":"owns_home"},{"fact":"has_no_driveway"},{"all_of":[{"fact":"runs_business"},{"fact":"is_resident"}]}]},`
+  town_config
+    .replace(`"Title deed"},"is_resident"`, `"Site plan"},"is_resident"`)
+    .replace(`"retry_delay_ms":1}`, `"retry_delay_ms":1,"answer_life_days":36500}`)
+    .replace(`"permits":{`, `"permits":{` + permits)
+}
+
+// Runs a batch under that config, and returns each report in short, with its titles.
+fn requests_for(
+  batch: [Str],
+  options: Str = "",
+  config: Text = town_with_site_plans(),
+) -> List<Text> {
+  write_file("config.json", config)
+  run = run_command("-c config.json {options}", input: batch.join("\n"))
+  expect run.exit_code == 0
+  reports_in(run).map(report => {
+    lists = [report.documents, report.alternatives].map(list => list.map(it => it.document))
+    "{in_short(report)} [{lists[0].join(", ")}] or [{lists[1].join(", ")}]"
+  })
+}
+
+test "a lacked title is neither asked for nor offered, and a decision has its usual fields" {
+  with_tool(() => {
+    write_file("config.json", town_with_site_plans())
+    expect gather(
+      `{"id":"A3","applicant":"cai","permit":"stall","consents":[],"lacks":["Title deed"]}`
+    ).stdout
+      == `{"id":"A3","outcome":"needs_documents","facts":[],"documents":[`
+        + `{"document":"Certificate","fact":"runs_business","registry":"business","reason":"no_consent"},`
+        + `{"document":"Accounts","fact":"filed_accounts","registry":"business","reason":"no_consent"},`
+        + `{"document":"Utility bill","fact":"is_resident","registry":"residence","reason":"no_consent"}`
+        + `],"alternatives":[]}`
+        + "\n"
+  })
+}
+
+test "lacking nothing, or a title that the permit doesn't use, changes nothing" {
+  with_tool(() => {
+    lacks = each("", `,"lacks":[]`, `,"lacks":["Site plan"]`)
+    expect requests_for([
+      `{"id":"A1","applicant":"ann","permit":"stall","consents":[]` + lacks + "}",
+      `{"id":"A2","applicant":"bo","permit":"library","consents":[]` + lacks + "}",
+    ])
+      == [
+        "needs_documents runs_business? filed_accounts? owns_home? [Certificate, Accounts, Title deed] or [Utility bill]",
+        "needs_documents owns_home? [Title deed] or [Utility bill]",
+      ]
+  })
+}
+
+test "alternatives leave out a lacked title, and a fact that could only help along with one" {
+  with_tool(() => {
+    expect requests_for([
+      `{"id":"A1","applicant":"ann","permit":"stall","consents":[],"lacks":["Accounts"]}`,
+      `{"id":"A2","applicant":"bo","permit":"stall","consents":[],"lacks":["Accounts","Certificate"]}`,
+      `{"id":"A3","applicant":"cai","permit":"library","consents":[],"lacks":["Utility bill"]}`,
+    ])
+      == [
+        "needs_documents owns_home? is_resident? [Title deed, Utility bill] or []",
+        "needs_documents owns_home? is_resident? [Title deed, Utility bill] or []",
+        "needs_documents owns_home? [Title deed] or []",
+      ]
+  })
+}
+
+test "a title is lacked for every fact that it stands for" {
+  with_tool(() => {
+    expect requests_for(
+      [
+        `{"id":"A1","applicant":"ann","permit":"loading","consents":[]}`,
+        `{"id":"A2","applicant":"bo","permit":"loading","consents":[],"lacks":["Title deed"]}`,
+      ],
+      config: town_with_site_plans().replace("Site plan", "Title deed"),
+    )
+      == [
+        "needs_documents owns_home? [Title deed] or [Certificate, Title deed, Utility bill]",
+        "needs_documents runs_business? is_resident? [Certificate, Utility bill] or []",
+      ]
+  })
+}
+
+test "a recorded answer counts as ever, though its title is lacked" {
+  with_tool(() => {
+    write_record([
+      "A1 ann owns_home property",
+      "A2 bo owns_home property",
+      "A3 cai -owns_home property",
+      "A3 cai -is_resident residence",
+    ])
+
+    expect requests_for(
+      [
+        `{"id":"A1","applicant":"ann","permit":"library","consents":["property"],"lacks":["Title deed"]}`,
+        `{"id":"A2","applicant":"bo","permit":"stall","consents":["property"],"lacks":["Title deed"]}`,
+        `{"id":"A3","applicant":"cai","permit":"library","consents":["property","residence"],"lacks":["Title deed"]}`,
+      ],
+      "--record record",
+    )
+      == [
+        "met owns_home [] or []",
+        "needs_documents owns_home runs_business? filed_accounts? [Certificate, Accounts] or [Utility bill]",
+        "unmet -owns_home -is_resident [] or []",
+      ]
+  })
+}
+
+test "a lacked title that's brought counts as brought, and what was brought may go unused" {
+  with_tool(() => {
+    expect requests_for([
+      `{"id":"A1","applicant":"ann","permit":"library","consents":[],"brought":["Title deed"],"lacks":["Title deed"]}`,
+      `{"id":"A2","applicant":"bo","permit":"stall","consents":[],"brought":["Certificate"]}`,
+      `{"id":"A3","applicant":"cai","permit":"stall","consents":[],"brought":["Certificate"],"lacks":["Accounts"]}`,
+      `{"id":"A4","applicant":"dee","permit":"stall","consents":[],"brought":["Certificate"],"lacks":["Certificate"]}`,
+    ])
+      == [
+        "met owns_home [] or []",
+        "needs_documents runs_business filed_accounts? owns_home? [Accounts, Title deed] or [Utility bill]",
+        "needs_documents owns_home? is_resident? [Title deed, Utility bill] or []",
+        "needs_documents runs_business filed_accounts? owns_home? [Accounts, Title deed] or [Utility bill]",
+      ]
+  })
+}
+
+test "a registry that's down is tried for a fact whose title is lacked, and turns nobody down" {
+  with_tool(() => {
+    write_file("config.json", town_with_site_plans())
+    run = gather(
+      `{"id":"A1","applicant":"ann","permit":"library","consents":["property"],"lacks":["Title deed"]}`
+        + "\n"
+        + `{"id":"A2","applicant":"bo","permit":"skip","consents":["property"],"lacks":["Title deed"]}`
+    )
+
+    expect run.stderr.contains("property: 2 lookups, 2 unanswered")
+    expect reports_in(run).map(in_short)
+      == ["needs_documents is_resident?", "needs_documents owns_home?"]
+  })
+}
+
+test "someone who can't do without a lacked title is asked for it, and for no other that they lack" {
+  with_tool(() => {
+    expect requests_for([
+      `{"id":"A1","applicant":"ann","permit":"parking","consents":[],"lacks":["Site plan"]}`,
+      `{"id":"A2","applicant":"bo","permit":"parking","consents":[],"lacks":["Site plan","Certificate"]}`,
+      `{"id":"A3","applicant":"cai","permit":"library","consents":[],"lacks":["Utility bill","Title deed"]}`,
+    ])
+      == [
+        "needs_documents runs_business? has_no_driveway? [Certificate, Site plan] or []",
+        "needs_documents has_no_driveway? is_resident? [Site plan, Utility bill] or []",
+        "needs_documents owns_home? [Title deed] or []",
+      ]
+  })
+}
+
+test "a lacked title that the config doesn't have stops the run before any lookup" {
+  with_tool(() => {
+    form = Application { ..form_of("A2", "bo", "parking", ""), lacks: Set.of(["Passport"]) }
+    expect gather(application("a") + line_of(form))
+      == refusal(`line 2: there's no document "Passport"`)
+    expect Peers.calls.is_empty()
+  })
+}
+
 // ## Slow connections
 
 with Dialing = Delays {}

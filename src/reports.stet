@@ -7,7 +7,7 @@ import ./permits { Fact }
 import ./relevance { deciding_facts }
 
 // `documents` are enough to complete the application. `alternatives` are the others that could
-// help, for an applicant who can't supply those.
+// help, for an applicant who can't supply those, without any title that they lack.
 pub data Report is Json {
   id: Text,
   outcome: Outcome,
@@ -84,7 +84,7 @@ pub fn Report.new(inquiry: Inquiry) -> Report {
   claim has_no_spare(inquiry.permit, inquiry.answers, result.titles())
 
   decision = decide(inquiry.permit, inquiry.answers, inquiry.application.lacks)
-  helpful = deciding_facts(inquiry.permit.condition, inquiry.answers)
+  helpful = deciding_facts(inquiry.permit.condition, without_lacked(inquiry))
 
   var facts = List<Finding>(), documents = List<Document>(), alternatives = List<Document>()
   for at, fact in inquiry.permit.facts {
@@ -158,6 +158,19 @@ pub proof fn bringing_is_enough(first: Inquiry, recorded: Answers, again: Inquir
     prove again.permit.condition.status(again.answers) is :met
     prove every fact in again.pending { false }
   }
+}
+
+// Returns the answers, with a no for each unanswered fact whose title is lacked. A title that was
+// brought after all has no such fact.
+fn without_lacked(inquiry: Inquiry) -> Answers {
+  var supposed = copy inquiry.answers
+  for fact in inquiry.permit.facts {
+    if inquiry.application.lacks.has(fact.document) and not inquiry.answers.has(fact.name) {
+      supposed[fact.name] = false
+    }
+  }
+
+  supposed
 }
 
 fn finding_for(inquiry: Inquiry, fact: Fact, answer: Bool) -> Finding {
