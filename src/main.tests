@@ -1589,3 +1589,78 @@ test "with any record and documents, just what's still unknown and useful is ask
     }
   })
 }
+
+// ## Made-up batches with documents that are lacked
+
+fn forms_lacking(people: [Person], edit rng: random.Rng) -> List<Application> {
+  titles = model.fact_names.map(name => "paper {name}")
+  people.map(person => Application {
+    ..form_of(
+      person.name,
+      person.name,
+      "parking",
+      person.consents.filter(_ => rng.below(3) > 0).join(" "),
+    ),
+    brought: Set.of(titles.filter(_ => rng.below(8) == 0)),
+    lacks: Set.of(titles.filter(_ => rng.below(3) == 0)),
+  })
+}
+
+test "what's lacked changes no lookup, no line of the record and no outcome" (seed: u64) {
+  with_tool(() => {
+    var rng = random.new(seed)
+    (_, people) = set_up_batch(edit rng)
+    forms = forms_lacking(people, edit rng)
+
+    var runs = List<List<Text>>()
+    for batch in [forms, forms.map(form => Application { ..form, lacks: Set() })] {
+      Peers.calls = []
+      write_file("record", "")
+      run = carry_on(batch.map(line_of).join(""))
+      expect run.exit_code == 0
+
+      // Applications may overtake each other, but each has its questions in order.
+      (entries, reports) = (entries_recorded(), reports_in(run))
+      runs.push(forms.map(form => {
+        asked = Peers.calls.filter(it => it.applicant == form.applicant).map(it => it.fact)
+        answers = entries.filter(it => it.id == form.id).map(it => (it.fact, it.holds))
+        "{asked} {answers} {reports.filter(it => it.id == form.id).map(it => it.outcome)}"
+      }))
+    }
+
+    expect runs[0] == runs[1]
+  })
+}
+
+test "whatever is lacked, just what could help without it is offered, and what's asked for is enough" (
+  seed: u64,
+) {
+  with_tool(() => {
+    var rng = random.new(seed)
+    (condition, people) = set_up_batch(edit rng)
+    forms = forms_lacking(people, edit rng)
+    reports = reports_in(carry_on(forms.map(line_of).join("")))
+    expect reports.size == forms.size
+
+    var second = List<Text>()
+    for report in reports.filter(report => report.outcome is :needs_documents) {
+      form = forms.first_where(it => it.id == report.id) else panic("nobody applied")
+      shown = Map.of(form.brought.keys(), title => ("{title.trim_prefix("paper ")}", true))
+      answers = answers_alone(form, condition, shown)
+      ruled_out = model.ruling_out(model.permit_of(condition), answers, form.lacks.keys())
+      helpful = model.fact_names.filter(name => model.can_change(condition, ruled_out, name))
+      others = helpful.filter(name => not report.documents.any(it => it.fact == name))
+      expect report.alternatives.map(it => it.fact).sorted() == others
+      expect report.documents.any(it => form.lacks.has(it.document))
+        == model.is_surely_unmet(condition, ruled_out)
+
+      titles = Set.of(report.documents.map(it => it.document))
+      second.push(line_of(Application { ..form, brought: form.brought.union(titles) }))
+    }
+
+    calls = Peers.calls.size
+    decisions = decisions_carried_on(second.join(""))
+    expect decisions.size == second.size and decisions.all(it => it.starts_with("met "))
+    expect Peers.calls.size == calls
+  })
+}

@@ -3,8 +3,9 @@
 
 usage: large_batch.py [APPLICATIONS]
 
-That many people apply once. A twentieth as many more apply for both permits. The batch is run
-without a record, then with one until it's killed halfway, and then again from that record.
+That many people apply once. A twentieth as many more apply for both permits, and some lack
+documents. The batch is run without a record, then with one until it's killed halfway, and then
+again from that record.
 """
 import asyncio
 import collections
@@ -34,6 +35,8 @@ connections = set()
 def apply(n, permit, consents):
     id = f"A{len(forms)}"
     forms[id] = {"id": id, "applicant": str(n), "permit": permit, "consents": consents}
+    if rng.random() < 0.5:
+        forms[id]["lacks"] = rng.sample(sorted(REGISTRY_OF), rng.randrange(5))
     consented[n].update(consents)
 
 
@@ -129,6 +132,12 @@ def check_report(report):
     else:
         documents = {it["fact"] for it in report["documents"]}
         assert qualifies(permit, listed & truths[n] | documents), report
+
+        # Each fact's title is its name. A lacked one is only asked for if nothing else would do.
+        lacks = set(form.get("lacks", []))
+        possible = (truths[n] - hidden) | (hidden - lacks) | documents
+        assert not any(qualifies(permit, possible - {title}) for title in documents & lacks), report
+        assert not any(it["document"] in lacks for it in report["alternatives"]), report
 
 
 def check_whole_run(reports):
