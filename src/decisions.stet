@@ -134,7 +134,8 @@ fn titles_on_offer(permit: Permit, answers: Answers, lacks: Set<Text>) -> Set<Te
   proved require permit.condition.status(answers) is :open
 
   missing = permit.facts.filter(fact => not answers.has(fact.name))
-  needed_titles(permit, answers, Set.of(missing.map(fact => fact.document)), lacks)
+  titles = Set.of(missing.map(fact => fact.document))
+  if lacks.is_empty() { titles } else { needed_titles(permit, answers, titles, lacks) }
 }
 
 // One document can show several facts, which may make another needless. This chooses the facts
