@@ -55,6 +55,25 @@ pub spec fn has_no_spare(permit: Permit, answers: Answers, titles: [Text]) -> Bo
   every title in titles { needs_title(permit, answers, titles, title) }
 }
 
+// Says that nothing would do in place of a lacked title among these: not the rest of them, even
+// along with every title that isn't lacked.
+pub spec fn avoids_lacked(
+  permit: Permit,
+  answers: Answers,
+  titles: [Text],
+  lacks: Set<Text>,
+) -> Bool {
+  every title in titles {
+    every others: [Text] {
+      if lacks.has(title) and every other in others {
+        other != title and (titles.has(other) or not lacks.has(other))
+      } {
+        not would_meet(permit, answers, others)
+      }
+    }
+  }
+}
+
 pub spec fn Decision.titles(self, permit: Permit) -> [Text] {
   claim every title: Text {
     result.has(title)
@@ -81,6 +100,7 @@ pub fn decide(permit: Permit, answers: Answers, lacks: Set<Text>) -> Decision {
   claim (result.outcome is :needs_documents) == (permit.condition.status(answers) is :open)
   claim every name in result.documents { not answers.has(name) and permit.has_fact(name) }
   claim has_no_spare(permit, answers, result.titles(permit))
+  claim avoids_lacked(permit, answers, result.titles(permit), lacks)
 
   outcome: Outcome = match permit.condition.status(answers) {
     :met => :met
@@ -105,6 +125,7 @@ fn ask_for_documents(permit: Permit, answers: Answers, lacks: Set<Text>) -> Deci
   claim every name in result.documents { not answers.has(name) and permit.has_fact(name) }
   claim every truth: Truth { is_supported(result, permit.condition, truth) }
   claim has_no_spare(permit, answers, result.titles(permit))
+  claim avoids_lacked(permit, answers, result.titles(permit), lacks)
 
   offered = titles_on_offer(permit, answers, lacks)
   chosen = essential(permit, with_documents(permit, answers, offered), answers)
@@ -125,6 +146,16 @@ fn ask_for_documents(permit: Permit, answers: Answers, lacks: Set<Text>) -> Deci
     titles_for(permit, answers, needed),
   )
 
+  prove every fact in permit.facts {
+    if chosen.has(fact.name) and not answers.has(fact.name) { offered.has(fact.document) }
+  }
+
+  prove every title in titles_for(permit, answers, chosen) { offered.has(title) }
+  spec first = titles_for(permit, answers, chosen)
+  spec second = titles_for(permit, answers, needed)
+  proof fewer_titles_avoid_lacked(permit, answers, first, offered.keys(), lacks)
+  proof fewer_titles_avoid_lacked(permit, answers, second, first, lacks)
+  proof fewer_titles_avoid_lacked(permit, answers, decision.titles(permit), second, lacks)
   decision
 }
 
@@ -132,10 +163,22 @@ fn ask_for_documents(permit: Permit, answers: Answers, lacks: Set<Text>) -> Deci
 // stays if the condition couldn't be met without it, since a request always has to be enough.
 fn titles_on_offer(permit: Permit, answers: Answers, lacks: Set<Text>) -> Set<Text> {
   proved require permit.condition.status(answers) is :open
+  claim would_meet(permit, answers, result.keys())
+  claim avoids_lacked(permit, answers, result.keys(), lacks)
 
   missing = permit.facts.filter(fact => not answers.has(fact.name))
   titles = Set.of(missing.map(fact => fact.document))
-  if lacks.is_empty() { titles } else { needed_titles(permit, answers, titles, lacks) }
+  prove every fact in permit.facts { answers.has(fact.name) or titles.has(fact.document) }
+  proof guessing_yes_counts(permit.condition, answers, shown_by(permit, answers, titles.keys()))
+  if lacks.is_empty() { return titles }
+
+  offered = needed_titles(permit, answers, titles, lacks)
+  prove every fact in permit.facts {
+    answers.has(fact.name) or lacks.has(fact.document) or offered.has(fact.document)
+  }
+
+  proof needed_titles_avoid_lacked(permit, answers, offered.keys(), lacks)
+  offered
 }
 
 // One document can show several facts, which may make another needless. This chooses the facts
@@ -145,6 +188,9 @@ fn without_spare_titles(permit: Permit, answers: Answers, chosen: Answers) -> An
   proved require has_no_spare_fact(permit, answers, chosen)
   claim is_sufficient(permit, answers, result)
   claim has_no_spare(permit, answers, titles_for(permit, answers, result))
+  claim every title in titles_for(permit, answers, result) {
+    titles_for(permit, answers, chosen).has(title)
+  }
 
   listed = titles_for(permit, answers, chosen)
   titles = Set.of(listed)
@@ -191,6 +237,8 @@ fn needed_titles(
 ) -> Set<Text> {
   proved require would_meet(permit, answers, titles.keys())
   claim would_meet(permit, answers, result.keys())
+  claim every title in result { titles.has(title) }
+  claim every title in titles { result.has(title) or unwanted.has(title) }
   claim every title in result {
     if unwanted.has(title) { needs_title(permit, answers, result.keys(), title) }
   }
@@ -200,6 +248,7 @@ fn needed_titles(
   for at, title in last_first {
     invariant would_meet(permit, answers, kept.keys())
     invariant every other in kept { titles.has(other) }
+    invariant every other in titles { kept.has(other) or unwanted.has(other) }
     invariant every done in last_first[..at] {
       if kept.has(done) and unwanted.has(done) { needs_title(permit, answers, kept.keys(), done) }
     }

@@ -177,6 +177,33 @@ pub spec fn Inquiry.may_ask(self, fact: Frozen<Fact>) -> Bool {
     }
 }
 
+// Two inquiries that differ in what's lacked start alike, and have the same questions allowed for
+// as long as the registries treat them alike.
+pub proof fn lacks_change_no_start(
+  application: Application,
+  lacks: Set<Text>,
+  permit: Frozen<Permit>,
+  recorded: Answers,
+) {
+  require every name, _ in recorded { permit.has_fact(name) }
+
+  spec one = Inquiry.new(application, permit, recorded)
+  spec other = Inquiry.new(Application { ..application, lacks }, permit, recorded)
+  claim identical(one.answers, other.answers) and identical(one.pending, other.pending)
+}
+
+pub proof fn lacks_change_no_question(one: Inquiry, other: Inquiry) {
+  require identical(one.application, Application {
+    ..other.application,
+    lacks: one.application.lacks,
+  })
+
+  require identical(one.permit, other.permit), identical(one.progress(), other.progress())
+  require identical(one.registries_given_up, other.registries_given_up)
+  claim every fact in one.permit.facts { one.may_ask(fact) == other.may_ask(fact) }
+  claim one.is_finished() == other.is_finished()
+}
+
 // Takes a registry's answer, and drops the questions that it makes pointless.
 pub fn Inquiry.record(edit self, name: Str, answer: Bool) {
   require @permit.has_fact(name), not @answers.has(name)

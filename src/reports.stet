@@ -1,10 +1,12 @@
 // What's printed for each application.
 import json { Json }
 import ./conditions { Answers, Condition, Truth, agrees, holds }
-import ./decisions { Decision, Outcome, decide, has_no_spare, is_supported, shown_by, would_meet }
+import ./decisions {
+  Decision, Outcome, avoids_lacked, decide, has_no_spare, is_supported, shown_by, would_meet,
+}
 import ./inquiries { Inquiry }
 import ./permits { Fact }
-import ./relevance { deciding_facts }
+import ./relevance { can_matter, deciding_facts }
 
 // `documents` are enough to complete the application. `alternatives` are the others that could
 // help, for an applicant who can't supply those, without any title that they lack.
@@ -83,6 +85,15 @@ pub fn Report.new(inquiry: Inquiry) -> Report {
 
   claim has_no_spare(inquiry.permit, inquiry.answers, result.titles())
 
+  // They aren't sent for a document that they lack while others would do.
+  claim avoids_lacked(inquiry.permit, inquiry.answers, result.titles(), inquiry.application.lacks)
+
+  // No alternative is lacked, and each could help someone who has none of the lacked documents.
+  claim every other in result.alternatives {
+    not inquiry.application.lacks.has(other.document)
+      and can_matter(inquiry.permit.condition, without_lacked(inquiry), other.fact)
+  }
+
   decision = decide(inquiry.permit, inquiry.answers, inquiry.application.lacks)
   helpful = deciding_facts(inquiry.permit.condition, without_lacked(inquiry))
 
@@ -117,6 +128,14 @@ pub fn Report.new(inquiry: Inquiry) -> Report {
 
   spec titles = documents.map(needed => needed.document)
   prove every title in titles { decision.titles(inquiry.permit).has(title) }
+
+  proof decisions.fewer_titles_avoid_lacked(
+    inquiry.permit,
+    inquiry.answers,
+    titles,
+    decision.titles(inquiry.permit),
+    inquiry.application.lacks,
+  )
 
   prove agrees(decision.facts, shown_by(inquiry.permit, inquiry.answers, titles))
   prove every name in decision.documents {
@@ -163,6 +182,14 @@ pub proof fn bringing_is_enough(first: Inquiry, recorded: Answers, again: Inquir
 // Returns the answers, with a no for each unanswered fact whose title is lacked. A title that was
 // brought after all has no such fact.
 fn without_lacked(inquiry: Inquiry) -> Answers {
+  claim every name, answer in result { answer == (inquiry.answers.get(name) else false) }
+  claim every name: Text {
+    result.has(name)
+      == (inquiry.answers.has(name) or any fact in inquiry.permit.facts {
+        fact.name == name and inquiry.application.lacks.has(fact.document)
+      })
+  }
+
   var supposed = copy inquiry.answers
   for fact in inquiry.permit.facts {
     if inquiry.application.lacks.has(fact.document) and not inquiry.answers.has(fact.name) {

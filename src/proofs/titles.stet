@@ -38,6 +38,49 @@ pub proof fn fewer_titles_stay_needed(
   }
 }
 
+pub proof fn fewer_titles_avoid_lacked(
+  permit: Permit,
+  answers: Answers,
+  fewer: [Text],
+  more: [Text],
+  lacks: Set<Text>,
+) {
+  require avoids_lacked(permit, answers, more, lacks), every title in fewer { more.has(title) }
+  claim avoids_lacked(permit, answers, fewer, lacks)
+}
+
+// Any other title that isn't lacked shows no unanswered fact, so it can't stand in for a needed
+// one.
+proof fn needed_titles_avoid_lacked(
+  permit: Permit,
+  answers: Answers,
+  titles: [Text],
+  lacks: Set<Text>,
+) {
+  require every fact in permit.facts {
+    answers.has(fact.name) or lacks.has(fact.document) or titles.has(fact.document)
+  }
+
+  require every title in titles {
+    if lacks.has(title) { needs_title(permit, answers, titles, title) }
+  }
+
+  claim avoids_lacked(permit, answers, titles, lacks)
+
+  prove every others: [Text] {
+    if (every other in others { titles.has(other) or not lacks.has(other) })
+        and would_meet(permit, answers, others) {
+      would_meet(permit, answers, others.filter(other => titles.has(other)))
+    }
+  } by {
+    more_facts_do_not_hurt(
+      permit.condition,
+      shown_by(permit, answers, others),
+      shown_by(permit, answers, others.filter(other => titles.has(other))),
+    )
+  }
+}
+
 // If the titles show only the chosen facts, each is needed for a fact that it stands for.
 proof fn needed_facts_need_their_titles(
   permit: Permit,
@@ -135,6 +178,38 @@ proof fn only_yeses_count(condition: Condition, shown: Answers, truth: Truth) {
       if holds_with(part, shown, false) { holds(part, truth) }
     } by {
       only_yeses_count(part, shown, truth)
+    }
+  }
+}
+
+proof fn guessing_yes_counts(condition: Condition, answers: Answers, truth: Truth) {
+  require every name: Text {
+    if mentions(condition, name) and answers.get(name) != false { truth.has(name) }
+  }
+
+  claim if holds_with(condition, answers, true) { holds(condition, truth) }
+
+  if condition is :all_of(parts) | :any_of(parts) | :at_least(_, parts) {
+    prove every part in parts {
+      if holds_with(part, answers, true) { holds(part, truth) }
+    } by {
+      guessing_yes_counts(part, answers, truth)
+    }
+  }
+}
+
+proof fn more_facts_do_not_hurt(condition: Condition, fewer: Truth, more: Truth) {
+  require every name: Text {
+    if fewer.has(name) { more.has(name) }
+  }
+
+  claim if holds(condition, fewer) { holds(condition, more) }
+
+  if condition is :all_of(parts) | :any_of(parts) | :at_least(_, parts) {
+    prove every part in parts {
+      if holds(part, fewer) { holds(part, more) }
+    } by {
+      more_facts_do_not_hurt(part, fewer, more)
     }
   }
 }
