@@ -146,6 +146,7 @@ fn ask_for_documents(permit: Permit, answers: Answers, lacks: Set<Text>) -> Deci
     titles_for(permit, answers, needed),
   )
 
+  // Each choice only narrows the titles on offer, so it brings no lacked one back.
   prove every fact in permit.facts {
     if chosen.has(fact.name) and not answers.has(fact.name) { offered.has(fact.document) }
   }
