@@ -22,6 +22,11 @@ With no file of applications, it reads standard input. It exits with 0 once ever
 
 It may also have `"brought": ["Title deed"]`, the titles of the documents that a clerk has accepted. That needs no consent and no record. Each *shows* every fact that it stands for, unless the record has a good line for that fact, even a no. A shown fact counts as a yes, is never looked up or recorded, and is listed as `{"fact":"owns_local_property","document":"Title deed","holds":true}`. So give every accepted title in each run, and not just the new ones. A title that the permit doesn't use is ignored, but one that's repeated or that the config doesn't have is a mistake.
 
+It may have `"lacks": ["Title deed"]` too, the titles that the applicant has said they can't supply. That needs no consent, isn't recorded and changes no lookup, and a registry's answer counts as ever. A title is lacked for every fact that it stands for, unless it's also in `brought`. Unused, repeated and unknown titles are treated as they are in `brought`.
+- `documents` is chosen in the usual way from the other titles, and `facts` has the answers that go with that set.
+- `alternatives` leaves out the lacked titles, and any fact that could only help along with one of them.
+- **If the other titles can't meet the condition,** nobody is turned down for that. The decision is still `needs_documents`, `documents` includes each lacked title that can't be done without, and `alternatives` is empty. So a lacked title in `documents` means that only a registry's answer, or finding a lacked document, can complete the application.
+
 **A decision** is a line of JSON too, printed as soon as it's settled. This one is spread out for reading. `facts` and `documents` together are enough to meet the condition, and `alternatives` are the documents for the other facts that could help. A `reason` is `no_consent` or `no_answer`. At the end, standard error gets a line about each registry.
 
     {"id":"A3","outcome":"needs_documents",
@@ -87,6 +92,11 @@ These hold for any condition, any replies and any order of them. A question is *
 - Its facts are among the application's answers, counting good lines and shown facts, and support it whatever the other facts are. A fact has `document` in place of `registry` just if it was shown. If it asks for documents, those are enough to meet the condition. It asks for them just when the answers leave the condition open, and never for a fact that was answered.
 - The titles that it asks for are enough, and none of them is spare.
 
+**Nobody is sent for a document that they lack while others would do.**
+- A report only asks for a lacked title if the answers, the rest of its titles and every title that isn't lacked wouldn't meet the condition together.
+- No alternative has a lacked title, and each could still change the answer if every unanswered fact with a lacked title were a no. That none is missing is only tested.
+- What's lacked changes neither the answers and pending questions that an application starts with, nor, after the same replies, which questions are allowed and whether it's finished. That a whole run makes the same lookups, in the same order for each application, is only tested.
+
 **An application is carried on from its own answers.**
 - Of the lines that were read for it, it starts with the last good one for each fact, a yes for each other fact that its documents show, and nothing else. No question is allowed about any of those facts. Reading the lines from the file is only tested.
 - If it comes back with the same answers from the registries, the titles that it had brought and those that it was asked for, it's `met` with nothing to ask. That the record gives the same answers back is only tested.
@@ -121,8 +131,9 @@ The proofs are about each step of the scheduler, and about each worker and the p
 These are tested against fake registries, a model that tries every combination of facts, simulated faults, slow connections, 11,000 applications over real sockets, and a record of a million lines. The tests include people with several applications, and each of a registry's settings.
 - Reading the config and the batch, the settings' defaults, and each registry's address.
 - That a working registry's answer is accepted, and which statuses are retried.
-- A report's `alternatives`, its registries and reasons, that each title is beside its own fact, and the names in its JSON. That no listed fact is spare or repeated, whether it was answered or needs a document.
+- Which facts a report has to list in `alternatives`, its registries and reasons, that each title is beside its own fact, and the names in its JSON. That no listed fact is spare or repeated, whether it was answered or needs a document.
 - Which spare title is dropped, that none is added, and that a decision with no spare title is left alone.
+- That the choice among the titles that aren't lacked is the usual one, which lacked titles stay when some have to, and that one that's also brought changes nothing.
 - That a question is still useful when it reaches its registry, that a useful one isn't withdrawn, and that the registries see their limits kept.
 - Rates, timeouts, pauses, and how long an outage lasts before its registry is given up on. That a few stuck records or a short outage cost nobody else their lookup.
 - The record's file: its lines and their times, its permissions, its lock, half lines and mistakes, and the exit codes. That a printed decision's answers survive a kill, a power cut or a failing disk, and aren't asked for again.
@@ -130,6 +141,6 @@ These are tested against fake registries, a model that tries every combination o
 
 ## Size
 
-The batch is held in memory. 110,000 applications with nine facts each took 640,000 lookups, 36 s of CPU and 140 MB, or 43 s with a record. The record's lines that have one of the batch's ids are held too, until the lookups begin: 100,000 applications were settled from a million lines in 2 s and 460 MB. A slow disk slows a run with a record, since no lookup starts while an answer is waiting for a sync to end.
+The batch is held in memory. 110,000 applications with nine facts each took 640,000 lookups, 36 s of CPU and 150 MB, or 43 s with a record. The record's lines that have one of the batch's ids are held too, until the lookups begin: 100,000 applications were settled from a million lines in 2 s and 540 MB. A slow disk slows a run with a record, since no lookup starts while an answer is waiting for a sync to end.
 
 Finding out whether a repeated fact can still matter is a search, which can take exponential time. It runs when a permit is loaded and after each answer, and nothing else runs meanwhile. A rule that several branches share is quick: an application took 4 ms with "3 of these 12" in two branches, 46 ms with 10 of 20, and 2.5 s with 30 of 60. One search took tens of milliseconds for random conditions with 64 uses of 30 facts, but over half a minute for some with 256 uses of 60.
