@@ -82,42 +82,45 @@ Blank lines are skipped, and half a line that a killed run left at the end is re
 
 These hold for any condition, any replies and any order of them. A question is *useful* if the application consents to its registry, its answer can still change whether the condition is met, and neither it nor its registry has been given up on. One can be useful even though the application will need documents either way.
 
+A run has a *scheduler* that decides what may be asked, *workers* that make the lookups, a *recorder* that writes the record, and a *printer* for the decisions.
+
 **An unavailable registry never counts against an applicant.**
 - A reply only counts as a yes or a no if it's a 200 that says so, to a request that named that applicant and fact.
 - If the application is still open, that's taken as it was given, for that application and fact alone. Any other reply changes nobody's answers.
-- A report only says `unmet` if no answer to the missing facts could meet the condition.
+- A decision only says `unmet` if no answer to the missing facts could meet the condition.
 
 **A decision is supported.**
-- Each printed line is the JSON of a report with its application's id, and exactly the outcome, facts and documents that were decided.
+- Each printed line is JSON with its application's id, and exactly the outcome, facts and documents that were decided.
 - Its facts are among the application's answers, counting good lines and shown facts, and support it whatever the other facts are. A fact has `document` in place of `registry` just if it was shown. If it asks for documents, those are enough to meet the condition. It asks for them just when the answers leave the condition open, and never for a fact that was answered.
 - The titles that it asks for are enough, and none of them is spare.
 
 **Nobody is sent for a document that they lack while others would do.**
-- A report only asks for a lacked title if the answers, the rest of its titles and every title that isn't lacked wouldn't meet the condition together.
+- A decision only asks for a lacked title if the condition couldn't be met without it, even with the rest of the request and every title that isn't lacked.
 - No alternative has a lacked title, and each could still change the answer if every unanswered fact with a lacked title were a no. That none is missing is only tested.
-- What's lacked changes neither the answers and pending questions that an application starts with, nor, after the same replies, which questions are allowed and whether it's finished. That a whole run makes the same lookups, in the same order for each application, is only tested.
+- Whatever is lacked, an application starts with the same answers and questions. After the same replies, it has the same questions allowed, and is finished at the same point. That a whole run makes the same lookups, in the same order for each application, is only tested.
 
 **An application is carried on from its own answers.**
-- Of the lines that were read for it, it starts with the last good one for each fact, a yes for each other fact that its documents show, and nothing else. No question is allowed about any of those facts. Reading the lines from the file is only tested.
+- It starts with the last good line for each fact, a yes for each other fact that its documents show, and nothing else. No question is allowed about any of those facts. Reading the lines from the file is only tested, and so is that their age is judged by the time of the run.
 - If it comes back with the same answers from the registries, the titles that it had brought and those that it was asked for, it's `met` with nothing to ask. That the record gives the same answers back is only tested.
-- A worker hands the recorder each yes or no for an undecided application, with its id, applicant, fact and registry, before the scheduler takes it, and hands it nothing else. It starts no lookup unless the recorder says that all of those are written. With a record, the printer syncs it between taking a decision and printing it. That the recorder writes what it's handed is only tested.
+- Each yes or no for an undecided application goes to the recorder before it counts, with its id, applicant, fact and registry. No other kind of reply does. If the recorder has a file, that's synced after a decision is made and before it's printed. It's only tested that the recorder has the `--record` file, that it writes what it's given, and that no lookup starts while an answer is unwritten.
 
 **Just the useful questions are asked, the less sensitive first.**
 - An application's pending questions are exactly its useful ones, and it isn't decided while it has any.
 - The scheduler only allows a useful question, on a branch that's still open, and only if none of the application's useful questions is less sensitive.
 - A question is given up on just when its registry declines to answer it, or it has used its attempts. A whole registry is only given up on at one of its own failures.
-- A worker only sends the lookup that the scheduler last allowed it, in at most one HTTP request, and follows no redirect. It only names the applicant after the scheduler has allowed the question again, with the connection open. Nothing else in a run uses the network, except to close a request.
+- A worker only sends the lookup that the scheduler last allowed it, in at most one HTTP request, and follows no redirect. Nothing else in a run uses the network, except to close a request.
+- A request's body, which names the applicant and the fact, is only sent after the scheduler has allowed the question a second time. That this check comes once the connection is open is only tested. That the request's address and headers name nobody isn't proved.
 
 **Applications take their turn.**
-- During an outage, a registry doesn't start a question while one that has failed less often is waiting. Among equals, and at all other times, it starts the earliest application's. One that it's already being asked about isn't waiting.
+- During an outage, a registry doesn't start a question while one that has failed less often is waiting. Among equals, and at all other times, it starts the earliest application's. An application doesn't count as waiting while that registry is being asked about it.
 - A registry's outage begins just when one of its lookups fails, and ends just when one gets a reply that isn't a failure.
 
 **Each application gets one decision.**
-- At every step, an application is open, finished or handed to the printer, and just one of those. None is handed over twice, and once as many have been as there are applications, each of them has.
-- The printer prints one line for each that it's handed, in order, and only succeeds once it has printed that many. Nothing else takes a finished application, or prints to standard output during a run. No two applications share an id.
+- At every step, an application is open, finished or handed to the printer, and just one of those. None is handed over twice.
+- The printer prints one line for each that it's handed, in order, and only succeeds once it has printed one for every application. Nothing else takes a finished application, or prints to standard output during a run. No two applications share an id.
 - An open application is always in some registry's queue, or being looked up there. That the workers wake to serve it, and so that the run ends, is only tested.
 
-**The config is followed.** Its conditions, sensitivities, timeouts, limits and answer lives are the ones that the scheduler, the requests and the test of a good line are given. Each lookup holds its own place until its reply is recorded, and a registry never has more places taken than `max_concurrent`.
+**The config is followed.** A run is given the config's own conditions, sensitivities, timeouts, limits and answer lives. The scheduler never has more than `max_concurrent` lookups under way at a registry, counting each until it's told how that lookup ended. Keeping to rates and pauses is only tested.
 
 The proofs are about each step of the scheduler, and about each worker and the printer by itself. None is about a whole run with its tasks together, and none rules out a panic.
 
@@ -131,7 +134,7 @@ The proofs are about each step of the scheduler, and about each worker and the p
 These are tested against fake registries, a model that tries every combination of facts, simulated faults, slow connections, 11,000 applications over real sockets, and a record of a million lines. The tests include people with several applications, and each of a registry's settings.
 - Reading the config and the batch, the settings' defaults, and each registry's address.
 - That a working registry's answer is accepted, and which statuses are retried.
-- Which facts a report has to list in `alternatives`, its registries and reasons, that each title is beside its own fact, and the names in its JSON. That no listed fact is spare or repeated, whether it was answered or needs a document.
+- Which facts a decision has to list in `alternatives`, its registries and reasons, that each title is beside its own fact, and the names in its JSON. That no listed fact is spare or repeated, whether it was answered or needs a document.
 - Which spare title is dropped, that none is added, and that a decision with no spare title is left alone.
 - That the choice among the titles that aren't lacked is the usual one, which lacked titles stay when some have to, and that one that's also brought changes nothing.
 - That a question is still useful when it reaches its registry, that a useful one isn't withdrawn, and that the registries see their limits kept.
