@@ -818,6 +818,78 @@ test "any other mistake in the record is named, and stops the run with the recor
   })
 }
 
+// No registry can be reached under this config either, and the grant's two branches share a rule.
+const grant_config = `{"registries":{`
+  + `"property":{"url":"http://127.0.0.1:1","sensitivity":1,"max_concurrent":1,"attempts":1,"retry_delay_ms":1,"answer_life_days":36500},`
+  + `"residence":{"url":"http://127.0.0.1:1","sensitivity":2,"max_concurrent":1,"attempts":1,"retry_delay_ms":1,"answer_life_days":36500}`
+  + `},"facts":{`
+  + `"has_no_driveway":{"registry":"property","document":"Site plan"},`
+  + `"owner":{"registry":"property","document":"Title deed"},`
+  + `"carer":{"registry":"residence","document":"Carer's card"},`
+  + `"lived_jan":{"registry":"residence","document":"January's bill"},`
+  + `"lived_feb":{"registry":"residence","document":"February's bill"},`
+  + `"lived_mar":{"registry":"residence","document":"March's bill"}`
+  + `},"permits":{"parking":{"fact":"has_no_driveway"},"grant":{"any_of":[`
+  + `{"all_of":[{"fact":"carer"},{"at_least":[2,[{"fact":"lived_jan"},{"fact":"lived_feb"},{"fact":"lived_mar"}]]}]},`
+  + `{"all_of":[{"fact":"owner"},{"at_least":[2,[{"fact":"lived_jan"},{"fact":"lived_feb"},{"fact":"lived_mar"}]]}]}`
+  + `]}}}`
+
+const bo_brings_site_plan =
+  `{"id":"A2","applicant":"bo","permit":"parking","consents":["property"],"brought":["Site plan"]}`
+
+const yes_for_ann = recorded("A1 ann has_no_driveway property").trim_end()
+const no_for_bo = recorded("A2 bo -has_no_driveway property").trim_end()
+
+// Expects every run to name this line as a mistake, and to leave the record as it was.
+fn expect_refused(record: Str, line_number: Int) {
+  write_file("config.json", grant_config)
+  write_file("record", record)
+  for _ in 0..2 {
+    run = carry_on(bo_brings_site_plan)
+    expect run.exit_code == 2 and run.stdout == ""
+    expect run.stderr.starts_with("gather: \"record\": line {line_number}: ")
+    expect read_file("record") == record
+  }
+}
+
+test "a damaged last line stops the run, even if it lacks its newline" {
+  with_tool(() => {
+    damaged = each(
+      "{no_for_bo},",
+      no_for_bo.replace("false", "False"),
+      "{no_for_bo}{no_for_bo}",
+      `{"id":` + no_for_bo,
+    )
+
+    expect_refused("{yes_for_ann}\n{damaged}", line_number: 2)
+    expect_refused("{yes_for_ann}\r{no_for_bo}\r", line_number: 1)
+  })
+}
+
+test "zeros at a record's end stop the run, wherever they begin" {
+  with_tool(() => {
+    for size in 0..=no_for_bo.size {
+      expect_refused("{yes_for_ann}\n{no_for_bo[..size]}\0\0\0\0", line_number: 2)
+    }
+
+    expect_refused("{yes_for_ann}\n{no_for_bo}\n\{\"id\":\"A\0\0\0\0", line_number: 3)
+  })
+}
+
+test "an unfinished line is removed whatever its names hold, and the no before it stands" {
+  with_tool(() => {
+    whole = "{yes_for_ann}\n{no_for_bo}\n"
+    write_file("config.json", grant_config)
+    write_file("record", whole + `{"id":"Z\"1\"}{","applicant":"zoë\`)
+    run = carry_on(bo_brings_site_plan)
+    expect run.exit_code == 0 and read_file("record") == whole
+    expect run.stdout
+      == `{"id":"A2","outcome":"unmet","facts":[{"fact":"has_no_driveway","registry":"property","holds":false}],`
+        + `"documents":[],"alternatives":[]}`
+        + "\n"
+  })
+}
+
 test "a mistake in the batch neither creates the record nor mends it" {
   with_tool(() => {
     expect carry_on(bringing(["Passport"], "a")).exit_code == 2 and read_file("record") is none
