@@ -4,11 +4,12 @@ import net { Net }
 import random
 import server/scenarios {
   Behavior, CommandResult, FakeResponse, PeerRequest, Peers, main_host, move_clock, peer_address,
-  power_loss, read_file, remove_file, run_command, set_disk_fault, set_peer, set_peer_behavior,
-  start_command, wait_for, write_file,
+  power_loss, read_file, read_file_bytes, remove_file, run_command, set_disk_fault, set_peer,
+  set_peer_behavior, start_command, wait_for, write_file,
 }
 import ./applications { Application }
 import ./conditions { Answers, Condition }
+import ./endings
 import ./model { registry_names }
 import ./records { Entry }
 import ./reports { Report }
@@ -890,6 +891,29 @@ test "an unfinished line is removed whatever its names hold, and the no before i
   })
 }
 
+test "however a record ends, just an unfinished line that a run could write is removed" (
+  seed: u64,
+) {
+  with_tool(() => {
+    var rng = random.new(seed)
+    whole = if rng.below(2) == 0 { "" } else { "{no_for_bo}\n" }
+    for _ in 0..10 {
+      last = endings.damaged(endings.random_line(edit rng), edit rng)
+      record = concat([whole, last])
+      write_file("record", record)
+      run = carry_on("")
+      if endings.is_cut_short(last) {
+        expect run.exit_code == 0 and read_file("record") == whole
+      } else if last.trim().is_empty()
+          or (json.decode_strict<Entry>(last) catch _ { none }) is not none {
+        expect run.exit_code == 0 and read_file_bytes("record") == concat([record, "\n"])
+      } else {
+        expect run.exit_code == 2 and read_file_bytes("record") == record
+      }
+    }
+  })
+}
+
 test "a mistake in the batch neither creates the record nor mends it" {
   with_tool(() => {
     expect carry_on(bringing(["Passport"], "a")).exit_code == 2 and read_file("record") is none
@@ -1440,7 +1464,7 @@ test "however a run ends, its decisions' answers are in the record, and aren't a
 
     // A power cut can leave zeros where lines weren't synced, which the operator has to remove.
     is_half =
-      whole == lines.size - 1 and not record.ends_with("\n") and lines[whole].starts_with("\{")
+      whole == lines.size - 1 and not record.ends_with("\n") and endings.is_cut_short(lines[whole])
     if whole < lines.size and not is_half {
       refused = carry_on(batch_text(people))
       expect lines[whole].has('\0') and refused.exit_code == 2
