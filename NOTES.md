@@ -18,6 +18,7 @@
 12. If I bring the documents that I was asked for while the same recorded answers are good, I'm `met` with no more lookups.
 13. I'm not sent for a document that I lack while others would do.
 14. What I lack makes no difference to what the registries are asked about me.
+15. No run removes anything from the record, except an unfinished line that a run could have written.
 
 ## Other rules
 - A mistake anywhere in the batch stops the run before any lookup. That includes a repeated id, an unknown field or permit, consent for an unknown registry, and a brought or lacked title that's repeated or that no fact in the config has. Blank lines are skipped.
@@ -36,6 +37,7 @@
 - The *last* good line is the last in the file, whatever its date. A line's age is judged once, when the run has read its batch and got the record.
 - A recorded no that's good again, as when consent is restored, outranks a document, even one that was asked for in between.
 - `at` is written in whole seconds, rounded down. Any RFC 3339 time is read, even with a fraction or an offset. A line with an unknown or repeated field is a mistake.
-- A last line that lacks its newline but is whole counts like any other, and is given its newline. If that, or removing half a line, can't be written, the run exits with 3 before any lookup.
+- A run writes a line's fields in the README's order, with no spaces, only the escapes that JSON needs, an id and an applicant that aren't blank, and a real date in UTC. A cut line that differs in any of those is a mistake. Its names needn't be in today's config or batch.
+- A last line that lacks its newline but is whole counts like any other, and is given its newline. If that, or removing an unfinished line, can't be written, the run exits with 3 before any lookup.
 - An answer that comes after its application is decided isn't recorded. One that has become pointless while the application is still open is.
 - Once the record can't be written or synced, no more decisions are printed either. Moving, replacing or adding to it during a run counts as that.

@@ -67,7 +67,7 @@ An application starts with the last *good* line for each fact, as if the registr
 - it names that fact's registry in today's config, and the application still consents to that registry;
 - it isn't dated in the future, and is younger than the registry's `answer_life_days`.
 
-Blank lines are skipped, and half a line that a killed run left at the end is removed. Any other line that isn't of this form gives exit 2 with its number, before any lookup. So does a record that can't be opened, or that another run is using, and the record is left as it was. A power cut can leave zeros at its end, which have to be removed by hand. No printed decision rests on them. If an answer can't be written, no more lookups start, and the run exits with 3.
+Blank lines are skipped. A last line without its newline is removed only if it's *unfinished*: the start of a line exactly as a run writes them, cut at any byte. Any other line that isn't of this form gives exit 2 with its number, before any lookup. So does a record that can't be opened, or that another run is using, and the record is left as it was. A power cut can leave zeros at its end. Wherever they begin, they stop the run until they're removed by hand. No printed decision rests on them. If an answer can't be written, no more lookups start, and the run exits with 3.
 
 ## Rules and limits
 
@@ -104,6 +104,8 @@ A run has a *scheduler* that decides what may be asked, *workers* that make the 
 - If it comes back with the same answers from the registries, the titles that it had brought and those that it was asked for, it's `met` with nothing to ask. That the record gives the same answers back is only tested.
 - Each yes or no for an undecided application goes to the recorder before it counts, with its id, applicant, fact and registry. No other kind of reply does. If the recorder has a file, that's synced after a decision is made and before it's printed. It's only tested that the recorder has the `--record` file, that it writes what it's given, and that no lookup starts while an answer is unwritten.
 
+**A damaged line isn't taken for an unfinished one.** Bytes only count as an unfinished line if a run's line for some answer begins with them. It's only tested that every cut line does count, and that nothing else is removed from the file.
+
 **Just the useful questions are asked, the less sensitive first.**
 - An application's pending questions are exactly its useful ones, and it isn't decided while it has any.
 - The scheduler only allows a useful question, on a branch that's still open, and only if none of the application's useful questions is less sensitive.
@@ -139,7 +141,7 @@ These are tested against fake registries, a model that tries every combination o
 - That the choice among the titles that aren't lacked is the usual one, which lacked titles stay when some have to, and that one that's also brought changes nothing.
 - That a question is still useful when it reaches its registry, that a useful one isn't withdrawn, and that the registries see their limits kept.
 - Rates, timeouts, pauses, and how long an outage lasts before its registry is given up on. That a few stuck records or a short outage cost nobody else their lookup.
-- The record's file: its lines and their times, its permissions, its lock, half lines and mistakes, and the exit codes. That a printed decision's answers survive a kill, a power cut or a failing disk, and aren't asked for again.
+- The record's file: its lines and their times, its permissions, its lock, unfinished lines and mistakes, and the exit codes. That a printed decision's answers survive a kill, a power cut or a failing disk, and aren't asked for again.
 - That a whole run ends, with one decision for each application.
 
 ## Size

@@ -2,7 +2,7 @@
 import io
 import json
 import ./applications { BadLine }
-import ./records { EntriesById, Entry }
+import ./records { EntriesById, Entry, is_unfinished_line }
 
 // A record that's this run's alone, and has been read but not changed.
 pub type Record { log: io.Appender, pub readonly entries: EntriesById, ending: Ending }
@@ -23,7 +23,7 @@ pub fn open(path: Path, ids: Set<Text>) -> Record {
   while reader.read_until('\n') is some(line) {
     number += 1
     if from + line.size == log.size {
-      ending = if is_half_a_line(line) { :torn(from) } else { :no_newline }
+      ending = if is_unfinished_line(line) { :torn(from) } else { :no_newline }
     }
 
     from += line.size + 1
@@ -39,11 +39,6 @@ pub fn open(path: Path, ids: Set<Text>) -> Record {
   }
 
   Record { log, entries, ending }
-}
-
-fn is_half_a_line(last_line: [u8]) -> Bool {
-  last_line.starts_with("\{")
-    and json.find_error(last_line, from_request: false)?.cause == :not_json
 }
 
 // Makes the file end with a whole line, so that more can be added.

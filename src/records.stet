@@ -12,6 +12,50 @@ pub Entry is Json { is_saved = true }
 
 pub fn Entry.line(self) -> Text { "{json.encode(self)}\n" }
 
+// A run dates its entries in whole seconds, and never takes a blank id or applicant.
+fn Entry.could_be_written(self) -> Bool {
+  @at.to_parts().1 == 0 and not @id.is_blank() and not @applicant.is_blank()
+}
+
+// Says that these bytes are the start of a line exactly as a run writes them.
+pub spec fn starts_a_line(bytes: [u8]) -> Bool {
+  any entry: Entry {
+    entry.could_be_written() and entry.line().bytes.starts_with(bytes)
+  }
+}
+
+// Wherever a line is cut, the end of one of these can finish it. So their names have an escape and
+// every way that a character can go on after its first byte, and one of their dates suits any
+// digit.
+const sample_lines: List<Text> = [sample_line(true, "01-01"), sample_line(false, "10-10")]
+
+fn sample_line(holds: Bool, day: Str) -> Text {
+  name = "\0\u{800}\u{10000}\u{40000}"
+  at = Timestamp.parse("2000-{day}T00:00:00Z") catch _ { panic("it's a date") }
+  json.encode(Entry { id: name, applicant: name, fact: name, registry: name, holds, at })
+}
+
+// Returns whether a run that was killed while it wrote a line could have left just these bytes.
+// They are finished in every way, and compared with what a run would write for the resulting entry.
+pub fn is_unfinished_line(bytes: [u8]) -> Bool {
+  claim if result { starts_a_line(bytes) }
+
+  // This spares decoding a whole record again and again, if it was saved with CR line endings.
+  if bytes.has('\r') { return false }
+
+  var finished = copy bytes
+  for sample in sample_lines {
+    for cut in 0..sample.size {
+      finished.truncate(bytes.size)
+      finished.extend(sample.bytes[cut..])
+      entry = json.decode_strict<Entry>(finished) catch _ { continue }
+      if entry.could_be_written() and entry.line().bytes.starts_with(bytes) { return true }
+    }
+  }
+
+  false
+}
+
 // Each application's entries, in the file's order.
 pub type EntriesById = Map<Text, List<Entry>>
 

@@ -1,3 +1,5 @@
+import random
+import ./endings
 import ./model { answers_of, facts, inquiry_of }
 
 const now = Moment.from_seconds(1_800_000_000)
@@ -42,4 +44,57 @@ test "a line is good from the moment that it's dated until just before its life 
 test "the earliest and the latest dates are just not good" {
   at = Timestamp.parse(each("0000-01-01T00:00:00Z", "9999-12-31T23:59:59Z"))
   expect start_from([Entry { ..entry("a", true), at }]).is_empty()
+}
+
+test "a line is unfinished wherever it's cut, and not once it's whole" (seed: u64) {
+  var rng = random.new(seed)
+  line = endings.random_line(edit rng)
+  for size in 1..=line.size {
+    expect is_unfinished_line(line[..size]) == (size < line.size)
+  }
+}
+
+test "a cut is unfinished just if a run could go on from it, whatever its last byte" {
+  start = each(
+    `{"id":"`,
+    `{"id":" `,
+    `{"id":"x\`,
+    `{"id":"x\u00`,
+    `{"id":"x\u000`,
+    `{"id":"x","applicant":"`,
+    `{"id":"x","applicant":"x","fact":"`,
+  )
+
+  for byte in 0..256 { expect_as_modeled(concat([start, [u8(byte)]])) }
+}
+
+test "a cut inside a character is unfinished just if a character begins that way" {
+  for first in 0xc0..256 {
+    for second in [0x7f, 0x80, 0x8f, 0x90, 0x9f, 0xa0, 0xbf, 0xc0] {
+      expect_as_modeled(concat([`{"id":"`, [u8(first), u8(second)]]))
+    }
+  }
+}
+
+test "a cut inside a time is unfinished just if a whole second in UTC begins that way" {
+  at = each(
+    "0000-01-01T00:00:00Z",
+    "9999-12-31T23:59:59Z",
+    "2028-02-29T19:09:09Z",
+    "2027-02-29T00:00:00Z",
+    "2027-02-30T00:00:00Z",
+    "2027-04-30T24:00:00Z",
+    "2027-13-01T00:00:00Z",
+    "2016-12-31T23:59:60Z",
+    "2027-01-07T12:00:00.5Z",
+    "2027-01-07T12:00:00+01:00",
+    "2027-01-07t12:00:00z",
+  )
+
+  start = `{"id":"x","applicant":"x","fact":"x","registry":"x","holds":true,"at":"`
+  for size in 0..=at.size { expect_as_modeled(concat([start, at[..size]])) }
+}
+
+fn expect_as_modeled(bytes: [u8]) {
+  expect is_unfinished_line(bytes) == endings.is_cut_short(bytes)
 }
