@@ -1,7 +1,7 @@
 # Notes
 
 ## Open questions
-- What should I be told when no set of documents would do without one that I lack? `documents` can't then come from the other titles and still be enough (rules 5 and 9), and I can't be turned down (rule 1). For now those rules win: it's `needs_documents`, and has each lacked title that can't be done without. `alternatives` is then empty, since any fact could only help along with a lacked title. Nothing else in the decision marks this case.
+None.
 
 ## Rules that must always hold
 1. A registry that's unavailable never counts against me. I'm only turned down if no answer to the missing facts could have helped.
@@ -33,6 +33,7 @@
 - Where several sets of facts or documents would do, the decision prefers answers to documents, and then less sensitive facts. No fact is spare, but the list isn't always the shortest possible.
 - Facts are chosen that way first, without regard to titles. Then each title that's spare is dropped, starting with the one whose first entry is last, and the facts are chosen again among the answers and what the remaining titles show. So no title is added, and a list with no spare title is left alone, even if some other document would do by itself.
 - Lacked titles are set aside before any of that, one at a time, so long as the answers and the remaining titles could still meet the condition. It starts with the one whose first unanswered fact is last, by sensitivity and then the condition's order, so the order of `lacks` doesn't matter. Where some have to stay, none of them could be done without, but they aren't always the fewest possible.
+- Where no set of documents would do without a lacked title, nothing marks the decision but that title in `documents` and an empty `alternatives`.
 - Without `--record`, nothing is saved. After an interrupted run, the printed decisions stand, and the rest have to be run again.
 - The *last* good line is the last in the file, whatever its date. A line's age is judged once, when the run has read its batch and got the record.
 - A recorded no that's good again, as when consent is restored, outranks a document, even one that was asked for in between.
