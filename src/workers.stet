@@ -1,13 +1,16 @@
 // Runs a batch, with a task for each lookup that may be under way, and one that prints the reports.
+import cores
 import io
 import tasks { Notify }
 import time { Timestamp }
 import web
 import ./batches { Batch, Lookup }
+import ./decisions
 import ./inquiries { Inquiry }
 import ./recorders { Recorder, Recording }
 import ./records { Entry }
 import ./registries { Registry }
+import ./relevance
 import ./reports { line_for }
 
 shared port Schedule = Batch { start, confirm, is_open, finish, take_finished, summary }
@@ -45,6 +48,11 @@ pub fn settle(
   claim before Registry.ask(asked, _, _) {
     any registry in registries { identical(registry, asked) }
   }
+
+  // Searching and deciding can take any time, so they're kept off the thread that makes the
+  // lookups, whose timeouts would run on meanwhile.
+  claim never uses relevance.deciding_facts except [cores.compute]
+  claim never uses decisions.decide except [cores.compute]
 
   // There's one printer, and it waits for as many reports as there are applications.
   claim print_reports.calls.size <= 1

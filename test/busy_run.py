@@ -15,6 +15,7 @@ import subprocess
 import sys
 
 PORT = int(os.environ["PORT"])
+LONG_LIST = 4000
 PARKING = [{"permit": "parking", "consents": ["residence"]}] * 200
 CARER = {"permit": "housing", "consents": [], "brought": ["carer"]}
 
@@ -30,26 +31,35 @@ def write_config(months, settings):
     carers = {"all_of": [fact("carer"), {"at_least": [months // 2, either]}]}
     owners = {"all_of": [fact("owner"), {"at_least": [months // 2, lived]}]}
     registry_of = {it["fact"]: "history" for it in lived + worked}
-    registry_of.update(carer="status", owner="status", resident="residence")
+    registry_of.update(carer="status", owner="status", resident="residence", trader="closed")
+    long_list = [fact(f"paper{n}") for n in range(LONG_LIST)]
+    registry_of.update((it["fact"], "history") for it in long_list)
     config = {
         "registries": {
             name: {"url": f"https://localhost:{PORT}/{name}", "sensitivity": 1, "max_concurrent": 4, **settings}
             for name in sorted(set(registry_of.values()))
         },
         "facts": {name: {"registry": at, "document": name} for name, at in registry_of.items()},
-        "permits": {"parking": fact("resident"), "housing": {"any_of": [carers, owners]}},
+        "permits": {
+            "parking": fact("resident"),
+            "housing": {"any_of": [carers, owners]},
+            "market": {"all_of": long_list},
+            "stall": fact("trader"),
+        },
     }
     with open("config.json", "w") as file:
         json.dump(config, file)
 
 
 async def serve(reader, writer):
-    """Says yes after 50 ms. It closes each connection, so that every lookup needs a handshake."""
+    """Says yes after 50 ms, but for one registry. Every lookup needs a new connection and handshake."""
     with contextlib.suppress(asyncio.IncompleteReadError, OSError), contextlib.closing(writer):
         head = (await reader.readuntil(b"\r\n\r\n")).decode().lower()
         await reader.readexactly(int(head.split("content-length:")[1].split()[0]))
         await asyncio.sleep(0.05)
-        writer.write(b'HTTP/1.1 200 OK\r\nconnection: close\r\ncontent-length: 14\r\n\r\n{"holds":true}')
+        status = "503 Closed\r\nretry-after: 86400" if "/closed/" in head else "200 OK"
+        writer.write(f"HTTP/1.1 {status}\r\nconnection: close\r\ncontent-length: 14\r\n\r\n".encode())
+        writer.write(b'{"holds":true}')
 
 
 def make_certificate():
@@ -90,7 +100,14 @@ async def main():
     if sys.argv[1:] == ["full"]:
         return await check_parking_beside([CARER] * 50, months=19)
 
-    await check_parking_beside([CARER] * 20, months=15, timeout_ms=1500)
+    # Each kind of work that can take a run long.
+    for others in [
+        [CARER] * 20,  # Decisions on a hard condition.
+        [{"permit": "housing", "consents": ["status"]}] * 8,  # The search after each answer.
+        [{"permit": "market", "consents": []}] * 4,  # Decisions on a long condition.
+        [{"permit": "stall", "consents": ["closed"]}] * 500_000,  # Giving up, and many decisions.
+    ]:
+        await check_parking_beside(others, months=15, timeout_ms=1500)
 
 
 asyncio.run(asyncio.wait_for(main(), 1800))
