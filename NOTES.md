@@ -19,13 +19,15 @@ None.
 13. I'm not sent for a document that I lack while others would do.
 14. What I lack makes no difference to what the registries are asked about me.
 15. No run removes anything from the record, except an unfinished line that a run could have written.
+16. Other applications being slow to work out never makes my working registry count as failing.
 
 ## Other rules
 - A mistake anywhere in the batch stops the run before any lookup. That includes a repeated id, an unknown field or permit, consent for an unknown registry, and a brought or lacked title that's repeated or that no fact in the config has. Blank lines are skipped.
 - An empty `all_of` or `any_of` is refused, and so is an `at_least` of less than one or of more than its parts, since each would pass or fail everyone.
 - A registry gets one question at a time about each application, in the condition's order.
 - Failures are counted by question, so an application's next question starts from none. A registry *works* when it gives any reply that isn't a failure, even a 404, and even to a lookup that was sent before the failure. A withdrawn question neither begins an outage nor ends one.
-- A question that's settled while its connection opens is withdrawn. The registry sees a request that breaks off after its headers, which name neither the applicant nor the fact. That counts toward its rate, but uses no attempt.
+- While a slow search works out what an answer has made pointless, that application isn't waiting for any registry, and the answer's place stays idle.
+- A question that's settled while its connection opens is withdrawn. So is one whose connection opens during such a search, and it's asked afterwards if it's still useful. The registry sees a request that breaks off after its headers, which name neither the applicant nor the fact. That counts toward its rate, but uses no attempt.
 - A question that's being retried still holds back the more sensitive ones. A question that has no consent, or has been given up on, doesn't.
 - A timeout, a broken connection, an unreadable 200, a 408, a 429 or a 5xx is a failure: it uses an attempt and pauses the whole registry. Any other status, or a 200 with no `holds`, leaves the fact unanswered and isn't retried. An error's status and Retry-After count even if its body breaks off.
 - An outage's length is the time spent on failed lookups and their pauses since the registry last worked. A Retry-After that would take it past `give_up_after_ms` gives the registry up at once. A Retry-After counts as a day at most.

@@ -76,7 +76,7 @@ Blank lines are skipped. A last line without its newline is removed only if it's
 - Keep the sum of the `max_concurrent` settings under the limit on open files. A lookup that finds no socket uses an attempt, so people can be asked for documents that a registry would have spared them.
 - A lookup that has been sent isn't broken off when it becomes pointless, until the batch ends. It keeps its place, and holds up that application's next question to the same registry, but not a decision that's settled.
 - A fact that bears on the condition is asked for even if documents will be needed anyway, since it can change which documents would do.
-- A condition has no size limit, and the search for the facts that can still matter is exact. So one that repeats dozens of facts at random can stall the whole batch (see Size).
+- A condition has no size limit, and the search for the facts that can still matter is exact. So one that repeats facts can be slow, even an ordinary one, and can hold up the batch's decisions (see Size). That doesn't time a lookup out, use an attempt or count as an outage, since lookups that are under way carry on meanwhile.
 
 ## What's proved
 
@@ -107,20 +107,22 @@ A run has a *scheduler* that decides what may be asked, *workers* that make the 
 **A damaged line isn't taken for an unfinished one.** Bytes only count as an unfinished line if a run's line for some answer begins with them. It's only tested that every cut line does count, and that nothing else is removed from the file.
 
 **Just the useful questions are asked, the less sensitive first.**
-- An application's pending questions are exactly its useful ones, and it isn't decided while it has any.
+- An application's pending questions are exactly its useful ones, and it isn't decided while it has any. The exception is between an answer and the search that follows it, when it's neither asked about nor decided.
 - The scheduler only allows a useful question, on a branch that's still open, and only if none of the application's useful questions is less sensitive.
 - A question is given up on just when its registry declines to answer it, or it has used its attempts. A whole registry is only given up on at one of its own failures.
 - A worker only sends the lookup that the scheduler last allowed it, in at most one HTTP request, and follows no redirect. Nothing else in a run uses the network, except to close a request.
 - A request's body, which names the applicant and the fact, is only sent after the scheduler has allowed the question a second time. That this check comes once the connection is open is only tested. That the request's address and headers name nobody isn't proved.
 
 **Applications take their turn.**
-- During an outage, a registry doesn't start a question while one that has failed less often is waiting. Among equals, and at all other times, it starts the earliest application's. An application doesn't count as waiting while that registry is being asked about it.
+- During an outage, a registry doesn't start a question while one that has failed less often is waiting. Among equals, and at all other times, it starts the earliest application's. An application doesn't count as waiting while that registry is being asked about it, or while it awaits a search.
 - A registry's outage begins just when one of its lookups fails, and ends just when one gets a reply that isn't a failure.
 
 **Each application gets one decision.**
 - At every step, an application is open, finished or handed to the printer, and just one of those. None is handed over twice.
 - The printer prints one line for each that it's handed, in order, and only succeeds once it has printed one for every application. Nothing else takes a finished application, or prints to standard output during a run. No two applications share an id.
-- An open application is always in some registry's queue, or being looked up there. That the workers wake to serve it, and so that the run ends, is only tested.
+- An open application is always in some registry's queue, being looked up there, or awaiting a search. That the workers run that search and wake to serve it, and so that the run ends, is only tested.
+
+**Slow applications don't hold up the lookups' thread.** Once the lookups have begun, every search and every decision goes through the two functions that hand long work to another thread. That they do so, and that no lookup is then timed out, is only tested.
 
 **The config is followed.** A run is given the config's own conditions, sensitivities, timeouts, limits and answer lives. The scheduler never has more than `max_concurrent` lookups under way at a registry, counting each until it's told how that lookup ended. Keeping to rates and pauses is only tested.
 
@@ -139,7 +141,7 @@ These are tested against fake registries, a model that tries every combination o
 - Which facts a decision has to list in `alternatives`, its registries and reasons, that each title is beside its own fact, and the names in its JSON. That no listed fact is spare or repeated, whether it was answered or needs a document.
 - Which spare title is dropped, that none is added, and that a decision with no spare title is left alone.
 - That the choice among the titles that aren't lacked is the usual one, which lacked titles stay when some have to, and that one that's also brought changes nothing.
-- That a question is still useful when it reaches its registry, that a useful one isn't withdrawn, and that the registries see their limits kept.
+- That a question is still useful when it reaches its registry, that a useful one is only withdrawn during a search, and that the registries see their limits kept.
 - Rates, timeouts, pauses, and how long an outage lasts before its registry is given up on. That a few stuck records or a short outage cost nobody else their lookup.
 - The record's file: its lines and their times, its permissions, its lock, unfinished lines and mistakes, and the exit codes. That a printed decision's answers survive a kill, a power cut or a failing disk, and aren't asked for again.
 - That a whole run ends, with one decision for each application.
@@ -148,4 +150,6 @@ These are tested against fake registries, a model that tries every combination o
 
 The batch is held in memory. 110,000 applications with nine facts each took 640,000 lookups, 36 s of CPU and 150 MB, or 43 s with a record. The record's lines that have one of the batch's ids are held too, until the lookups begin: 100,000 applications were settled from a million lines in 2 s and 540 MB. A slow disk slows a run with a record, since no lookup starts while an answer is waiting for a sync to end.
 
-Finding out whether a repeated fact can still matter is a search, which can take exponential time. It runs when a permit is loaded and after each answer, and nothing else runs meanwhile. A rule that several branches share is quick: an application took 4 ms with "3 of these 12" in two branches, 46 ms with 10 of 20, and 2.5 s with 30 of 60. One search took tens of milliseconds for random conditions with 64 uses of 30 facts, but over half a minute for some with 256 uses of 60.
+Finding out whether a repeated fact can still matter is a search, which can take exponential time. It runs when a permit is loaded, when an application starts with answers, after each answer and for each decision. Once the lookups have begun, a long one goes to another thread. Decisions are printed in the order that they were settled, so a slow one holds up those behind it.
+
+**An ordinary condition can be slow,** and still load at once. Under "a carer who lived or worked here in 9 of 19 months, or an owner who lived here in 9", each search for a carer takes 4 to 13 s, by the machine, and that doubles with each month. A rule that several branches share is quick: an application took 4 ms with "3 of these 12" in two branches, 46 ms with 10 of 20, and 2.5 s with 30 of 60. One search took tens of milliseconds for random conditions with 64 uses of 30 facts, but over half a minute for some with 256 uses of 60.

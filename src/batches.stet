@@ -1,5 +1,5 @@
 // Schedules a batch's lookups. It doesn't wait or call anything, so each step is indivisible.
-import ./inquiries { Inquiry, Progress, has_next_question }
+import ./inquiries { Found, Inquiry, Progress, Search, has_next_question }
 import ./lanes { Lane, Limits, Ticket, Turn }
 import ./permits { Fact }
 import ./tallies { Tally }
@@ -48,9 +48,11 @@ pub type Batch {
   // An inquiry only gives up on a whole registry if that's down.
   claim every _, inquiry in @open { blames_only_outages(inquiry, @lanes) }
   claim every _, inquiry in @finished { blames_only_outages(inquiry, @lanes) }
-  // Only a reply changes an inquiry.
-  claim every pub method except [finish] { identical(@open, old @open) }
-  claim every pub method except [finish, take_finished] { identical(@finished, old @finished) }
+  // Only a reply, and the search that follows an answer, change an inquiry.
+  claim every pub method except [finish, narrow] { identical(@open, old @open) }
+  claim every pub method except [finish, narrow, take_finished] {
+    identical(@finished, old @finished)
+  }
   // A registry's limits never change, and only a reply can take it down, or begin or end an outage.
   claim every pub method {
     every registry: Text {
@@ -72,7 +74,7 @@ pub type Batch {
     every fact in inquiry.permit.facts { @lanes.has(fact.registry) }
   }
 
-// An open inquiry has a question left. It waits in the lane of each registry that it has one for,
+// An open inquiry isn't finished. It waits in the lane of each registry that it has a question for,
 // unless that registry is being asked about it now, and in no other. Each of those lanes knows how
 // often that question has failed.
 spec fn Batch.is_routed(self, ticket: Ticket) -> Bool {
@@ -222,7 +224,8 @@ pub fn Batch.start(edit self, registry: Str, now: MonotonicTime) -> Turn<Lookup>
 }
 
 // Returns whether a lookup that now has its connection may go ahead, since another registry may
-// have settled its question meanwhile. Either way its headers have gone, so the rate counts it.
+// have given an answer meanwhile that settles its question, or might. Either way its headers have
+// gone, so the rate counts it.
 pub fn Batch.confirm(edit self, lookup: Lookup, now: MonotonicTime) -> Bool {
   claim if result {
     @open.get(lookup.ticket) is some(inquiry) and inquiry.may_ask(lookup.fact)
@@ -251,6 +254,7 @@ pub spec fn Batch.allows(self, lookup: Lookup) -> Bool {
 // Returns whether a reply to this lookup would still be taken, since its application is undecided.
 pub fn Batch.is_open(self, lookup: Lookup) -> Bool { @open.has(lookup.ticket) }
 
+// After an answer, the caller has to run `search_for` and hand what it finds to `narrow`.
 pub fn Batch.finish(edit self, lookup: Lookup, reply: Reply, now: MonotonicTime) {
   // The reply is recorded against its own application, if that's still open, and no other changes.
   claim if (old @open).get(lookup.ticket) is some(was) {
@@ -343,6 +347,34 @@ pub fn Batch.finish(edit self, lookup: Lookup, reply: Reply, now: MonotonicTime)
   if has_gone_down { @route_all() }
 }
 
+// Returns the search that this lookup's application is waiting for, if any.
+pub fn Batch.search_for(self, lookup: Lookup) -> Search? {
+  claim if @open.get(lookup.ticket) is some(inquiry) and inquiry.awaits_search {
+    identical(result, some(inquiry.search()))
+  }
+
+  inquiry = try @open.get(lookup.ticket)
+  if inquiry.awaits_search { inquiry.search() } else { none }
+}
+
+pub fn Batch.narrow(edit self, lookup: Lookup, found: Found) {
+  claim every ticket: Ticket { identical(@progress(ticket), (old self).progress(ticket)) }
+  claim differ_only_in_queues(@lanes, old @lanes)
+
+  // The search for its latest answers is all that an application was waiting for.
+  claim if identical((old self).search_for(lookup), some(found.search)) {
+    @search_for(lookup) is none
+  }
+
+  edit inquiry = @open.get(lookup.ticket) else return
+  inquiry.narrow(found)
+  prove every other: Ticket {
+    if other != lookup.ticket and (old self).is_routed(other) { @is_routed(other) }
+  }
+
+  @route(lookup.ticket)
+}
+
 // Hands over the inquiries that have nothing left to ask. Each is handed over once.
 pub fn Batch.take_finished(edit self) -> List<Inquiry> {
   claim identical(result, (old @finished).entry_list().map(entry => entry.value))
@@ -370,14 +402,15 @@ pub proof fn each_is_handed_over_once(batch: Batch) {
 }
 
 // Whatever the registries have done, an application that's still open is in some registry's queue,
-// or is being looked up there.
+// is being looked up there, or awaits the search that follows an answer.
 pub proof fn nobody_is_stranded(batch: Batch, ticket: Ticket) {
   require batch.is_all_routed(), batch.open.has(ticket)
-  claim any _, lane in batch.lanes { lane.is_waiting(ticket) or lane.busy.has(ticket) }
+  claim batch.open[ticket].awaits_search
+    or any _, lane in batch.lanes { lane.is_waiting(ticket) or lane.busy.has(ticket) }
 
   prove batch.is_routed(ticket)
 
-  has_next_question(batch.open[ticket])
+  if not batch.open[ticket].awaits_search { has_next_question(batch.open[ticket]) }
 }
 
 pub fn Batch.summary(self) -> List<Text> { @tallies.map((_, tally) => tally.summary()) }

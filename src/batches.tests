@@ -13,6 +13,7 @@ fn Batch.poll(edit self, registry: Str) -> Lookup? {
 
 fn Batch.reply(edit self, lookup: Lookup, reply: Reply) {
   @finish(lookup, reply, Clock.monotonic())
+  if @search_for(lookup) is some(search) { @narrow(lookup, search.run()) }
 }
 
 fn Batch.next(edit self, registry: Str) -> Lookup {
@@ -63,6 +64,41 @@ test "a lookup is only confirmed while its own question is useful" {
 
   batch.reply(slow, :withdrawn)
   expect batch.next("residence").fact.name == "d"
+}
+
+// Gives the batch a yes, and returns the search that it then waits for.
+fn Batch.hear_yes(edit self, lookup: Lookup) -> Search {
+  @finish(lookup, :answer(true), Clock.monotonic())
+  @search_for(lookup) else panic("an answer needs a search")
+}
+
+test "while an answer is worked out, its application's questions are held back, and no other's" {
+  var batch = batch_of(List.filled(2, either_of_equals(:all_of(facts("a b c")))))
+  (answered, connecting) = (batch.next("business"), batch.next("residence"))
+  search = batch.hear_yes(answered)
+  expect not batch.confirm(connecting, Clock.monotonic())
+
+  batch.finish(connecting, :withdrawn, Clock.monotonic())
+  for registry in ["business", "residence"] {
+    expect batch.next(registry).ticket == 1 and batch.poll(registry) is none
+  }
+
+  batch.narrow(answered, search.run())
+  expect batch.next("business").fact.name == "b" and batch.next("residence").fact.name == "c"
+}
+
+test "a search that another answer has overtaken changes nothing, whichever ends first" {
+  var batch = batch_of([either_of_equals(:at_least(2, facts("a c e")))])
+  (first, second) = (batch.next("business"), batch.next("residence"))
+  (overtaken, latest) = (batch.hear_yes(first), batch.hear_yes(second))
+  if each(false, true) {
+    batch.narrow(first, overtaken.run())
+    expect batch.poll("property") is none and batch.take_finished().is_empty()
+  }
+
+  batch.narrow(second, latest.run())
+  batch.narrow(first, overtaken.run())
+  expect batch.poll("property") is none and batch.take_finished().size == 1
 }
 
 test "a failed lookup isn't tried again once it's pointless" {
@@ -121,7 +157,7 @@ fn Record.useful_facts(self) -> List<Fact> {
   })
 }
 
-test "in any order of replies, just the useful questions are asked" (seed: u64) {
+test "in any order of replies and searches, just the useful questions are asked" (seed: u64) {
   var rng = random.new(seed), records = List<Record>()
   for _ in 0..4 {
     consents = model.registry_names.filter(_ => rng.below(5) > 0)
@@ -130,7 +166,7 @@ test "in any order of replies, just the useful questions are asked" (seed: u64) 
 
   inquiries = records.map(record => inquiry_of(record.condition, record.consents))
   var batch = batch_of(inquiries, Limits { max_concurrent: 2, attempts: 2 })
-  var running = List<Lookup>()
+  var running = List<Lookup>(), searches = List<(Lookup, Search)>()
   loop {
     for registry in model.registry_names {
       while batch.poll(registry) is some(lookup) {
@@ -143,10 +179,21 @@ test "in any order of replies, just the useful questions are asked" (seed: u64) 
       expect running.count(lookup => lookup.fact.registry == registry) <= 2
     }
 
-    if running.is_empty() { break }
-    lookup = running.swap_remove(rng.below(running.size))
+    if running.is_empty() and searches.is_empty() { break }
+    at = rng.below(running.size + searches.size)
+    if at >= running.size {
+      (answered, search) = searches.swap_remove(at - running.size)
+      batch.narrow(answered, search.run())
+      continue
+    }
+
+    lookup = running.swap_remove(at)
     reply = random_reply(edit rng)
-    batch.reply(lookup, reply)
+    batch.finish(lookup, reply, Clock.monotonic())
+    if reply is :answer(_) and batch.search_for(lookup) is some(search) {
+      searches.push((lookup, search))
+    }
+
     records[lookup.ticket].hear(lookup.fact.name, reply, attempts: 2)
   }
 

@@ -7,27 +7,35 @@ import ./relevance { can_matter, deciding_facts, has_open_branch, mattered_earli
 
 // `pending` has the facts that a registry may still be asked for, including any that it's being
 // asked for now. `answers` has a yes for each fact in `shown`, which a brought document shows.
+//
+// An answer can make other questions pointless, and finding out which can take long. So from
+// `record` until `narrow`, `pending` may still have those, and nothing may be asked.
 pub type Inquiry {
   pub readonly application: Application,
   pub readonly permit: Frozen<Permit>,
   pub readonly answers: Answers,
   pub readonly shown: Set<Text>,
   pub readonly pending: List<Frozen<Fact>>,
+  pub readonly awaits_search: Bool = false,
   pub readonly failures: Map<Text, Int> = Map(),
   pub readonly facts_given_up: ProofOnly<SpecSet<Text>> = proof_only(SpecSet<Text>()),
   pub readonly registries_given_up: ProofOnly<SpecSet<Text>> = proof_only(SpecSet<Text>()),
 }
   claim every fact in @pending { @application.consents.has(fact.registry) }
-  claim every fact in @pending { has_open_branch(@permit.condition, @answers, fact.name) }
+  claim every fact in @pending {
+    @awaits_search or has_open_branch(@permit.condition, @answers, fact.name)
+  }
   claim every name, _ in @answers { @permit.has_fact(name) }
   claim every name in @shown { @answers.get(name) == true and @has_brought_for(name) }
-  // The pending questions are exactly the useful ones.
-  claim every fact in @pending { @permit.facts.has(fact) and @is_useful(fact) }
+  // Once it has been narrowed, the pending questions are exactly the useful ones.
+  claim every fact in @pending { @permit.facts.has(fact) and not @has_given_up_on(fact) }
+  claim every fact in @pending { @awaits_search or @is_useful(fact) }
   claim every fact in @permit.facts {
     if @is_useful(fact) { @pending.has(fact) }
   }
   claim every method { @continues(old self) }
   claim every method except [record] { identical(@answers, old @answers) }
+  claim every method except [record, narrow] { @awaits_search == old @awaits_search }
   claim every method except [record_failure] { identical(@failures, old @failures) }
   claim every method except [give_up, record_failure] {
     identical(@facts_given_up, old @facts_given_up)
@@ -35,6 +43,20 @@ pub type Inquiry {
   claim every method except [give_up_on_registry] {
     identical(@registries_given_up, old @registries_given_up)
   }
+
+// What it takes to find the facts that can still matter, away from the inquiry itself.
+pub data Search { permit: Frozen<Permit>, answers: Answers }
+
+pub type Found { pub readonly search: Search, deciding: Set<Text> }
+  claim every name: Text {
+    @deciding.has(name) == can_matter(@search.permit.condition, @search.answers, name)
+  }
+
+pub fn Search.run(self) -> Found {
+  claim identical(result.search, self)
+
+  Found { search: self, deciding: deciding_facts(@permit.condition, @answers) }
+}
 
 // The part of an inquiry that only a reply about it may change.
 pub spec data Progress { answers: Answers, failures: Map<Text, Int>, facts_given_up: SpecSet<Text> }
@@ -67,7 +89,10 @@ pub spec fn Progress.adds_failure(self, was: Progress, name: Text, attempts: Int
 }
 
 pub spec fn Inquiry.is_new(self) -> Bool {
-  @failures.is_empty() and @facts_given_up.is_empty() and @registries_given_up.is_empty()
+  not @awaits_search
+    and @failures.is_empty()
+    and @facts_given_up.is_empty()
+    and @registries_given_up.is_empty()
 }
 
 pub spec fn Inquiry.has_brought_for(self, name: Text) -> Bool {
@@ -132,7 +157,7 @@ pub fn Inquiry.is_finished(self) -> Bool {
     every fact in @permit.facts { not @is_useful(fact) }
   }
 
-  @pending.is_empty()
+  @pending.is_empty() and not @awaits_search
 }
 
 // Returns what this registry may be asked now, if anything.
@@ -140,12 +165,13 @@ pub fn Inquiry.question_for(self, registry: Str) -> Frozen<Fact>? {
   claim if result is some(fact) { fact.registry == registry and @may_ask(fact) }
   claim (result is not none) == @has_question_for(registry)
 
+  if @awaits_search { return none }
   lowest = try @pending.min_by(fact => fact.sensitivity)
   @pending.first_where(fact => fact.registry == registry and fact.sensitivity == lowest.sensitivity)
 }
 
 pub spec fn Inquiry.has_question_for(self, registry: Text) -> Bool {
-  any fact in @pending {
+  not @awaits_search and any fact in @pending {
     fact.registry == registry and every other in @pending { fact.sensitivity <= other.sensitivity }
   }
 }
@@ -156,9 +182,9 @@ pub spec fn Inquiry.failures_at(self, registry: Text) -> Int? {
   @failures.get(fact.name) else 0
 }
 
-// An inquiry that isn't finished always has something to ask now.
+// An inquiry that isn't finished always has something to ask now, once it has been narrowed.
 pub proof fn has_next_question(inquiry: Inquiry) {
-  require not inquiry.is_finished()
+  require not inquiry.is_finished(), not inquiry.awaits_search
   claim any fact in inquiry.permit.facts { inquiry.has_question_for(fact.registry) }
 
   if inquiry.pending.min_by(fact => fact.sensitivity) is some(lowest) {
@@ -167,7 +193,8 @@ pub proof fn has_next_question(inquiry: Inquiry) {
 }
 
 pub spec fn Inquiry.may_ask(self, fact: Frozen<Fact>) -> Bool {
-  @permit.facts.has(fact)
+  not @awaits_search
+    and @permit.facts.has(fact)
     and @application.consents.has(fact.registry)
     and @is_useful(fact)
     and has_open_branch(@permit.condition, @answers, fact.name)
@@ -200,19 +227,21 @@ pub proof fn lacks_change_no_question(one: Inquiry, other: Inquiry) {
 
   require identical(one.permit, other.permit), identical(one.progress(), other.progress())
   require identical(one.registries_given_up, other.registries_given_up)
+  require one.awaits_search == other.awaits_search
   claim every fact in one.permit.facts { one.may_ask(fact) == other.may_ask(fact) }
   claim one.is_finished() == other.is_finished()
 }
 
-// Takes a registry's answer, and drops the questions that it makes pointless.
+// Takes a registry's answer, and holds every question back until `narrow`.
 pub fn Inquiry.record(edit self, name: Str, answer: Bool) {
   require @permit.has_fact(name), not @answers.has(name)
-  claim @answers.get(name) == answer
+  claim @answers.get(name) == answer and @awaits_search
   claim every other: Text {
     if other != name { @answers.get(other) == (old @answers).get(other) }
   }
 
   @answers[name] = answer
+  @awaits_search = true
   prove every other: Text {
     if can_matter(@permit.condition, @answers, other) {
       can_matter(@permit.condition, old @answers, other)
@@ -220,9 +249,21 @@ pub fn Inquiry.record(edit self, name: Str, answer: Bool) {
   } by {
     mattered_earlier(@permit.condition, old @answers, @answers, other)
   }
+}
 
-  deciding = deciding_facts(@permit.condition, @answers)
-  @pending.retain(fact => deciding.has(fact.name))
+pub fn Inquiry.search(self) -> Search { Search { permit: @permit, answers: @answers } }
+
+// Drops the questions that the answers make pointless. If another answer has come since the search
+// began, it's left to that one's search.
+pub fn Inquiry.narrow(edit self, found: Found) {
+  claim if identical(found.search, (old self).search()) { not @awaits_search }
+
+  if found.search.permit.condition != @permit.condition or found.search.answers != @answers {
+    return
+  }
+
+  @pending.retain(fact => found.deciding.has(fact.name))
+  @awaits_search = false
 }
 
 // Stops asking for a fact, which stays unanswered.

@@ -5,21 +5,26 @@ fn Inquiry.questions(self) -> Text {
   model.registry_names.filter_map(registry => @question_for(registry)?.name).join(" ")
 }
 
+fn Inquiry.hear(edit self, name: Str, answer: Bool) {
+  @record(name, answer)
+  @narrow(@search().run())
+}
+
 test "a more sensitive registry waits for the less sensitive ones" {
   var inquiry = inquiry_of(:any_of(facts("e c a b")))
   expect inquiry.questions() == "a"
-  inquiry.record("a", false)
+  inquiry.hear("a", false)
   expect inquiry.questions() == "b"
   inquiry.give_up("b")
   expect inquiry.questions() == "c"
-  inquiry.record("c", true)
+  inquiry.hear("c", true)
   expect inquiry.questions() == "" and inquiry.is_finished()
 }
 
 test "a registry without consent isn't asked, and doesn't hold up the others" {
   var inquiry = inquiry_of(:all_of(facts("a c e")), consents: ["residence"])
   expect inquiry.questions() == "c"
-  inquiry.record("c", true)
+  inquiry.hear("c", true)
   expect inquiry.is_finished()
 }
 
@@ -29,6 +34,6 @@ test "with no consent there's nothing to ask" {
 
 test "a pointless question doesn't hold up a more sensitive registry" {
   var inquiry = inquiry_of(:any_of([:all_of(facts("a b")), :fact("e")]))
-  inquiry.record("a", false)
+  inquiry.hear("a", false)
   expect inquiry.questions() == "e"
 }

@@ -6,14 +6,23 @@ import time { Timestamp }
 import web
 import ./batches { Batch, Lookup }
 import ./decisions
-import ./inquiries { Inquiry }
+import ./inquiries { Found, Inquiry, Search }
 import ./recorders { Recorder, Recording }
 import ./records { Entry }
 import ./registries { Registry }
 import ./relevance
 import ./reports { line_for }
 
-shared port Schedule = Batch { start, confirm, is_open, finish, take_finished, summary }
+shared port Schedule = Batch {
+  start,
+  confirm,
+  is_open,
+  finish,
+  search_for,
+  narrow,
+  take_finished,
+  summary,
+}
 
 // A registry's idle workers wait on its bell. One is woken at a time, and if it finds work it wakes
 // the next, so a reply doesn't wake them all.
@@ -51,8 +60,8 @@ pub fn settle(
 
   // Searching and deciding can take any time, so they're kept off the thread that makes the
   // lookups, whose timeouts would run on meanwhile.
-  claim never uses relevance.deciding_facts except [cores.compute]
-  claim never uses decisions.decide except [cores.compute]
+  claim never uses relevance.deciding_facts except [search_aside, line_aside]
+  claim never uses decisions.decide except [line_aside]
 
   // There's one printer, and it waits for as many reports as there are applications.
   claim print_reports.calls.size <= 1
@@ -77,6 +86,11 @@ pub fn settle(
     Schedule.summary()
   }
 }
+
+// These two run on a helper thread once they take long, and return none if they're canceled.
+fn search_aside(search: Search) -> Found? { cores.compute(() => search.run()) }
+
+fn line_aside(inquiry: Inquiry) -> Text? { cores.compute(() => line_for(inquiry)) }
 
 // Makes one lookup after another, until it's canceled.
 fn work(registry: Registry, own_bell: Notify, bells: Bells) {
@@ -153,6 +167,11 @@ fn work(registry: Registry, own_bell: Notify, bells: Bells) {
     }
 
     Schedule.finish(lookup, reply, Clock.monotonic())
+    if reply is :answer(_) and Schedule.search_for(lookup) is some(search) {
+      found = search_aside(search) else return
+      Schedule.narrow(lookup, found)
+    }
+
     bells.wake_workers()
     bells.printer.wake_one()
   }
@@ -216,7 +235,9 @@ fn print_reports(count: Int, bells: Bells) {
     for at, inquiry in finished {
       invariant io.write_stdout.calls.size == printed + at
 
-      io.write_stdout(line_for(inquiry))
+      line = line_aside(inquiry) else fail NoAnswer {}
+      Recording.check()
+      io.write_stdout(line)
     }
 
     printed += finished.size
