@@ -3,7 +3,9 @@ import ./applications { Application }
 import ./conditions { Answers }
 import ./decisions { with_documents }
 import ./permits { Fact, Permit }
-import ./relevance { can_matter, deciding_facts, has_open_branch, mattered_earlier }
+import ./relevance {
+  can_matter, deciding_facts, has_open_branch, mattered_earlier, what_matters_is_open,
+}
 
 // `pending` has the facts that a registry may still be asked for, including any that it's being
 // asked for now. `answers` has a yes for each fact in `shown`, which a brought document shows.
@@ -262,7 +264,19 @@ pub fn Inquiry.narrow(edit self, found: Found) {
     return
   }
 
+  prove identical(found.search.permit.condition, @permit.condition)
+  prove every name: Text {
+    found.deciding.has(name) == can_matter(@permit.condition, @answers, name)
+  } by {
+    mattered_earlier(@permit.condition, @answers, found.search.answers, name)
+    mattered_earlier(@permit.condition, found.search.answers, @answers, name)
+  }
+
   @pending.retain(fact => found.deciding.has(fact.name))
+  prove every fact in @pending { has_open_branch(@permit.condition, @answers, fact.name) } by {
+    what_matters_is_open(@permit.condition, @answers, fact.name)
+  }
+
   @awaits_search = false
 }
 

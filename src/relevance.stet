@@ -212,7 +212,7 @@ pub proof fn empty_answers_are_alike(condition: Condition, empty: Answers, name:
   }
 }
 
-proof fn what_matters_is_open(condition: Condition, answers: Answers, name: Text) {
+pub proof fn what_matters_is_open(condition: Condition, answers: Answers, name: Text) {
   claim if can_matter(condition, answers, name) { has_open_branch(condition, answers, name) }
 
   prove every truth: Truth {

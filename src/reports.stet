@@ -148,7 +148,7 @@ pub fn Report.new(inquiry: Inquiry) -> Report {
 // An applicant who comes back with the documents that were asked for, and with the registries'
 // answers as they were, is met before any lookup.
 pub proof fn bringing_is_enough(first: Inquiry, recorded: Answers, again: Inquiry) {
-  require identical(again.permit, first.permit), again.starts_from(recorded)
+  require identical(again.permit, first.permit), again.is_new(), again.starts_from(recorded)
   require every name: Text {
     recorded.get(name) == if first.shown.has(name) { none } else { first.answers.get(name) }
   }

@@ -90,7 +90,11 @@ pub fn settle(
 // These two run on a helper thread once they take long, and return none if they're canceled.
 fn search_aside(search: Search) -> Found? { cores.compute(() => search.run()) }
 
-fn line_aside(inquiry: Inquiry) -> Text? { cores.compute(() => line_for(inquiry)) }
+fn line_aside(inquiry: Inquiry) -> Text? {
+  claim if result is some(line) { line == line_for(inquiry) }
+
+  cores.compute(() => line_for(inquiry))
+}
 
 // Makes one lookup after another, until it's canceled.
 fn work(registry: Registry, own_bell: Notify, bells: Bells) {
