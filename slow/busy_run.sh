@@ -1,5 +1,5 @@
 #!/bin/sh
-# Runs 50 slow applications ahead of 200 quick ones. It takes minutes, so the gate leaves it out.
+# Runs test/busy_run.py at full size. It takes minutes, so the gate leaves it out.
 # Run `stet build` first.
 set -eu
 

@@ -4,7 +4,8 @@
 usage: busy_run.py [full]
 
 Simulated time stands still during a computation, so only the built program can show this. With
-`full`, it runs 50 slow applications under the default settings, which takes minutes.
+`full`, it runs 50 slow applications under the default settings, which takes minutes. It also
+tries a timeout that's too tight for a machine that's running other tests.
 """
 import asyncio
 import contextlib
@@ -18,6 +19,7 @@ PORT = int(os.environ["PORT"])
 LONG_LIST = 4000
 PARKING = [{"permit": "parking", "consents": ["residence"]}] * 200
 CARER = {"permit": "housing", "consents": [], "brought": ["carer"]}
+TRADER = {"permit": "stall", "consents": ["closed"]}
 
 
 def fact(name):
@@ -52,12 +54,17 @@ def write_config(months, settings):
 
 
 async def serve(reader, writer):
-    """Says yes after 50 ms, but for one registry. Every lookup needs a new connection and handshake."""
+    """Says yes after 50 ms, but for one registry. Most of that goes on each lookup's own handshake,
+    which is when a run that has stopped reading is timed out soonest."""
     with contextlib.suppress(asyncio.IncompleteReadError, OSError), contextlib.closing(writer):
+        writer.transport.pause_reading()
+        await asyncio.sleep(0.04)
+        await writer.start_tls(TLS)
         head = (await reader.readuntil(b"\r\n\r\n")).decode().lower()
         await reader.readexactly(int(head.split("content-length:")[1].split()[0]))
-        await asyncio.sleep(0.05)
-        status = "503 Closed\r\nretry-after: 86400" if "/closed/" in head else "200 OK"
+        is_closed = "/closed/" in head
+        await asyncio.sleep(0.13 if is_closed else 0.01)  # It fails while other lookups are under way.
+        status = "503 Closed\r\nretry-after: 86400" if is_closed else "200 OK"
         writer.write(f"HTTP/1.1 {status}\r\nconnection: close\r\ncontent-length: 14\r\n\r\n".encode())
         writer.write(b'{"holds":true}')
 
@@ -96,8 +103,9 @@ async def check_parking_beside(others, months, **settings):
 
 
 async def main():
-    await asyncio.start_server(serve, "127.0.0.1", PORT, ssl=make_certificate())
+    await asyncio.start_server(serve, "127.0.0.1", PORT)
     if sys.argv[1:] == ["full"]:
+        await check_parking_beside([TRADER] * 500_000, months=19, timeout_ms=300)
         return await check_parking_beside([CARER] * 50, months=19)
 
     # Each kind of work that can take a run long.
@@ -105,9 +113,10 @@ async def main():
         [CARER] * 20,  # Decisions on a hard condition.
         [{"permit": "housing", "consents": ["status"]}] * 8,  # The search after each answer.
         [{"permit": "market", "consents": []}] * 4,  # Decisions on a long condition.
-        [{"permit": "stall", "consents": ["closed"]}] * 500_000,  # Giving up, and many decisions.
+        [TRADER] * 200_000,  # Giving up, and many decisions.
     ]:
         await check_parking_beside(others, months=15, timeout_ms=1500)
 
 
+TLS = make_certificate()
 asyncio.run(asyncio.wait_for(main(), 1800))
