@@ -73,6 +73,7 @@ Blank lines are skipped. A last line without its newline is removed only if it's
 
 - Enough stuck records in a row, or stuck records with nobody else waiting, look like an outage, and can have a working registry given up on. With one place and the default settings, that takes six timeouts with no reply between them. That could be six stuck records in a row, a retry of an earlier one and then five, or two that use all their attempts while nobody else waits. A larger `give_up_after_ms` allows more.
 - Set `timeout_ms` above the registry's slowest reply. A lookup that times out gives up its place, so a registry that carries on working on it can be left with more than `max_concurrent`.
+- A few short steps still pause the lookups, so leave `timeout_ms` some room. The longest that was measured was 0.1 s, to hand 500,000 settled applications to the printer. A disk that's slow to take a line of the record pauses them too.
 - Keep the sum of the `max_concurrent` settings under the limit on open files. A lookup that finds no socket uses an attempt, so people can be asked for documents that a registry would have spared them.
 - A lookup that has been sent isn't broken off when it becomes pointless, until the batch ends. It keeps its place, and holds up that application's next question to the same registry, but not a decision that's settled.
 - A fact that bears on the condition is asked for even if documents will be needed anyway, since it can change which documents would do.
@@ -120,7 +121,7 @@ A run has a *scheduler* that decides what may be asked, *workers* that make the 
 **Each application gets one decision.**
 - At every step, an application is open, finished or handed to the printer, and just one of those. None is handed over twice.
 - The printer prints one line for each that it's handed, in order, and only succeeds once it has printed one for every application. Nothing else takes a finished application, or prints to standard output during a run. No two applications share an id.
-- An open application is always in some registry's queue, being looked up there, or awaiting a search. That the workers run that search and wake to serve it, and so that the run ends, is only tested.
+- An open application is always in some registry's queue, being looked up there, or awaiting a search. That the workers run that search, wake to serve it, and turn it away from a registry that's given up on, and so that the run ends, is only tested.
 
 **Slow applications don't hold up the lookups' thread.** Once the lookups have begun, every search and every decision goes through the two functions that hand long work to another thread. That they do so, and that no lookup is then timed out, is only tested.
 

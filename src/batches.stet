@@ -48,9 +48,9 @@ pub type Batch {
   // An inquiry only gives up on a whole registry if that's down.
   claim every _, inquiry in @open { blames_only_outages(inquiry, @lanes) }
   claim every _, inquiry in @finished { blames_only_outages(inquiry, @lanes) }
-  // Only a reply, and the search that follows an answer, change an inquiry.
-  claim every pub method except [finish, narrow] { identical(@open, old @open) }
-  claim every pub method except [finish, narrow, take_finished] {
+  // Only a reply, and the steps that follow one, change an inquiry.
+  claim every pub method except [finish, narrow, turn_away] { identical(@open, old @open) }
+  claim every pub method except [finish, narrow, turn_away, take_finished] {
     identical(@finished, old @finished)
   }
   // A registry's limits never change, and only a reply can take it down, or begin or end an outage.
@@ -254,7 +254,8 @@ pub spec fn Batch.allows(self, lookup: Lookup) -> Bool {
 // Returns whether a reply to this lookup would still be taken, since its application is undecided.
 pub fn Batch.is_open(self, lookup: Lookup) -> Bool { @open.has(lookup.ticket) }
 
-// After an answer, the caller has to run `search_for` and hand what it finds to `narrow`.
+// After an answer, the caller has to run `search_for` and hand what it finds to `narrow`. After a
+// failure, it has to call `turn_away` until that returns false.
 pub fn Batch.finish(edit self, lookup: Lookup, reply: Reply, now: MonotonicTime) {
   // The reply is recorded against its own application, if that's still open, and no other changes.
   claim if (old @open).get(lookup.ticket) is some(was) {
@@ -309,20 +310,19 @@ pub fn Batch.finish(edit self, lookup: Lookup, reply: Reply, now: MonotonicTime)
 
   edit lane = @lanes.get(lookup.fact.registry) else panic("every registry has a lane")
   lane.release(lookup.ticket, now)
-  was_down = lane.is_down
   match reply {
     :failed(_, retry_after) => lane.record_failure(lookup.started, now, retry_after)
     :answer(_) | :no_answer(_) => lane.record_response(now)
     :withdrawn => {}
   }
 
-  has_gone_down = lane.is_down and not was_down
+  is_down = lane.is_down
   attempts = lane.limits.attempts
 
   edit tally = @tally_for(lookup.fact.registry)
   if reply is :no_answer(problem) | :failed(problem, _) { tally.record_problem(problem) }
   if reply is :withdrawn { tally.lookups -= 1 }
-  if has_gone_down { tally.was_given_up_on = true }
+  if is_down { tally.was_given_up_on = true }
 
   // Another registry's answer may have finished the inquiry meanwhile.
   if edit @open.get(lookup.ticket) is some(inquiry) {
@@ -344,7 +344,6 @@ pub fn Batch.finish(edit self, lookup: Lookup, reply: Reply, now: MonotonicTime)
   // Only this lookup's inquiry was out of place, and it has been routed again if it's still open.
   prove if (old self).is_all_routed() { @is_routed(lookup.ticket) }
   prove if (old self).is_all_routed() { @is_all_routed() }
-  if has_gone_down { @route_all() }
 }
 
 // Returns the search that this lookup's application is waiting for, if any.
@@ -373,6 +372,18 @@ pub fn Batch.narrow(edit self, lookup: Lookup, found: Found) {
   }
 
   @route(lookup.ticket)
+}
+
+// Has one application stop waiting for a registry that has been given up on, and returns whether
+// there was one. Doing so for a whole batch in one step would hold up other registries' lookups.
+pub fn Batch.turn_away(edit self, registry: Str) -> Bool {
+  claim every ticket: Ticket { identical(@progress(ticket), (old self).progress(ticket)) }
+  claim differ_only_in_queues(@lanes, old @lanes)
+
+  lane = @lanes.get(registry) else panic("every registry has a lane")
+  ticket = lane.waiting_in_vain() else return false
+  @route(ticket)
+  true
 }
 
 // Hands over the inquiries that have nothing left to ask. Each is handed over once.
@@ -428,14 +439,6 @@ spec fn differ_only_in_queues(lanes: Map<Text, Lane>, was: Map<Text, Lane>) -> B
       and lanes.get(registry)?.is_in_outage == was.get(registry)?.is_in_outage
       and identical(lanes.get(registry)?.busy, was.get(registry)?.busy)
   }
-}
-
-fn Batch.route_all(edit self) {
-  claim every ticket: Ticket { identical(@progress(ticket), (old self).progress(ticket)) }
-  claim if (old self).is_all_routed() { @is_all_routed() }
-  claim differ_only_in_queues(@lanes, old @lanes)
-
-  for ticket in @open.keys().sorted() { @route(ticket) }
 }
 
 // Puts an inquiry that has changed in the right lanes, or with the finished ones.

@@ -14,6 +14,7 @@ fn Batch.poll(edit self, registry: Str) -> Lookup? {
 fn Batch.reply(edit self, lookup: Lookup, reply: Reply) {
   @finish(lookup, reply, Clock.monotonic())
   if @search_for(lookup) is some(search) { @narrow(lookup, search.run()) }
+  while @turn_away(lookup.fact.registry) {}
 }
 
 fn Batch.next(edit self, registry: Str) -> Lookup {
@@ -117,6 +118,20 @@ test "a lookup that's under way when its registry is given up on still counts" {
 
   batch.reply(slow, :answer(true))
   expect batch.take_finished().map(inquiry => inquiry.answers.size) == [1]
+}
+
+test "a registry that's given up on starts no lookup, and turns those waiting away one by one" {
+  inquiries = List.filled(3, inquiry_of(:fact("a")))
+  var batch = batch_of(inquiries, Limits { max_concurrent: 1, give_up_after: 1m })
+  expect not batch.turn_away("business")
+
+  batch.finish(batch.next("business"), :failed("busy", 1h), Clock.monotonic())
+  for _ in 0..2 {
+    expect batch.start("business", Clock.monotonic() + 2h) is :wait(_)
+    expect batch.take_finished().size == 1 and batch.turn_away("business")
+  }
+
+  expect batch.take_finished().size == 1 and not batch.turn_away("business")
 }
 
 // What the test knows of an application, apart from the batch.

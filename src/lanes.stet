@@ -122,9 +122,14 @@ fn Lane.next_in_line(self) -> Ticket? {
   ticket
 }
 
+// Returns the earliest application that's still waiting, if the registry has been given up on.
+pub fn Lane.waiting_in_vain(self) -> Ticket? {
+  if @is_down { @waiting.first()?.key } else { none }
+}
+
 // Takes a place for the application that's next in line, if the limits allow another lookup.
 pub fn Lane.admit(edit self, now: MonotonicTime) -> Turn<Ticket> {
-  claim if result is :go(ticket) { @busy.has(ticket) and now >= @paused_until }
+  claim if result is :go(ticket) { @busy.has(ticket) and now >= @paused_until and not @is_down }
 
   // Each lookup takes a place of its own, and only its application stops waiting.
   claim @busy.size == old @busy.size + Int(result is :go(_))
@@ -138,16 +143,19 @@ pub fn Lane.admit(edit self, now: MonotonicTime) -> Turn<Ticket> {
     }
   }
 
-  // Nobody is kept waiting except by a limit or a pause.
+  // Nobody is kept waiting for a registry that's in use, except by a limit or a pause.
   claim every ticket: Ticket {
-    if result is :wait(_) and @is_waiting(ticket) {
+    if result is :wait(_) and @is_waiting(ticket) and not @is_down {
       @busy.size == @limits.max_concurrent
         or now < @paused_until
         or @limits.max_per_second is not none
     }
   }
 
-  if @waiting.is_empty() or @busy.size >= @limits.max_concurrent { return :wait(forever) }
+  if @is_down or @waiting.is_empty() or @busy.size >= @limits.max_concurrent {
+    return :wait(forever)
+  }
+
   if now < @paused_until { return :wait(@paused_until - now) }
 
   // A lookup that's still connecting may be sent at any moment, so the rate keeps room for it.

@@ -20,6 +20,7 @@ shared port Schedule = Batch {
   finish,
   search_for,
   narrow,
+  turn_away,
   take_finished,
   summary,
 }
@@ -174,6 +175,10 @@ fn work(registry: Registry, own_bell: Notify, bells: Bells) {
     if reply is :answer(_) and Schedule.search_for(lookup) is some(search) {
       found = search_aside(search) else return
       Schedule.narrow(lookup, found)
+    }
+
+    while Schedule.turn_away(registry.name) {
+      if not tasks.yield_now() { return }
     }
 
     bells.wake_workers()
