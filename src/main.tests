@@ -339,6 +339,38 @@ test "a short outage doesn't use up anyone's attempts while others haven't been 
   })
 }
 
+fn asking_to_wait(seconds: Int) -> FakeResponse {
+  FakeResponse { status: 429, headers: [("retry-after", "{seconds}")], delay_ms: latency.ms() }
+}
+
+test "one Retry-After is waited out, unless it's longer than give_up_after_ms by itself" {
+  with_tool(() => {
+    seconds = each(59, 60, 61)
+    Peers.first_responses = [yes_after(latency), yes_after(latency), asking_to_wait(seconds)]
+    expect sent_for_documents(50, places: 1).size == if seconds <= 60 { 0 } else { 48 }
+  })
+}
+
+test "lookups that fail together don't have a registry given up on, but the next to fail does" {
+  with_tool(() => {
+    failures = each(4, 5)
+    Peers.first_responses = List.filled(failures, asking_to_wait(60))
+    Peers.first_responses.append(List.filled(3, yes_after(1s)))
+    expect sent_for_documents(50, places: 4).size == if failures == 4 { 0 } else { 47 }
+  })
+}
+
+test "one long timeout doesn't have a registry given up on, but a second does" {
+  with_tool(() => {
+    limits = `"max_concurrent": 1, "timeout_ms": 90000`
+    write_file("config.json", config_text(`{"fact": "a"}`, limits))
+    timeouts = each(1, 2)
+    Peers.first_responses = List.filled(timeouts, yes_after(1h))
+    expect reports_for(crowd(9, "a")).count(report => report.outcome is :met)
+      == if timeouts == 1 { 9 } else { 0 }
+  })
+}
+
 test "each registry is kept at its limit, and the registries work at the same time" {
   with_tool(() => {
     began = Clock.now()
