@@ -289,6 +289,14 @@ pub fn Batch.finish(edit self, lookup: Lookup, reply: Reply, now: MonotonicTime)
       or (name == lookup.fact.registry and reply is :failed(_, _))
   }
 
+  // The failure that begins an outage never does, unless its pause alone is too long.
+  claim every name, lane in old @lanes {
+    if @is_down(name) and not lane.is_down and not lane.is_in_outage {
+      reply is :failed(_, retry_after)
+        and max(lane.limits.retry_delay, retry_after) > lane.limits.give_up_after
+    }
+  }
+
   // A registry's outage lasts from a failure until it next works.
   claim every name: Text {
     @is_in_outage(name)

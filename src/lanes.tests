@@ -1,3 +1,5 @@
+import random
+
 const limits = Limits { max_concurrent: 100, retry_delay: 1s, give_up_after: 30s }
 
 test "lookups that fail together count once toward an outage" {
@@ -18,4 +20,42 @@ test "idle time isn't part of an outage, and a response ends one" {
   lane.record_response(zero + 2h)
   lane.record_failure(zero + 1h, zero + 2h + 20s, 0s)
   expect not lane.is_down
+}
+
+// The model goes by the order of events, and not by the clock, which often stands still between
+// them.
+test "a registry is given up on just when it has been tried again in a long outage, or asks too long a pause" (
+  seed: u64,
+) {
+  var rng = random.new(seed), now = Clock.monotonic()
+  var lane = Lane.new(limits, now), running = List<(Ticket, MonotonicTime)>()
+  var is_in_outage = false, started_in_outage = Set<Ticket>(), has_failed_again = false
+  for ticket in 0..40 { lane.join(ticket, 0) }
+
+  for _ in 0..60 {
+    now += [0s, 0s, 1s, 10s, 40s][rng.below(5)]
+    if running.is_empty() or rng.below(2) == 0 {
+      :go(ticket) = lane.admit(now) else continue
+      running.push((ticket, now))
+      if is_in_outage { started_in_outage.add(ticket) }
+      continue
+    }
+
+    (ticket, started) = running.swap_remove(rng.below(running.size))
+    lane.release(ticket, now)
+    if rng.below(3) == 0 {
+      lane.record_response(now)
+      is_in_outage = false
+      has_failed_again = false
+      started_in_outage.clear()
+      continue
+    }
+
+    retry_after = if rng.below(20) == 0 { 31s } else { [0s, 0s, 5s, 30s][rng.below(4)] }
+    lane.record_failure(started, now, retry_after)
+    is_in_outage = true
+    if started_in_outage.has(ticket) { has_failed_again = true }
+    expect lane.is_down == (retry_after > 30s or (has_failed_again and lane.outage.length > 30s))
+    if lane.is_down { return }
+  }
 }
