@@ -30,7 +30,7 @@ None.
 - A question that's settled while its connection opens is withdrawn. So is one whose connection opens during such a search, and it's asked afterwards if it's still useful. The registry sees a request that breaks off after its headers, which name neither the applicant nor the fact. That counts toward its rate, but uses no attempt.
 - A question that's being retried still holds back the more sensitive ones. A question that has no consent, or has been given up on, doesn't.
 - A timeout, a broken connection, an unreadable 200, a 408, a 429 or a 5xx is a failure: it uses an attempt and pauses the whole registry. Any other status, or a 200 with no `holds`, leaves the fact unanswered and isn't retried. An error's status and Retry-After count even if its body breaks off.
-- An outage's length is the time spent on failed lookups and their pauses since the registry last worked. A Retry-After that would take it past `give_up_after_ms` gives the registry up at once. A Retry-After counts as a day at most.
+- An outage's length is the time spent on failed lookups and their pauses since the registry last worked. The registry is given up on at a failure that leaves the length over `give_up_after_ms`, counting that failure's own pause, provided that a lookup which started during this outage has failed by then. A single pause that's longer than `give_up_after_ms` gives it up at once, whether it comes from Retry-After or from `retry_delay_ms`. A Retry-After counts as a day at most.
 - `max_per_second` counts each lookup while it connects, and for 1.1 s after it's sent, to allow for delays in the network. Limits are kept within one run, so two runs at once can double them.
 - Where several sets of facts or documents would do, the decision prefers answers to documents, and then less sensitive facts. No fact is spare, but the list isn't always the shortest possible.
 - Facts are chosen that way first, without regard to titles. Then each title that's spare is dropped, starting with the one whose first entry is last, and the facts are chosen again among the answers and what the remaining titles show. So no title is added, and a list with no spare title is left alone, even if some other document would do by itself.

@@ -54,6 +54,8 @@ Facts whose `document` is exactly the same text are shown by one document, even 
 
 A registry serves the earliest application that's waiting. But in an *outage*, from a failure until it next works, it serves the one whose question has failed least often, and the earliest among equals.
 
+It's *given up on* when an outage has lasted longer than `give_up_after_ms`, but not until a lookup that started during that outage has failed too. So one long timeout isn't enough, and nor are several lookups that fail together. A single pause that's longer than `give_up_after_ms` gives it up at once.
+
 ## The record
 
 `--record FILE` keeps the registries' answers. Each yes or no that an undecided application gets is added as a line, and reaches the disk before its decision is printed.
@@ -71,7 +73,7 @@ Blank lines are skipped. A last line without its newline is removed only if it's
 
 ## Rules and limits
 
-- Enough stuck records in a row, or stuck records with nobody else waiting, look like an outage, and can have a working registry given up on. With one place and the default settings, that takes six timeouts with no reply between them. That could be six stuck records in a row, a retry of an earlier one and then five, or two that use all their attempts while nobody else waits. A larger `give_up_after_ms` allows more.
+- Enough stuck records in a row, or stuck records with nobody else waiting, look like an outage, and can have a working registry given up on. With one place and the default settings, that takes six timeouts with no reply between them. That could be six stuck records in a row, a retry of an earlier one and then five, or two that use all their attempts while nobody else waits. A larger `give_up_after_ms` allows more, and a larger `timeout_ms` fewer, down to two.
 - Set `timeout_ms` above the registry's slowest reply. A lookup that times out gives up its place, so a registry that carries on working on it can be left with more than `max_concurrent`.
 - A few short steps still pause the lookups, so leave `timeout_ms` some room. The longest that was measured was 0.1 s, to hand 500,000 settled applications to the printer. A disk that's slow to take a line of the record pauses them too.
 - Keep the sum of the `max_concurrent` settings under the limit on open files. A lookup that finds no socket uses an attempt, so people can be asked for documents that a registry would have spared them.
@@ -110,7 +112,7 @@ A run has a *scheduler* that decides what may be asked, *workers* that make the 
 **Just the useful questions are asked, the less sensitive first.**
 - An application's pending questions are exactly its useful ones, and it isn't decided while it has any. The exception is between an answer and the search that follows it, when it's neither asked about nor decided.
 - The scheduler only allows a useful question, on a branch that's still open, and only if none of the application's useful questions is less sensitive.
-- A question is given up on just when its registry declines to answer it, or it has used its attempts. A whole registry is only given up on at one of its own failures.
+- A question is given up on just when its registry declines to answer it, or it has used its attempts. A whole registry is only given up on at one of its own failures, and not at the one that begins an outage, unless that one's pause is longer than `give_up_after_ms`.
 - A worker only sends the lookup that the scheduler last allowed it, in at most one HTTP request, and follows no redirect. Nothing else in a run uses the network, except to close a request.
 - A request's body, which names the applicant and the fact, is only sent after the scheduler has allowed the question a second time. That this check comes once the connection is open is only tested. That the request's address and headers name nobody isn't proved.
 
@@ -143,7 +145,7 @@ These are tested against fake registries, a model that tries every combination o
 - Which spare title is dropped, that none is added, and that a decision with no spare title is left alone.
 - That the choice among the titles that aren't lacked is the usual one, which lacked titles stay when some have to, and that one that's also brought changes nothing.
 - That a question is still useful when it reaches its registry, that a useful one is only withdrawn during a search, and that the registries see their limits kept.
-- Rates, timeouts, pauses, and how long an outage lasts before its registry is given up on. That a few stuck records or a short outage cost nobody else their lookup.
+- Rates, timeouts, pauses, how long an outage lasts before its registry is given up on, and that a lookup which started during it has to fail first. That a few stuck records or a short outage cost nobody else their lookup.
 - The record's file: its lines and their times, its permissions, its lock, unfinished lines and mistakes, and the exit codes. That a printed decision's answers survive a kill, a power cut or a failing disk, and aren't asked for again.
 - That a whole run ends, with one decision for each application.
 

@@ -45,6 +45,7 @@ pub type Lane {
       @by_failures.has((failures, ticket)) == (@failures_of(ticket) == failures)
     }
   }
+  claim @is_in_outage or (@outage.began is none and not @outage.has_failed_again)
   claim every ticket in @busy { not @is_waiting(ticket) }
   claim every method except [admit, release] { identical(@busy, old @busy) }
   claim every method except [join, leave, admit] { identical(@waiting, old @waiting) }
@@ -77,9 +78,14 @@ pub spec fn Lane.differs_only_in(self, was: Lane, ticket: Ticket) -> Bool {
     }
 }
 
-// The time spent on failed lookups and their pauses since the registry last worked. Idle time is
-// left out, so two failures that are far apart aren't taken for one long outage.
-data Outage { length: Duration = 0s, counted_until: MonotonicTime }
+// `length` is the time spent on failed lookups and their pauses since the registry last worked.
+// Idle time is left out, so two failures that are far apart aren't taken for one long outage.
+data Outage {
+  length: Duration = 0s,
+  counted_until: MonotonicTime,
+  began: MonotonicTime? = none,
+  has_failed_again: Bool = false,  // A lookup that started after it began has failed too.
+}
 
 // With `wait`, it's worth trying again after that long, or when another lookup ends.
 pub type Turn<T> = go(T) | wait(Duration)
@@ -186,13 +192,25 @@ pub fn Lane.record_failure(
   retry_after: Duration,
 ) {
   claim @is_in_outage
-  claim @is_down == (old @is_down or @outage.length > @limits.give_up_after)
+  claim @is_down
+    == (old @is_down
+      or max(@limits.retry_delay, retry_after) > @limits.give_up_after
+      or (@outage.has_failed_again and @outage.length > @limits.give_up_after))
+
+  pause = max(@limits.retry_delay, retry_after)
+  @paused_until = max(@paused_until, now + pause)
+  @outage.length += @paused_until - max(started, @outage.counted_until)
+  @outage.counted_until = @paused_until
+
+  // A lookup that starts during the outage has waited out a pause, so it can't tie with its start.
+  match @outage.began {
+    none => @outage.began = now
+    some(began) => if started > began { @outage.has_failed_again = true }
+  }
 
   @is_in_outage = true
-  @paused_until = max(@paused_until, now + max(@limits.retry_delay, retry_after))
-  added = @paused_until - max(started, @outage.counted_until)
-  @outage = Outage { length: @outage.length + added, counted_until: @paused_until }
-  if @outage.length > @limits.give_up_after { @is_down = true }
+  has_lasted_too_long = @outage.has_failed_again and @outage.length > @limits.give_up_after
+  if has_lasted_too_long or pause > @limits.give_up_after { @is_down = true }
 }
 
 pub fn Lane.record_response(edit self, now: MonotonicTime) {

@@ -19,6 +19,7 @@ test "idle time isn't part of an outage, and a response ends one" {
   lane.record_failure(zero + 1h, zero + 1h + 1s, 0s)
   lane.record_response(zero + 2h)
   lane.record_failure(zero + 1h, zero + 2h + 20s, 0s)
+  lane.record_failure(zero + 2h + 21s, zero + 2h + 22s, 0s)
   expect not lane.is_down
 }
 
