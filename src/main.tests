@@ -968,6 +968,32 @@ test "a record that can't be opened, or that another run is using, is refused" {
   })
 }
 
+test "with no answers, a rule that two branches share is asked for once" {
+  with_tool(() => {
+    write_file("config.json", grant_config)
+    run = gather(
+      `{"id":"G1","applicant":"ann","permit":"grant","consents":[]}`
+        + "\n"
+        + `{"id":"G2","applicant":"bo","permit":"grant","consents":["residence"]}`
+    )
+
+    expect run.exit_code == 0
+    expect run.stdout
+      == [("G1", "no_consent"), ("G2", "no_answer")]
+        .map(((id, reason)) => {
+          line = `{"id":"ID","outcome":"needs_documents","facts":[],"documents":[`
+            + `{"document":"Title deed","fact":"owner","registry":"property","reason":"no_consent"},`
+            + `{"document":"January's bill","fact":"lived_jan","registry":"residence","reason":"WHY"},`
+            + `{"document":"February's bill","fact":"lived_feb","registry":"residence","reason":"WHY"}`
+            + `],"alternatives":[`
+            + `{"document":"Carer's card","fact":"carer","registry":"residence","reason":"WHY"},`
+            + `{"document":"March's bill","fact":"lived_mar","registry":"residence","reason":"WHY"}]}`
+          line.replace("ID", id).replace("WHY", reason) + "\n"
+        })
+        .join("")
+  })
+}
+
 // ## Adding to a record
 
 fn entries_recorded() -> List<Entry> {
