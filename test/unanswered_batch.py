@@ -5,21 +5,24 @@ Each batch is run under two ways of writing one condition, and their CPU times a
 """
 import json
 import os
+import random
 import resource
 import subprocess
 
 COUNT = 10_000
+MONTHS = [f"lived{n}" for n in range(19)]
+TITLES = MONTHS + ["carer", "owner"]
 
 
 def fact(name):
     return {"fact": name}
 
 
-def run(condition, titles, forms):
+def run(condition, forms):
     """Returns the sorted decisions and the CPU time. Nothing listens at the registry's address."""
     registry = {"url": "http://127.0.0.1:1", "sensitivity": 1, "max_concurrent": 4, "give_up_after_ms": 1}
     with open("config.json", "w") as file:
-        facts = {title: {"registry": "r", "document": title} for title in titles}
+        facts = {title: {"registry": "r", "document": title} for title in TITLES}
         json.dump({"registries": {"r": registry}, "facts": facts, "permits": {"grant": condition}}, file)
 
     batch = "\n".join(
@@ -38,18 +41,26 @@ def run(condition, titles, forms):
     return sorted(reports, key=lambda report: report["id"]), seconds
 
 
-def check(name, forms):
-    months = [f"lived{n}" for n in range(19)]
-    rule = {"at_least": [9, [fact(month) for month in months]]}
+def check(name, rule, forms):
     twice = {"any_of": [{"all_of": [fact("carer"), rule]}, {"all_of": [fact("owner"), rule]}]}
     once = {"all_of": [{"any_of": [fact("carer"), fact("owner")]}, rule]}
 
-    expected, usual = run(once, months + ["carer", "owner"], forms)
-    reports, seconds = run(twice, months + ["carer", "owner"], forms)
+    expected, usual = run(once, forms)
+    reports, seconds = run(twice, forms)
     print(f"{name}: {seconds:.2f} s, against {usual:.2f} s")
     assert len(reports) == len(forms) and reports == expected, name
     assert seconds < 5 * usual, name
 
 
-check("no consent", [{"consents": []}] * COUNT)
-check("an outage", [{"consents": ["r"]}] * COUNT)
+def some(titles):
+    return rng.sample(titles, rng.randint(1, 4))
+
+
+rng = random.Random(1)
+months = [fact(month) for month in MONTHS]
+quarters = [{"at_least": [2, months[first : first + 3]]} for first in range(0, 18, 3)]
+for rule in [{"at_least": [9, months]}, {"at_least": [3, quarters]}]:
+    check("no consent", rule, [{"consents": []}] * COUNT)
+    check("an outage", rule, [{"consents": ["r"]}] * COUNT)
+    check("lacked titles", rule, [{"consents": [], "lacks": some(TITLES)} for _ in range(COUNT)])
+    check("brought months", rule, [{"consents": [], "brought": some(MONTHS)} for _ in range(COUNT)])
