@@ -6,7 +6,7 @@ import ./decisions {
 }
 import ./inquiries { Inquiry }
 import ./permits { Fact }
-import ./relevance { can_matter, deciding_facts }
+import ./relevance { can_matter }
 
 // `documents` are enough to complete the application. `alternatives` are the others that could
 // help, for an applicant who can't supply those, without any title that they lack.
@@ -95,7 +95,7 @@ pub fn Report.new(inquiry: Inquiry) -> Report {
   }
 
   decision = decide(inquiry.permit, inquiry.answers, inquiry.application.lacks)
-  helpful = deciding_facts(inquiry.permit.condition, without_lacked(inquiry))
+  helpful = inquiry.permit.deciding_given(without_lacked(inquiry))
 
   var facts = List<Finding>(), documents = List<Document>(), alternatives = List<Document>()
   for at, fact in inquiry.permit.facts {
