@@ -153,6 +153,6 @@ These are tested against fake registries, a model that tries every combination o
 
 The batch is held in memory. 110,000 applications with nine facts each took 640,000 lookups, 36 s of CPU and 150 MB, or 43 s with a record. The record's lines that have one of the batch's ids are held too, until the lookups begin: 100,000 applications were settled from a million lines in 2 s and 540 MB. A slow disk slows a run with a record, since no lookup starts while an answer is waiting for a sync to end.
 
-Finding out whether a repeated fact can still matter is a search, which can take exponential time. It runs when a permit is loaded, when an application starts with answers, after each answer and for each decision. Once the lookups have begun, a long one goes to another thread. Decisions are printed in the order that they were settled, so a slow one holds up those behind it.
+Finding out whether a repeated fact can still matter is a search, which can take exponential time. It runs when a permit is loaded, when an application starts with answers, after each answer, and for each decision that has an answer or a lacked title to allow for. Once the lookups have begun, a long one goes to another thread. Decisions are printed in the order that they were settled, so a slow one holds up those behind it.
 
 **An ordinary condition can be slow,** and still load at once. Under "a carer who lived or worked here in 9 of 19 months, or an owner who lived here in 9", each search for a carer takes 4 to 13 s, by the machine, and that doubles with each month. A rule that several branches share is quick: an application took 4 ms with "3 of these 12" in two branches, 46 ms with 10 of 20, and 2.5 s with 30 of 60. One search took tens of milliseconds for random conditions with 64 uses of 30 facts, but over half a minute for some with 256 uses of 60.

@@ -2,7 +2,8 @@
 part proofs/titles
 
 import ./conditions {
-  Answers, Condition, Truth, agrees, holds, holds_with, mentions, status_is_true,
+  Answers, Condition, Truth, agrees, guessing_yes_counts, holds, holds_with, mentions,
+  status_is_true,
 }
 import ./permits { Fact, Permit }
 

@@ -1,8 +1,9 @@
 // Finds the facts that can still change a condition's answer.
-part proofs/remainders, proofs/steering
+part proofs/remainders, proofs/ruling_out, proofs/steering
 
 import ./conditions {
-  Answers, Condition, Truth, agrees, holds, holds_with, truth_is_between_guesses,
+  Answers, Condition, Truth, agrees, guessing_yes_counts, holds, holds_with, mentions,
+  truth_is_between_guesses,
 }
 
 const max_dead_ends = 10_000  // This only limits memory. One that's forgotten is searched again.
@@ -70,13 +71,61 @@ pub fn deciding_facts(condition: Condition, answers: Answers) -> Set<Text> {
   }
 
   if names.size < open.size {
+    // A search goes a level deeper for each repeated fact, so more tries could cost more than it
+    // does.
+    tries = names.count(name => open.count(other => other == name) > 1)
+    clear = clearly_deciding(condition, answers, names.keys(), tries)
     names.retain(name => {
       var dead_ends = Set<Condition>()
-      can_decide(condition, answers, name, edit dead_ends)
+      clear.has(name) or can_decide(condition, answers, name, edit dead_ends)
     })
   }
 
   names
+}
+
+// Returns those of these facts that are quickly seen to matter, which spares each of them a search.
+//
+// A try supposes a no for one fact after another, and takes back each one that rules the applicant
+// out, since that fact matters. Those that come last are the likeliest to, so it starts with those
+// already found, and works inward to one that hasn't been.
+fn clearly_deciding(
+  condition: Condition,
+  answers: Answers,
+  names: [Text],
+  tries: Int,
+) -> Set<Text> {
+  proved require holds_with(condition, answers, true)
+  proved require every name in names { not answers.has(name) }
+  claim every name in result { can_matter(condition, answers, name) }
+
+  var found = Set<Text>()
+  for _ in 0..tries {
+    target = names.find_where(name => not found.has(name)) else break
+    size_before = found.size
+    var supposed = copy answers
+    order = List
+      .filled_by(names.size, at => at)
+      .sorted_by(at => (not found.has(names[at]), -(at - target).abs()))
+    for at in order {
+      invariant holds_with(condition, supposed, true)
+      invariant every answered, answer in answers { supposed.get(answered) == answer }
+
+      name = names[at]
+      spec before = supposed
+      supposed[name] = false
+      if not condition.holds_if(supposed, true) {
+        spec after = supposed
+        supposed[name] = true
+        proof ruling_out_matters(condition, answers, before, after, supposed, name)
+        found.add(name)
+      }
+    }
+
+    if found.size == size_before { break }
+  }
+
+  found
 }
 
 // Tries both answers to the other repeated facts. Once none is left, each branch can be steered by

@@ -182,22 +182,6 @@ proof fn only_yeses_count(condition: Condition, shown: Answers, truth: Truth) {
   }
 }
 
-proof fn guessing_yes_counts(condition: Condition, answers: Answers, truth: Truth) {
-  require every name: Text {
-    if mentions(condition, name) and answers.get(name) != false { truth.has(name) }
-  }
-
-  claim if holds_with(condition, answers, true) { holds(condition, truth) }
-
-  if condition is :all_of(parts) | :any_of(parts) | :at_least(_, parts) {
-    prove every part in parts {
-      if holds_with(part, answers, true) { holds(part, truth) }
-    } by {
-      guessing_yes_counts(part, answers, truth)
-    }
-  }
-}
-
 proof fn more_facts_do_not_hurt(condition: Condition, fewer: Truth, more: Truth) {
   require every name: Text {
     if fewer.has(name) { more.has(name) }
