@@ -33,7 +33,7 @@ def write_config(months, settings):
     carers = {"all_of": [fact("carer"), {"at_least": [months // 2, either]}]}
     owners = {"all_of": [fact("owner"), {"at_least": [months // 2, lived]}]}
     registry_of = {it["fact"]: "history" for it in lived + worked}
-    registry_of.update(carer="status", owner="status", resident="residence", trader="closed")
+    registry_of.update(carer="status", owner="status", resident="residence", trader="closed", driver="hung")
     long_list = [fact(f"paper{n}") for n in range(LONG_LIST)]
     registry_of.update((it["fact"], "history") for it in long_list)
     config = {
@@ -47,6 +47,7 @@ def write_config(months, settings):
             "housing": {"any_of": [carers, owners]},
             "market": {"all_of": long_list},
             "stall": fact("trader"),
+            "taxi": fact("driver"),
         },
     }
     with open("config.json", "w") as file:
@@ -54,7 +55,7 @@ def write_config(months, settings):
 
 
 async def serve(reader, writer):
-    """Says yes after 50 ms, but for one registry. Most of that goes on each lookup's own handshake,
+    """Says yes after 50 ms, but for two registries. Most of that goes on each lookup's own handshake,
     which is when a run that has stopped reading is timed out soonest."""
     with contextlib.suppress(asyncio.IncompleteReadError, OSError), contextlib.closing(writer):
         writer.transport.pause_reading()
@@ -62,6 +63,9 @@ async def serve(reader, writer):
         await writer.start_tls(TLS)
         head = (await reader.readuntil(b"\r\n\r\n")).decode().lower()
         await reader.readexactly(int(head.split("content-length:")[1].split()[0]))
+        if "/hung/" in head:
+            return await reader.read()
+
         is_closed = "/closed/" in head
         await asyncio.sleep(0.13 if is_closed else 0.01)  # It fails while other lookups are under way.
         status = "503 Closed\r\nretry-after: 86400" if is_closed else "200 OK"
@@ -100,6 +104,7 @@ async def check_parking_beside(others, months, **settings):
 
     outcomes = sorted((int(it["id"]), it["outcome"]) for it in map(json.loads, output.splitlines()))
     assert outcomes == list(enumerate(["needs_documents"] * len(others) + ["met"] * len(PARKING)))
+    return summary.decode().splitlines()
 
 
 async def main():
@@ -116,6 +121,11 @@ async def main():
         [TRADER] * 200_000,  # Giving up, and many decisions.
     ]:
         await check_parking_beside(others, months=15, timeout_ms=1500)
+
+    # A registry that really hangs is still given up on, after two rounds of timeouts.
+    drivers = [{"permit": "taxi", "consents": ["hung"]}] * 20
+    summary = await check_parking_beside([CARER] * 8 + drivers, months=15, timeout_ms=1500, give_up_after_ms=1000)
+    assert any(line.startswith("hung: ") and line.endswith("given up on") for line in summary), summary
 
 
 TLS = make_certificate()
