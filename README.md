@@ -100,7 +100,7 @@ A run has a *scheduler* that decides what may be asked, *workers* that make the 
 **Nobody is sent for a document that they lack while others would do.**
 - A decision only asks for a lacked title if the condition couldn't be met without it, even with the rest of the request and every title that isn't lacked.
 - No alternative has a lacked title, and each could still change the answer if every unanswered fact with a lacked title were a no. That none is missing is only tested.
-- Whatever is lacked, an application starts with the same answers and questions. After the same replies, it has the same questions allowed, and is finished at the same point. That a whole run makes the same lookups, in the same order for each application, is only tested.
+- Whatever is lacked, an application starts with the same answers and questions. After the same replies and searches, it has the same questions allowed, and is finished at the same point. That a whole run makes the same lookups, in the same order for each application, is only tested.
 
 **An application is carried on from its own answers.**
 - It starts with the last good line for each fact, a yes for each other fact that its documents show, and nothing else. No question is allowed about any of those facts. Reading the lines from the file is only tested, and so is that their age is judged by the time of the run.
@@ -138,14 +138,14 @@ The proofs are about each step of the scheduler, and about each worker and the p
 
 ## What's only tested
 
-These are tested against fake registries, a model that tries every combination of facts, simulated faults, slow connections, 11,000 applications over real sockets, and a record of a million lines. The tests include people with several applications, and each of a registry's settings.
+These are tested against fake registries, a model that tries every combination of facts, simulated faults, slow connections, slow conditions beside a registry on HTTPS, 11,000 applications over real sockets, and a record of a million lines. The tests include people with several applications, and each of a registry's settings.
 - Reading the config and the batch, the settings' defaults, and each registry's address.
 - That a working registry's answer is accepted, and which statuses are retried.
 - Which facts a decision has to list in `alternatives`, its registries and reasons, that each title is beside its own fact, and the names in its JSON. That no listed fact is spare or repeated, whether it was answered or needs a document.
 - Which spare title is dropped, that none is added, and that a decision with no spare title is left alone.
 - That the choice among the titles that aren't lacked is the usual one, which lacked titles stay when some have to, and that one that's also brought changes nothing.
 - That a question is still useful when it reaches its registry, that a useful one is only withdrawn during a search, and that the registries see their limits kept.
-- Rates, timeouts, pauses, how long an outage lasts before its registry is given up on, and that a lookup which started during it has to fail first. That a few stuck records or a short outage cost nobody else their lookup.
+- Rates, timeouts, pauses, how long an outage lasts before its registry is given up on, and that a lookup which started during it has to fail first. That a few stuck records, a short outage or slow applications cost nobody else their lookup. slow/busy_run.sh tries that last at full size, and the gate doesn't run it.
 - The record's file: its lines and their times, its permissions, its lock, unfinished lines and mistakes, and the exit codes. That a printed decision's answers survive a kill, a power cut or a failing disk, and aren't asked for again.
 - That a whole run ends, with one decision for each application.
 
@@ -155,4 +155,6 @@ The batch is held in memory. 110,000 applications with nine facts each took 640,
 
 Finding out whether a repeated fact can still matter is a search, which can take exponential time. It runs when a permit is loaded, when an application starts with answers, after each answer, and for each decision that has an answer or a lacked title to allow for. Once the lookups have begun, a long one goes to another thread. Decisions are printed in the order that they were settled, so a slow one holds up those behind it.
 
-**An ordinary condition can be slow,** and still load at once. Under "a carer who lived or worked here in 9 of 19 months, or an owner who lived here in 9", each search for a carer takes 4 to 13 s, by the machine, and that doubles with each month. A rule that several branches share is quick: an application took 4 ms with "3 of these 12" in two branches, 46 ms with 10 of 20, and 2.5 s with 30 of 60. One search took tens of milliseconds for random conditions with 64 uses of 30 facts, but over half a minute for some with 256 uses of 60.
+**An ordinary condition can be slow,** and still load at once. Under "a carer who lived or worked here in 9 of 19 months, or an owner who lived here in 9", one carer's application has taken from 4 to 13 s, and that doubles with each month.
+
+A rule that several branches share exactly is quicker, and 10,000 applications with no answers took 0.4 s with 9 of 19 in two branches. With answers, an application took 4 ms with "3 of these 12" in two branches, 46 ms with 10 of 20, and 2.5 s with 30 of 60. One search took tens of milliseconds for random conditions with 64 uses of 30 facts, but over half a minute for some with 256 uses of 60.
