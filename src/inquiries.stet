@@ -264,12 +264,10 @@ pub fn Inquiry.narrow(edit self, found: Found) {
     return
   }
 
-  prove identical(found.search.permit.condition, @permit.condition)
   prove every name: Text {
     found.deciding.has(name) == can_matter(@permit.condition, @answers, name)
   } by {
     mattered_earlier(@permit.condition, @answers, found.search.answers, name)
-    mattered_earlier(@permit.condition, found.search.answers, @answers, name)
   }
 
   @pending.retain(fact => found.deciding.has(fact.name))

@@ -108,8 +108,8 @@ fn clearly_deciding(
       .filled_by(names.size, at => at)
       .sorted_by(at => (not found.has(names[at]), -(at - target).abs()))
     for at in order {
+      // The applicant could still qualify, so if they can't after this no, it's the cause.
       invariant holds_with(condition, supposed, true)
-      invariant every answered, answer in answers { supposed.get(answered) == answer }
 
       name = names[at]
       spec before = supposed

@@ -44,6 +44,4 @@ proof fn ruling_out_matters(
   prove holds_with(condition, with_yes, true) by {
     truth_is_between_guesses(condition, with_yes, truth.with_key(name))
   }
-
-  prove agrees(answers, truth) and hinges_on(condition, truth, name)
 }
