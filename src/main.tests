@@ -994,6 +994,73 @@ test "with no answers, a rule that two branches share is asked for once" {
   })
 }
 
+// ## The line that a mistake is blamed on
+
+const bo_parks = `{"id":"A0","applicant":"bo","permit":"parking","consents":[]}`
+
+// Returns ann's application, with these fields after its permit.
+fn ann_parks_with(fields: Str) -> Text {
+  `{"id":"A1","applicant":"ann","permit":"parking",` + "{fields}\}"
+}
+
+test "a field that an application doesn't have is blamed on its own line, once" {
+  with_tool(() => {
+    write_file("config.json", grant_config)
+    expect gather("{bo_parks}\n\n{ann_parks_with(`"consent":["property"]`)}\n")
+      == refusal("line 3: consent isn't allowed here. Did you mean consents?")
+    expect gather("{ann_parks_with(`"consents":[],"lack":["Site plan"]`)}\n{bo_parks}\n")
+      == refusal("line 1: lack isn't allowed here. Did you mean lacks?")
+
+    write_file("batch", "{bo_parks}\n{ann_parks_with(`"consents":[],"note":"rang twice"`)}\n")
+    expect run_command("-c config.json batch")
+      == refusal("line 2: the name at column 63 isn't allowed here")
+  })
+}
+
+test "of two mistakes in a batch, the first is reported" {
+  with_tool(() => {
+    write_file("config.json", grant_config)
+    var lines = List.filled_by(10, i => bo_parks.replace("A0", "B{i}"))
+    lines.push(ann_parks_with(`"consents":[],"bought":["Site plan"]`))
+    lines.push(ann_parks_with(`"consents":[],"note":"rang twice"`))
+    expect gather(lines.join("\r\n") + "\r\n")
+      == refusal("line 11: bought isn't allowed here. Did you mean brought?")
+  })
+}
+
+test "a name that reads like a line's number is quoted as it is" {
+  with_tool(() => {
+    write_file("config.json", grant_config)
+    odd_permit = ann_parks_with(`"consents":[]`).replace("parking", "line 1: ")
+    expect gather("{bo_parks}\n{odd_permit}\n") == refusal(`line 2: there's no permit "line 1: "`)
+  })
+}
+
+test "a field that a record's line doesn't have is blamed on its own line, once" {
+  with_tool(() => {
+    write_file("config.json", grant_config)
+    line = recorded("A0 bo -has_no_driveway property")
+    write_file("record", line + line.replace("holds", "hold"))
+    expect carry_on("{bo_parks}\n")
+      == refusal(`"record": line 2: hold isn't allowed here. Did you mean holds?`)
+  })
+}
+
+test "once its field is spelled right, a batch with a blank line is settled" {
+  with_tool(() => {
+    write_file("config.json", grant_config)
+    run = gather("{bo_parks}\n\n{ann_parks_with(`"consents":["property"]`)}\n")
+    decision = `{"id":"ID","outcome":"needs_documents","facts":[],"documents":[`
+      + `{"document":"Site plan","fact":"has_no_driveway","registry":"property","reason":"WHY"}`
+      + `],"alternatives":[]}`
+    expect run.exit_code == 0
+    expect run.stdout.lines() == [
+      decision.replace("ID", "A0").replace("WHY", "no_consent"),
+      decision.replace("ID", "A1").replace("WHY", "no_answer"),
+    ]
+  })
+}
+
 // ## Adding to a record
 
 fn entries_recorded() -> List<Entry> {
