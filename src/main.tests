@@ -10,6 +10,7 @@ import server/scenarios {
 import ./applications { Application }
 import ./conditions { Answers, Condition }
 import ./endings
+import ./mistakes
 import ./model { registry_names }
 import ./records { Entry }
 import ./reports { Report }
@@ -1058,6 +1059,44 @@ test "once its field is spelled right, a batch with a blank line is settled" {
       decision.replace("ID", "A0").replace("WHY", "no_consent"),
       decision.replace("ID", "A1").replace("WHY", "no_answer"),
     ]
+  })
+}
+
+// Expects a refusal that begins with this place, and names no other line unless it's quoting.
+fn expect_blamed(run: CommandResult, place: Str) {
+  expect run.exit_code == 2 and run.stdout == "" and Peers.calls.is_empty()
+  expect run.stderr.starts_with("gather: {place}: ")
+  expect run.stderr.replace(json.quote(mistakes.odd_name), "").count("line") == 1
+}
+
+test "whatever is wrong with a batch, the first line that has it is named, and no other" (
+  seed: u64,
+) {
+  with_tool(() => {
+    var rng = random.new(seed)
+    for _ in 0..10 {
+      batch = mistakes.random_file(:batch, edit rng)
+      write_file("batch", batch.contents)
+      expect_blamed(
+        run_command("-c config.json --record record batch"),
+        "line {batch.first_mistake}",
+      )
+      expect read_file("record") is none
+    }
+  })
+}
+
+test "whatever is wrong with a record, the first line that has it is named, and no other" (
+  seed: u64,
+) {
+  with_tool(() => {
+    var rng = random.new(seed)
+    for _ in 0..10 {
+      record = mistakes.random_file(:record, edit rng)
+      write_file("record", record.contents)
+      expect_blamed(carry_on(application("a")), "\"record\": line {record.first_mistake}")
+      expect read_file_bytes("record") == record.contents
+    }
   })
 }
 
