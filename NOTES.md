@@ -20,9 +20,11 @@ None.
 14. What I lack makes no difference to what the registries are asked about me.
 15. No run removes anything from the record, except an unfinished line that a run could have written.
 16. Other applications being slow to work out never makes my working registry count as failing.
+17. When a line of my batch or my record is refused, the message sends me to that line and no other.
 
 ## Other rules
 - A mistake anywhere in the batch stops the run before any lookup. That includes a repeated id, an unknown field or permit, consent for an unknown registry, and a brought or lacked title that's repeated or that no fact in the config has. Blank lines are skipped.
+- Only the first mistake in a batch or a record is reported, with its line's number, once. Lines end at LF and are counted from 1, including blank ones. What the message quotes from the input is left as it is, even if it reads like a line's number.
 - An empty `all_of` or `any_of` is refused, and so is an `at_least` of less than one or of more than its parts, since each would pass or fail everyone.
 - A registry gets one question at a time about each application, in the condition's order.
 - Failures are counted by question, so an application's next question starts from none. A registry *works* when it gives any reply that isn't a failure, even a 404, and even to a lookup that was sent before the failure. A withdrawn question neither begins an outage nor ends one.

@@ -140,6 +140,7 @@ The proofs are about each step of the scheduler, and about each worker and the p
 
 These are tested against fake registries, a model that tries every combination of facts, simulated faults, slow connections, slow conditions beside a registry on HTTPS, 11,000 applications over real sockets, and a record of a million lines. The tests include people with several applications, and each of a registry's settings.
 - Reading the config and the batch, the settings' defaults, and each registry's address.
+- That the message for a mistake in the batch or the record names the first line that has one, and no other.
 - That a working registry's answer is accepted, and which statuses are retried.
 - Which facts a decision has to list in `alternatives`, its registries and reasons, that each title is beside its own fact, and the names in its JSON. That no listed fact is spare or repeated, whether it was answered or needs a document.
 - Which spare title is dropped, that none is added, and that a decision with no spare title is left alone.

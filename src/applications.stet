@@ -1,5 +1,6 @@
 // The applications in a batch, which has one line of JSON for each.
 import json { Json }
+import ./json_lines { BadLine, decode_line }
 
 pub type Name = Text where not it.is_blank(), "can't be blank"
 
@@ -11,8 +12,6 @@ pub data Application is Json {
   brought: Set<Text> = Set(),  // A clerk has accepted the documents with these titles.
   lacks: Set<Text> = Set(),    // The applicant has said that they can't supply these.
 }
-
-pub data BadLine { number: Int, problem: Text }
 
 // Fails at the first line that's malformed, repeats an id, or names something that isn't offered.
 pub fn parse(
@@ -35,10 +34,7 @@ pub fn parse(
     number += 1
     if line.trim().is_empty() { continue }
 
-    application = json.decode_strict<Application>(line) catch e {
-      fail BadLine { number, problem: "{e}" }
-    }
-
+    application = decode_line<Application>(line, number)
     if not ids.add(application.id) {
       fail BadLine { number, problem: "the id {json.quote(application.id)} is used twice" }
     }

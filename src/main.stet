@@ -7,10 +7,11 @@ import io
 import json
 import settings
 import system
-import ./applications { Application, BadLine }
+import ./applications { Application }
 import ./batches
 import ./config { Config, ConfigFile }
 import ./inquiries { Inquiry }
+import ./json_lines { BadLine }
 import ./recorders { NotRecorded, Record, Recorder }
 import ./records { EntriesById, good_answers }
 import ./workers

@@ -1,7 +1,6 @@
 // The file that keeps the registries' answers from one run to the next.
 import io
-import json
-import ./applications { BadLine }
+import ./json_lines { decode_line }
 import ./records { EntriesById, Entry, is_unfinished_line }
 
 // A record that's this run's alone, and has been read but not changed.
@@ -29,12 +28,7 @@ pub fn open(path: Path, ids: Set<Text>) -> Record {
     from += line.size + 1
     if ending is :torn(_) or line.trim().is_empty() { continue }
 
-    entry = json.decode_strict<Entry>(line) catch e {
-      // The decoder only sees one line, and some of its messages begin with its own number for
-      // that.
-      fail BadLine { number, problem: "{e}".trim_prefix("line 1: ") }
-    }
-
+    entry = decode_line<Entry>(line, number)
     if ids.has(entry.id) { entries.get_or_insert(entry.id, []).push(entry) }
   }
 
