@@ -58,6 +58,8 @@ It's *given up on* when an outage has lasted longer than `give_up_after_ms`, but
 
 ## The record
 
+Without `--record`, nothing is saved. After an interrupted run, the printed decisions stand, and the rest have to be run again.
+
 `--record FILE` keeps the registries' answers. Each yes or no that an undecided application gets is added as a line, and reaches the disk before its decision is printed.
 
     {"id":"A3","applicant":"cai","fact":"has_no_driveway","registry":"property","holds":true,"at":"2027-01-07T13:59:30Z"}
@@ -76,6 +78,8 @@ Blank lines are skipped. A last line without its newline is removed only if it's
 - Enough stuck records in a row, or stuck records with nobody else waiting, look like an outage, and can have a working registry given up on. With one place and the default settings, that takes six timeouts with no reply between them. That could be six stuck records in a row, a retry of an earlier one and then five, or two that use all their attempts while nobody else waits. A larger `give_up_after_ms` allows more, and a larger `timeout_ms` fewer, down to two.
 - Set `timeout_ms` above the registry's slowest reply. A lookup that times out gives up its place, so a registry that carries on working on it can be left with more than `max_concurrent`.
 - A few short steps still pause the lookups, so leave `timeout_ms` some room. The longest that was measured was 0.1 s, to hand 500,000 settled applications to the printer. A disk that's slow to take a line of the record pauses them too.
+- A new record that's reached through a link to another folder never has its own folder synced, so a power cut could lose it.
+- Over HTTPS, a reply that gives no length and just drops the connection is a failure.
 - Keep the sum of the `max_concurrent` settings under the limit on open files. A lookup that finds no socket uses an attempt, so people can be asked for documents that a registry would have spared them.
 - A lookup that has been sent isn't broken off when it becomes pointless, until the batch ends. It keeps its place, and holds up that application's next question to the same registry, but not a decision that's settled.
 - A fact that bears on the condition is asked for even if documents will be needed anyway, since it can change which documents would do.
