@@ -10,6 +10,8 @@ import server/scenarios {
 import ./applications { Application }
 import ./conditions { Answers, Condition }
 import ./endings
+import ./fixtures/configs { TestConfig }
+import ./fixtures/fake_registries { Registries, facts_asked, facts_asked_about, latency, yes_after }
 import ./mistakes
 import ./model { registry_names }
 import ./records { Entry }
@@ -17,40 +19,12 @@ import ./reports { Report }
 import ./slow_network { Delays, Dialing, SlowNetwork }
 
 with scenarios
-
-// ## The fake registries
-
-const latency = 200ms
-
-data Call { registry: Text, applicant: Text, fact: Text, at: Moment }
-
-// An applicant's name says what's true of them, so "ace" has the facts a, c and e.
-// The first calls get the responses in `first_responses`, in place of an answer.
-shared type Registries {
-  calls: List<Call> = [],
-  first_responses: List<FakeResponse> = [],
-  outage: Duration = 0s,     // Each call gets a 503 for this long, from the first.
-  stuck: Set<Text> = Set(),  // Lookups of these applicants hang.
-}
-
-Registries is Peers {
-  fn respond(edit self, request: PeerRequest) -> FakeResponse {
-    expect request.route == ["POST", "lookups"]
-    applicant = request.text_at("applicant")
-    fact = request.text_at("fact")
-    expect request.peer == model.fact_of(fact).registry
-
-    @calls.push(Call { registry: request.peer, applicant, fact, at: request.at })
-    if @first_responses.get(@calls.size - 1) is some(response) { return response }
-    if request.at - @calls[0].at < @outage { return FakeResponse { status: 503 } }
-    if @stuck.has(applicant) { return yes_after(1h) }
-    FakeResponse { body: "\{\"holds\": {applicant.contains(fact)}\}", delay_ms: latency.ms() }
-  }
-}
-
 with Peers = Registries {}
 
-fn facts_asked() -> Text { Peers.calls.map(call => call.fact).join(" ") }
+// Runs a scene on a machine that has the tool, and this config as config.json.
+pub fn play(config: TestConfig, scene: fn()) {
+  scenarios.run(main, autostart: false, files: [("config.json", config.text().bytes)], scene)
+}
 
 // ## Running the tool
 
@@ -128,20 +102,6 @@ fn in_short(report: Report) -> Text {
 
 // ## Tests
 
-test "the less sensitive registry is asked first, and the other only if it's needed" {
-  with_tool(() => {
-    expect decision_for(application("ace")) == "met a e" and facts_asked() == "a e"
-    expect decision_for(application("e")) == "unmet -a -c" and facts_asked() == "a e a c"
-  })
-}
-
-test "a registry without consent isn't asked" {
-  with_tool(() => {
-    expect decision_for(application("ace", ["residence"])) == "needs_documents c e?"
-    expect facts_asked() == "c"
-  })
-}
-
 test "a reply that isn't a yes or a no never counts as a no" {
   with_tool(() => {
     set_peer_behavior(
@@ -201,10 +161,6 @@ test "a question is asked three times at most, and once if it's refused" {
 fn configure(registry: Str, extra_settings: Str) {
   opening = "\"{registry}\": \{"
   write_file("config.json", config_text().replace(opening, "{opening}{extra_settings}, "))
-}
-
-fn yes_after(delay: Duration) -> FakeResponse {
-  FakeResponse { body: `{"holds": true}`, delay_ms: delay.ms() }
 }
 
 test "a lookup may take as long as timeout_ms, and no longer" {
@@ -274,13 +230,6 @@ test "the largest settings and the longest Retry-After are handled" {
     Peers.first_responses = [FakeResponse { status: 503, headers: [("retry-after", "{wait}")] }]
     expect decision_for(application("ace"))
       == if setting == "give_up_after_ms" { "met a e" } else { "met c e" }
-  })
-}
-
-test "the order of asking comes from sensitivity, and not from the order of the config" {
-  with_tool(() => {
-    write_file("config.json", config_text().replace(`"sensitivity": 0`, `"sensitivity": 9`))
-    expect decision_for(application("ae")) == "met e a" and facts_asked() == "c e a"
   })
 }
 
@@ -1717,10 +1666,6 @@ fn reports_on(forms: [Application]) -> List<Report> {
   reports = reports_for(forms.map(line_of).join(""))
   expect reports.size == forms.size
   forms.map(form => reports.first_where(it => it.id == form.id) else panic("no report"))
-}
-
-fn facts_asked_about(applicant: Str) -> List<Text> {
-  Peers.calls.filter(call => call.applicant == applicant).map(call => call.fact).sorted()
 }
 
 test "one person's applications share neither consent nor answers" {
