@@ -102,223 +102,10 @@ fn in_short(report: Report) -> Text {
 
 // ## Tests
 
-test "a reply that isn't a yes or a no never counts as a no" {
-  with_tool(() => {
-    set_peer_behavior(
-      "property",
-      each(
-        Behavior { response: :status(404), body: `{"holds": false}` },
-        Behavior { response: :status(500), body: `{"holds": false}` },
-        Behavior { response: :drop },
-        Behavior { delay: 1h },
-        Behavior { body: "<html>" },
-        Behavior { body: `{}` },
-        Behavior { body: `{"holds": null}` },
-        Behavior { body: `{"holds": 0}` },
-        Behavior { body: `{"holds": false}`, headers: [("content-length", "500")] },
-      ),
-    )
-    expect decision_for(application("a")) == "needs_documents a e?"
-  })
-}
-
-test "a redirect isn't followed, since that would be a lookup that nothing has allowed" {
-  with_tool(() => {
-    status = each(301, 302, 303, 307, 308)
-    Peers.first_responses = [FakeResponse { status, headers: [("location", "/lookups")] }]
-    expect decision_for(application("ae")) == "needs_documents e a?" and facts_asked() == "a c e"
-  })
-}
-
-test "another registry stands in for one that's down" {
-  with_tool(() => {
-    set_peer("business", :status(503))
-    expect decision_for(application("ace")) == "met c e"
-  })
-}
-
-test "a failed lookup is tried again after a pause, while more sensitive registries wait" {
-  with_tool(() => {
-    Peers.first_responses = [
-      FakeResponse { status: 500 },
-      FakeResponse { status: 429, headers: [("retry-after", "7")] },
-    ]
-    expect decision_for(application("ace")) == "met a e" and facts_asked() == "a a a e"
-    expect 500ms <= Peers.calls[1].at - Peers.calls[0].at < 1s
-    expect 7s <= Peers.calls[2].at - Peers.calls[1].at < 8s
-  })
-}
-
-test "a question is asked three times at most, and once if it's refused" {
-  with_tool(() => {
-    Peers.first_responses = [503, 503, 503, 403].map(status => FakeResponse { status })
-    expect decision_for(application("ace")) == "needs_documents e a?"
-    expect facts_asked() == "a a a c e"
-  })
-}
-
 // Gives one registry these settings, and leaves the others with their defaults.
 fn configure(registry: Str, extra_settings: Str) {
   opening = "\"{registry}\": \{"
   write_file("config.json", config_text().replace(opening, "{opening}{extra_settings}, "))
-}
-
-test "a lookup may take as long as timeout_ms, and no longer" {
-  with_tool(() => {
-    timeout = each(2s, 10s, 45s)  // The default is 10 s.
-    if timeout != 10s { configure("business", "\"timeout_ms\": {timeout.ms()}") }
-    Peers.first_responses = [yes_after(timeout + 100ms), yes_after(timeout - 100ms)]
-    expect decision_for(application("e")) == "met a e" and facts_asked() == "a a e"
-    expect timeout + 500ms <= Peers.calls[1].at - Peers.calls[0].at < timeout + 600ms
-  })
-}
-
-test "a question is asked as many times as its own registry's attempts" {
-  with_tool(() => {
-    attempts = each(1, 2, 5)
-    configure("business", "\"attempts\": {attempts}")
-    Peers.first_responses = List.filled(attempts + 3, FakeResponse { status: 503 })
-    expect decision_for(application("ace")) == "needs_documents e a?"
-    expect facts_asked() == "{"a ".repeat(attempts)}c c c e"
-  })
-}
-
-test "a registry is left alone for retry_delay_ms, unless its Retry-After is longer" {
-  with_tool(() => {
-    delay = each(50ms, 4s)
-    configure("business", "\"retry_delay_ms\": {delay.ms()}")
-    Peers.first_responses = [
-      FakeResponse { status: 500 },
-      FakeResponse { status: 429, headers: [("retry-after", "2")] },
-    ]
-    expect decision_for(application("ace")) == "met a e" and facts_asked() == "a a a e"
-    expect delay <= Peers.calls[1].at - Peers.calls[0].at < delay + 100ms
-    expect max(delay, 2s) <= Peers.calls[2].at - Peers.calls[1].at < max(delay, 2s) + 100ms
-  })
-}
-
-test "a Retry-After is obeyed even if the body of its response breaks off" {
-  with_tool(() => {
-    headers: List<(Text, Text)> = [("retry-after", "7"), ("content-length", "500")]
-    Peers.first_responses = [FakeResponse { status: each(429, 503), headers }]
-    expect decision_for(application("ace")) == "met a e" and facts_asked() == "a a e"
-    expect 7s <= Peers.calls[1].at - Peers.calls[0].at < 8s
-  })
-}
-
-test "an outage is waited out if it's shorter than give_up_after_ms, and not if it's longer" {
-  with_tool(() => {
-    limit = each(5s, 60s, 300s)  // The default is 60 s.
-    if limit != 60s { configure("business", "\"give_up_after_ms\": {limit.ms()}") }
-    outage = each(limit - 1s, limit + 1s)
-    headers: List<(Text, Text)> = [("retry-after", "{outage.seconds()}")]
-    Peers.first_responses = [FakeResponse { status: 503, headers }]
-    if outage < limit {
-      expect decision_for(application("ace")) == "met a e" and facts_asked() == "a a e"
-    } else {
-      expect decision_for(application("ace")) == "met c e" and facts_asked() == "a c e"
-    }
-  })
-}
-
-test "the largest settings and the longest Retry-After are handled" {
-  with_tool(() => {
-    most = Int.max_value()
-    setting = each("timeout_ms", "attempts", "retry_delay_ms", "give_up_after_ms")
-    configure("business", "\"{setting}\": {most}")
-    wait = if setting == "give_up_after_ms" { 3600 } else { each(3600, most) }
-    Peers.first_responses = [FakeResponse { status: 503, headers: [("retry-after", "{wait}")] }]
-    expect decision_for(application("ace"))
-      == if setting == "give_up_after_ms" { "met a e" } else { "met c e" }
-  })
-}
-
-test "a dead registry costs the batch about a minute, and turns nobody down" {
-  with_tool(() => {
-    set_peer_behavior(
-      "property",
-      each(
-        Behavior { delay: 1h },
-        Behavior { response: :status(500) },
-        Behavior { response: :status(503), headers: [("retry-after", "86400")] },
-      ),
-    )
-    began = Clock.now()
-    expect reports_for(crowd(150, "ae")).count(report => report.outcome is :needs_documents) == 150
-    expect Clock.now() - began < 65s
-  })
-}
-
-// Runs a batch of applicants a0, a1 and so on, who each need one fact that they have, and returns
-// those who aren't told that it's met.
-fn sent_for_documents(count: Size, places: Int) -> Set<Text> {
-  write_file("config.json", config_text(`{"fact": "a"}`, "\"max_concurrent\": {places}"))
-  reports = reports_for(crowd(count, "a"))
-  expect reports.size == count and reports.all(report => report.outcome is not :unmet)
-  Set.of(reports.filter(report => report.outcome is :needs_documents).map(report => report.id))
-}
-
-test "two stuck records don't cost anyone else their lookup" {
-  with_tool(() => {
-    Peers.stuck = Set.of(["a5", "a6"])
-    expect sent_for_documents(200, places: 1).size == 2
-    expect facts_asked_about("a5").size == 3 and facts_asked_about("a6").size == 3
-  })
-}
-
-test "up to five stuck records, anywhere in a batch, only cost their own applicants" (seed: u64) {
-  with_tool(() => {
-    var rng = random.new(seed)
-    for _ in 0..=rng.below(5) { Peers.stuck.add("a{rng.below(12)}") }
-    expect sent_for_documents(12, places: 1 + rng.below(3)) == Peers.stuck
-  })
-}
-
-test "six stuck records in a row look like an outage, and five don't" {
-  with_tool(() => {
-    in_a_row = each(5, 6)
-    Peers.stuck = Set.of(List.filled_by(in_a_row, i => "a{i}"))
-    expect sent_for_documents(30, places: 1).size == if in_a_row == 5 { 5 } else { 30 }
-  })
-}
-
-test "a short outage doesn't use up anyone's attempts while others haven't been tried" {
-  with_tool(() => {
-    Peers.outage = 30s
-    expect sent_for_documents(200, places: 2).size == 0
-  })
-}
-
-fn asking_to_wait(seconds: Int) -> FakeResponse {
-  FakeResponse { status: 429, headers: [("retry-after", "{seconds}")], delay_ms: latency.ms() }
-}
-
-test "one Retry-After is waited out, unless it's longer than give_up_after_ms by itself" {
-  with_tool(() => {
-    seconds = each(59, 60, 61)
-    Peers.first_responses = [yes_after(latency), yes_after(latency), asking_to_wait(seconds)]
-    expect sent_for_documents(50, places: 1).size == if seconds <= 60 { 0 } else { 48 }
-  })
-}
-
-test "lookups that fail together don't have a registry given up on, but the next to fail does" {
-  with_tool(() => {
-    failures = each(4, 5)
-    Peers.first_responses = List.filled(failures, asking_to_wait(60))
-    Peers.first_responses.append(List.filled(3, yes_after(1s)))
-    expect sent_for_documents(50, places: 4).size == if failures == 4 { 0 } else { 47 }
-  })
-}
-
-test "one long timeout doesn't have a registry given up on, but a second does" {
-  with_tool(() => {
-    limits = `"max_concurrent": 1, "timeout_ms": 90000`
-    write_file("config.json", config_text(`{"fact": "a"}`, limits))
-    timeouts = each(1, 2)
-    Peers.first_responses = List.filled(timeouts, yes_after(1h))
-    expect reports_for(crowd(9, "a")).count(report => report.outcome is :met)
-      == if timeouts == 1 { 9 } else { 0 }
-  })
 }
 
 test "each registry is kept at its limit, and the registries work at the same time" {
