@@ -19,11 +19,21 @@ import ./reports { Report }
 import ./slow_network { Delays, Dialing, SlowNetwork }
 
 with scenarios
-with Peers = Registries {}
+with Peers = Registries {}, Dialing = Delays {}
 
 // Runs a scene on a machine that has the tool, and this config as config.json.
 pub fn play(config: TestConfig, scene: fn()) {
   scenarios.run(main, autostart: false, files: [("config.json", config.text().bytes)], scene)
+}
+
+// The same, where each connection takes as long to open as `Dialing.delays` says.
+pub fn play_with_slow_connections(config: TestConfig, scene: fn()) {
+  scenarios.run(
+    () => with Net = SlowNetwork {} { main() },
+    autostart: false,
+    files: [("config.json", config.text().bytes)],
+    scene,
+  )
 }
 
 // ## Running the tool
@@ -108,52 +118,6 @@ fn configure(registry: Str, extra_settings: Str) {
   write_file("config.json", config_text().replace(opening, "{opening}{extra_settings}, "))
 }
 
-test "each registry is kept at its limit, and the registries work at the same time" {
-  with_tool(() => {
-    began = Clock.now()
-    expect reports_for(crowd(30, "ae")).count(report => report.outcome is :met) == 30
-    expect Clock.now() - began < latency * 15  // One registry after the other would take 20.
-    expect most_within(latency, "business") == 3 and most_within(latency, "property") == 3
-  })
-}
-
-test "a registry's rate is kept to, counting the retries" {
-  with_tool(() => {
-    write_file("config.json", config_text(limits: `"max_concurrent": 20, "max_per_second": 4`))
-    Peers.first_responses = List.filled(2, FakeResponse { status: 500 })
-    began = Clock.now()
-    expect reports_for(crowd(18, "ae")).count(report => report.outcome is :met) == 18
-    expect most_within(1s, "business") == 4 and most_within(1s, "property") == 4
-    expect Clock.now() - began < 7s
-  })
-}
-
-// Returns the most calls that the registry got in any period of this length.
-fn most_within(period: Duration, registry: Str) -> Int {
-  times = Peers.calls.filter(call => call.registry == registry).map(call => call.at)
-  times.map(from => times.count(time => from <= time < from + period)).max() else 0
-}
-
-test "the operator is told how each registry did" {
-  with_tool(() => {
-    Peers.first_responses = [FakeResponse { status: 404 }]
-    set_peer_behavior("property", Behavior {
-      response: :status(503),
-      headers: [("retry-after", "999")],
-    })
-
-    expect gather(application("ce")).stderr.lines() == [
-      "business: 1 lookup, 1 unanswered (the last: status 404)",
-      "residence: 1 lookup",
-      "property: 1 lookup, 1 unanswered (the last: status 503), and then it was given up on",
-    ]
-  })
-}
-
-test "an empty batch prints nothing" {
-  with_tool(() => { expect reports_for("").is_empty() })
-}
-
 fn refusal(message: Str) -> CommandResult {
   CommandResult { exit_code: 2, stderr: "gather: {message}\n" }
 }
@@ -198,18 +162,6 @@ test "a mistake in the config is named" {
 
     misspelled = run_with_config(`"max_concurrent"`, `"timeout": 5, "max_concurrent"`)
     expect misspelled.exit_code == 2 and misspelled.stderr.contains("timeout isn't allowed here")
-  })
-}
-
-test "when the reader goes away, the lookups stop" {
-  with_tool(() => {
-    write_file("batch", crowd(30, "ae"))
-    process = start_command("-c config.json batch")
-    process.close_output()
-    expect process.wait_for_exit(1m) == 3
-
-    // The first report takes two lookups, and it fails to print just as the third round is sent.
-    expect Peers.calls.all(call => call.at - Peers.calls[0].at < latency * 2 + 10ms)
   })
 }
 
@@ -1131,90 +1083,6 @@ test "a lacked title that the config doesn't have stops the run before any looku
   })
 }
 
-// ## Slow connections
-
-with Dialing = Delays {}
-
-fn with_slow_connections(scene: fn()) {
-  scenarios.run(() => with Net = SlowNetwork {} { main() }, autostart: false, scene)
-}
-
-test "lookups that are slow to connect don't arrive together with the next second's" {
-  with_slow_connections(() => {
-    Dialing.delays = List.filled(4, 900ms)
-    write_file("config.json", config_text(limits: `"max_concurrent": 20, "max_per_second": 4`))
-    expect reports_for(crowd(8, "ae")).count(report => report.outcome is :met) == 8
-    expect most_within(1s, "business") == 4
-  })
-}
-
-test "a question that's settled while its connection opens isn't sent" {
-  with_slow_connections(() => {
-    either = `{"any_of": [{"fact": "a"}, {"fact": "c"}]}`
-    write_file("config.json", config_text(either, `"max_concurrent": 1`, is_ranked: false))
-    Dialing.delays = [900ms]  // This is the business registry's.
-
-    run = gather(application("c") + application("a", ["business"]))
-    expect reports_in(run).map(in_short) == ["met c", "met a"]
-    expect facts_asked_about("c") == ["c"]
-    expect run.stderr.lines().first() == "business: 1 lookup"
-  })
-}
-
-// Some connections open at once, and the rest take up to three seconds.
-fn random_delays(edit rng: random.Rng) -> List<Duration> {
-  List.filled_by(12, _ => Duration.from_ms(rng.below(2) * rng.below(3000)))
-}
-
-test "however long connections take to open, each registry sees its limits kept" (seed: u64) {
-  with_slow_connections(() => {
-    var rng = random.new(seed)
-    (places, rate) = (1 + rng.below(6), 1 + rng.below(4))
-    limits = "\"max_concurrent\": {places}, \"max_per_second\": {rate}"
-    write_file("config.json", config_text(limits: limits))
-    Dialing.delays = random_delays(edit rng)
-    Peers.first_responses = List.filled(rng.below(3), FakeResponse { status: 500, delay_ms: 200 })
-
-    expect reports_for(crowd(8, "ae")).count(report => report.outcome is :met) == 8
-    for registry in registry_names {
-      expect most_within(1s, registry) <= rate and most_within(latency, registry) <= places
-    }
-  })
-}
-
-test "however long connections take to open, each question is useful when it arrives" (seed: u64) {
-  with_slow_connections(() => {
-    var rng = random.new(seed)
-    (condition, people) = set_up_batch(edit rng, is_ranked: false)
-    Dialing.delays = random_delays(edit rng)
-
-    for report in checked_reports(condition, people) {
-      calls = Peers.calls.filter(call => call.applicant == report.id)
-      for call in calls {
-        // An answer may cross with a question on the wire.
-        heard = calls.filter(earlier => earlier.at + latency + 10ms < call.at)
-        answers = Map.of(heard, earlier => (earlier.fact, report.id.contains(earlier.fact)))
-        expect model.can_change(condition, answers, call.fact)
-      }
-
-      // Holding a question back never costs anyone a document.
-      expect (report.documents + report.alternatives).all(it => it.reason is :no_consent)
-    }
-  })
-}
-
-test "slow answers don't lower a registry's rate" {
-  with_tool(() => {
-    write_file(
-      "config.json",
-      config_text(`{"fact": "a"}`, `"max_concurrent": 20, "max_per_second": 4`),
-    )
-    Peers.first_responses = List.filled(12, yes_after(5s))
-    expect reports_for(crowd(12, "a")).size == 12
-    expect most_within(1s, "business") == 4 and most_within(2300ms, "business") == 12
-  })
-}
-
 // ## Made-up batches
 
 data Person { name: Text, truth: Set<Text>, consents: List<Text> }
@@ -1256,42 +1124,6 @@ fn check_report(report: Report, condition: Condition, people: [Person]) {
   }
 }
 
-// Runs the batch, and returns each person's one report.
-fn checked_reports(condition: Condition, people: [Person]) -> List<Report> {
-  reports = reports_for(batch_text(people))
-  expect reports.size == people.size
-  for report in reports { check_report(report, condition, people) }
-  people.map(person => reports.first_where(it => it.id == person.name) else panic("no report"))
-}
-
-test "working registries are asked all that's useful, and nothing else" (seed: u64) {
-  with_tool(() => {
-    var rng = random.new(seed)
-    (condition, people) = set_up_batch(edit rng)
-    for index, report in checked_reports(condition, people) {
-      person = people[index]
-      var answers = Answers()
-      for call in Peers.calls.filter(call => call.applicant == person.name) {
-        expect model.can_change(condition, answers, call.fact)
-        answers[call.fact] = person.truth.has(call.fact)
-      }
-
-      missing = model.fact_names.filter(name => model.can_change(condition, answers, name))
-      expect not missing.any(name => person.consents.has(model.fact_of(name).registry))
-      expect Set.of((report.documents + report.alternatives).map(it => it.fact)) == Set.of(missing)
-    }
-  })
-}
-
-test "flaky registries never cause a wrong decision or a lookup without consent" (seed: u64) {
-  with_tool(() => {
-    var rng = random.new(seed)
-    (condition, people) = set_up_batch(edit rng)
-    for registry in registry_names { set_peer(registry, :flaky(40), optional: true) }
-    _ = checked_reports(condition, people)
-  })
-}
-
 // With equal sensitivities, the registries race to settle each application.
 fn set_up_race(limits: Str = `"max_concurrent": 2`) -> (Condition, List<Person>) {
   condition = Condition.at_least(2, model.facts("a c e"))
@@ -1303,38 +1135,6 @@ fn set_up_race(limits: Str = `"max_concurrent": 2`) -> (Condition, List<Person>)
   })
 
   (condition, people)
-}
-
-test "whatever the network and the order of tasks, each application gets one sound decision" {
-  with_tool(() => {
-    (condition, people) = set_up_race()
-
-    // A run that's killed or can't print isn't able to finish, so that's left to the next test.
-    simulate(except: [:crash, :power_loss, :error], () => {
-      _ = checked_reports(condition, people)
-    })
-  })
-}
-
-test "whatever the network and the order of tasks, lookups that wait for the rate get their turn" {
-  with_tool(() => {
-    (condition, people) = set_up_race(`"max_concurrent": 3, "max_per_second": 2`)
-    simulate(except: [:crash, :power_loss, :error], () => {
-      _ = checked_reports(condition, people)
-    })
-  })
-}
-
-test "a run that's cut short says so, has printed only sound decisions, and can be run again" {
-  with_tool(() => {
-    (condition, people) = set_up_race()
-    run = simulate(only: [:crash, :power_loss, :error], () => gather(batch_text(people)))
-    expect run.exit_code != 0 or reports_in(run).size == people.size
-    for report in reports_in(run) { check_report(report, condition, people) }
-
-    outcomes = checked_reports(condition, people).map(report => report.outcome)
-    expect outcomes == [:met, :met, :unmet, :unmet]
-  })
 }
 
 // ## Made-up batches that are carried on

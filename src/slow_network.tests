@@ -1,5 +1,6 @@
 // A network whose connections are slow to open, as they are to a registry that's distant or busy.
 import net { Net }
+import random
 import tasks
 
 // The first connections take as long to open as `delays` says, and any later ones take no time.
@@ -7,6 +8,11 @@ pub shared type Delays { pub delays: List<Duration> = [] }
 
 pub fn Delays.next(edit self) -> Duration {
   if @delays.is_empty() { 0s } else { @delays.remove(0) }
+}
+
+// Some connections open at once, and the rest take up to three seconds.
+pub fn random_delays(edit rng: random.Rng) -> List<Duration> {
+  List.filled_by(12, _ => Duration.from_ms(rng.below(2) * rng.below(3000)))
 }
 
 pub shared port Dialing = Delays { next }
