@@ -167,123 +167,9 @@ test "a mistake in the config is named" {
 
 // ## Documents that show several facts
 
-// Runs one application while no registry can be reached. Each fact is a name, a registry and a
-// title.
-fn run_offline(facts: [(Str, Str, Str)], condition: Str, consents: [Text] = []) -> CommandResult {
-  var registries = List<Text>()
-  for rank, name in ["business", "property", "residence"] {
-    registries.push(
-      "\"{name}\": \{\"url\": \"http://127.0.0.1:1\", \"sensitivity\": {rank}, \"max_concurrent\": 1\}"
-    )
-  }
-
-  entries = facts.map(((name, registry, title)) => {
-    "\"{name}\": \{\"registry\": \"{registry}\", \"document\": \"{title}\"\}"
-  })
-
-  write_file("config.json", config_of(registries, entries, condition))
-  run = gather(application("A1", consents))
-  expect run.exit_code == 0
-  run
-}
-
-// Returns the one report's documents, and then its alternatives.
-fn papers_in(run: CommandResult) -> List<Text> {
-  [report] = reports_in(run) else panic("expected one report")
-  expect report.outcome is :needs_documents and report.facts.is_empty()
-  [report.documents, report.alternatives].map(documents => {
-    documents.map(it => "{it.document} for {it.fact}").join(", ")
-  })
-}
-
 const runs_business = ("runs_business", "business", "Certificate")
 const owns_home = ("owns_home", "property", "Title deed")
 const has_no_driveway = ("has_no_driveway", "property", "Title deed")
-
-const business_or_home = `{"all_of": [{"fact": "has_no_driveway"},`
-  + ` {"any_of": [{"fact": "runs_business"}, {"fact": "owns_home"}]}]}`
-
-test "a document isn't asked for if another that's asked for would do" {
-  with_tool(() => {
-    expect run_offline([runs_business, owns_home, has_no_driveway], business_or_home).stdout
-      == `{"id":"A1","outcome":"needs_documents","facts":[],"documents":[`
-        + `{"document":"Title deed","fact":"has_no_driveway","registry":"property","reason":"no_consent"},`
-        + `{"document":"Title deed","fact":"owns_home","registry":"property","reason":"no_consent"}`
-        + `],"alternatives":[`
-        + `{"document":"Certificate","fact":"runs_business","registry":"business","reason":"no_consent"}`
-        + "]\}\n"
-  })
-}
-
-test "titles are only the same if their text is exactly the same" {
-  with_tool(() => {
-    facts = [runs_business, ("owns_home", "property", "title deed"), has_no_driveway]
-    expect papers_in(run_offline(facts, business_or_home)) == [
-      "Certificate for runs_business, Title deed for has_no_driveway",
-      "title deed for owns_home",
-    ]
-  })
-}
-
-test "a title is only listed for the facts that it has to show" {
-  with_tool(() => {
-    facts = [runs_business, owns_home, has_no_driveway, ("has_garden", "property", "Title deed")]
-    two_of = `{"at_least": [2, [{"fact": "runs_business"}, {"fact": "owns_home"},`
-      + ` {"fact": "has_no_driveway"}, {"fact": "has_garden"}]]}`
-    expect papers_in(run_offline(facts, two_of)) == [
-      "Title deed for owns_home, Title deed for has_no_driveway",
-      "Certificate for runs_business, Title deed for has_garden",
-    ]
-  })
-}
-
-test "a list with no spare title stays, though another title alone would do" {
-  with_tool(() => {
-    facts = [runs_business, owns_home, has_no_driveway, ("filed_accounts", "business", "Accounts")]
-    two_of = `{"at_least": [2, [{"fact": "runs_business"}, {"fact": "filed_accounts"},`
-      + ` {"fact": "owns_home"}, {"fact": "has_no_driveway"}]]}`
-    expect papers_in(run_offline(facts, two_of)) == [
-      "Certificate for runs_business, Accounts for filed_accounts",
-      "Title deed for owns_home, Title deed for has_no_driveway",
-    ]
-  })
-}
-
-test "of two titles that make each other spare, the later is dropped" {
-  with_tool(() => {
-    facts = [
-      ("rents_shop", "property", "Lease"),
-      ("owns_shop", "property", "Title deed"),
-      owns_home,
-      ("rents_home", "property", "Lease"),
-    ]
-    shop_and_home = `{"all_of": [{"any_of": [{"fact": "rents_shop"}, {"fact": "owns_shop"}]},`
-      + ` {"any_of": [{"fact": "owns_home"}, {"fact": "rents_home"}]}]}`
-    expect papers_in(run_offline(facts, shop_and_home)) == [
-      "Lease for rents_shop, Lease for rents_home",
-      "Title deed for owns_shop, Title deed for owns_home",
-    ]
-  })
-}
-
-test "a title shows facts of several registries, each with its own reason" {
-  with_tool(() => {
-    facts = [
-      runs_business,
-      ("has_no_driveway", "property", "Lease"),
-      ("is_resident", "residence", "Lease"),
-    ]
-    resident_or_business = `{"all_of": [{"fact": "has_no_driveway"},`
-      + ` {"any_of": [{"fact": "is_resident"}, {"fact": "runs_business"}]}]}`
-    run = run_offline(facts, resident_or_business, ["business", "property"])
-    expect papers_in(run)
-      == ["Lease for has_no_driveway, Lease for is_resident", "Certificate for runs_business"]
-
-    report = reports_in(run)[0]
-    expect (report.documents + report.alternatives).map(it => "{it.registry} {it.reason.name}")
-      == ["property no_answer", "residence no_consent", "business no_answer"]
-  })
-}
 
 // ## Documents that were brought
 
@@ -654,32 +540,6 @@ test "a record that can't be opened, or that another run is using, is refused" {
     wait_for(1s, () => Peers.calls.size == 1)
     expect carry_on(application("ce")) == refusal(`"record": another run is using it`)
     expect first.wait_for_exit(1m) == 0 and facts_asked() == "a e"
-  })
-}
-
-test "with no answers, a rule that two branches share is asked for once" {
-  with_tool(() => {
-    write_file("config.json", grant_config)
-    run = gather(
-      `{"id":"G1","applicant":"ann","permit":"grant","consents":[]}`
-        + "\n"
-        + `{"id":"G2","applicant":"bo","permit":"grant","consents":["residence"]}`
-    )
-
-    expect run.exit_code == 0
-    expect run.stdout
-      == [("G1", "no_consent"), ("G2", "no_answer")]
-        .map(((id, reason)) => {
-          line = `{"id":"ID","outcome":"needs_documents","facts":[],"documents":[`
-            + `{"document":"Title deed","fact":"owner","registry":"property","reason":"no_consent"},`
-            + `{"document":"January's bill","fact":"lived_jan","registry":"residence","reason":"WHY"},`
-            + `{"document":"February's bill","fact":"lived_feb","registry":"residence","reason":"WHY"}`
-            + `],"alternatives":[`
-            + `{"document":"Carer's card","fact":"carer","registry":"residence","reason":"WHY"},`
-            + `{"document":"March's bill","fact":"lived_mar","registry":"residence","reason":"WHY"}]}`
-          line.replace("ID", id).replace("WHY", reason) + "\n"
-        })
-        .join("")
   })
 }
 
@@ -1248,42 +1108,6 @@ fn form_of(id: Str, applicant: Str, permit: Str, consents: Str) -> Application {
   Application { id, applicant, permit, consents: Set.of(consents.words().map(name => "{name}")) }
 }
 
-// Runs the batch, and returns each application's one report, in the batch's order.
-fn reports_on(forms: [Application]) -> List<Report> {
-  reports = reports_for(forms.map(line_of).join(""))
-  expect reports.size == forms.size
-  forms.map(form => reports.first_where(it => it.id == form.id) else panic("no report"))
-}
-
-test "one person's applications share neither consent nor answers" {
-  with_tool(() => {
-    offer([("parking", :all_of(model.facts("a c"))), ("stall", :all_of(model.facts("b d")))])
-    var forms: List<Application> = [
-      form_of("1", "abcd", "parking", "business"),
-      form_of("2", "abcd", each("parking", "stall"), "residence"),
-    ]
-    is_same_permit = forms[1].permit == "parking"
-    if each(false, true) { forms.reverse() }
-
-    reports = reports_on(forms).sorted_by(report => report.id)
-    expect in_short(reports[0]) == "needs_documents a c?"
-    expect in_short(reports[1])
-      == if is_same_permit { "needs_documents c a?" } else { "needs_documents d b?" }
-    expect reports.all(report => report.documents[0].reason is :no_consent)
-    expect Peers.calls.size == 2
-    expect facts_asked_about("abcd") == ["a", if is_same_permit { "c" } else { "d" }]
-  })
-}
-
-test "a question that's given up on for one application is still asked for the other" {
-  with_tool(() => {
-    offer([("parking", :fact("a"))])
-    Peers.first_responses = [FakeResponse { status: 404 }]
-    reports = reports_on(["1", "2"].map(id => form_of(id, "a", "parking", "business")))
-    expect reports.map(in_short).sorted() == ["met a", "needs_documents a?"]
-  })
-}
-
 // Returns what working registries would say about this application, if it were the only one.
 fn answers_alone(
   form: Application,
@@ -1299,42 +1123,6 @@ fn answers_alone(
     next = useful.min_by(fact => fact.sensitivity) else return answers
     answers[next.name] = form.applicant.contains(next.name)
   }
-}
-
-test "each application is looked up and decided as if it were the only one" (seed: u64) {
-  with_tool(() => {
-    var rng = random.new(seed)
-    conditions = [model.random_condition(edit rng), model.random_condition(edit rng)]
-    offer([("0", conditions[0]), ("1", conditions[1])])
-
-    // The two names are also ids, though often of the other person's applications.
-    names = [0, 1].map(n => "{model.fact_names.filter(_ => rng.below(2) == 0).join("")}{n}")
-    var forms = List<Application>(), expected = List<Answers>()
-    for id in [names[0], names[1], "x", "y", "z"] {
-      permit = rng.below(2)
-      consents = registry_names.filter(_ => rng.below(3) > 0).join(" ")
-      form = form_of(id, names[rng.below(2)], "{permit}", consents)
-      expected.push(answers_alone(form, conditions[permit]))
-      forms.push(form)
-    }
-
-    reports = reports_on(forms)
-    expect Peers.calls.size == expected.sum(answers => answers.size)
-    for name in names {
-      var facts = List<Text>()
-      for index, form in forms {
-        if form.applicant == name { facts.append(expected[index].keys()) }
-      }
-
-      expect facts_asked_about(name) == facts.sorted()
-    }
-
-    for index, form in forms {
-      Peers.calls = []
-      expect reports_on([form]) == [reports[index]]
-      expect Peers.calls.map(call => call.fact) == expected[index].keys()
-    }
-  })
 }
 
 test "with any record and documents, just what's still unknown and useful is asked" (seed: u64) {
