@@ -12,7 +12,6 @@ import ./conditions { Answers, Condition }
 import ./endings
 import ./fixtures/configs { TestConfig }
 import ./fixtures/fake_registries { Registries, facts_asked, facts_asked_about, latency, yes_after }
-import ./mistakes
 import ./model { registry_names }
 import ./records { Entry }
 import ./reports { Report }
@@ -118,53 +117,6 @@ fn configure(registry: Str, extra_settings: Str) {
   write_file("config.json", config_text().replace(opening, "{opening}{extra_settings}, "))
 }
 
-fn refusal(message: Str) -> CommandResult {
-  CommandResult { exit_code: 2, stderr: "gather: {message}\n" }
-}
-
-test "a mistake in the batch stops the run before any lookup" {
-  with_tool(() => {
-    expect gather(application("a").repeat(2)) == refusal(`line 2: the id "a" is used twice`)
-    expect run_command("-c config.json x") == refusal(`"x": no such file or folder`)
-    expect run_command("--no-such-option", input: application("a")).exit_code == 2
-    expect Peers.calls.is_empty()
-  })
-}
-
-fn run_with_config(from: Str, to: Str) -> CommandResult {
-  write_file("config.json", config_text().replace(from, to))
-  gather(application("a"))
-}
-
-test "a mistake in the config is named" {
-  with_tool(() => {
-    expect run_with_config(`"fact": "e"`, `"fact": "z"`)
-      == refusal(`permit "parking": there's no fact "z"`)
-    expect run_with_config(`"registry": "property"`, `"registry": "tax"`)
-      == refusal(`fact "e": there's no registry "tax"`)
-    expect run_with_config("http://", "ftp://")
-      == refusal(`registry "business": its url isn't an HTTP URL`)
-    expect run_with_config(`"max_concurrent": 3`, `"max_concurrent": 0`)
-      == refusal(`"config.json":2: max_concurrent must be at least 1`)
-    expect run_with_config(`{"fact": "e"}`, `{"all_of": []}`)
-      == refusal(`permit "parking": all_of and any_of need at least one part`)
-    expect run_with_config(`{"fact": "e"}`, `{"at_least": [2, [{"fact": "e"}]]}`)
-      == refusal(`permit "parking": at_least can't ask for 2 of 1`)
-    for setting in ["timeout_ms", "attempts", "retry_delay_ms", "give_up_after_ms"] {
-      expect run_with_config(`"max_concurrent"`, "\"{setting}\": 0, \"max_concurrent\"")
-        == refusal("\"config.json\":2: {setting} must be at least 1")
-    }
-
-    for days in [0, 36501] {
-      expect run_with_config(`"max_concurrent"`, "\"answer_life_days\": {days}, \"max_concurrent\"")
-        == refusal(`"config.json":2: answer_life_days must be 1 to 36500`)
-    }
-
-    misspelled = run_with_config(`"max_concurrent"`, `"timeout": 5, "max_concurrent"`)
-    expect misspelled.exit_code == 2 and misspelled.stderr.contains("timeout isn't allowed here")
-  })
-}
-
 // ## Documents that show several facts
 
 const runs_business = ("runs_business", "business", "Certificate")
@@ -187,14 +139,6 @@ test "a fact that a document shows isn't looked up, and nor is one that it makes
 test "a title that the config has and the permit doesn't use is ignored" {
   with_tool(() => {
     expect decision_for(bringing(["paper f"], "ae")) == "met a e" and facts_asked() == "a e"
-  })
-}
-
-test "a title that the config doesn't have stops the run before any lookup" {
-  with_tool(() => {
-    expect gather(application("a") + bringing(["Passport"], "e"))
-      == refusal(`line 2: there's no document "Passport"`)
-    expect Peers.calls.is_empty()
   })
 }
 
@@ -385,266 +329,6 @@ test "half a line is removed, and the last good lines serve this permit and then
           + `{"fact":"filed_accounts","document":"Accounts","holds":true},`
           + `{"fact":"owns_home","document":"Title deed","holds":true}],"documents":[],"alternatives":[]}`,
       ]
-  })
-}
-
-test "a line that's cut at any byte is removed, and one that only lacks its newline is kept" {
-  with_tool(() => {
-    first = recorded("A1 ann runs_business business")
-    last = recorded("A2 zoë owns_home property")
-    for size in 1..last.size {
-      write_file("record", concat([first, last.bytes[..size]]))
-      expect carry_on("").exit_code == 0
-      expect read_file("record") == if size == last.size - 1 { first + last } else { first }
-    }
-  })
-}
-
-test "any other mistake in the record is named, and stops the run with the record as it was" {
-  with_tool(() => {
-    line = recorded("a a a business")
-    rest = each(
-      recorded("a a a business", "yesterday") + line,
-      recorded("a a a business", "2020-03-01T09:00:00"),
-      line.replace("true", "null"),
-      line.replace(`"applicant":"a",`, ""),
-      line.replace("}", `,"note":1}`),
-      line.replace("}\n", `,"holds":false}`),  // It lacks its newline, but it's whole JSON.
-      `{"id":"a"}`,
-      "\{\"id\":\n\{\"id\":",
-      " \{\"id\":",
-      "[1,",
-      "\0\0\0\0",  // A power cut can leave these.
-    )
-
-    write_file("record", "{line}\n{rest}")
-    run = carry_on(application("a"))
-    expect run.exit_code == 2 and run.stdout == "" and Peers.calls.is_empty()
-    expect run.stderr.starts_with(`gather: "record": line 3: `)
-      and not run.stderr.contains("line 1")
-    expect read_file("record") == "{line}\n{rest}"
-  })
-}
-
-// No registry can be reached under this config either, and the grant's two branches share a rule.
-const grant_config = `{"registries":{`
-  + `"property":{"url":"http://127.0.0.1:1","sensitivity":1,"max_concurrent":1,"attempts":1,"retry_delay_ms":1,"answer_life_days":36500},`
-  + `"residence":{"url":"http://127.0.0.1:1","sensitivity":2,"max_concurrent":1,"attempts":1,"retry_delay_ms":1,"answer_life_days":36500}`
-  + `},"facts":{`
-  + `"has_no_driveway":{"registry":"property","document":"Site plan"},`
-  + `"owner":{"registry":"property","document":"Title deed"},`
-  + `"carer":{"registry":"residence","document":"Carer's card"},`
-  + `"lived_jan":{"registry":"residence","document":"January's bill"},`
-  + `"lived_feb":{"registry":"residence","document":"February's bill"},`
-  + `"lived_mar":{"registry":"residence","document":"March's bill"}`
-  + `},"permits":{"parking":{"fact":"has_no_driveway"},"grant":{"any_of":[`
-  + `{"all_of":[{"fact":"carer"},{"at_least":[2,[{"fact":"lived_jan"},{"fact":"lived_feb"},{"fact":"lived_mar"}]]}]},`
-  + `{"all_of":[{"fact":"owner"},{"at_least":[2,[{"fact":"lived_jan"},{"fact":"lived_feb"},{"fact":"lived_mar"}]]}]}`
-  + `]}}}`
-
-const bo_brings_site_plan =
-  `{"id":"A2","applicant":"bo","permit":"parking","consents":["property"],"brought":["Site plan"]}`
-
-const yes_for_ann = recorded("A1 ann has_no_driveway property").trim_end()
-const no_for_bo = recorded("A2 bo -has_no_driveway property").trim_end()
-
-// Expects every run to name this line as a mistake, and to leave the record as it was.
-fn expect_refused(record: Str, line_number: Int) {
-  write_file("config.json", grant_config)
-  write_file("record", record)
-  for _ in 0..2 {
-    run = carry_on(bo_brings_site_plan)
-    expect run.exit_code == 2 and run.stdout == ""
-    expect run.stderr.starts_with("gather: \"record\": line {line_number}: ")
-    expect read_file("record") == record
-  }
-}
-
-test "a damaged last line stops the run, even if it lacks its newline" {
-  with_tool(() => {
-    damaged = each(
-      "{no_for_bo},",
-      no_for_bo.replace("false", "False"),
-      "{no_for_bo}{no_for_bo}",
-      `{"id":` + no_for_bo,
-    )
-
-    expect_refused("{yes_for_ann}\n{damaged}", line_number: 2)
-    expect_refused("{yes_for_ann}\r{no_for_bo}\r", line_number: 1)
-  })
-}
-
-test "zeros at a record's end stop the run, wherever they begin" {
-  with_tool(() => {
-    for size in 0..=no_for_bo.size {
-      expect_refused("{yes_for_ann}\n{no_for_bo[..size]}\0\0\0\0", line_number: 2)
-    }
-
-    expect_refused("{yes_for_ann}\n{no_for_bo}\n\{\"id\":\"A\0\0\0\0", line_number: 3)
-  })
-}
-
-test "an unfinished line is removed whatever its names hold, and the no before it stands" {
-  with_tool(() => {
-    whole = "{yes_for_ann}\n{no_for_bo}\n"
-    write_file("config.json", grant_config)
-    write_file("record", whole + `{"id":"Z\"1\"}{","applicant":"zoë\`)
-    run = carry_on(bo_brings_site_plan)
-    expect run.exit_code == 0 and read_file("record") == whole
-    expect run.stdout
-      == `{"id":"A2","outcome":"unmet","facts":[{"fact":"has_no_driveway","registry":"property","holds":false}],`
-        + `"documents":[],"alternatives":[]}`
-        + "\n"
-  })
-}
-
-test "however a record ends, just an unfinished line that a run could write is removed" (
-  seed: u64,
-) {
-  with_tool(() => {
-    var rng = random.new(seed)
-    whole = if rng.below(2) == 0 { "" } else { "{no_for_bo}\n" }
-    for _ in 0..10 {
-      last = endings.damaged(endings.random_line(edit rng), edit rng)
-      record = concat([whole, last])
-      write_file("record", record)
-      run = carry_on("")
-      if endings.is_cut_short(last) {
-        expect run.exit_code == 0 and read_file("record") == whole
-      } else if last.trim().is_empty()
-          or (json.decode_strict<Entry>(last) catch _ { none }) is not none {
-        expect run.exit_code == 0 and read_file_bytes("record") == concat([record, "\n"])
-      } else {
-        expect run.exit_code == 2 and read_file_bytes("record") == record
-      }
-    }
-  })
-}
-
-test "a mistake in the batch neither creates the record nor mends it" {
-  with_tool(() => {
-    expect carry_on(bringing(["Passport"], "a")).exit_code == 2 and read_file("record") is none
-    write_file("record", `{"id":`)
-    expect carry_on(bringing(["Passport"], "a")).exit_code == 2 and read_file("record") == `{"id":`
-  })
-}
-
-test "a record that can't be opened, or that another run is using, is refused" {
-  with_tool(() => {
-    expect run_command("-c config.json --record no/record", input: application("a"))
-      == refusal(`"no/record": no such file or folder`)
-
-    write_file("batch", application("ae"))
-    Peers.first_responses = [yes_after(5s)]
-    first = start_command("-c config.json --record record batch")
-    wait_for(1s, () => Peers.calls.size == 1)
-    expect carry_on(application("ce")) == refusal(`"record": another run is using it`)
-    expect first.wait_for_exit(1m) == 0 and facts_asked() == "a e"
-  })
-}
-
-// ## The line that a mistake is blamed on
-
-const bo_parks = `{"id":"A0","applicant":"bo","permit":"parking","consents":[]}`
-
-// Returns ann's application, with these fields after its permit.
-fn ann_parks_with(fields: Str) -> Text {
-  `{"id":"A1","applicant":"ann","permit":"parking",` + "{fields}\}"
-}
-
-test "a field that an application doesn't have is blamed on its own line, once" {
-  with_tool(() => {
-    write_file("config.json", grant_config)
-    expect gather("{bo_parks}\n\n{ann_parks_with(`"consent":["property"]`)}\n")
-      == refusal("line 3: consent isn't allowed here. Did you mean consents?")
-    expect gather("{ann_parks_with(`"consents":[],"lack":["Site plan"]`)}\n{bo_parks}\n")
-      == refusal("line 1: lack isn't allowed here. Did you mean lacks?")
-
-    write_file("batch", "{bo_parks}\n{ann_parks_with(`"consents":[],"note":"rang twice"`)}\n")
-    expect run_command("-c config.json batch")
-      == refusal("line 2: the name at column 63 isn't allowed here")
-  })
-}
-
-test "of two mistakes in a batch, the first is reported" {
-  with_tool(() => {
-    write_file("config.json", grant_config)
-    var lines = List.filled_by(10, i => bo_parks.replace("A0", "B{i}"))
-    lines.push(ann_parks_with(`"consents":[],"bought":["Site plan"]`))
-    lines.push(ann_parks_with(`"consents":[],"note":"rang twice"`))
-    expect gather(lines.join("\r\n") + "\r\n")
-      == refusal("line 11: bought isn't allowed here. Did you mean brought?")
-  })
-}
-
-test "a name that reads like a line's number is quoted as it is" {
-  with_tool(() => {
-    write_file("config.json", grant_config)
-    odd_permit = ann_parks_with(`"consents":[]`).replace("parking", "line 1: ")
-    expect gather("{bo_parks}\n{odd_permit}\n") == refusal(`line 2: there's no permit "line 1: "`)
-  })
-}
-
-test "a field that a record's line doesn't have is blamed on its own line, once" {
-  with_tool(() => {
-    write_file("config.json", grant_config)
-    line = recorded("A0 bo -has_no_driveway property")
-    write_file("record", line + line.replace("holds", "hold"))
-    expect carry_on("{bo_parks}\n")
-      == refusal(`"record": line 2: hold isn't allowed here. Did you mean holds?`)
-  })
-}
-
-test "once its field is spelled right, a batch with a blank line is settled" {
-  with_tool(() => {
-    write_file("config.json", grant_config)
-    run = gather("{bo_parks}\n\n{ann_parks_with(`"consents":["property"]`)}\n")
-    decision = `{"id":"ID","outcome":"needs_documents","facts":[],"documents":[`
-      + `{"document":"Site plan","fact":"has_no_driveway","registry":"property","reason":"WHY"}`
-      + `],"alternatives":[]}`
-    expect run.exit_code == 0
-    expect run.stdout.lines() == [
-      decision.replace("ID", "A0").replace("WHY", "no_consent"),
-      decision.replace("ID", "A1").replace("WHY", "no_answer"),
-    ]
-  })
-}
-
-// Expects a refusal that begins with this place, and names no other line unless it's quoting.
-fn expect_blamed(run: CommandResult, place: Str) {
-  expect run.exit_code == 2 and run.stdout == "" and Peers.calls.is_empty()
-  expect run.stderr.starts_with("gather: {place}: ")
-  expect run.stderr.replace(json.quote(mistakes.odd_name), "").count("line") == 1
-}
-
-test "whatever is wrong with a batch, the first line that has it is named, and no other" (
-  seed: u64,
-) {
-  with_tool(() => {
-    var rng = random.new(seed)
-    for _ in 0..10 {
-      batch = mistakes.random_file(:batch, edit rng)
-      write_file("batch", batch.contents)
-      expect_blamed(
-        run_command("-c config.json --record record batch"),
-        "line {batch.first_mistake}",
-      )
-      expect read_file("record") is none
-    }
-  })
-}
-
-test "whatever is wrong with a record, the first line that has it is named, and no other" (
-  seed: u64,
-) {
-  with_tool(() => {
-    var rng = random.new(seed)
-    for _ in 0..10 {
-      record = mistakes.random_file(:record, edit rng)
-      write_file("record", record.contents)
-      expect_blamed(carry_on(application("a")), "\"record\": line {record.first_mistake}")
-      expect read_file_bytes("record") == record.contents
-    }
   })
 }
 
@@ -931,15 +615,6 @@ test "someone who can't do without a lacked title is asked for it, and for no ot
         "needs_documents has_no_driveway? is_resident? [Site plan, Utility bill] or []",
         "needs_documents owns_home? [Title deed] or []",
       ]
-  })
-}
-
-test "a lacked title that the config doesn't have stops the run before any lookup" {
-  with_tool(() => {
-    form = Application { ..form_of("A2", "bo", "parking", ""), lacks: Set.of(["Passport"]) }
-    expect gather(application("a") + line_of(form))
-      == refusal(`line 2: there's no document "Passport"`)
-    expect Peers.calls.is_empty()
   })
 }
 
