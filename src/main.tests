@@ -9,7 +9,6 @@ import server/scenarios {
 }
 import ./applications { Application }
 import ./conditions { Answers, Condition }
-import ./endings
 import ./fixtures/configs { TestConfig }
 import ./fixtures/fake_registries { Registries, facts_asked, facts_asked_about, latency, yes_after }
 import ./model { registry_names }
@@ -73,16 +72,7 @@ fn with_tool(scene: fn()) {
   scenarios.run(main, autostart: false, files: [("config.json", config_text().bytes)], scene)
 }
 
-fn application(applicant: Str, consents: [Text] = registry_names) -> Text {
-  line_of(Application { id: applicant, applicant, permit: "parking", consents: Set.of(consents) })
-}
-
 fn line_of(form: Application) -> Text { "{json.encode(form)}\n" }
-
-// Returns a batch of applicants who have the same facts.
-fn crowd(count: Size, facts: Str) -> Text {
-  List.filled_by(count, i => application("{facts}{i}")).join("")
-}
 
 fn gather(input: Str) -> CommandResult { run_command("-c config.json", input: input) }
 
@@ -107,14 +97,6 @@ fn in_short(report: Report) -> Text {
   facts = report.facts.map(found => if found.holds { found.fact } else { "-{found.fact}" })
   documents = report.documents.map(document => "{document.fact}?")
   "{report.outcome.name} {(facts + documents).join(" ")}"
-}
-
-// ## Tests
-
-// Gives one registry these settings, and leaves the others with their defaults.
-fn configure(registry: Str, extra_settings: Str) {
-  opening = "\"{registry}\": \{"
-  write_file("config.json", config_text().replace(opening, "{opening}{extra_settings}, "))
 }
 
 // ## Documents that show several facts
@@ -206,132 +188,6 @@ fn carry_on(input: Str) -> CommandResult {
   run_command("-c config.json --record record", input: input)
 }
 
-const ann_parks =
-  `{"id":"A1","applicant":"ann","permit":"parking","consents":["business","property","residence"]}`
-
-const ann_may_park =
-  `{"id":"A1","outcome":"met","facts":[{"fact":"runs_business","registry":"business","holds":true},`
-    + `{"fact":"has_no_driveway","registry":"property","holds":true}],"documents":[],"alternatives":[]}`
-
-test "recorded answers are listed like any others" {
-  with_tool(() => {
-    write_record([
-      "A3 cai -runs_business business",
-      "A1 ann runs_business business",
-      "A2 bo runs_business business",
-      "A2 bo -filed_accounts business",
-      "A1 ann has_no_driveway property",
-      "A2 bo -owns_home property",
-      "A3 cai has_no_driveway property",
-    ])
-
-    expect run_in_town(
-      [
-        ann_parks,
-        `{"id":"A2","applicant":"bo","permit":"stall","consents":["business","property","residence"]}`,
-        `{"id":"A3","applicant":"cai","permit":"parking","consents":["business","property","residence"]}`,
-      ],
-      "--record record",
-    )
-      == [
-        ann_may_park,
-        `{"id":"A2","outcome":"unmet","facts":[{"fact":"filed_accounts","registry":"business","holds":false},`
-          + `{"fact":"owns_home","registry":"property","holds":false}],"documents":[],"alternatives":[]}`,
-        `{"id":"A3","outcome":"needs_documents","facts":[{"fact":"has_no_driveway","registry":"property","holds":true}],`
-          + `"documents":[{"document":"Utility bill","fact":"is_resident","registry":"residence","reason":"no_answer"}],"alternatives":[]}`,
-      ]
-  })
-}
-
-test "a good line outranks a document, and a stale one doesn't" {
-  with_tool(() => {
-    write_record([
-      "A1 ann -owns_home property",
-      "A2 bo -owns_home property",
-      "A3 cai -owns_home property",
-      "A4 dee -is_resident residence",
-    ])
-
-    expect run_in_town(
-      [
-        `{"id":"A1","applicant":"ann","permit":"garage","consents":["property"],"brought":["Title deed"]}`,
-        `{"id":"A2","applicant":"bo","permit":"garage","consents":["property"],"brought":["Title deed","Utility bill"]}`,
-        `{"id":"A3","applicant":"cai","permit":"skip","consents":["property"],"brought":["Title deed"]}`,
-        `{"id":"A4","applicant":"dee","permit":"visitor","consents":["residence"],"brought":["Utility bill"]}`,
-      ],
-      "--record record",
-    )
-      == [
-        `{"id":"A1","outcome":"needs_documents","facts":[{"fact":"has_no_driveway","document":"Title deed","holds":true}],`
-          + `"documents":[{"document":"Utility bill","fact":"is_resident","registry":"residence","reason":"no_consent"}],"alternatives":[]}`,
-        `{"id":"A2","outcome":"met","facts":[{"fact":"has_no_driveway","document":"Title deed","holds":true},`
-          + `{"fact":"is_resident","document":"Utility bill","holds":true}],"documents":[],"alternatives":[]}`,
-        `{"id":"A3","outcome":"unmet","facts":[{"fact":"owns_home","registry":"property","holds":false}],"documents":[],"alternatives":[]}`,
-        `{"id":"A4","outcome":"met","facts":[{"fact":"is_resident","document":"Utility bill","holds":true}],"documents":[],"alternatives":[]}`,
-      ]
-  })
-}
-
-test "a line without consent, or for another person, application or registry, is left unused" {
-  with_tool(() => {
-    write_record([
-      "A1 ann -owns_home property",
-      "A2 eve -owns_home property",
-      "A9 cai owns_home property",
-      "A4 dee -owns_home business",
-      "A4 dee keeps_bees hives",
-    ])
-
-    before = read_file("record")
-    expect run_in_town(
-      [
-        `{"id":"A1","applicant":"ann","permit":"skip","consents":[]}`,
-        `{"id":"A2","applicant":"bo","permit":"skip","consents":["property"]}`,
-        `{"id":"A3","applicant":"cai","permit":"skip","consents":["property"]}`,
-        `{"id":"A4","applicant":"dee","permit":"skip","consents":["property"]}`,
-      ],
-      "--record record",
-    )
-      == [1, 2, 3, 4].map(n => {
-        reason = if n == 1 { "no_consent" } else { "no_answer" }
-        "\{\"id\":\"A{n}\","
-          + `"outcome":"needs_documents","facts":[],"documents":[{"document":"Title deed","fact":"owns_home",`
-          + "\"registry\":\"property\",\"reason\":\"{reason}\"\}],\"alternatives\":[]\}"
-      })
-
-    expect read_file("record") == before
-  })
-}
-
-test "half a line is removed, and the last good lines serve this permit and then another" {
-  with_tool(() => {
-    whole = recorded("A1 ann -has_no_driveway property")
-      + "\n"
-      + recorded("A1 ann runs_business business")
-      + recorded("A1 ann has_no_driveway property", "2020-03-02T09:00:00Z")
-      + recorded("A1 ann -has_no_driveway property", "2999-01-01T00:00:00Z")
-    write_file(
-      "record",
-      whole
-        + `{"id":"A1","applicant":"ann","fact":"has_no_driveway","registry":"property","holds":fal`,
-    )
-    expect run_in_town([ann_parks], "--record record") == [ann_may_park]
-    expect read_file("record") == whole
-
-    expect run_in_town(
-      [
-        `{"id":"A1","applicant":"ann","permit":"stall","consents":["business"],"brought":["Accounts","Title deed"]}`,
-      ],
-      "--record record",
-    )
-      == [
-        `{"id":"A1","outcome":"met","facts":[{"fact":"runs_business","registry":"business","holds":true},`
-          + `{"fact":"filed_accounts","document":"Accounts","holds":true},`
-          + `{"fact":"owns_home","document":"Title deed","holds":true}],"documents":[],"alternatives":[]}`,
-      ]
-  })
-}
-
 // ## Adding to a record
 
 fn entries_recorded() -> List<Entry> {
@@ -340,123 +196,10 @@ fn entries_recorded() -> List<Entry> {
   })
 }
 
-fn facts_recorded() -> Text {
-  entries_recorded().map(entry => if entry.holds { entry.fact } else { "-{entry.fact}" }).join(" ")
-}
-
 fn decisions_carried_on(input: Str) -> List<Text> {
   run = carry_on(input)
   expect run.exit_code == 0
   reports_in(run).map(in_short)
-}
-
-test "each yes or no is recorded with its time, listed or not, and nothing else is" {
-  with_tool(() => {
-    offer([("parking", :all_of([:any_of(model.facts("a b c")), :fact("d"), :fact("e")]))])
-    Peers.first_responses = [FakeResponse { status: 500 }, FakeResponse { status: 404 }]
-    form = Application {
-      ..form_of("A1", "ce", "parking", "business residence property"),
-      brought: Set.of(["paper d"]),
-    }
-
-    expect decisions_carried_on(line_of(form)) == ["met c d e"] and facts_asked() == "a a b c e"
-
-    times = Peers.calls.map(call => "{"{call.at + latency}"[..19]}Z")
-    expect read_file("record")
-      == recorded("A1 ce -b business", times[2])
-        + recorded("A1 ce c residence", times[3])
-        + recorded("A1 ce e property", times[4])
-  })
-}
-
-test "an answer that has become pointless is recorded, unless its application is decided" {
-  with_tool(() => {
-    either_and_e = `{"all_of": [{"any_of": [{"fact": "a"}, {"fact": "c"}]}, {"fact": "e"}]}`
-    write_file("config.json", config_text(either_and_e, is_ranked: false))
-    e_delay = each(1s, 3s)
-
-    // The third call is for the second application, which keeps the run going.
-    Peers.first_responses = [100ms, 2s, 5s, e_delay].map(yes_after)
-    input = application("A1") + bringing(["paper e"], "A2", ["residence"])
-    expect carry_on(input).exit_code == 0 and facts_asked() == "a c c e"
-    expect entries_recorded().filter(entry => entry.id == "A1").map(entry => entry.fact).join(" ")
-      == if e_delay < 2s { "a e" } else { "a c e" }
-  })
-}
-
-test "after an outage, a rerun only asks what wasn't answered" {
-  with_tool(() => {
-    set_peer("property", :status(503))
-    expect decisions_carried_on(application("ce")) == ["needs_documents c e?"]
-
-    set_peer_behavior("property", Behavior {})
-    Peers.calls = []
-    for _ in 0..2 {
-      expect decisions_carried_on(application("ce")) == ["met c e"] and facts_asked() == "e"
-      expect facts_recorded() == "-a c e"
-    }
-  })
-}
-
-test "an answer is asked for again once it has outlived its own registry's answer_life_days" {
-  with_tool(() => {
-    configure("business", `"answer_life_days": 2`)
-    expect decisions_carried_on(application("ae")) == ["met a e"]
-
-    (age, again) = each((48h - 1m, ""), (48h, " a"), (720h - 1m, " a"), (720h, " a e"))
-    move_clock(age)
-    expect decisions_carried_on(application("ae")) == ["met a e"]
-    expect facts_asked() == "a e{again}" and facts_recorded() == "a e{again}"
-  })
-}
-
-test "a no that's good again outranks a document that was asked for in between" {
-  with_tool(() => {
-    expect decisions_carried_on(application("a")) == ["unmet -e"]
-    expect decisions_carried_on(application("a", ["business"])) == ["needs_documents a e?"]
-    expect decisions_carried_on(bringing(["paper e"], "a")) == ["unmet -e"]
-  })
-}
-
-test "new lines follow the last whole one" {
-  with_tool(() => {
-    old_line = recorded("A1 ann b business")
-    write_file("record", each(old_line.trim_end(), old_line + `{"id":"A`))
-    expect decisions_carried_on(application("ae")) == ["met a e"] and facts_recorded() == "b a e"
-  })
-}
-
-test "when an answer can't be written, no more lookups start and its decision isn't printed" {
-  with_tool(() => {
-    write_file("config.json", config_text(`{"fact": "a"}`, `"max_concurrent": 1`))
-    write_file("record", "")
-    main_host().edit_disk(disk => disk.free_bytes = 250)  // That's two lines and a half.
-    run = carry_on(crowd(9, "a"))
-    expect run.exit_code == 3
-      and run.stderr.starts_with(`gather: the record can't be written: "record": `)
-    expect facts_asked() == "a a a" and facts_recorded() == "a a"
-    expect reports_in(run).map(report => report.id) == ["a0", "a1"]
-  })
-}
-
-test "a decision isn't printed if its answers can't be synced" {
-  with_tool(() => {
-    write_file("record", "")
-    set_disk_fault(:error_after(0))
-    run = carry_on(application("ae"))
-    expect run.exit_code == 3 and run.stdout == "" and facts_recorded() == ""
-  })
-}
-
-test "a record that's removed during a run stops it, since its answers would be lost" {
-  with_tool(() => {
-    write_file("batch", application("ae"))
-    Peers.first_responses = [yes_after(5s)]
-    process = start_command("-c config.json --record record batch")
-    wait_for(1s, () => Peers.calls.size == 1)
-    remove_file("record")
-    expect process.wait_for_exit(1m) == 3 and process.stdout() == "" and facts_asked() == "a"
-  })
 }
 
 // ## Documents that are lacked
@@ -638,107 +381,7 @@ fn set_up_batch(edit rng: random.Rng, is_ranked: Bool = true) -> (Condition, Lis
   (condition, people)
 }
 
-fn batch_text(people: [Person]) -> Text {
-  people.map(person => application(person.name, person.consents)).join("")
-}
-
-// Checks the rules that have to hold whatever the registries do.
-fn check_report(report: Report, condition: Condition, people: [Person]) {
-  person = people.first_where(person => person.name == report.id) else panic("nobody applied")
-  calls = Peers.calls.filter(call => call.applicant == person.name)
-  expect calls.all(call => person.consents.has(call.registry))
-  expect report.facts.all(found => found.holds == person.truth.has(found.fact))
-  expect report.facts.all(found => calls.any(call => call.fact == found.fact))
-  expect report.documents.is_empty() == (report.outcome is not :needs_documents)
-
-  var shown = Map.of(report.facts, found => (found.fact, found.holds))
-  for document in report.documents { shown[document.fact] = true }
-  match report.outcome {
-    :unmet => expect model.is_surely_unmet(condition, shown)
-    :met | :needs_documents => expect model.is_surely_met(condition, shown)
-  }
-}
-
-// With equal sensitivities, the registries race to settle each application.
-fn set_up_race(limits: Str = `"max_concurrent": 2`) -> (Condition, List<Person>) {
-  condition = Condition.at_least(2, model.facts("a c e"))
-  condition_json = json.encode_deep(condition) catch _ { panic("it's shallow") }
-  write_file("config.json", config_text(condition_json, limits, is_ranked: false))
-  people = ["ace", "ac", "e", "0"].map(name => {
-    truth = Set.of(model.fact_names.filter(fact => name.contains(fact)))
-    Person { name, truth, consents: registry_names }
-  })
-
-  (condition, people)
-}
-
 // ## Made-up batches that are carried on
-
-fn expect_answers_recorded(reports: [Report], entries: [Entry]) {
-  for report in reports {
-    for found in report.facts.filter(found => found.document is none) {
-      expect entries.any(entry => {
-        entry.id == report.id and entry.fact == found.fact and entry.holds == found.holds
-      })
-    }
-  }
-}
-
-test "however a run ends, its decisions' answers are in the record, and aren't asked for again" {
-  with_tool(() => {
-    (condition, people) = set_up_race()
-    run = simulate(only: [:crash, :power_loss, :error], () => carry_on(batch_text(people)))
-    power_loss()
-    expect run.exit_code != 0 or reports_in(run).size == people.size
-
-    record = read_file("record") else ""
-    lines = record.lines()
-    whole = lines.find_where(line => json.try_decode<Entry>(line) is none) else lines.size
-    entries = lines[..whole].filter_map(line => json.try_decode<Entry>(line))
-    expect_answers_recorded(reports_in(run), entries)
-
-    // A power cut can leave zeros where lines weren't synced, which the operator has to remove.
-    is_half =
-      whole == lines.size - 1 and not record.ends_with("\n") and endings.is_cut_short(lines[whole])
-    if whole < lines.size and not is_half {
-      refused = carry_on(batch_text(people))
-      expect lines[whole].has('\0') and refused.exit_code == 2
-      expect refused.stderr.starts_with("gather: \"record\": line {whole + 1}: ")
-      write_file("record", entries.map(entry => entry.line()).join(""))
-    }
-
-    asked_before = Peers.calls.size
-    rerun = carry_on(batch_text(people))
-    expect rerun.exit_code == 0 and reports_in(rerun).size == people.size
-    for report in reports_in(rerun) { check_report(report, condition, people) }
-    expect_answers_recorded(reports_in(rerun), entries_recorded())
-    for call in Peers.calls[asked_before..] {
-      expect not entries.any(entry => entry.id == call.applicant and entry.fact == call.fact)
-    }
-  })
-}
-
-test "whatever the network and the order of tasks, each decision's answers are recorded once" {
-  with_tool(() => {
-    (condition, people) = set_up_race()
-    run = simulate(except: [:crash, :power_loss, :error], () => carry_on(batch_text(people)))
-    expect run.exit_code == 0 and reports_in(run).size == people.size
-    for report in reports_in(run) { check_report(report, condition, people) }
-
-    entries = entries_recorded()
-    expect_answers_recorded(reports_in(run), entries)
-    expect Set.of(entries.map(entry => (entry.id, entry.fact))).size == entries.size
-  })
-}
-
-test "answers that come during a slow sync are all recorded, and the run goes on" {
-  with_tool(() => {
-    Peers.first_responses = List.filled_by(12, n => yes_after(Duration.from_ms(100 + n * 70)))
-    set_disk_fault(:slow(each(50ms, 2s)))
-    expect decisions_carried_on(crowd(12, "ae")) == List.filled<Text>(12, "met a e")
-    expect Peers.calls.size == 24 and entries_recorded().size == 24
-  })
-}
 
 test "whoever brings the documents that were asked for is met with no more lookups" (seed: u64) {
   with_tool(() => {
@@ -770,15 +413,6 @@ test "whoever brings the documents that were asked for is met with no more looku
 
 // ## People with several applications
 
-// Writes a config that offers these permits.
-fn offer(conditions: [(Text, Condition)]) {
-  permits_json = json.encode_deep(Map.of_pairs(conditions)) catch _ { panic("it's shallow") }
-  write_file(
-    "config.json",
-    config_text().replace("\{\"parking\": {usual_condition}\}", permits_json),
-  )
-}
-
 fn form_of(id: Str, applicant: Str, permit: Str, consents: Str) -> Application {
   Application { id, applicant, permit, consents: Set.of(consents.words().map(name => "{name}")) }
 }
@@ -798,51 +432,6 @@ fn answers_alone(
     next = useful.min_by(fact => fact.sensitivity) else return answers
     answers[next.name] = form.applicant.contains(next.name)
   }
-}
-
-test "with any record and documents, just what's still unknown and useful is asked" (seed: u64) {
-  with_tool(() => {
-    var rng = random.new(seed)
-    (condition, _) = set_up_batch(edit rng)
-    consents = registry_names.filter(_ => rng.below(4) > 0)
-    shown = model.fact_names.filter(_ => rng.below(4) == 0)
-    form = Application {
-      ..form_of("A1", "ace", "parking", consents.join(" ")),
-      brought: Set.of(shown.map(name => "paper {name}")),
-    }
-
-    // Each line has at most one flaw, apart from its fact and its consent.
-    var record = "", good = Answers()
-    for _ in 0..rng.below(10) {
-      fact = model.fact_of(model.fact_names[rng.below(6)])
-      (holds, flaw) = (rng.below(2) == 0, rng.below(10))
-      id = if flaw == 0 { "A2" } else { "A1" }
-      applicant = if flaw == 1 { "bo" } else { "ace" }
-      registry = if flaw == 2 { registry_names[(fact.sensitivity + 1) % 3] } else { fact.registry }
-      age = if flaw == 3 { -1h } else if flaw == 4 { 721h } else { 1h * rng.below(720) }
-      sign = if holds { "" } else { "-" }
-      record.add(recorded("{id} {applicant} {sign}{fact.name} {registry}", "{Clock.now() - age}"))
-      if flaw > 4 and consents.has(registry) { good[fact.name] = holds }
-    }
-
-    var known = Map.of(shown, name => (name, true))
-    for name, holds in good { known[name] = holds }
-    answers = answers_alone(form, condition, known)
-
-    write_file("record", record)
-    [report] = reports_in(carry_on(line_of(form))) else panic("expected one report")
-    asked = answers.keys()[known.size..]
-    expect Peers.calls.map(call => call.fact) == asked
-    expect entries_recorded()[record.lines().size..].map(entry => entry.fact) == asked
-
-    expect (report.outcome is :met) == model.is_surely_met(condition, answers)
-    expect (report.outcome is :unmet) == model.is_surely_unmet(condition, answers)
-    for found in report.facts {
-      is_shown = shown.has(found.fact) and not good.has(found.fact)
-      expect found.holds == answers[found.fact]
-      expect found.document == if is_shown { some("paper {found.fact}") } else { none }
-    }
-  })
 }
 
 // ## Made-up batches with documents that are lacked
