@@ -1,9 +1,9 @@
 // Which questions are asked, and in what order.
 import random
 import server/scenarios { Peers }
-import ../conditions { Answers }
+import ../conditions { Answers, Condition }
 import ../fixtures/batches { expect_sound, random_batch }
-import ../fixtures/configs { letters }
+import ../fixtures/configs { letters, town }
 import ../fixtures/fake_registries { Registries, facts_asked, facts_asked_about, latency }
 import ../fixtures/forms { application }
 import ../fixtures/runs { settle }
@@ -31,6 +31,19 @@ test "a registry without consent isn't asked" {
   play(letters(), () => {
     expect settle([application("ace", ["residence"])]).decisions() == ["needs_documents c e?"]
     expect facts_asked() == "c"
+  })
+}
+
+test "a fact that can never change the answer isn't asked for, or offered as an alternative" {
+  visitor = Condition.any_of([:all_of(facts("owns_home is_resident")), :fact("is_resident")])
+  play(town().with_permit("visitor", visitor), () => {
+    run = settle([application("ann", ["property"], id: "A1", permit: "visitor")])
+    expect run.stderr.contains("property: 0 lookups")
+    expect run.lines() == [
+      `{"id":"A1","outcome":"needs_documents","facts":[],"documents":[`
+        + `{"document":"Utility bill","fact":"is_resident","registry":"residence","reason":"no_consent"}`
+        + `],"alternatives":[]}`,
+    ]
   })
 }
 

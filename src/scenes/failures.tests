@@ -1,6 +1,6 @@
 // What becomes of one question when its lookup fails or gets no answer.
 import server/scenarios { Behavior, FakeResponse, Peers, set_peer, set_peer_behavior }
-import ../fixtures/configs { letters }
+import ../fixtures/configs { letters, town }
 import ../fixtures/fake_registries { Registries, facts_asked, yes_after }
 import ../fixtures/forms { application }
 import ../fixtures/runs { settle }
@@ -66,6 +66,20 @@ test "a question is asked three times at most, and once if it's refused" {
     Peers.first_responses = [503, 503, 503, 403].map(status => FakeResponse { status })
     expect settle([application("ace")]).decisions() == ["needs_documents e a?"]
     expect facts_asked() == "a a a c e"
+  })
+}
+
+test "a registry that can't be reached is tried three times, and then a document is asked for" {
+  config =
+    town().with_default("attempts", at: "property").with_default("retry_delay_ms", at: "property")
+  play(config, () => {
+    run = settle([application("ann", ["property"], id: "A1", permit: "skip")])
+    expect run.stderr.contains("property: 3 lookups, 3 unanswered")
+    expect run.lines() == [
+      `{"id":"A1","outcome":"needs_documents","facts":[],"documents":[`
+        + `{"document":"Title deed","fact":"owns_home","registry":"property","reason":"no_answer"}`
+        + `],"alternatives":[]}`,
+    ]
   })
 }
 

@@ -111,6 +111,19 @@ test "someone who can't do without a lacked title is asked for it, and for no ot
   })
 }
 
+test "someone who can't do without a lacked title is offered no alternative for the rest" {
+  play(town(), () => {
+    batch = [
+      application("ann", [], permit: "garage", lacks: ["Site plan"]),
+      application("bo", [], permit: "garage", lacks: ["Site plan", "Title deed"]),
+    ]
+    expect settle(batch).reports.map(with_titles) == [
+      "needs_documents has_no_driveway? owns_home? [Site plan, Title deed] or []",
+      "needs_documents has_no_driveway? is_resident? [Site plan, Utility bill] or []",
+    ]
+  })
+}
+
 // ## The registries' part doesn't change
 
 test "a recorded answer counts as ever, though its title is lacked" {

@@ -1,7 +1,7 @@
 // When a whole registry is given up on, and when it's waited for.
 import random
 import server/scenarios { Behavior, FakeResponse, Peers, set_peer_behavior }
-import ../fixtures/configs { TestConfig, letters }
+import ../fixtures/configs { TestConfig, letters, town }
 import ../fixtures/fake_registries {
   Registries, facts_asked, facts_asked_about, latency, yes_after,
 }
@@ -77,6 +77,20 @@ test "one Retry-After is waited out, unless it's longer than give_up_after_ms by
     seconds = each(59, 60, 61)
     Peers.first_responses = [yes_after(latency), yes_after(latency), asking_to_wait(seconds)]
     expect sent_for_documents(50).size == if seconds <= 60 { 0 } else { 48 }
+  })
+}
+
+test "a retry_delay_ms that's longer than give_up_after_ms ends a registry at its first failure" {
+  config = town()
+    .with_setting("retry_delay_ms", 60_000, at: "property")
+    .with_setting("give_up_after_ms", 1000, at: "property")
+  play(config, () => {
+    run = settle(["ann", "bo", "cai"].map(name => application(name, ["property"], permit: "skip")))
+    expect run.reports.map(report => report.id) == ["ann", "bo", "cai"]
+    expect run.decisions() == List.filled<Text>(3, "needs_documents owns_home?")
+    expect run.reports.all(report => report.documents[0].reason is :no_answer)
+    expect run.stderr.contains("property: 1 lookup, 1 unanswered")
+    expect run.stderr.contains("and then it was given up on")
   })
 }
 

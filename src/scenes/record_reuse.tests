@@ -93,6 +93,30 @@ test "a line without consent, or for another person, application or registry, is
   })
 }
 
+test "the last line for a fact stands, though its date is earlier or has an offset or a fraction" {
+  play(town(), () => {
+    lines = [
+      recorded("A1 ann -owns_home property", "2020-06-01T09:00:00Z"),
+      recorded("A2 bo owns_home property", "2020-06-01T09:00:00Z"),
+      recorded("A1 ann owns_home property", "2020-03-01T10:00:00+01:00"),
+      recorded("A2 bo -owns_home property", "2020-03-01T09:00:00.25Z"),
+    ]
+
+    // It was saved with CR LF between its lines, and nothing after the last.
+    write_file("record", lines.map(line => line.trim_end()).join("\r\n"))
+    batch = [
+      application("ann", ["property"], id: "A1", permit: "skip"),
+      application("bo", ["property"], id: "A2", permit: "skip"),
+    ]
+    run = settle(batch, keeping_record)
+    expect run.stderr.contains("property: 0 lookups")
+    expect run.lines() == [
+      `{"id":"A1","outcome":"met","facts":[{"fact":"owns_home","registry":"property","holds":true}],"documents":[],"alternatives":[]}`,
+      `{"id":"A2","outcome":"unmet","facts":[{"fact":"owns_home","registry":"property","holds":false}],"documents":[],"alternatives":[]}`,
+    ]
+  })
+}
+
 test "half a line is removed, and the last good lines serve this permit and then another" {
   play(town_with_one_deed(), () => {
     whole = recorded("A1 ann -has_no_driveway property")

@@ -50,6 +50,13 @@ test "a mistake in the config is named" {
   })
 }
 
+test "a mistake in a permit stops the run, even if nobody applies for that permit" {
+  play(town().with_permit("stall", :at_least(3, facts("owns_home is_resident"))), () => {
+    expect gather(batch_text([application("ann", [], permit: "skip")]))
+      == refusal(`permit "stall": at_least can't ask for 3 of 2`)
+  })
+}
+
 // ## The batch
 
 test "a mistake in the batch stops the run before any lookup" {
@@ -59,6 +66,16 @@ test "a mistake in the batch stops the run before any lookup" {
     expect gather("", "x") == refusal(`"x": no such file or folder`)
     expect run_command("--no-such-option", input: line).exit_code == 2
     expect Peers.calls.is_empty()
+  })
+}
+
+test "an id can't be used again by someone else" {
+  play(town(), () => {
+    batch = [("A1", "ann"), ("A2", "bo"), ("A1", "cai")].map(((id, applicant)) => {
+      application(applicant, [], id, permit: "skip")
+    })
+
+    expect gather(batch_text(batch)) == refusal(`line 3: the id "A1" is used twice`)
   })
 }
 

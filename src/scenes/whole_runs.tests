@@ -4,7 +4,7 @@ import server/scenarios {
   Behavior, FakeResponse, Peers, set_peer, set_peer_behavior, start_command, write_file,
 }
 import ../fixtures/batches { expect_sound, race_batch, race_condition, race_config, random_batch }
-import ../fixtures/configs { letters }
+import ../fixtures/configs { letters, town }
 import ../fixtures/fake_registries { Registries, latency }
 import ../fixtures/forms { application, batch_text, crowd }
 import ../fixtures/runs { gather, reports_in, settle }
@@ -16,6 +16,14 @@ with Peers = Registries {}
 
 test "an empty batch prints nothing" {
   play(letters(), () => { expect settle([]).stdout == "" })
+}
+
+test "a batch of blank lines prints no decision, but still a line for each registry" {
+  play(town(), () => {
+    run = gather("\n \n")
+    expect run.exit_code == 0 and run.stdout == ""
+    expect run.stderr == "business: 0 lookups\nproperty: 0 lookups\nresidence: 0 lookups\n"
+  })
 }
 
 test "the operator is told how each registry did" {
