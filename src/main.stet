@@ -8,7 +8,7 @@ import json
 import settings
 import system
 import ./applications { Application }
-import ./batches
+import ./schedulers
 import ./config { Config, ConfigFile }
 import ./inquiries { Inquiry }
 import ./json_lines { BadLine }
@@ -127,11 +127,11 @@ fn prepare(options: Options, offered: Config) -> (List<Inquiry>, Recorder) {
 fn run(options: Options) {
   // Reports are all that's printed, and only their printer takes a finished inquiry.
   claim never uses Stdout except [workers.print_reports]
-  claim never uses batches.Batch.take_finished except [workers.print_reports]
+  claim never uses schedulers.Scheduler.take_finished except [workers.print_reports]
 
   // Only a worker asks a registry or records a reply.
   claim never uses network except [workers.work]
-  claim never uses batches.Batch.finish except [workers.work]
+  claim never uses schedulers.Scheduler.finish except [workers.work]
 
   // The whole batch is settled, once, with the config's registries.
   claim before workers.settle(sources, batch, _) {

@@ -1,7 +1,7 @@
 // Asks a registry one question over HTTP.
 import json { Json }
 import web
-import ./batches { Lookup, Reply }
+import ./schedulers { Lookup, Reply }
 import ./lanes { Limits }
 
 pub data Registry { name: Text, site: web.Site, timeout: Duration, limits: Limits }

@@ -4,7 +4,7 @@ import io
 import tasks { Notify }
 import time { Timestamp }
 import web
-import ./batches { Batch, Lookup }
+import ./schedulers { Scheduler, Lookup }
 import ./decisions
 import ./inquiries { Found, Inquiry, Search }
 import ./recorders { Recorder, Recording }
@@ -13,7 +13,7 @@ import ./registries { Registry }
 import ./relevance
 import ./reports { line_for }
 
-shared port Schedule = Batch {
+shared port Scheduling = Scheduler {
   start,
   confirm,
   is_open,
@@ -47,8 +47,8 @@ pub fn settle(
     }
   }
 
-  // The schedule starts with these inquiries, and each registry's own limits.
-  claim before Batch.new(limits_by_name, given, _) {
+  // The scheduler starts with these inquiries, and each registry's own limits.
+  claim before Scheduler.new(limits_by_name, given, _) {
     identical(given, old inquiries) and every name, own in limits_by_name {
       any registry in registries { registry.name == name and registry.limits == own }
     }
@@ -73,7 +73,7 @@ pub fn settle(
   bells = Bells { registries: registries.map(_ => Notify.new()), printer: Notify.new() }
   limits = Map.of(registries, registry => (registry.name, registry.limits))
 
-  with Schedule = Batch.new(limits, inquiries, Clock.monotonic()), Recording = recorder {
+  with Scheduling = Scheduler.new(limits, inquiries, Clock.monotonic()), Recording = recorder {
     tasks.cancel_when(
       () => print_reports(count, bells),
       () => tasks.each_index(registries.size, index => {
@@ -84,7 +84,7 @@ pub fn settle(
       }),
     )
 
-    Schedule.summary()
+    Scheduling.summary()
   }
 }
 
@@ -102,35 +102,35 @@ fn work(registry: Registry, own_bell: Notify, bells: Bells) {
   // The client closes a request that's dropped halfway, and that asks nothing.
   claim never uses network except [Registry.ask, web.Http.close]
 
-  // Each question that's sent is the one that the schedule has just allowed.
+  // Each question that's sent is the one that the scheduler has just allowed.
   claim before Registry.ask(_, lookup, _) {
-    last Schedule.start returned turn and turn is :go(allowed) and identical(allowed, lookup)
+    last Scheduling.start returned turn and turn is :go(allowed) and identical(allowed, lookup)
   }
 
-  // The applicant isn't named until the schedule has allowed it again, with the connection open.
+  // The applicant isn't named until the scheduler has allowed it again, with the connection open.
   claim before web.Upload.write(_, _) {
-    last Schedule.start returned turn
+    last Scheduling.start returned turn
       and turn is :go(allowed)
-      and last Schedule.confirm(confirmed, _) returned true
+      and last Scheduling.confirm(confirmed, _) returned true
       and identical(confirmed, allowed)
   }
 
-  // What the schedule is told is what the registry replied to that lookup, and it's told once.
-  claim before Schedule.finish(lookup, reply, _) {
+  // What the scheduler is told is what the registry replied to that lookup, and it's told once.
+  claim before Scheduling.finish(lookup, reply, _) {
     last Registry.ask(_, asked, _) returned given and identical(asked, lookup) and given == reply
   }
 
-  claim before Schedule.finish(_, _, _) {
-    Schedule.finish.calls.size + 1 == Registry.ask.calls.size
+  claim before Scheduling.finish(_, _, _) {
+    Scheduling.finish.calls.size + 1 == Registry.ask.calls.size
   }
 
-  claim before Schedule.start(_, _) { Schedule.finish.calls.size == Registry.ask.calls.size }
+  claim before Scheduling.start(_, _) { Scheduling.finish.calls.size == Registry.ask.calls.size }
 
-  // Each answer goes to the record before the schedule hears of it, unless it comes too late to
+  // Each answer goes to the record before the scheduler hears of it, unless it comes too late to
   // count. Nothing else does.
-  claim before Schedule.finish(lookup, reply, _) {
+  claim before Scheduling.finish(lookup, reply, _) {
     if reply is :answer(holds) {
-      last Schedule.is_open(checked) returned is_open
+      last Scheduling.is_open(checked) returned is_open
         and identical(checked, lookup)
         and if is_open {
           last Recording.add(entry) returned _ and says(entry, lookup, holds)
@@ -142,11 +142,11 @@ fn work(registry: Registry, own_bell: Notify, bells: Bells) {
     last Registry.ask(_, lookup, _) returned reply
       and reply is :answer(holds)
       and says(entry, lookup, holds)
-      and last Schedule.is_open(_) returned true
+      and last Scheduling.is_open(_) returned true
   }
 
   // No lookup starts while an answer hasn't been written.
-  claim before Schedule.start(_, _) { last Recording.is_up_to_date returned true }
+  claim before Scheduling.start(_, _) { last Recording.is_up_to_date returned true }
 
   while not tasks.is_canceled() {
     if not Recording.is_up_to_date() {
@@ -154,7 +154,7 @@ fn work(registry: Registry, own_bell: Notify, bells: Bells) {
       continue
     }
 
-    lookup = match Schedule.start(registry.name, Clock.monotonic()) {
+    lookup = match Scheduling.start(registry.name, Clock.monotonic()) {
       :go(started) => started
       :wait(time) => {
         _ = own_bell.wait(time)
@@ -163,21 +163,21 @@ fn work(registry: Registry, own_bell: Notify, bells: Bells) {
     }
 
     own_bell.wake_one()
-    reply = registry.ask(lookup, () => Schedule.confirm(lookup, Clock.monotonic()))
+    reply = registry.ask(lookup, () => Scheduling.confirm(lookup, Clock.monotonic()))
     if tasks.is_canceled() { return }
 
-    // There's no wait between these, so the record and the schedule take the same answers.
-    if reply is :answer(holds) and Schedule.is_open(lookup) {
+    // There's no wait between these, so the record and the scheduler take the same answers.
+    if reply is :answer(holds) and Scheduling.is_open(lookup) {
       Recording.add(entry_for(lookup, holds, Clock.now()))
     }
 
-    Schedule.finish(lookup, reply, Clock.monotonic())
-    if reply is :answer(_) and Schedule.search_for(lookup) is some(search) {
+    Scheduling.finish(lookup, reply, Clock.monotonic())
+    if reply is :answer(_) and Scheduling.search_for(lookup) is some(search) {
       found = search_aside(search) else return
-      Schedule.narrow(lookup, found)
+      Scheduling.narrow(lookup, found)
     }
 
-    while Schedule.turn_away(registry.name) {
+    while Scheduling.turn_away(registry.name) {
       if not tasks.yield_now() { return }
     }
 
@@ -224,7 +224,7 @@ fn print_reports(count: Int, bells: Bells) {
 
   // The record is synced after the inquiries are handed over, and before they're reported on.
   claim before io.write_stdout(_) {
-    after Schedule.take_finished returned _ { recorders.sync returned _ }
+    after Scheduling.take_finished returned _ { recorders.sync returned _ }
   }
 
   var printed = 0
@@ -233,7 +233,7 @@ fn print_reports(count: Int, bells: Bells) {
     invariant printed == io.write_stdout.calls.size
 
     Recording.check()
-    finished = Schedule.take_finished()
+    finished = Scheduling.take_finished()
     if finished.is_empty() {
       if bells.printer.wait() is not :woke { fail NoAnswer {} }
       continue
@@ -254,5 +254,5 @@ fn print_reports(count: Int, bells: Bells) {
 }
 
 spec fn inquiries_taken() -> [Inquiry] {
-  Schedule.take_finished.calls.flat_map(call => call.result else [])
+  Scheduling.take_finished.calls.flat_map(call => call.result else [])
 }

@@ -3,32 +3,35 @@ import ./conditions { Answers, Condition }
 import ./model { facts, inquiry_of }
 import ./permits { Permit }
 
-fn batch_of(take inquiries: List<Inquiry>, limits: Limits = Limits { max_concurrent: 2 }) -> Batch {
-  Batch.new(Map.of(model.registry_names, name => (name, limits)), inquiries, Clock.monotonic())
+fn scheduler_of(
+  take inquiries: List<Inquiry>,
+  limits: Limits = Limits { max_concurrent: 2 },
+) -> Scheduler {
+  Scheduler.new(Map.of(model.registry_names, name => (name, limits)), inquiries, Clock.monotonic())
 }
 
-fn Batch.poll(edit self, registry: Str) -> Lookup? {
+fn Scheduler.poll(edit self, registry: Str) -> Lookup? {
   if @start(registry, Clock.monotonic()) is :go(lookup) { lookup } else { none }
 }
 
-fn Batch.reply(edit self, lookup: Lookup, reply: Reply) {
+fn Scheduler.reply(edit self, lookup: Lookup, reply: Reply) {
   @finish(lookup, reply, Clock.monotonic())
   if @search_for(lookup) is some(search) { @narrow(lookup, search.run()) }
   while @turn_away(lookup.fact.registry) {}
 }
 
-fn Batch.next(edit self, registry: Str) -> Lookup {
+fn Scheduler.next(edit self, registry: Str) -> Lookup {
   @poll(registry) else panic("nothing can start")
 }
 
 test "a registry takes the earliest applications, up to its limit" {
-  var batch = batch_of(List.filled(3, inquiry_of(:all_of(facts("a b")))))
-  first = batch.next("business")
-  second = batch.next("business")
-  expect first.ticket == 0 and second.ticket == 1 and batch.poll("business") is none
+  var scheduler = scheduler_of(List.filled(3, inquiry_of(:all_of(facts("a b")))))
+  first = scheduler.next("business")
+  second = scheduler.next("business")
+  expect first.ticket == 0 and second.ticket == 1 and scheduler.poll("business") is none
 
-  batch.reply(second, :answer(true))
-  third = batch.next("business")
+  scheduler.reply(second, :answer(true))
+  third = scheduler.next("business")
   expect third.ticket == 1 and third.fact.name == "b"
 }
 
@@ -40,101 +43,102 @@ fn either_of_equals(condition: Condition = :any_of([:fact("a"), :fact("c")])) ->
 }
 
 test "a waiting question is dropped when another registry settles it" {
-  var batch = batch_of([either_of_equals()])
-  batch.reply(batch.next("business"), :answer(true))
-  expect batch.poll("residence") is none and batch.take_finished().size == 1
+  var scheduler = scheduler_of([either_of_equals()])
+  scheduler.reply(scheduler.next("business"), :answer(true))
+  expect scheduler.poll("residence") is none and scheduler.take_finished().size == 1
 }
 
 test "a pointless lookup keeps its place, but doesn't hold up the decision" {
-  var batch = batch_of(List.filled(2, either_of_equals()), Limits { max_concurrent: 1 })
-  slow = batch.next("residence")
-  batch.reply(batch.next("business"), :answer(true))
-  expect batch.take_finished().size == 1 and batch.poll("residence") is none
+  var scheduler = scheduler_of(List.filled(2, either_of_equals()), Limits { max_concurrent: 1 })
+  slow = scheduler.next("residence")
+  scheduler.reply(scheduler.next("business"), :answer(true))
+  expect scheduler.take_finished().size == 1 and scheduler.poll("residence") is none
 
-  batch.reply(slow, :answer(false))
-  expect batch.take_finished().is_empty() and batch.next("residence").ticket == 1
+  scheduler.reply(slow, :answer(false))
+  expect scheduler.take_finished().is_empty() and scheduler.next("residence").ticket == 1
 }
 
 test "a lookup is only confirmed while its own question is useful" {
-  var batch = batch_of([either_of_equals(:all_of([:any_of(facts("a c")), :fact("d")]))])
-  slow = batch.next("residence")
-  expect slow.fact.name == "c" and batch.confirm(slow, Clock.monotonic())
+  var scheduler = scheduler_of([either_of_equals(:all_of([:any_of(facts("a c")), :fact("d")]))])
+  slow = scheduler.next("residence")
+  expect slow.fact.name == "c" and scheduler.confirm(slow, Clock.monotonic())
 
-  batch.reply(batch.next("business"), :answer(true))
-  expect not batch.confirm(slow, Clock.monotonic())
+  scheduler.reply(scheduler.next("business"), :answer(true))
+  expect not scheduler.confirm(slow, Clock.monotonic())
 
-  batch.reply(slow, :withdrawn)
-  expect batch.next("residence").fact.name == "d"
+  scheduler.reply(slow, :withdrawn)
+  expect scheduler.next("residence").fact.name == "d"
 }
 
-// Gives the batch a yes, and returns the search that it then waits for.
-fn Batch.hear_yes(edit self, lookup: Lookup) -> Search {
+// Gives the scheduler a yes, and returns the search that it then waits for.
+fn Scheduler.hear_yes(edit self, lookup: Lookup) -> Search {
   @finish(lookup, :answer(true), Clock.monotonic())
   @search_for(lookup) else panic("an answer needs a search")
 }
 
 test "while an answer is worked out, its application's questions are held back, and no other's" {
-  var batch = batch_of(List.filled(2, either_of_equals(:all_of(facts("a b c")))))
-  (answered, connecting) = (batch.next("business"), batch.next("residence"))
-  search = batch.hear_yes(answered)
-  expect not batch.confirm(connecting, Clock.monotonic())
+  var scheduler = scheduler_of(List.filled(2, either_of_equals(:all_of(facts("a b c")))))
+  (answered, connecting) = (scheduler.next("business"), scheduler.next("residence"))
+  search = scheduler.hear_yes(answered)
+  expect not scheduler.confirm(connecting, Clock.monotonic())
 
-  batch.finish(connecting, :withdrawn, Clock.monotonic())
+  scheduler.finish(connecting, :withdrawn, Clock.monotonic())
   for registry in ["business", "residence"] {
-    expect batch.next(registry).ticket == 1 and batch.poll(registry) is none
+    expect scheduler.next(registry).ticket == 1 and scheduler.poll(registry) is none
   }
 
-  batch.narrow(answered, search.run())
-  expect batch.next("business").fact.name == "b" and batch.next("residence").fact.name == "c"
+  scheduler.narrow(answered, search.run())
+  expect scheduler.next("business").fact.name == "b"
+    and scheduler.next("residence").fact.name == "c"
 }
 
 test "a search that another answer has overtaken changes nothing, whichever ends first" {
-  var batch = batch_of([either_of_equals(:at_least(2, facts("a c e")))])
-  (first, second) = (batch.next("business"), batch.next("residence"))
-  (overtaken, latest) = (batch.hear_yes(first), batch.hear_yes(second))
+  var scheduler = scheduler_of([either_of_equals(:at_least(2, facts("a c e")))])
+  (first, second) = (scheduler.next("business"), scheduler.next("residence"))
+  (overtaken, latest) = (scheduler.hear_yes(first), scheduler.hear_yes(second))
   if each(false, true) {
-    batch.narrow(first, overtaken.run())
-    expect batch.poll("property") is none and batch.take_finished().is_empty()
+    scheduler.narrow(first, overtaken.run())
+    expect scheduler.poll("property") is none and scheduler.take_finished().is_empty()
   }
 
-  batch.narrow(second, latest.run())
-  batch.narrow(first, overtaken.run())
-  expect batch.poll("property") is none and batch.take_finished().size == 1
+  scheduler.narrow(second, latest.run())
+  scheduler.narrow(first, overtaken.run())
+  expect scheduler.poll("property") is none and scheduler.take_finished().size == 1
 }
 
 test "a failed lookup isn't tried again once it's pointless" {
-  var batch = batch_of([either_of_equals()], Limits { max_concurrent: 1, attempts: 3 })
-  batch.reply(batch.next("residence"), :failed("timed out", 0s))
-  batch.reply(batch.next("business"), :answer(true))
-  expect batch.poll("residence") is none
+  var scheduler = scheduler_of([either_of_equals()], Limits { max_concurrent: 1, attempts: 3 })
+  scheduler.reply(scheduler.next("residence"), :failed("timed out", 0s))
+  scheduler.reply(scheduler.next("business"), :answer(true))
+  expect scheduler.poll("residence") is none
 }
 
 test "a lookup that's under way when its registry is given up on still counts" {
   inquiries = List.filled(3, inquiry_of(:fact("a")))
-  var batch = batch_of(inquiries, Limits { max_concurrent: 2, give_up_after: 1m })
-  slow = batch.next("business")
-  batch.reply(batch.next("business"), :failed("busy", 1h))
-  expect batch.take_finished().map(inquiry => inquiry.answers.size) == [0, 0]
+  var scheduler = scheduler_of(inquiries, Limits { max_concurrent: 2, give_up_after: 1m })
+  slow = scheduler.next("business")
+  scheduler.reply(scheduler.next("business"), :failed("busy", 1h))
+  expect scheduler.take_finished().map(inquiry => inquiry.answers.size) == [0, 0]
 
-  batch.reply(slow, :answer(true))
-  expect batch.take_finished().map(inquiry => inquiry.answers.size) == [1]
+  scheduler.reply(slow, :answer(true))
+  expect scheduler.take_finished().map(inquiry => inquiry.answers.size) == [1]
 }
 
 test "a registry that's given up on starts no lookup, and turns those waiting away one by one" {
   inquiries = List.filled(3, inquiry_of(:fact("a")))
-  var batch = batch_of(inquiries, Limits { max_concurrent: 1, give_up_after: 1m })
-  expect not batch.turn_away("business")
+  var scheduler = scheduler_of(inquiries, Limits { max_concurrent: 1, give_up_after: 1m })
+  expect not scheduler.turn_away("business")
 
-  batch.finish(batch.next("business"), :failed("busy", 1h), Clock.monotonic())
+  scheduler.finish(scheduler.next("business"), :failed("busy", 1h), Clock.monotonic())
   for _ in 0..2 {
-    expect batch.start("business", Clock.monotonic() + 2h) is :wait(_)
-    expect batch.take_finished().size == 1 and batch.turn_away("business")
+    expect scheduler.start("business", Clock.monotonic() + 2h) is :wait(_)
+    expect scheduler.take_finished().size == 1 and scheduler.turn_away("business")
   }
 
-  expect batch.take_finished().size == 1 and not batch.turn_away("business")
+  expect scheduler.take_finished().size == 1 and not scheduler.turn_away("business")
 }
 
-// What the test knows of an application, apart from the batch.
+// What the test knows of an application, apart from the scheduler.
 data Record {
   condition: Condition,
   consents: List<Text>,
@@ -180,11 +184,11 @@ test "in any order of replies and searches, just the useful questions are asked"
   }
 
   inquiries = records.map(record => inquiry_of(record.condition, record.consents))
-  var batch = batch_of(inquiries, Limits { max_concurrent: 2, attempts: 2 })
+  var scheduler = scheduler_of(inquiries, Limits { max_concurrent: 2, attempts: 2 })
   var running = List<Lookup>(), searches = List<(Lookup, Search)>()
   loop {
     for registry in model.registry_names {
-      while batch.poll(registry) is some(lookup) {
+      while scheduler.poll(registry) is some(lookup) {
         useful = records[lookup.ticket].useful_facts()
         expect useful.any(fact => fact.name == lookup.fact.name)
         expect useful.all(fact => fact.sensitivity >= lookup.fact.sensitivity)
@@ -198,14 +202,14 @@ test "in any order of replies and searches, just the useful questions are asked"
     at = rng.below(running.size + searches.size)
     if at >= running.size {
       (answered, search) = searches.swap_remove(at - running.size)
-      batch.narrow(answered, search.run())
+      scheduler.narrow(answered, search.run())
       continue
     }
 
     lookup = running.swap_remove(at)
     reply = random_reply(edit rng)
-    batch.finish(lookup, reply, Clock.monotonic())
-    if reply is :answer(_) and batch.search_for(lookup) is some(search) {
+    scheduler.finish(lookup, reply, Clock.monotonic())
+    if reply is :answer(_) and scheduler.search_for(lookup) is some(search) {
       searches.push((lookup, search))
     }
 
@@ -213,7 +217,7 @@ test "in any order of replies and searches, just the useful questions are asked"
   }
 
   expect records.all(record => record.useful_facts().is_empty())
-  expect batch.take_finished().size == records.size
+  expect scheduler.take_finished().size == records.size
 }
 
 // Returns how often this registry's next question has failed, if it has one. The registries are
@@ -235,11 +239,11 @@ test "a registry serves the least failed in an outage, and otherwise the earlies
   }
 
   limits = Limits { max_concurrent: 1 + rng.below(3), attempts: 2 + rng.below(3) }
-  var batch = batch_of(records.map(record => either_of_equals(record.condition)), limits)
+  var scheduler = scheduler_of(records.map(record => either_of_equals(record.condition)), limits)
   var running = List<Lookup>(), in_outage = Set<Text>()
   loop {
     for registry in model.registry_names {
-      while batch.poll(registry) is some(lookup) {
+      while scheduler.poll(registry) is some(lookup) {
         var turns = List<(Int, Ticket)>()
         for ticket, record in records {
           if running.any(it => it.ticket == ticket and it.fact.registry == registry) { continue }
@@ -255,7 +259,7 @@ test "a registry serves the least failed in an outage, and otherwise the earlies
     if running.is_empty() { break }
     lookup = running.swap_remove(rng.below(running.size))
     reply: Reply = if rng.below(3) == 0 { :failed("busy", 0s) } else { random_reply(edit rng) }
-    batch.reply(lookup, reply)
+    scheduler.reply(lookup, reply)
     records[lookup.ticket].hear(lookup.fact.name, reply, limits.attempts)
     match reply {
       :failed(_, _) => in_outage.add(lookup.fact.registry)
@@ -264,5 +268,5 @@ test "a registry serves the least failed in an outage, and otherwise the earlies
     }
   }
 
-  expect batch.take_finished().size == records.size
+  expect scheduler.take_finished().size == records.size
 }

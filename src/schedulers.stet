@@ -4,7 +4,7 @@ import ./lanes { Lane, Limits, Ticket, Turn }
 import ./permits { Fact }
 import ./tallies { Tally }
 
-// Leave to ask a registry one question. Only `Batch.start` makes one.
+// Leave to ask a registry one question. Only `Scheduler.start` makes one.
 pub type Lookup {
   pub readonly ticket: Ticket,
   pub readonly id: Text,
@@ -19,7 +19,7 @@ pub type Reply =
   | failed(problem: Text, retry_after: Duration)
   | withdrawn  // The question wasn't sent, since it had become pointless.
 
-pub type Batch {
+pub type Scheduler {
   open: Map<Ticket, Inquiry> = Map(),
   lanes: Map<Text, Lane> = Map(),
   finished: Map<Ticket, Inquiry> = Map(),
@@ -77,7 +77,7 @@ pub type Batch {
 // An open inquiry isn't finished. It waits in the lane of each registry that it has a question for,
 // unless that registry is being asked about it now, and in no other. Each of those lanes knows how
 // often that question has failed.
-spec fn Batch.is_routed(self, ticket: Ticket) -> Bool {
+spec fn Scheduler.is_routed(self, ticket: Ticket) -> Bool {
   (if @open.get(ticket) is some(inquiry) { not inquiry.is_finished() })
     and every registry, lane in @lanes {
       lane.is_waiting(ticket)
@@ -92,7 +92,7 @@ spec fn Batch.is_routed(self, ticket: Ticket) -> Bool {
     }
 }
 
-pub spec fn Batch.is_all_routed(self) -> Bool {
+pub spec fn Scheduler.is_all_routed(self) -> Bool {
   every ticket: Ticket { @is_routed(ticket) }
 }
 
@@ -104,23 +104,23 @@ spec fn blames_only_outages(inquiry: Inquiry, lanes: Map<Text, Lane>) -> Bool {
   }
 }
 
-spec fn Batch.is_down(self, registry: Text) -> Bool { @lanes.get(registry)?.is_down == true }
+spec fn Scheduler.is_down(self, registry: Text) -> Bool { @lanes.get(registry)?.is_down == true }
 
-spec fn Batch.is_in_outage(self, registry: Text) -> Bool {
+spec fn Scheduler.is_in_outage(self, registry: Text) -> Bool {
   @lanes.get(registry)?.is_in_outage == true
 }
 
 // This is none if the inquiry has been handed over.
-spec fn Batch.progress(self, ticket: Ticket) -> Progress? {
+spec fn Scheduler.progress(self, ticket: Ticket) -> Progress? {
   inquiry = @open.get(ticket) else try @finished.get(ticket)
   inquiry.progress()
 }
 
-pub fn Batch.new(
+pub fn Scheduler.new(
   registries: Map<Text, Limits>,
   take inquiries: List<Inquiry>,
   now: MonotonicTime,
-) -> Batch {
+) -> Scheduler {
   proved require every inquiry in inquiries { inquiry.is_new() }
   proved require every inquiry in inquiries {
     every fact in inquiry.permit.facts { registries.has(fact.registry) }
@@ -134,34 +134,38 @@ pub fn Batch.new(
     identical(result.progress(ticket), some(inquiry.progress()))
   }
 
-  var batch = Batch {}
+  var scheduler = Scheduler {}
   for name, limits in registries {
-    batch.lanes[name] = Lane.new(limits, now)
-    batch.tallies[name] = Tally { registry: name }
+    scheduler.lanes[name] = Lane.new(limits, now)
+    scheduler.tallies[name] = Tally { registry: name }
   }
 
   for ticket, inquiry in take inquiries {
-    invariant batch.is_all_routed()
-    invariant every name: Text { not batch.is_down(name) and not batch.is_in_outage(name) }
-    invariant every name: Text { batch.lanes.get(name)?.limits == registries.get(name) }
-    invariant identical(batch.given, (old inquiries)[..ticket]) and batch.handed_over.is_empty()
+    invariant scheduler.is_all_routed()
+    invariant every name: Text {
+      not scheduler.is_down(name) and not scheduler.is_in_outage(name)
+    }
+
+    invariant every name: Text { scheduler.lanes.get(name)?.limits == registries.get(name) }
+    invariant identical(scheduler.given, (old inquiries)[..ticket])
+      and scheduler.handed_over.is_empty()
     invariant every earlier in 0..ticket {
-      identical(batch.progress(earlier), some((old inquiries)[earlier].progress()))
+      identical(scheduler.progress(earlier), some((old inquiries)[earlier].progress()))
     }
 
     prove inquiry.registries_given_up.is_empty()
     prove every registry: Text { not inquiry.registries_given_up.has(registry) }
-    batch.given = proof_only(batch.given + [inquiry])
-    batch.open[ticket] = inquiry
-    batch.route(ticket)
+    scheduler.given = proof_only(scheduler.given + [inquiry])
+    scheduler.open[ticket] = inquiry
+    scheduler.route(ticket)
   }
 
-  batch
+  scheduler
 }
 
 // Returns the next lookup for this registry, which the caller has to confirm just as it's sent. A
 // retry comes through here too, so it's held to the same rules as a first attempt.
-pub fn Batch.start(edit self, registry: Str, now: MonotonicTime) -> Turn<Lookup> {
+pub fn Scheduler.start(edit self, registry: Str, now: MonotonicTime) -> Turn<Lookup> {
   claim if result is :go(lookup) { lookup.fact.registry == registry and @allows(lookup) }
 
   // In an outage, nobody who's waiting has a question that has failed less often. Among equals, and
@@ -226,7 +230,7 @@ pub fn Batch.start(edit self, registry: Str, now: MonotonicTime) -> Turn<Lookup>
 // Returns whether a lookup that now has its connection may go ahead, since another registry may
 // have given an answer meanwhile that settles its question, or might. Either way its headers have
 // gone, so the rate counts it.
-pub fn Batch.confirm(edit self, lookup: Lookup, now: MonotonicTime) -> Bool {
+pub fn Scheduler.confirm(edit self, lookup: Lookup, now: MonotonicTime) -> Bool {
   claim if result {
     @open.get(lookup.ticket) is some(inquiry) and inquiry.may_ask(lookup.fact)
   }
@@ -240,11 +244,11 @@ pub fn Batch.confirm(edit self, lookup: Lookup, now: MonotonicTime) -> Bool {
   inquiry.question_for(lookup.fact.registry) == lookup.fact
 }
 
-spec fn Batch.is_asking(self, registry: Text, ticket: Ticket) -> Bool {
+spec fn Scheduler.is_asking(self, registry: Text, ticket: Ticket) -> Bool {
   @lanes.get(registry) is some(lane) and lane.busy.has(ticket)
 }
 
-pub spec fn Batch.allows(self, lookup: Lookup) -> Bool {
+pub spec fn Scheduler.allows(self, lookup: Lookup) -> Bool {
   @open.get(lookup.ticket) is some(inquiry)
     and inquiry.application.id == lookup.id
     and inquiry.application.applicant == lookup.applicant
@@ -252,11 +256,11 @@ pub spec fn Batch.allows(self, lookup: Lookup) -> Bool {
 }
 
 // Returns whether a reply to this lookup would still be taken, since its application is undecided.
-pub fn Batch.is_open(self, lookup: Lookup) -> Bool { @open.has(lookup.ticket) }
+pub fn Scheduler.is_open(self, lookup: Lookup) -> Bool { @open.has(lookup.ticket) }
 
 // After an answer, the caller has to run `search_for` and hand what it finds to `narrow`. After a
 // failure, it has to call `turn_away` until that returns false.
-pub fn Batch.finish(edit self, lookup: Lookup, reply: Reply, now: MonotonicTime) {
+pub fn Scheduler.finish(edit self, lookup: Lookup, reply: Reply, now: MonotonicTime) {
   // The reply is recorded against its own application, if that's still open, and no other changes.
   claim if (old @open).get(lookup.ticket) is some(was) {
     @progress(lookup.ticket) is some(progress)
@@ -355,7 +359,7 @@ pub fn Batch.finish(edit self, lookup: Lookup, reply: Reply, now: MonotonicTime)
 }
 
 // Returns the search that this lookup's application is waiting for, if any.
-pub fn Batch.search_for(self, lookup: Lookup) -> Search? {
+pub fn Scheduler.search_for(self, lookup: Lookup) -> Search? {
   claim if @open.get(lookup.ticket) is some(inquiry) and inquiry.awaits_search {
     identical(result, some(inquiry.search()))
   }
@@ -364,7 +368,7 @@ pub fn Batch.search_for(self, lookup: Lookup) -> Search? {
   if inquiry.awaits_search { inquiry.search() } else { none }
 }
 
-pub fn Batch.narrow(edit self, lookup: Lookup, found: Found) {
+pub fn Scheduler.narrow(edit self, lookup: Lookup, found: Found) {
   claim every ticket: Ticket { identical(@progress(ticket), (old self).progress(ticket)) }
   claim differ_only_in_queues(@lanes, old @lanes)
 
@@ -384,7 +388,7 @@ pub fn Batch.narrow(edit self, lookup: Lookup, found: Found) {
 
 // Has one application stop waiting for a registry that has been given up on, and returns whether
 // there was one. Doing so for a whole batch in one step would hold up other registries' lookups.
-pub fn Batch.turn_away(edit self, registry: Str) -> Bool {
+pub fn Scheduler.turn_away(edit self, registry: Str) -> Bool {
   claim every ticket: Ticket { identical(@progress(ticket), (old self).progress(ticket)) }
   claim differ_only_in_queues(@lanes, old @lanes)
 
@@ -395,7 +399,7 @@ pub fn Batch.turn_away(edit self, registry: Str) -> Bool {
 }
 
 // Hands over the inquiries that have nothing left to ask. Each is handed over once.
-pub fn Batch.take_finished(edit self) -> List<Inquiry> {
+pub fn Scheduler.take_finished(edit self) -> List<Inquiry> {
   claim identical(result, (old @finished).entry_list().map(entry => entry.value))
   claim @finished.is_empty()
   claim @handed_over == old @handed_over + (old @finished).entry_list().map(entry => entry.key)
@@ -408,33 +412,33 @@ pub fn Batch.take_finished(edit self) -> List<Inquiry> {
 
 // The printer stops when it has been handed as many inquiries as there are applications. By then it
 // has been handed each of them exactly once.
-pub proof fn each_is_handed_over_once(batch: Batch) {
-  claim every ticket in batch.handed_over {
-    0 <= ticket < batch.given.size and batch.handed_over.count_of(ticket) == 1
+pub proof fn each_is_handed_over_once(scheduler: Scheduler) {
+  claim every ticket in scheduler.handed_over {
+    0 <= ticket < scheduler.given.size and scheduler.handed_over.count_of(ticket) == 1
   }
 
-  claim if batch.handed_over.size >= batch.given.size {
+  claim if scheduler.handed_over.size >= scheduler.given.size {
     every ticket: Ticket {
-      if 0 <= ticket < batch.given.size { batch.handed_over.has(ticket) }
+      if 0 <= ticket < scheduler.given.size { scheduler.handed_over.has(ticket) }
     }
   }
 }
 
 // Whatever the registries have done, an application that's still open is in some registry's queue,
 // is being looked up there, or awaits the search that follows an answer.
-pub proof fn nobody_is_stranded(batch: Batch, ticket: Ticket) {
-  require batch.is_all_routed(), batch.open.has(ticket)
-  claim batch.open[ticket].awaits_search
-    or any _, lane in batch.lanes { lane.is_waiting(ticket) or lane.busy.has(ticket) }
+pub proof fn nobody_is_stranded(scheduler: Scheduler, ticket: Ticket) {
+  require scheduler.is_all_routed(), scheduler.open.has(ticket)
+  claim scheduler.open[ticket].awaits_search
+    or any _, lane in scheduler.lanes { lane.is_waiting(ticket) or lane.busy.has(ticket) }
 
-  prove batch.is_routed(ticket)
+  prove scheduler.is_routed(ticket)
 
-  if not batch.open[ticket].awaits_search { has_next_question(batch.open[ticket]) }
+  if not scheduler.open[ticket].awaits_search { has_next_question(scheduler.open[ticket]) }
 }
 
-pub fn Batch.summary(self) -> List<Text> { @tallies.map((_, tally) => tally.summary()) }
+pub fn Scheduler.summary(self) -> List<Text> { @tallies.map((_, tally) => tally.summary()) }
 
-fn Batch.tally_for(self, registry: Str) -> edit Tally {
+fn Scheduler.tally_for(self, registry: Str) -> edit Tally {
   @tallies.get(registry) else panic("every registry has a tally")
 }
 
@@ -450,7 +454,7 @@ spec fn differ_only_in_queues(lanes: Map<Text, Lane>, was: Map<Text, Lane>) -> B
 }
 
 // Puts an inquiry that has changed in the right lanes, or with the finished ones.
-fn Batch.route(edit self, ticket: Ticket) {
+fn Scheduler.route(edit self, ticket: Ticket) {
   claim every other: Ticket { identical(@progress(other), (old self).progress(other)) }
   claim @is_routed(ticket)
   claim every other: Ticket {
