@@ -12,7 +12,7 @@ pub type Outcome = met | unmet | needs_documents
 pub data Decision {
   outcome: Outcome,
   facts: Answers,
-  documents: Set<Text> = Set(),  // These are the facts that the applicant is asked to show.
+  facts_to_show: Set<Text> = Set(),  // The applicant is asked for the documents that show these.
 }
 
 // Says that the decision is right for an applicant of whom its facts are true, whatever else is.
@@ -22,7 +22,7 @@ pub spec fn is_supported(decision: Decision, condition: Condition, truth: Truth)
     :met => holds(condition, truth)
     :unmet => not holds(condition, truth)
     :needs_documents => holds(condition, truth)
-      or any name in decision.documents { not truth.has(name) }
+      or any name in decision.facts_to_show { not truth.has(name) }
   }
 }
 
@@ -78,10 +78,10 @@ pub spec fn avoids_lacked(
 pub spec fn Decision.titles(self, permit: Permit) -> [Text] {
   claim every title: Text {
     result.has(title)
-      == any fact in permit.facts { @documents.has(fact.name) and fact.document == title }
+      == any fact in permit.facts { @facts_to_show.has(fact.name) and fact.document == title }
   }
 
-  permit.facts.filter(fact => @documents.has(fact.name)).map(fact => fact.document)
+  permit.facts.filter(fact => @facts_to_show.has(fact.name)).map(fact => fact.document)
 }
 
 // `lacks` has the titles that the applicant can't supply.
@@ -99,7 +99,7 @@ pub fn decide(permit: Permit, answers: Answers, lacks: Set<Text>) -> Decision {
 
   // Documents are only asked for if the answers leave it open, and not for an answered fact.
   claim (result.outcome is :needs_documents) == (permit.condition.status(answers) is :open)
-  claim every name in result.documents { not answers.has(name) and permit.has_fact(name) }
+  claim every name in result.facts_to_show { not answers.has(name) and permit.has_fact(name) }
   claim has_no_spare(permit, answers, result.titles(permit))
   claim avoids_lacked(permit, answers, result.titles(permit), lacks)
 
@@ -123,7 +123,7 @@ fn ask_for_documents(permit: Permit, answers: Answers, lacks: Set<Text>) -> Deci
   proved require permit.condition.status(answers) is :open
   claim result.outcome is :needs_documents
   claim every name, answer in result.facts { answers.get(name) == answer }
-  claim every name in result.documents { not answers.has(name) and permit.has_fact(name) }
+  claim every name in result.facts_to_show { not answers.has(name) and permit.has_fact(name) }
   claim every truth: Truth { is_supported(result, permit.condition, truth) }
   claim has_no_spare(permit, answers, result.titles(permit))
   claim avoids_lacked(permit, answers, result.titles(permit), lacks)
@@ -135,7 +135,7 @@ fn ask_for_documents(permit: Permit, answers: Answers, lacks: Set<Text>) -> Deci
   facts.retain((name, _) => answers.has(name))
   missing.retain((name, _) => not answers.has(name))
 
-  decision = Decision { outcome: :needs_documents, facts, documents: Set.of(missing.keys()) }
+  decision = Decision { outcome: :needs_documents, facts, facts_to_show: Set.of(missing.keys()) }
   prove every truth: Truth { is_supported(decision, permit.condition, truth) } by {
     if agrees(needed, truth) { status_is_true(permit.condition, needed, truth) }
   }

@@ -16,12 +16,12 @@ test "a decision lists only the facts that it needs, and the less sensitive of t
 
 test "an open condition asks for as few documents as will do, the less sensitive first" {
   expect decision_on(:at_least(2, facts("e c a b")), "e -a")
-    == Decision { outcome: :needs_documents, facts: answers_of("e"), documents: Set.of(["b"]) }
+    == Decision { outcome: :needs_documents, facts: answers_of("e"), facts_to_show: Set.of(["b"]) }
 }
 
 test "with no answers at all, nobody is turned down" {
   expect decision_on(:all_of(facts("a c")), "")
-    == Decision { outcome: :needs_documents, facts: Answers(), documents: Set.of(["a", "c"]) }
+    == Decision { outcome: :needs_documents, facts: Answers(), facts_to_show: Set.of(["a", "c"]) }
 }
 
 test "a decision's facts and documents are enough, and none is spare" (seed: u64) {
@@ -32,7 +32,7 @@ test "a decision's facts and documents are enough, and none is spare" (seed: u64
   decision = decide(permit_of(condition), answers, Set())
 
   var shown = copy decision.facts
-  for name in decision.documents { shown[name] = true }
+  for name in decision.facts_to_show { shown[name] = true }
   expect is_enough(condition, decision.outcome, shown)
   for name, _ in shown {
     var fewer = copy shown
@@ -40,7 +40,7 @@ test "a decision's facts and documents are enough, and none is spare" (seed: u64
     expect not is_enough(condition, decision.outcome, fewer)
   }
 
-  expect decision.documents.all(name => model.can_change(condition, answers, name))
+  expect decision.facts_to_show.all(name => model.can_change(condition, answers, name))
 }
 
 fn is_enough(condition: Condition, outcome: Outcome, shown: Answers) -> Bool {
@@ -64,7 +64,7 @@ fn with_papers(permit: Permit, answers: Answers, titles: [Text]) -> Answers {
 fn decision_by_title(permit: Permit, answers: Answers, by_fact: Decision) -> Decision {
   var titles = List<Text>()
   for fact in permit.facts {
-    if by_fact.documents.has(fact.name) { titles.push_unique(fact.document) }
+    if by_fact.facts_to_show.has(fact.name) { titles.push_unique(fact.document) }
   }
 
   count = titles.size
@@ -87,9 +87,9 @@ fn decision_by_title(permit: Permit, answers: Answers, by_fact: Decision) -> Dec
     }
   }
 
-  documents = Set.of(shown.keys().filter(name => not answers.has(name)))
+  facts_to_show = Set.of(shown.keys().filter(name => not answers.has(name)))
   shown.retain((name, _) => answers.has(name))
-  Decision { outcome: :needs_documents, facts: shown, documents }
+  Decision { outcome: :needs_documents, facts: shown, facts_to_show }
 }
 
 // Returns a permit whose facts share some of these titles, and a few answers.
@@ -118,8 +118,8 @@ test "whichever facts share a title, just the spare titles are dropped, the last
 }
 
 fn asking_for(names: Str, answers: Str = "") -> Decision {
-  documents = Set.of(names.words().map(name => "{name}"))
-  Decision { outcome: :needs_documents, facts: answers_of(answers), documents }
+  facts_to_show = Set.of(names.words().map(name => "{name}"))
+  Decision { outcome: :needs_documents, facts: answers_of(answers), facts_to_show }
 }
 
 test "a lacked title is passed over, along with the answer that went with it" {
@@ -153,7 +153,7 @@ test "whatever is lacked, the choice is the usual one among the other titles, if
       continue
     }
 
-    asked = permit.facts.filter(it => decision.documents.has(it.name)).map(it => it.document)
+    asked = permit.facts.filter(it => decision.facts_to_show.has(it.name)).map(it => it.document)
     expect decision.outcome is :needs_documents
     expect model.is_surely_met(permit.condition, with_papers(permit, decision.facts, asked))
 

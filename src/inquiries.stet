@@ -11,7 +11,7 @@ import ./relevance {
 // asked for now. `answers` has a yes for each fact in `shown`, which a brought document shows.
 //
 // An answer can make other questions pointless, and finding out which can take long. So from
-// `record` until `narrow`, `pending` may still have those, and nothing may be asked.
+// `add_answer` until `narrow`, `pending` may still have those, and nothing may be asked.
 pub type Inquiry {
   pub readonly application: Application,
   pub readonly permit: Frozen<Permit>,
@@ -36,10 +36,10 @@ pub type Inquiry {
     if @is_useful(fact) { @pending.has(fact) }
   }
   claim every method { @continues(old self) }
-  claim every method except [record] { identical(@answers, old @answers) }
-  claim every method except [record, narrow] { @awaits_search == old @awaits_search }
-  claim every method except [record_failure] { identical(@failures, old @failures) }
-  claim every method except [give_up, record_failure] {
+  claim every method except [add_answer] { identical(@answers, old @answers) }
+  claim every method except [add_answer, narrow] { @awaits_search == old @awaits_search }
+  claim every method except [add_failure] { identical(@failures, old @failures) }
+  claim every method except [give_up, add_failure] {
     identical(@facts_given_up, old @facts_given_up)
   }
   claim every method except [give_up_on_registry] {
@@ -235,7 +235,7 @@ pub proof fn lacks_change_no_question(one: Inquiry, other: Inquiry) {
 }
 
 // Takes a registry's answer, and holds every question back until `narrow`.
-pub fn Inquiry.record(edit self, name: Str, answer: Bool) {
+pub fn Inquiry.add_answer(edit self, name: Str, answer: Bool) {
   require @permit.has_fact(name), not @answers.has(name)
   claim @answers.get(name) == answer and @awaits_search
   claim every other: Text {
@@ -296,7 +296,7 @@ pub fn Inquiry.give_up_on_registry(edit self, registry: Str) {
 pub fn Inquiry.failures_of(self, name: Str) -> Int { @failures.get(name) else 0 }
 
 // Counts a failed lookup. The fact stays pending unless that was the last attempt.
-pub fn Inquiry.record_failure(edit self, name: Str, attempts: Int) {
+pub fn Inquiry.add_failure(edit self, name: Str, attempts: Int) {
   claim @progress().adds_failure((old self).progress(), name, attempts)
 
   count = @failures_of(name) + 1

@@ -6,7 +6,7 @@ fn Inquiry.questions(self) -> Text {
 }
 
 fn Inquiry.hear(edit self, name: Str, answer: Bool) {
-  @record(name, answer)
+  @add_answer(name, answer)
   @narrow(@search().run())
 }
 

@@ -50,8 +50,8 @@ pub type Lane {
   claim every method except [admit, release] { identical(@busy, old @busy) }
   claim every method except [join, leave, admit] { identical(@waiting, old @waiting) }
   claim every method { @limits == old @limits }
-  claim every method except [record_failure] { @is_down == old @is_down }
-  claim every method except [record_failure, record_response] { @is_in_outage == old @is_in_outage }
+  claim every method except [note_failure] { @is_down == old @is_down }
+  claim every method except [note_failure, note_response] { @is_in_outage == old @is_in_outage }
 
 pub spec fn Lane.is_waiting(self, ticket: Ticket) -> Bool { @waiting.has(ticket) }
 
@@ -117,8 +117,8 @@ pub fn Lane.leave(edit self, ticket: Ticket) {
   if @waiting.remove(ticket) is some(failures) { _ = @by_failures.remove((failures, ticket)) }
 }
 
-// In an outage the least failed question goes first, so that a few stuck records aren't taken for a
-// dead registry, and nobody's attempts run out while others haven't been tried.
+// In an outage the least failed question goes first, so that a few stuck questions aren't taken for
+// a dead registry, and nobody's attempts run out while others haven't been tried.
 fn Lane.next_in_line(self) -> Ticket? {
   claim if result is some(ticket) { @is_next(ticket) }
 
@@ -178,14 +178,14 @@ pub fn Lane.admit(edit self, now: MonotonicTime) -> Turn<Ticket> {
 }
 
 // Counts a lookup toward the rate from now on, unless it has been counted already.
-pub fn Lane.record_sending(edit self, ticket: Ticket, now: MonotonicTime) {
+pub fn Lane.note_sending(edit self, ticket: Ticket, now: MonotonicTime) {
   if @connecting.swap_remove(ticket) and @limits.rate() is some(rate) {
     :allowed = @recently_sent.try_take(rate, now) else panic("admit kept room for it")
   }
 }
 
 // Pauses the whole lane, since what failed one lookup is likely to fail the next.
-pub fn Lane.record_failure(
+pub fn Lane.note_failure(
   edit self,
   started: MonotonicTime,
   now: MonotonicTime,
@@ -213,7 +213,7 @@ pub fn Lane.record_failure(
   if has_lasted_too_long or pause > @limits.give_up_after { @is_down = true }
 }
 
-pub fn Lane.record_response(edit self, now: MonotonicTime) {
+pub fn Lane.note_response(edit self, now: MonotonicTime) {
   claim not @is_in_outage
 
   @is_in_outage = false
@@ -225,6 +225,6 @@ pub fn Lane.release(edit self, ticket: Ticket, now: MonotonicTime) {
     @busy.has(other) == (other != ticket and (old @busy).has(other))
   }
 
-  @record_sending(ticket, now)  // One that failed while connecting may have been sent in part.
+  @note_sending(ticket, now)  // One that failed while connecting may have been sent in part.
   @busy.swap_remove(ticket)
 }

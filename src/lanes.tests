@@ -5,21 +5,21 @@ const limits = Limits { max_concurrent: 100, retry_delay: 1s, give_up_after: 30s
 test "lookups that fail together count once toward an outage" {
   zero = Clock.monotonic()
   var lane = Lane.new(limits, zero)
-  for _ in 0..100 { lane.record_failure(zero, zero + 20s, 0s) }
+  for _ in 0..100 { lane.note_failure(zero, zero + 20s, 0s) }
   expect not lane.is_down
 
-  lane.record_failure(zero + 21s, zero + 30s, 0s)
+  lane.note_failure(zero + 21s, zero + 30s, 0s)
   expect lane.is_down
 }
 
 test "idle time isn't part of an outage, and a response ends one" {
   zero = Clock.monotonic()
   var lane = Lane.new(limits, zero)
-  lane.record_failure(zero, zero + 20s, 0s)
-  lane.record_failure(zero + 1h, zero + 1h + 1s, 0s)
-  lane.record_response(zero + 2h)
-  lane.record_failure(zero + 1h, zero + 2h + 20s, 0s)
-  lane.record_failure(zero + 2h + 21s, zero + 2h + 22s, 0s)
+  lane.note_failure(zero, zero + 20s, 0s)
+  lane.note_failure(zero + 1h, zero + 1h + 1s, 0s)
+  lane.note_response(zero + 2h)
+  lane.note_failure(zero + 1h, zero + 2h + 20s, 0s)
+  lane.note_failure(zero + 2h + 21s, zero + 2h + 22s, 0s)
   expect not lane.is_down
 }
 
@@ -45,7 +45,7 @@ test "a registry is given up on just when it has been tried again in a long outa
     (ticket, started) = running.swap_remove(rng.below(running.size))
     lane.release(ticket, now)
     if rng.below(3) == 0 {
-      lane.record_response(now)
+      lane.note_response(now)
       is_in_outage = false
       has_failed_again = false
       started_in_outage.clear()
@@ -53,7 +53,7 @@ test "a registry is given up on just when it has been tried again in a long outa
     }
 
     retry_after = if rng.below(20) == 0 { 31s } else { [0s, 0s, 5s, 30s][rng.below(4)] }
-    lane.record_failure(started, now, retry_after)
+    lane.note_failure(started, now, retry_after)
     is_in_outage = true
     if started_in_outage.has(ticket) { has_failed_again = true }
     expect lane.is_down == (retry_after > 30s or (has_failed_again and lane.outage.length > 30s))

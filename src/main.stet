@@ -129,7 +129,7 @@ fn run(options: Options) {
   claim never uses Stdout except [workers.print_reports]
   claim never uses schedulers.Scheduler.take_finished except [workers.print_reports]
 
-  // Only a worker asks a registry or records a reply.
+  // Only a worker asks a registry or hands the scheduler a reply.
   claim never uses network except [workers.work]
   claim never uses schedulers.Scheduler.finish except [workers.work]
 

@@ -31,8 +31,8 @@ pub spec fn Report.states(self, decision: Decision) -> Bool {
     and (every name, _ in decision.facts {
       any found in @facts { found.fact == name }
     })
-    and (every needed in @documents { decision.documents.has(needed.fact) })
-    and (every name in decision.documents {
+    and (every needed in @documents { decision.facts_to_show.has(needed.fact) })
+    and (every name in decision.facts_to_show {
       any needed in @documents { needed.fact == name }
     })
 }
@@ -68,7 +68,7 @@ pub fn Report.new(inquiry: Inquiry) -> Report {
     }
   }
 
-  // The facts that they read were recorded, and are enough, along with any documents.
+  // The facts that they read are among the answers, and are enough, along with any documents.
   claim every found in result.facts { inquiry.answers.get(found.fact) == found.holds }
   claim every truth: Truth { result.is_right_for(inquiry.permit.condition, truth) }
 
@@ -106,7 +106,7 @@ pub fn Report.new(inquiry: Inquiry) -> Report {
     }
 
     invariant every done in inquiry.permit.facts[..at] {
-      if decision.documents.has(done.name) {
+      if decision.facts_to_show.has(done.name) {
         any needed in documents { needed.fact == done.name }
       }
     }
@@ -119,7 +119,7 @@ pub fn Report.new(inquiry: Inquiry) -> Report {
 
     if decision.facts.get(fact.name) is some(answer) {
       facts.push(finding_for(inquiry, fact, answer))
-    } else if decision.documents.has(fact.name) {
+    } else if decision.facts_to_show.has(fact.name) {
       documents.push(document_for(inquiry, fact))
     } else if helpful.has(fact.name) {
       alternatives.push(document_for(inquiry, fact))
@@ -138,7 +138,7 @@ pub fn Report.new(inquiry: Inquiry) -> Report {
   )
 
   prove agrees(decision.facts, shown_by(inquiry.permit, inquiry.answers, titles))
-  prove every name in decision.documents {
+  prove every name in decision.facts_to_show {
     shown_by(inquiry.permit, inquiry.answers, titles).has(name)
   }
 

@@ -42,7 +42,7 @@ pub type Scheduler {
   }
   // No application is decided while it has a question left.
   claim every _, inquiry in @finished { inquiry.is_finished() }
-  // The record for proofs only changes when inquiries are handed over.
+  // What's kept for proofs only changes when inquiries are handed over.
   claim every method except [tally_for] { identical(@given, old @given) }
   claim every method except [take_finished, tally_for] { @handed_over == old @handed_over }
   // An inquiry only gives up on a whole registry if that's down.
@@ -238,7 +238,7 @@ pub fn Scheduler.confirm(edit self, lookup: Lookup, now: MonotonicTime) -> Bool 
   claim differ_only_in_queues(@lanes, old @lanes)
 
   edit lane = @lanes.get(lookup.fact.registry) else panic("every registry has a lane")
-  lane.record_sending(lookup.ticket, now)
+  lane.note_sending(lookup.ticket, now)
 
   inquiry = @open.get(lookup.ticket) else return false
   inquiry.question_for(lookup.fact.registry) == lookup.fact
@@ -261,7 +261,7 @@ pub fn Scheduler.is_open(self, lookup: Lookup) -> Bool { @open.has(lookup.ticket
 // After an answer, the caller has to run `search_for` and hand what it finds to `narrow`. After a
 // failure, it has to call `turn_away` until that returns false.
 pub fn Scheduler.finish(edit self, lookup: Lookup, reply: Reply, now: MonotonicTime) {
-  // The reply is recorded against its own application, if that's still open, and no other changes.
+  // The reply counts for its own application, if that's still open, and no other changes.
   claim if (old @open).get(lookup.ticket) is some(was) {
     @progress(lookup.ticket) is some(progress)
       and (old @lanes).get(lookup.fact.registry) is some(lane)
@@ -323,8 +323,8 @@ pub fn Scheduler.finish(edit self, lookup: Lookup, reply: Reply, now: MonotonicT
   edit lane = @lanes.get(lookup.fact.registry) else panic("every registry has a lane")
   lane.release(lookup.ticket, now)
   match reply {
-    :failed(_, retry_after) => lane.record_failure(lookup.started, now, retry_after)
-    :answer(_) | :no_answer(_) => lane.record_response(now)
+    :failed(_, retry_after) => lane.note_failure(lookup.started, now, retry_after)
+    :answer(_) | :no_answer(_) => lane.note_response(now)
     :withdrawn => {}
   }
 
@@ -332,17 +332,17 @@ pub fn Scheduler.finish(edit self, lookup: Lookup, reply: Reply, now: MonotonicT
   attempts = lane.limits.attempts
 
   edit tally = @tally_for(lookup.fact.registry)
-  if reply is :no_answer(problem) | :failed(problem, _) { tally.record_problem(problem) }
+  if reply is :no_answer(problem) | :failed(problem, _) { tally.note_problem(problem) }
   if reply is :withdrawn { tally.lookups -= 1 }
   if is_down { tally.was_given_up_on = true }
 
   // Another registry's answer may have finished the inquiry meanwhile.
   if edit @open.get(lookup.ticket) is some(inquiry) {
     match reply {
-      // allow(slow-guard): It scans the permit's facts, as `record` does anyway.
-      :answer(answer) => inquiry.record(lookup.fact.name, answer)
+      // allow(slow-guard): It scans the permit's facts, as `add_answer` does anyway.
+      :answer(answer) => inquiry.add_answer(lookup.fact.name, answer)
       :no_answer(_) => inquiry.give_up(lookup.fact.name)
-      :failed(_, _) => inquiry.record_failure(lookup.fact.name, attempts)
+      :failed(_, _) => inquiry.add_failure(lookup.fact.name, attempts)
       :withdrawn => {}
     }
 

@@ -138,8 +138,8 @@ test "a registry that's given up on starts no lookup, and turns those waiting aw
   expect scheduler.take_finished().size == 1 and not scheduler.turn_away("business")
 }
 
-// What the test knows of an application, apart from the scheduler.
-data Record {
+// What the test knows of an applicant, apart from the scheduler.
+data Applicant {
   condition: Condition,
   consents: List<Text>,
   answers: Answers = Answers(),
@@ -147,7 +147,7 @@ data Record {
   failures: Map<Text, Int> = Map(),
 }
 
-fn Record.hear(edit self, name: Text, reply: Reply, attempts: Int) {
+fn Applicant.hear(edit self, name: Text, reply: Reply, attempts: Int) {
   match reply {
     :answer(answer) => @answers[name] = answer
     :no_answer(_) => @given_up.add(name)
@@ -162,13 +162,13 @@ fn Record.hear(edit self, name: Text, reply: Reply, attempts: Int) {
 fn random_reply(edit rng: random.Rng) -> Reply {
   match rng.below(7) {
     6 => :withdrawn
-    0 => :no_answer("no record")
+    0 => :no_answer("unknown")
     1 | 2 => :failed("timed out", 0s)
     else => :answer(rng.below(2) == 0)
   }
 }
 
-fn Record.useful_facts(self) -> List<Fact> {
+fn Applicant.useful_facts(self) -> List<Fact> {
   model.fact_names.map(name => model.fact_of(name)).filter(fact => {
     @consents.has(fact.registry)
       and not @given_up.has(fact.name)
@@ -177,19 +177,19 @@ fn Record.useful_facts(self) -> List<Fact> {
 }
 
 test "in any order of replies and searches, just the useful questions are asked" (seed: u64) {
-  var rng = random.new(seed), records = List<Record>()
+  var rng = random.new(seed), applicants = List<Applicant>()
   for _ in 0..4 {
     consents = model.registry_names.filter(_ => rng.below(5) > 0)
-    records.push(Record { condition: model.random_condition(edit rng), consents })
+    applicants.push(Applicant { condition: model.random_condition(edit rng), consents })
   }
 
-  inquiries = records.map(record => inquiry_of(record.condition, record.consents))
+  inquiries = applicants.map(applicant => inquiry_of(applicant.condition, applicant.consents))
   var scheduler = scheduler_of(inquiries, Limits { max_concurrent: 2, attempts: 2 })
   var running = List<Lookup>(), searches = List<(Lookup, Search)>()
   loop {
     for registry in model.registry_names {
       while scheduler.poll(registry) is some(lookup) {
-        useful = records[lookup.ticket].useful_facts()
+        useful = applicants[lookup.ticket].useful_facts()
         expect useful.any(fact => fact.name == lookup.fact.name)
         expect useful.all(fact => fact.sensitivity >= lookup.fact.sensitivity)
         running.push(lookup)
@@ -213,16 +213,16 @@ test "in any order of replies and searches, just the useful questions are asked"
       searches.push((lookup, search))
     }
 
-    records[lookup.ticket].hear(lookup.fact.name, reply, attempts: 2)
+    applicants[lookup.ticket].hear(lookup.fact.name, reply, attempts: 2)
   }
 
-  expect records.all(record => record.useful_facts().is_empty())
-  expect scheduler.take_finished().size == records.size
+  expect applicants.all(applicant => applicant.useful_facts().is_empty())
+  expect scheduler.take_finished().size == applicants.size
 }
 
 // Returns how often this registry's next question has failed, if it has one. The registries are
 // taken to be equally sensitive.
-fn Record.failures_at(self, registry: Str) -> Int? {
+fn Applicant.failures_at(self, registry: Str) -> Int? {
   useful = @useful_facts().filter(fact => fact.registry == registry).map(fact => fact.name)
   name = try @condition.fact_names().first_where(name => useful.has(name))
   @failures.get(name) else 0
@@ -230,24 +230,25 @@ fn Record.failures_at(self, registry: Str) -> Int? {
 
 // The registries race, so one's answer can change the question that's waiting at another.
 test "a registry serves the least failed in an outage, and otherwise the earliest" (seed: u64) {
-  var rng = random.new(seed), records = List<Record>()
+  var rng = random.new(seed), applicants = List<Applicant>()
   for _ in 0..5 {
-    records.push(Record {
+    applicants.push(Applicant {
       condition: model.random_condition(edit rng),
       consents: model.registry_names,
     })
   }
 
   limits = Limits { max_concurrent: 1 + rng.below(3), attempts: 2 + rng.below(3) }
-  var scheduler = scheduler_of(records.map(record => either_of_equals(record.condition)), limits)
+  var scheduler =
+    scheduler_of(applicants.map(applicant => either_of_equals(applicant.condition)), limits)
   var running = List<Lookup>(), in_outage = Set<Text>()
   loop {
     for registry in model.registry_names {
       while scheduler.poll(registry) is some(lookup) {
         var turns = List<(Int, Ticket)>()
-        for ticket, record in records {
+        for ticket, applicant in applicants {
           if running.any(it => it.ticket == ticket and it.fact.registry == registry) { continue }
-          failures = record.failures_at(registry) else continue
+          failures = applicant.failures_at(registry) else continue
           turns.push((if in_outage.has(registry) { failures } else { 0 }, ticket))
         }
 
@@ -260,7 +261,7 @@ test "a registry serves the least failed in an outage, and otherwise the earlies
     lookup = running.swap_remove(rng.below(running.size))
     reply: Reply = if rng.below(3) == 0 { :failed("busy", 0s) } else { random_reply(edit rng) }
     scheduler.reply(lookup, reply)
-    records[lookup.ticket].hear(lookup.fact.name, reply, limits.attempts)
+    applicants[lookup.ticket].hear(lookup.fact.name, reply, limits.attempts)
     match reply {
       :failed(_, _) => in_outage.add(lookup.fact.registry)
       :answer(_) | :no_answer(_) => in_outage.swap_remove(lookup.fact.registry)
@@ -268,5 +269,5 @@ test "a registry serves the least failed in an outage, and otherwise the earlies
     }
   }
 
-  expect scheduler.take_finished().size == records.size
+  expect scheduler.take_finished().size == applicants.size
 }

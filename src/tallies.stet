@@ -8,7 +8,7 @@ pub data Tally {
   was_given_up_on: Bool = false,
 }
 
-pub fn Tally.record_problem(edit self, problem: Str) {
+pub fn Tally.note_problem(edit self, problem: Str) {
   @unanswered += 1
   @last_problem = problem
 }
