@@ -8,12 +8,13 @@ pub type Rate = Int where 1 <= it <= 0x7fff_ffff  // This is the most that a Win
 // A registry counts a lookup when it arrives, and some take longer to get there than others.
 const second_with_margin = 1100ms
 
+// The defaults for these are the config's, in `RegistryEntry`.
 pub data Limits {
   max_concurrent: Positive,
-  max_per_second: Rate? = none,
-  attempts: Positive = 1,             // A question is asked at most this many times.
-  retry_delay: Duration = 0s,         // After a failure, the registry is left alone for this long.
-  give_up_after: Duration = forever,  // An outage may cost this much time.
+  max_per_second: Rate?,
+  attempts: Positive,       // A question is asked at most this many times.
+  retry_delay: Duration,    // After a failure, the registry is left alone for this long.
+  give_up_after: Duration,  // An outage may cost this much time.
 }
 
 fn Limits.rate(self) -> WindowLimit? {
@@ -33,9 +34,8 @@ pub type Lane {
   connecting: Set<Ticket> = Set(),  // These are in `busy`, but haven't been sent yet.
   recently_sent: Window = Window.new(),
   pub readonly paused_until: MonotonicTime,
-  outage: Outage,
-  pub readonly is_in_outage: Bool = false,  // A lookup has failed since it last worked.
-  pub readonly is_down: Bool = false,       // It has been given up on, for the rest of the batch.
+  health: Health,
+  pub readonly is_down: Bool = false,  // It has been given up on, for the rest of the batch.
 }
   claim @busy.size <= @limits.max_concurrent
   claim @waiting.is_valid() and @by_failures.is_valid()
@@ -45,13 +45,14 @@ pub type Lane {
       @by_failures.has((failures, ticket)) == (@failures_of(ticket) == failures)
     }
   }
-  claim @is_in_outage or (@outage.began is none and not @outage.has_failed_again)
   claim every ticket in @busy { not @is_waiting(ticket) }
   claim every method except [admit, release] { identical(@busy, old @busy) }
   claim every method except [join, leave, admit] { identical(@waiting, old @waiting) }
   claim every method { @limits == old @limits }
   claim every method except [note_failure] { @is_down == old @is_down }
-  claim every method except [note_failure, note_response] { @is_in_outage == old @is_in_outage }
+  claim every method except [note_failure, note_response] {
+    @is_in_outage() == (old self).is_in_outage()
+  }
 
 pub spec fn Lane.is_waiting(self, ticket: Ticket) -> Bool { @waiting.has(ticket) }
 
@@ -62,7 +63,7 @@ pub spec fn Lane.failures_of(self, ticket: Ticket) -> Int? { @waiting.value_of(t
 pub spec fn Lane.is_next(self, ticket: Ticket) -> Bool {
   @failures_of(ticket) is some(own) and every other: Ticket {
     if @failures_of(other) is some(theirs) {
-      if @is_in_outage and own != theirs { own < theirs } else { ticket <= other }
+      if @is_in_outage() and own != theirs { own < theirs } else { ticket <= other }
     }
   }
 }
@@ -71,31 +72,36 @@ pub spec fn Lane.is_next(self, ticket: Ticket) -> Bool {
 pub spec fn Lane.differs_only_in(self, was: Lane, ticket: Ticket) -> Bool {
   @limits == was.limits
     and @is_down == was.is_down
-    and @is_in_outage == was.is_in_outage
+    and @is_in_outage() == was.is_in_outage()
     and identical(@busy, was.busy)
     and every other: Ticket {
       other == ticket or @failures_of(other) == was.failures_of(other)
     }
 }
 
+// An outage lasts from a failure until the registry next works.
+type Health = working(last_worked: MonotonicTime) | failing(Outage)
+
 // `length` is the time spent on failed lookups and their pauses since the registry last worked.
 // Idle time is left out, so two failures that are far apart aren't taken for one long outage.
 data Outage {
+  began: MonotonicTime,
   length: Duration = 0s,
   counted_until: MonotonicTime,
-  began: MonotonicTime? = none,
   has_failed_again: Bool = false,  // A lookup that started after it began has failed too.
 }
+
+pub fn Lane.is_in_outage(self) -> Bool { @health is :failing(_) }
 
 // With `wait`, it's worth trying again after that long, or when another lookup ends.
 pub type Turn<T> = go(T) | wait(Duration)
 
 pub fn Lane.new(limits: Limits, now: MonotonicTime) -> Lane {
   claim result.limits == limits and result.busy.is_empty() and not result.is_down
-  claim not result.is_in_outage
+  claim not result.is_in_outage()
   claim every ticket: Ticket { not result.is_waiting(ticket) }
 
-  Lane { limits, paused_until: now, outage: Outage { counted_until: now } }
+  Lane { limits, paused_until: now, health: :working(now) }
 }
 
 // An application that's already waiting joins again, since its question may be a different one.
@@ -122,7 +128,7 @@ pub fn Lane.leave(edit self, ticket: Ticket) {
 fn Lane.next_in_line(self) -> Ticket? {
   claim if result is some(ticket) { @is_next(ticket) }
 
-  if not @is_in_outage { return @waiting.first()?.key }
+  if not @is_in_outage() { return @waiting.first()?.key }
   (failures, ticket) = try @by_failures.first()?.key
   prove @by_failures.has((failures, ticket))
   ticket
@@ -191,33 +197,41 @@ pub fn Lane.note_failure(
   now: MonotonicTime,
   retry_after: Duration,
 ) {
-  claim @is_in_outage
-  claim @is_down
-    == (old @is_down
-      or max(@limits.retry_delay, retry_after) > @limits.give_up_after
-      or (@outage.has_failed_again and @outage.length > @limits.give_up_after))
+  claim @health is :failing(outage)
+    and @is_down
+      == (old @is_down
+        or max(@limits.retry_delay, retry_after) > @limits.give_up_after
+        or (outage.has_failed_again and outage.length > @limits.give_up_after))
+
+  // The failure that begins an outage isn't also a second one in it.
+  claim if not (old self).is_in_outage() and @health is :failing(outage) {
+    not outage.has_failed_again
+  }
 
   pause = max(@limits.retry_delay, retry_after)
   @paused_until = max(@paused_until, now + pause)
-  @outage.length += @paused_until - max(started, @outage.counted_until)
-  @outage.counted_until = @paused_until
 
   // A lookup that starts during the outage has waited out a pause, so it can't tie with its start.
-  match @outage.began {
-    none => @outage.began = now
-    some(began) => if started > began { @outage.has_failed_again = true }
+  var outage = match @health {
+    :working(last_worked) => Outage { began: now, counted_until: last_worked }
+    :failing(so_far) => Outage {
+      ..so_far,
+      has_failed_again: so_far.has_failed_again or started > so_far.began,
+    }
   }
 
-  @is_in_outage = true
-  has_lasted_too_long = @outage.has_failed_again and @outage.length > @limits.give_up_after
+  outage.length += @paused_until - max(started, outage.counted_until)
+  outage.counted_until = @paused_until
+  @health = :failing(outage)
+
+  has_lasted_too_long = outage.has_failed_again and outage.length > @limits.give_up_after
   if has_lasted_too_long or pause > @limits.give_up_after { @is_down = true }
 }
 
 pub fn Lane.note_response(edit self, now: MonotonicTime) {
-  claim not @is_in_outage
+  claim not @is_in_outage()
 
-  @is_in_outage = false
-  @outage = Outage { counted_until: now }
+  @health = :working(now)
 }
 
 pub fn Lane.release(edit self, ticket: Ticket, now: MonotonicTime) {

@@ -1,6 +1,12 @@
 import random
 
-const limits = Limits { max_concurrent: 100, retry_delay: 1s, give_up_after: 30s }
+const limits = Limits {
+  max_concurrent: 100,
+  max_per_second: none,
+  attempts: 1,
+  retry_delay: 1s,
+  give_up_after: 30s,
+}
 
 test "lookups that fail together count once toward an outage" {
   zero = Clock.monotonic()
@@ -56,7 +62,8 @@ test "a registry is given up on just when it has been tried again in a long outa
     lane.note_failure(started, now, retry_after)
     is_in_outage = true
     if started_in_outage.has(ticket) { has_failed_again = true }
-    expect lane.is_down == (retry_after > 30s or (has_failed_again and lane.outage.length > 30s))
+    :failing(outage) = lane.health else panic("it has just failed")
+    expect lane.is_down == (retry_after > 30s or (has_failed_again and outage.length > 30s))
     if lane.is_down { return }
   }
 }

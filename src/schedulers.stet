@@ -107,7 +107,7 @@ spec fn blames_only_outages(inquiry: Inquiry, lanes: Map<Text, Lane>) -> Bool {
 spec fn Scheduler.is_down(self, registry: Text) -> Bool { @lanes.get(registry)?.is_down == true }
 
 spec fn Scheduler.is_in_outage(self, registry: Text) -> Bool {
-  @lanes.get(registry)?.is_in_outage == true
+  @lanes.get(registry)?.is_in_outage() == true
 }
 
 // This is none if the inquiry has been handed over.
@@ -295,7 +295,7 @@ pub fn Scheduler.finish(edit self, lookup: Lookup, reply: Reply, now: MonotonicT
 
   // The failure that begins an outage never does, unless its pause alone is too long.
   claim every name, lane in old @lanes {
-    if @is_down(name) and not lane.is_down and not lane.is_in_outage {
+    if @is_down(name) and not lane.is_down and not lane.is_in_outage() {
       reply is :failed(_, retry_after)
         and max(lane.limits.retry_delay, retry_after) > lane.limits.give_up_after
     }
@@ -328,13 +328,11 @@ pub fn Scheduler.finish(edit self, lookup: Lookup, reply: Reply, now: MonotonicT
     :withdrawn => {}
   }
 
-  is_down = lane.is_down
   attempts = lane.limits.attempts
 
   edit tally = @tally_for(lookup.fact.registry)
   if reply is :no_answer(problem) | :failed(problem, _) { tally.note_problem(problem) }
   if reply is :withdrawn { tally.lookups -= 1 }
-  if is_down { tally.was_given_up_on = true }
 
   // Another registry's answer may have finished the inquiry meanwhile.
   if edit @open.get(lookup.ticket) is some(inquiry) {
@@ -436,7 +434,9 @@ pub proof fn nobody_is_stranded(scheduler: Scheduler, ticket: Ticket) {
   if not scheduler.open[ticket].awaits_search { has_next_question(scheduler.open[ticket]) }
 }
 
-pub fn Scheduler.summary(self) -> List<Text> { @tallies.map((_, tally) => tally.summary()) }
+pub fn Scheduler.summary(self) -> List<Text> {
+  @tallies.map((registry, tally) => tally.summary(@lanes[registry].is_down))
+}
 
 fn Scheduler.tally_for(self, registry: Str) -> edit Tally {
   @tallies.get(registry) else panic("every registry has a tally")
@@ -448,7 +448,7 @@ spec fn differ_only_in_queues(lanes: Map<Text, Lane>, was: Map<Text, Lane>) -> B
   every registry: Text {
     lanes.get(registry)?.limits == was.get(registry)?.limits
       and lanes.get(registry)?.is_down == was.get(registry)?.is_down
-      and lanes.get(registry)?.is_in_outage == was.get(registry)?.is_in_outage
+      and lanes.get(registry)?.is_in_outage() == was.get(registry)?.is_in_outage()
       and identical(lanes.get(registry)?.busy, was.get(registry)?.busy)
   }
 }

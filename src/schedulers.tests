@@ -1,12 +1,19 @@
 import random
 import ./conditions { Answers, Condition }
+import ./lanes { Positive }
 import ./model { facts, inquiry_of }
 import ./permits { Permit }
 
-fn scheduler_of(
-  take inquiries: List<Inquiry>,
-  limits: Limits = Limits { max_concurrent: 2 },
-) -> Scheduler {
+// A failure pauses nothing under these, so a test needn't move the clock.
+fn limits_of(
+  places: Positive,
+  attempts: Positive = 1,
+  give_up_after: Duration = forever,
+) -> Limits {
+  Limits { max_concurrent: places, max_per_second: none, attempts, retry_delay: 0s, give_up_after }
+}
+
+fn scheduler_of(take inquiries: List<Inquiry>, limits: Limits = limits_of(places: 2)) -> Scheduler {
   Scheduler.new(Map.of(model.registry_names, name => (name, limits)), inquiries, Clock.monotonic())
 }
 
@@ -49,7 +56,7 @@ test "a waiting question is dropped when another registry settles it" {
 }
 
 test "a pointless lookup keeps its place, but doesn't hold up the decision" {
-  var scheduler = scheduler_of(List.filled(2, either_of_equals()), Limits { max_concurrent: 1 })
+  var scheduler = scheduler_of(List.filled(2, either_of_equals()), limits_of(places: 1))
   slow = scheduler.next("residence")
   scheduler.reply(scheduler.next("business"), :answer(true))
   expect scheduler.take_finished().size == 1 and scheduler.poll("residence") is none
@@ -107,7 +114,7 @@ test "a search that another answer has overtaken changes nothing, whichever ends
 }
 
 test "a failed lookup isn't tried again once it's pointless" {
-  var scheduler = scheduler_of([either_of_equals()], Limits { max_concurrent: 1, attempts: 3 })
+  var scheduler = scheduler_of([either_of_equals()], limits_of(places: 1, attempts: 3))
   scheduler.reply(scheduler.next("residence"), :failed("timed out", 0s))
   scheduler.reply(scheduler.next("business"), :answer(true))
   expect scheduler.poll("residence") is none
@@ -115,7 +122,7 @@ test "a failed lookup isn't tried again once it's pointless" {
 
 test "a lookup that's under way when its registry is given up on still counts" {
   inquiries = List.filled(3, inquiry_of(:fact("a")))
-  var scheduler = scheduler_of(inquiries, Limits { max_concurrent: 2, give_up_after: 1m })
+  var scheduler = scheduler_of(inquiries, limits_of(places: 2, give_up_after: 1m))
   slow = scheduler.next("business")
   scheduler.reply(scheduler.next("business"), :failed("busy", 1h))
   expect scheduler.take_finished().map(inquiry => inquiry.answers.size) == [0, 0]
@@ -126,7 +133,7 @@ test "a lookup that's under way when its registry is given up on still counts" {
 
 test "a registry that's given up on starts no lookup, and turns those waiting away one by one" {
   inquiries = List.filled(3, inquiry_of(:fact("a")))
-  var scheduler = scheduler_of(inquiries, Limits { max_concurrent: 1, give_up_after: 1m })
+  var scheduler = scheduler_of(inquiries, limits_of(places: 1, give_up_after: 1m))
   expect not scheduler.turn_away("business")
 
   scheduler.finish(scheduler.next("business"), :failed("busy", 1h), Clock.monotonic())
@@ -184,7 +191,7 @@ test "in any order of replies and searches, just the useful questions are asked"
   }
 
   inquiries = applicants.map(applicant => inquiry_of(applicant.condition, applicant.consents))
-  var scheduler = scheduler_of(inquiries, Limits { max_concurrent: 2, attempts: 2 })
+  var scheduler = scheduler_of(inquiries, limits_of(places: 2, attempts: 2))
   var running = List<Lookup>(), searches = List<(Lookup, Search)>()
   loop {
     for registry in model.registry_names {
@@ -238,7 +245,7 @@ test "a registry serves the least failed in an outage, and otherwise the earlies
     })
   }
 
-  limits = Limits { max_concurrent: 1 + rng.below(3), attempts: 2 + rng.below(3) }
+  limits = limits_of(places: 1 + rng.below(3), attempts: 2 + rng.below(3))
   var scheduler =
     scheduler_of(applicants.map(applicant => either_of_equals(applicant.condition)), limits)
   var running = List<Lookup>(), in_outage = Set<Text>()
