@@ -255,14 +255,16 @@ pub fn Inquiry.add_answer(edit self, name: Str, answer: Bool) {
 
 pub fn Inquiry.search(self) -> Search { Search { permit: @permit, answers: @answers } }
 
-// Drops the questions that the answers make pointless. If another answer has come since the search
-// began, it's left to that one's search.
+// Drops the questions that the answers make pointless.
 pub fn Inquiry.narrow(edit self, found: Found) {
   claim if identical(found.search, (old self).search()) { not @awaits_search }
 
-  if found.search.permit.condition != @permit.condition or found.search.answers != @answers {
-    return
-  }
+  // A run only hands an inquiry its own searches, but a Found could be from any. This test is what
+  // lets it be proved that another permit's search never drops a useful question.
+  if found.search.permit.condition != @permit.condition { return }
+
+  // If another answer has come since the search began, it's left to that one's search.
+  if found.search.answers != @answers { return }
 
   prove every name: Text {
     found.deciding.has(name) == can_matter(@permit.condition, @answers, name)

@@ -17,7 +17,14 @@ pub type Reply =
   | answer(Bool)
   | no_answer(problem: Text)  // The registry is working, but asking again wouldn't help.
   | failed(problem: Text, retry_after: Duration)
-  | withdrawn  // The question wasn't sent, since it had become pointless.
+  | withdrawn  // The question wasn't sent, since it was pointless or a search might find it so.
+
+// What a reply leaves to do. Either job can take long, and `finish` is a single step that the other
+// lookups' timeouts would run through, so it hands the job back to its caller.
+pub type FollowUp =
+  | search(Search)  // The application asks nothing more until `narrow` is given what this finds.
+  | turn_away  // The registry is given up on. Its queue stays until `turn_away` has emptied it.
+  | nothing
 
 pub type Scheduler {
   open: Map<Ticket, Inquiry> = Map(),
@@ -258,9 +265,8 @@ pub spec fn Scheduler.allows(self, lookup: Lookup) -> Bool {
 // Returns whether a reply to this lookup would still be taken, since its application is undecided.
 pub fn Scheduler.is_open(self, lookup: Lookup) -> Bool { @open.has(lookup.ticket) }
 
-// After an answer, the caller has to run `search_for` and hand what it finds to `narrow`. After a
-// failure, it has to call `turn_away` until that returns false.
-pub fn Scheduler.finish(edit self, lookup: Lookup, reply: Reply, now: MonotonicTime) {
+// Takes a lookup's reply, and frees its place.
+pub fn Scheduler.finish(edit self, lookup: Lookup, reply: Reply, now: MonotonicTime) -> FollowUp {
   // The reply counts for its own application, if that's still open, and no other changes.
   claim if (old @open).get(lookup.ticket) is some(was) {
     @progress(lookup.ticket) is some(progress)
@@ -311,6 +317,14 @@ pub fn Scheduler.finish(edit self, lookup: Lookup, reply: Reply, now: MonotonicT
       }
   }
 
+  // An answer asks for its application's search, and a failure that leaves its registry given up on
+  // asks for the queue to be turned away.
+  claim if reply is :answer(_) and @open.get(lookup.ticket) is some(inquiry) {
+    result is :search(search) and identical(search, inquiry.search())
+  }
+
+  claim (result is :turn_away) == (reply is :failed(_, _) and @is_down(lookup.fact.registry))
+
   // It frees this lookup's place, and no other.
   claim every name: Text {
     every ticket: Ticket {
@@ -328,6 +342,7 @@ pub fn Scheduler.finish(edit self, lookup: Lookup, reply: Reply, now: MonotonicT
     :withdrawn => {}
   }
 
+  is_down = lane.is_down
   attempts = lane.limits.attempts
 
   edit tally = @tally_for(lookup.fact.registry)
@@ -354,10 +369,16 @@ pub fn Scheduler.finish(edit self, lookup: Lookup, reply: Reply, now: MonotonicT
   // Only this lookup's inquiry was out of place, and it has been routed again if it's still open.
   prove if (old self).is_all_routed() { @is_routed(lookup.ticket) }
   prove if (old self).is_all_routed() { @is_all_routed() }
+
+  match reply {
+    :answer(_) => if @search_for(lookup) is some(search) { :search(search) } else { :nothing }
+    :failed(_, _) => if is_down { :turn_away } else { :nothing }
+    :no_answer(_) | :withdrawn => :nothing
+  }
 }
 
 // Returns the search that this lookup's application is waiting for, if any.
-pub fn Scheduler.search_for(self, lookup: Lookup) -> Search? {
+fn Scheduler.search_for(self, lookup: Lookup) -> Search? {
   claim if @open.get(lookup.ticket) is some(inquiry) and inquiry.awaits_search {
     identical(result, some(inquiry.search()))
   }
@@ -366,6 +387,7 @@ pub fn Scheduler.search_for(self, lookup: Lookup) -> Search? {
   if inquiry.awaits_search { inquiry.search() } else { none }
 }
 
+// Takes what a search has found, and lets its application go on.
 pub fn Scheduler.narrow(edit self, lookup: Lookup, found: Found) {
   claim every ticket: Ticket { identical(@progress(ticket), (old self).progress(ticket)) }
   claim differ_only_in_queues(@lanes, old @lanes)

@@ -22,9 +22,11 @@ fn Scheduler.poll(edit self, registry: Str) -> Lookup? {
 }
 
 fn Scheduler.reply(edit self, lookup: Lookup, reply: Reply) {
-  @finish(lookup, reply, Clock.monotonic())
-  if @search_for(lookup) is some(search) { @narrow(lookup, search.run()) }
-  while @turn_away(lookup.fact.registry) {}
+  match @finish(lookup, reply, Clock.monotonic()) {
+    :search(search) => @narrow(lookup, search.run())
+    :turn_away => while @turn_away(lookup.fact.registry) {}
+    :nothing => {}
+  }
 }
 
 fn Scheduler.next(edit self, registry: Str) -> Lookup {
@@ -79,8 +81,9 @@ test "a lookup is only confirmed while its own question is useful" {
 
 // Gives the scheduler a yes, and returns the search that it then waits for.
 fn Scheduler.hear_yes(edit self, lookup: Lookup) -> Search {
-  @finish(lookup, :answer(true), Clock.monotonic())
-  @search_for(lookup) else panic("an answer needs a search")
+  :search(search) =
+    @finish(lookup, :answer(true), Clock.monotonic()) else panic("an answer needs a search")
+  search
 }
 
 test "while an answer is worked out, its application's questions are held back, and no other's" {
@@ -89,7 +92,7 @@ test "while an answer is worked out, its application's questions are held back, 
   search = scheduler.hear_yes(answered)
   expect not scheduler.confirm(connecting, Clock.monotonic())
 
-  scheduler.finish(connecting, :withdrawn, Clock.monotonic())
+  expect scheduler.finish(connecting, :withdrawn, Clock.monotonic()) is :nothing
   for registry in ["business", "residence"] {
     expect scheduler.next(registry).ticket == 1 and scheduler.poll(registry) is none
   }
@@ -136,7 +139,8 @@ test "a registry that's given up on starts no lookup, and turns those waiting aw
   var scheduler = scheduler_of(inquiries, limits_of(places: 1, give_up_after: 1m))
   expect not scheduler.turn_away("business")
 
-  scheduler.finish(scheduler.next("business"), :failed("busy", 1h), Clock.monotonic())
+  lookup = scheduler.next("business")
+  expect scheduler.finish(lookup, :failed("busy", 1h), Clock.monotonic()) is :turn_away
   for _ in 0..2 {
     expect scheduler.start("business", Clock.monotonic() + 2h) is :wait(_)
     expect scheduler.take_finished().size == 1 and scheduler.turn_away("business")
@@ -215,8 +219,7 @@ test "in any order of replies and searches, just the useful questions are asked"
 
     lookup = running.swap_remove(at)
     reply = random_reply(edit rng)
-    scheduler.finish(lookup, reply, Clock.monotonic())
-    if reply is :answer(_) and scheduler.search_for(lookup) is some(search) {
+    if scheduler.finish(lookup, reply, Clock.monotonic()) is :search(search) {
       searches.push((lookup, search))
     }
 

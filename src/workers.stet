@@ -4,7 +4,7 @@ import io
 import tasks { Notify }
 import time { Timestamp }
 import web
-import ./schedulers { Scheduler, Lookup }
+import ./schedulers { FollowUp, Lookup, Reply, Scheduler }
 import ./decisions
 import ./inquiries { Found, Inquiry, Search }
 import ./recorders { Recorder, Recording }
@@ -18,7 +18,6 @@ shared port Scheduling = Scheduler {
   confirm,
   is_open,
   finish,
-  search_for,
   narrow,
   turn_away,
   take_finished,
@@ -148,42 +147,56 @@ fn work(registry: Registry, own_bell: Notify, bells: Bells) {
   // No lookup starts while an answer hasn't been written.
   claim before Scheduling.start(_, _) { last Recording.is_up_to_date returned true }
 
+  while wait_for_turn(registry.name, own_bell) is some(lookup) {
+    own_bell.wake_one()
+    reply = registry.ask(lookup, () => Scheduling.confirm(lookup, Clock.monotonic()))
+    if tasks.is_canceled() { return }
+
+    follow_up = hand_in(lookup, reply)
+    if not carry_out(follow_up, lookup) { return }
+
+    bells.wake_workers()
+    bells.printer.wake_one()
+  }
+}
+
+// Returns the next lookup that this registry may be sent, or none if the task is canceled.
+fn wait_for_turn(registry: Str, own_bell: Notify) -> Lookup? {
   while not tasks.is_canceled() {
     if not Recording.is_up_to_date() {
       _ = own_bell.wait()
       continue
     }
 
-    lookup = match Scheduling.start(registry.name, Clock.monotonic()) {
-      :go(started) => started
-      :wait(time) => {
-        _ = own_bell.wait(time)
-        continue
-      }
+    match Scheduling.start(registry, Clock.monotonic()) {
+      :go(lookup) => return lookup
+      :wait(time) => _ = own_bell.wait(time)
     }
-
-    own_bell.wake_one()
-    reply = registry.ask(lookup, () => Scheduling.confirm(lookup, Clock.monotonic()))
-    if tasks.is_canceled() { return }
-
-    // There's no wait between these, so the record and the scheduler take the same answers.
-    if reply is :answer(holds) and Scheduling.is_open(lookup) {
-      Recording.add(entry_for(lookup, holds, Clock.now()))
-    }
-
-    Scheduling.finish(lookup, reply, Clock.monotonic())
-    if reply is :answer(_) and Scheduling.search_for(lookup) is some(search) {
-      found = search_aside(search) else return
-      Scheduling.narrow(lookup, found)
-    }
-
-    while Scheduling.turn_away(registry.name) {
-      if not tasks.yield_now() { return }
-    }
-
-    bells.wake_workers()
-    bells.printer.wake_one()
   }
+
+  none
+}
+
+// It never waits, so the record and the scheduler take the same answers.
+fn hand_in(lookup: Lookup, reply: Reply) -> FollowUp {
+  if reply is :answer(holds) and Scheduling.is_open(lookup) {
+    Recording.add(entry_for(lookup, holds, Clock.now()))
+  }
+
+  Scheduling.finish(lookup, reply, Clock.monotonic())
+}
+
+// Other lookups carry on meanwhile. Returns false if the task is canceled.
+fn carry_out(follow_up: FollowUp, lookup: Lookup) -> Bool {
+  match follow_up {
+    :search(search) => Scheduling.narrow(lookup, search_aside(search) else return false)
+    :turn_away => while Scheduling.turn_away(lookup.fact.registry) {
+      if not tasks.yield_now() { return false }
+    }
+    :nothing => {}
+  }
+
+  true
 }
 
 spec fn says(entry: Entry, lookup: Lookup, holds: Bool) -> Bool {
