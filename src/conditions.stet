@@ -1,4 +1,6 @@
 // A permit's condition, and what can be said about it while only some of its facts are known.
+part proofs/yeses
+
 import json { Json }
 
 pub type Condition =

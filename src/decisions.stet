@@ -2,10 +2,10 @@
 part proofs/titles
 
 import ./conditions {
-  Answers, Condition, Truth, agrees, guessing_yes_counts, holds, holds_with, mentions,
-  status_is_true,
+  Answers, Condition, Truth, agrees, fewer_yeses_do_not_help, guessing_yes_counts, holds,
+  holds_with, more_facts_do_not_hurt, only_yeses_count, status_is_true,
 }
-import ./permits { Fact, Permit }
+import ./permits { Permit, supposes }
 
 pub type Outcome = met | unmet | needs_documents
 
@@ -268,7 +268,7 @@ fn needed_titles(
 
 // Returns the answers, with a yes for each unanswered fact that one of these titles stands for.
 pub fn with_documents(permit: Permit, answers: Answers, titles: Set<Text>) -> Answers {
-  claim adds_documents(result, permit.facts, answers, titles)
+  claim supposes(result, permit.facts, answers, titles, true)
   claim holds_with(permit.condition, result, false) == would_meet(permit, answers, titles.keys())
   claim every fewer: [Text] {
     if (every title in fewer { titles.has(title) }) and would_meet(permit, answers, fewer) {
@@ -276,13 +276,7 @@ pub fn with_documents(permit: Permit, answers: Answers, titles: Set<Text>) -> An
     }
   }
 
-  var shown = copy answers
-  for at, fact in permit.facts {
-    invariant adds_documents(shown, permit.facts[..at], answers, titles)
-
-    if titles.has(fact.document) and not answers.has(fact.name) { shown[fact.name] = true }
-  }
-
+  shown = permit.supposing(answers, titles, true)
   proof documents_are_yeses(permit, answers, titles, shown)
   shown
 }

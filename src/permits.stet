@@ -51,6 +51,35 @@ pub fn Permit.deciding_given(self, answers: Answers) -> Set<Text> {
   @deciding
 }
 
+// Returns the answers, with `guess` for each unanswered fact that one of these titles stands for.
+pub fn Permit.supposing(self, answers: Answers, titles: Set<Text>, guess: Bool) -> Answers {
+  claim supposes(result, @facts, answers, titles, guess)
+
+  var supposed = copy answers
+  for at, fact in @facts {
+    invariant supposes(supposed, @facts[..at], answers, titles, guess)
+
+    if titles.has(fact.document) and not answers.has(fact.name) { supposed[fact.name] = guess }
+  }
+
+  supposed
+}
+
+pub spec fn supposes(
+  supposed: Answers,
+  facts: [Frozen<Fact>],
+  answers: Answers,
+  titles: Set<Text>,
+  guess: Bool,
+) -> Bool {
+  (every name, answer in supposed { answer == (answers.get(name) else guess) })
+    and every name: Text {
+      supposed.has(name)
+        == (answers.has(name)
+          or any fact in facts { fact.name == name and titles.has(fact.document) })
+    }
+}
+
 pub type Mistake = unknown_fact(Text) | no_parts | bad_count(needed: Int, parts: Int)
 
 pub Mistake is Shown {

@@ -170,8 +170,8 @@ pub proof fn bringing_is_enough(first: Inquiry, recorded: Answers, again: Inquir
       if first.shown.has(name) { again.has_brought_for(name) }
     }
 
-    prove decisions.has_only_yeses(truth, again.answers)
-    decisions.fewer_yeses_do_not_help(again.permit.condition, again.answers)
+    prove conditions.has_only_yeses(truth, again.answers)
+    conditions.fewer_yeses_do_not_help(again.permit.condition, again.answers)
 
     // The condition is met from the start, so it has no open branch to ask about.
     prove again.permit.condition.status(again.answers) is :met
@@ -190,14 +190,7 @@ fn without_lacked(inquiry: Inquiry) -> Answers {
       })
   }
 
-  var supposed = copy inquiry.answers
-  for fact in inquiry.permit.facts {
-    if inquiry.application.lacks.has(fact.document) and not inquiry.answers.has(fact.name) {
-      supposed[fact.name] = false
-    }
-  }
-
-  supposed
+  inquiry.permit.supposing(inquiry.answers, inquiry.application.lacks, false)
 }
 
 fn finding_for(inquiry: Inquiry, fact: Fact, answer: Bool) -> Finding {

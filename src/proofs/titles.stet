@@ -116,21 +116,8 @@ proof fn their_titles_would_meet(
   only_yeses_count(permit.condition, chosen, shown_by(permit, answers, titles.keys()))
 }
 
-spec fn adds_documents(
-  shown: Answers,
-  facts: [Frozen<Fact>],
-  answers: Answers,
-  titles: Set<Text>,
-) -> Bool {
-  (every name, answer in shown { answer == (answers.get(name) else true) }) and every name: Text {
-    shown.has(name)
-      == (answers.has(name)
-        or any fact in facts { fact.name == name and titles.has(fact.document) })
-  }
-}
-
 proof fn documents_are_yeses(permit: Permit, answers: Answers, titles: Set<Text>, shown: Answers) {
-  require adds_documents(shown, permit.facts, answers, titles)
+  require supposes(shown, permit.facts, answers, titles, true)
   claim holds_with(permit.condition, shown, false) == would_meet(permit, answers, titles.keys())
   claim every fewer: [Text] {
     if (every title in fewer { titles.has(title) }) and would_meet(permit, answers, fewer) {
@@ -140,60 +127,4 @@ proof fn documents_are_yeses(permit: Permit, answers: Answers, titles: Set<Text>
 
   fewer_yeses_do_not_help(permit.condition, shown)
   only_yeses_count(permit.condition, shown, shown_by(permit, answers, titles.keys()))
-}
-
-pub spec fn has_only_yeses(truth: Truth, shown: Answers) -> Bool {
-  every name: Text {
-    if truth.has(name) { shown.get(name) == true }
-  }
-}
-
-pub proof fn fewer_yeses_do_not_help(condition: Condition, shown: Answers) {
-  claim every truth: Truth {
-    if has_only_yeses(truth, shown) and holds(condition, truth) {
-      holds_with(condition, shown, false)
-    }
-  }
-
-  if condition is :all_of(parts) | :any_of(parts) | :at_least(_, parts) {
-    prove every part in parts {
-      every truth: Truth {
-        if has_only_yeses(truth, shown) and holds(part, truth) { holds_with(part, shown, false) }
-      }
-    } by {
-      fewer_yeses_do_not_help(part, shown)
-    }
-  }
-}
-
-proof fn only_yeses_count(condition: Condition, shown: Answers, truth: Truth) {
-  require every name: Text {
-    if mentions(condition, name) and shown.get(name) == true { truth.has(name) }
-  }
-
-  claim if holds_with(condition, shown, false) { holds(condition, truth) }
-
-  if condition is :all_of(parts) | :any_of(parts) | :at_least(_, parts) {
-    prove every part in parts {
-      if holds_with(part, shown, false) { holds(part, truth) }
-    } by {
-      only_yeses_count(part, shown, truth)
-    }
-  }
-}
-
-proof fn more_facts_do_not_hurt(condition: Condition, fewer: Truth, more: Truth) {
-  require every name: Text {
-    if fewer.has(name) { more.has(name) }
-  }
-
-  claim if holds(condition, fewer) { holds(condition, more) }
-
-  if condition is :all_of(parts) | :any_of(parts) | :at_least(_, parts) {
-    prove every part in parts {
-      if holds(part, fewer) { holds(part, more) }
-    } by {
-      more_facts_do_not_hurt(part, fewer, more)
-    }
-  }
 }
