@@ -117,8 +117,8 @@ pub fn decide(permit: Permit, answers: Answers, lacks: Set<Text>) -> Decision {
   decision
 }
 
-// Supposes that the applicant brings every title on offer, and keeps the facts that are then
-// needed.
+// Chooses the documents in three stages. Each keeps enough to meet the condition, and only narrows
+// the titles that the one before it left, so none can undo an earlier one's work.
 fn ask_for_documents(permit: Permit, answers: Answers, lacks: Set<Text>) -> Decision {
   proved require permit.condition.status(answers) is :open
   claim result.outcome is :needs_documents
@@ -128,37 +128,28 @@ fn ask_for_documents(permit: Permit, answers: Answers, lacks: Set<Text>) -> Deci
   claim has_no_spare(permit, answers, result.titles(permit))
   claim avoids_lacked(permit, answers, result.titles(permit), lacks)
 
+  // 1. Set aside the lacked titles that can be done without.
   offered = titles_on_offer(permit, answers, lacks)
-  chosen = essential(permit, with_documents(permit, answers, offered), answers)
+
+  // 2. Choose facts, from the answers and what those titles would show, until no fact is spare.
+  chosen = choose_facts(permit, answers, offered)
+
+  // 3. A title can show more facts than it was chosen for, so drop any other that this makes spare.
   needed = without_spare_titles(permit, answers, chosen)
+
+  decision = request_for(needed, answers)
+  proof request_is_right(permit, answers, lacks, offered, needed, decision)
+  decision
+}
+
+// Lists the needed facts that have been answered, and asks for documents to show the rest.
+fn request_for(needed: Answers, answers: Answers) -> Decision {
+  claim result.is_request_for(needed, answers)
+
   var facts = copy needed, missing = copy needed
   facts.retain((name, _) => answers.has(name))
   missing.retain((name, _) => not answers.has(name))
-
-  decision = Decision { outcome: :needs_documents, facts, facts_to_show: Set.of(missing.keys()) }
-  prove every truth: Truth { is_supported(decision, permit.condition, truth) } by {
-    if agrees(needed, truth) { status_is_true(permit.condition, needed, truth) }
-  }
-
-  proof fewer_titles_stay_needed(
-    permit,
-    answers,
-    decision.titles(permit),
-    titles_for(permit, answers, needed),
-  )
-
-  // Each choice only narrows the titles on offer, so it brings no lacked one back.
-  prove every fact in permit.facts {
-    if chosen.has(fact.name) and not answers.has(fact.name) { offered.has(fact.document) }
-  }
-
-  prove every title in titles_for(permit, answers, chosen) { offered.has(title) }
-  spec first = titles_for(permit, answers, chosen)
-  spec second = titles_for(permit, answers, needed)
-  proof fewer_titles_avoid_lacked(permit, answers, first, offered.keys(), lacks)
-  proof fewer_titles_avoid_lacked(permit, answers, second, first, lacks)
-  proof fewer_titles_avoid_lacked(permit, answers, decision.titles(permit), second, lacks)
-  decision
+  Decision { outcome: :needs_documents, facts, facts_to_show: Set.of(missing.keys()) }
 }
 
 // Returns the titles of the unanswered facts, without those that are lacked. A lacked one only
@@ -183,8 +174,22 @@ fn titles_on_offer(permit: Permit, answers: Answers, lacks: Set<Text>) -> Set<Te
   offered
 }
 
-// One document can show several facts, which may make another needless. This chooses the facts
-// again from the titles that are still needed, and so comes back to the same ones if they all are.
+// Supposes that the applicant brings all of these titles, and keeps the facts that are then needed.
+fn choose_facts(permit: Permit, answers: Answers, titles: Set<Text>) -> Answers {
+  proved require would_meet(permit, answers, titles.keys())
+  claim is_sufficient(permit, answers, result) and has_no_spare_fact(permit, answers, result)
+  claim every title in titles_for(permit, answers, result) { titles.has(title) }
+
+  chosen = essential(permit, with_documents(permit, answers, titles), answers)
+  prove every fact in permit.facts {
+    if chosen.has(fact.name) and not answers.has(fact.name) { titles.has(fact.document) }
+  }
+
+  chosen
+}
+
+// Chooses the facts again from the titles that are still needed, and so comes back to the same ones
+// if they all are.
 fn without_spare_titles(permit: Permit, answers: Answers, chosen: Answers) -> Answers {
   proved require is_sufficient(permit, answers, chosen)
   proved require has_no_spare_fact(permit, answers, chosen)
@@ -207,14 +212,8 @@ fn without_spare_titles(permit: Permit, answers: Answers, chosen: Answers) -> An
 
   proof their_titles_would_meet(permit, answers, chosen, titles)
   kept = needed_titles(permit, answers, titles, titles)
-  needed = essential(permit, with_documents(permit, answers, kept), answers)
-  prove every fact in permit.facts {
-    if needed.has(fact.name) and not answers.has(fact.name) { kept.has(fact.document) }
-  }
-
-  spec relisted = titles_for(permit, answers, needed)
-  prove every title in relisted { kept.has(title) }
-  proof fewer_titles_stay_needed(permit, answers, relisted, kept.keys())
+  needed = choose_facts(permit, answers, kept)
+  proof fewer_titles_stay_needed(permit, answers, titles_for(permit, answers, needed), kept.keys())
   needed
 }
 

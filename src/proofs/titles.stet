@@ -26,6 +26,43 @@ spec fn has_no_spare_fact(permit: Permit, answers: Answers, chosen: Answers) -> 
   }
 }
 
+// Says that it lists the answered facts among `needed`, and asks for documents to show the others.
+spec fn Decision.is_request_for(self, needed: Answers, answers: Answers) -> Bool {
+  @outcome is :needs_documents and every name: Text {
+    @facts.get(name) == (if answers.has(name) { needed.get(name) } else { none })
+      and @facts_to_show.has(name) == (needed.has(name) and not answers.has(name))
+  }
+}
+
+// A request has what each stage of `ask_for_documents` achieved, since the later ones add no title.
+proof fn request_is_right(
+  permit: Permit,
+  answers: Answers,
+  lacks: Set<Text>,
+  offered: Set<Text>,
+  needed: Answers,
+  decision: Decision,
+) {
+  spec titles = titles_for(permit, answers, needed)
+
+  require avoids_lacked(permit, answers, offered.keys(), lacks)
+  require every title in titles { offered.has(title) }
+  require is_sufficient(permit, answers, needed), has_no_spare(permit, answers, titles)
+  require decision.is_request_for(needed, answers)
+
+  claim every truth: Truth { is_supported(decision, permit.condition, truth) }
+  claim has_no_spare(permit, answers, decision.titles(permit))
+  claim avoids_lacked(permit, answers, decision.titles(permit), lacks)
+
+  prove every truth: Truth { is_supported(decision, permit.condition, truth) } by {
+    if agrees(needed, truth) { status_is_true(permit.condition, needed, truth) }
+  }
+
+  prove every title in decision.titles(permit) { titles.has(title) }
+  fewer_titles_stay_needed(permit, answers, decision.titles(permit), titles)
+  fewer_titles_avoid_lacked(permit, answers, decision.titles(permit), offered.keys(), lacks)
+}
+
 pub proof fn fewer_titles_stay_needed(
   permit: Permit,
   answers: Answers,
