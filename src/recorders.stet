@@ -6,33 +6,58 @@ import ./records { EntriesById, Entry, is_unfinished_line }
 // A record that's this run's alone, and has been read but not changed.
 pub type Record { log: io.Appender, pub readonly entries: EntriesById, ending: Ending }
 
-// How the file ends. With `torn`, a run was killed while it wrote the line that begins there.
-type Ending = newline | no_newline | torn(from: Size)
+// How the file ends. With `unfinished`, a run was killed while it wrote the line that begins there.
+type Ending = newline | no_newline | unfinished(from: Size)
+
+// What follows a file's last newline, with the number that it has as a line.
+data Tail { bytes: List<u8>, number: Int }
 
 // Checks every line, and keeps the entries that have one of these ids. It fails with `busy` if
 // another run has the record.
 pub fn open(path: Path, ids: Set<Text>) -> Record {
-  // Unlike an appender, a lock creates a file that only its owner can read.
+  log = open_alone(path)
+  var entries = EntriesById()
+  tail = each_whole_line(log, (line, number) => add_line(edit entries, ids, line, number))
+  ending = ending_of(tail.bytes, log.size)
+  if ending is :no_newline { add_line(edit entries, ids, tail.bytes, tail.number) }
+  Record { log, entries, ending }
+}
+
+// The appender's own lock is what keeps other runs out, until it's dropped.
+fn open_alone(path: Path) -> io.Appender {
+  // This lock is only taken to create a missing file so that just its owner can read it, which an
+  // appender wouldn't do. It has to be dropped at once, or it would keep our own appender out. If
+  // another run gets in between, the appender fails with `busy`, just as the lock would have.
   lock = io.lock(path, wait: 0s)
   _ = take lock
-  log = io.open_appender(path, wait: 0s)
+  io.open_appender(path, wait: 0s)
+}
 
-  var entries = EntriesById(), ending = Ending.newline
-  var reader = log.file.reader(), number = 0, from: Size = 0
+// Passes on each line that has its newline, with its number, and returns the rest of the file.
+fn each_whole_line<E>(log: io.Appender, handle: fn([u8], Int) fails E) -> Tail {
+  var reader = log.file.reader(), number = 1, from: Size = 0
   while reader.read_until('\n') is some(line) {
+    if from + line.size == log.size { return Tail { bytes: line, number } }
+
+    handle(line, number)
     number += 1
-    if from + line.size == log.size {
-      ending = if is_unfinished_line(line) { :torn(from) } else { :no_newline }
-    }
-
     from += line.size + 1
-    if ending is :torn(_) or line.trim().is_empty() { continue }
-
-    entry = decode_line<Entry>(line, number)
-    if ids.has(entry.id) { entries.get_or_insert(entry.id, []).push(entry) }
   }
 
-  Record { log, entries, ending }
+  Tail { bytes: [], number }
+}
+
+fn add_line(edit entries: EntriesById, ids: Set<Text>, line: [u8], number: Int) {
+  if line.trim().is_empty() { return }
+
+  entry = decode_line<Entry>(line, number)
+  if ids.has(entry.id) { entries.get_or_insert(entry.id, []).push(entry) }
+}
+
+// Any tail that a killed run couldn't have left is taken as a line, and so has to be a right one.
+fn ending_of(tail: [u8], file_size: Size) -> Ending {
+  if tail.is_empty() { return :newline }
+  if is_unfinished_line(tail) { :unfinished(file_size - tail.size) } else { :no_newline }
 }
 
 // Makes the file end with a whole line, so that more can be added.
@@ -42,7 +67,7 @@ pub fn Record.into_recorder(take self) -> Recorder {
     match @ending {
       :newline => {}
       :no_newline => log.add("\n")
-      :torn(from) => log.cut_to(from)
+      :unfinished(from) => log.cut_to(from)
     }
 
     if @ending is not :newline { log.sync() }

@@ -24,9 +24,19 @@ pub spec fn starts_a_line(bytes: [u8]) -> Bool {
   }
 }
 
-// Wherever a line is cut, the end of one of these can finish it. So their names have an escape and
-// every way that a character can go on after its first byte, and one of their dates suits any
-// digit.
+// Wherever a run's line is cut, some end of one of these finishes it as a line that a run could
+// write. A cut is in just one place, so each kind can be checked by itself:
+// - In a key or in punctuation, the sample goes on from the same place. One sample finishes `true`,
+//   and the other `false`.
+// - Between a name's characters, the sample's whole name follows, so the result isn't blank.
+// - In an escape, the rest of `\u0000` follows. A run's only escapes that are longer than two bytes
+//   are `\u000X` and `\u001X`, and a 0 finishes either.
+// - In a character, up to three bytes are missing. The last three of U+40000 are 80 80 80, which
+//   can follow any start but two. A lone E0 takes the A0 80 of U+800, and a lone F0 takes the
+//   90 80 80 of U+10000.
+// - In a year or a time of day, zeros do. Every year has both dates, and every month has a 1st.
+// - After a month's or a day's first digit, a 0 takes the 1 of "01-01". Any other takes the 0 of
+//   "10-10", which makes 10, 20 or 30, and a month that has a 31st has a 30th too.
 const sample_lines: List<Text> = [sample_line(true, "01-01"), sample_line(false, "10-10")]
 
 fn sample_line(holds: Bool, day: Str) -> Text {
